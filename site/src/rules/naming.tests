@@ -1,0 +1,18 @@
+import ./helpers { blend_of }
+
+test "a name takes its mood from the taste, and its character from the leading variety" {
+  name = name_of(blend_of([(:dawn_blush, 4), (:honey_bell, 4), (:crowheart, 6)]))
+  ["The", mood, character] = name.split(' ').list() else panic("a name has three words")
+  expect moods(:sweet).contains(mood) and characters(:crowheart).contains(character)
+}
+
+test "blends that differ by an apple mostly get different names" {
+  names = List.filled_by(20, i => name_of(blend_of([(:green_vixen, i + 1)])))
+  expect Set.of(names).size >= 15
+}
+
+test "a tasting note goes from the most apples to the fewest" {
+  expect tasting_note(blend_of([(:frost_nip, 8)])) == "Nothing but lemon ice."
+  expect tasting_note(blend_of([(:dawn_blush, 2), (:rusty_monk, 8), (:crowheart, 4)]))
+    == "First burnt toast, then black tea, and a last word of strawberry jam."
+}
