@@ -1,4 +1,5 @@
 import ./blends { Blend, Lot }
+import ./hills { Hill }
 import ./orchard { Orchard, read_orchard }
 import ./plots { Plot, all_plots }
 import ./varieties { Variety }
@@ -11,5 +12,28 @@ pub fn planted(text: Str) -> Orchard { read_orchard(text) else panic("that isn't
 pub fn blend_of(parts: [(Variety, Size)]) -> Blend {
   Blend {
     lots: parts.map(((variety, count)) => Lot { variety, tree: all_plots[Int(variety)], count }),
+  }
+}
+
+// Spoilers. Each of these earns a gold ribbon.
+pub fn solution_to(hill: Hill) -> Text {
+  match hill {
+    :home_farm => "C1:dawn_blush, E1:dawn_blush, D1:hive, C2:right, E2:left, D2:press,"
+      + "F1:rusty_monk, F2:press, G1:green_vixen, H1:green_vixen, I1:honey_bell, G3:hive,"
+      + "J1:crowheart, G2:right, I2:left, H2:press, J2:press, I3:hive"
+    :lonely_tree => "G2:hive, H2:rusty_monk, F4:press, H4:press"
+    :hedgers_bank => "F1:hive, D2:right, E5:right, H2:left, G5:left"
+    :two_sisters => "D2:hive, F2:left, E3:left, D3:left, F4:right, G5:right, H5:right"
+    :boulder_brow => "D1:green_vixen, E1:green_vixen, F1:rusty_monk, F3:honey_bell, E2:hive,"
+      + "D3:right, E5:right, G5:left"
+    :queens_knoll => "D1:dawn_blush, E1:honey_bell, E2:left, D2:press,"
+      + "D3:frost_nip, E3:green_vixen, E4:left, D4:press,"
+      + "G1:crowheart, H1:rusty_monk, G2:right, H2:press"
+    :early_and_late => "D2:hive, H2:hive, F1:green_vixen, F3:honey_bell,"
+      + "D4:rusty_monk, H4:crowheart, B2:right, C5:right, F4:left, E5:left,"
+      + "F2:right, G5:right, J2:left, I5:left"
+    :wedding_field => "A1:dawn_blush, B1:green_vixen, B2:press, D1:frost_nip, D2:hive,"
+      + "E1:honey_bell, F2:dawn_blush, G1:green_vixen, G2:hive, G3:honey_bell,"
+      + "C4:right, D4:right, E5:right, I3:left, H4:left, G6:left"
   }
 }
