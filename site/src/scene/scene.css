@@ -1,0 +1,9 @@
+.scene { display: block; width: 100%; height: auto; user-select: none; -webkit-tap-highlight-color: transparent; }
+
+.in-spring {
+  --sky-top: #9fd3ec; --sky-low: #f4f5df; --distance: #8fbb98; --sun: 310px 84px;
+  --grass: #8dbd5e; --long-grass: #4a853c; --leaves: #5c9c4c; --ripeness: 0.6;
+}
+
+.sprouting { animation: sprout 0.3s cubic-bezier(0.3, 1.6, 0.6, 1); }
+@keyframes sprout { from { transform: translateY(12px) scale(0.4); } }
