@@ -23,9 +23,18 @@ body { background: light-dark(#f6eedb, #1c1914); }
 .is-sharp { --taste: #3d7a2a; }
 .is-bitter { --taste: #653578; }
 
-.app { max-width: 92rem; margin-inline: auto; padding: 0 1.25rem 3rem; }
+/* The hill is as large as it can be while all of it stays in the window. */
+.app { max-width: max(66rem, (100vh - 8.5rem) * 4 / 3 + 25rem); margin-inline: auto; padding: 0 1.25rem 3rem; }
 .masthead { display: flex; align-items: center; gap: 0.5rem; min-height: 3.5rem; }
 .masthead h1 { margin: 0 auto 0 0; font-size: 1.7rem; white-space: nowrap; }
+
+.toolbar { display: flex; }
+
+main { display: grid; grid-template-columns: minmax(0, 1fr) 21.5rem; align-items: start; gap: 1rem; }
+aside { display: grid; gap: 0.75rem; }
+
+.sheet { padding: 0.7rem 1rem; border: 1px solid var(--rule); border-radius: 14px; background: var(--paper); }
+.sheet h2 { margin: 0; font-size: 1.2rem; }
 
 .stage { position: relative; overflow: hidden; border: 1px solid var(--rule); border-radius: 16px; background: var(--paper); }
 

@@ -1,10 +1,20 @@
+import widgets/toasts
+import widgets/tooltips
+import ./panels/shed { Shed }
+import ./panels/toolbar { Toolbar }
 import ./scene/scene { Scene }
 
 view Page() {
   <div class="app">
-    <header class="masthead"><h1>"The Cider Hill"</h1></header>
+    <header class="masthead">
+      <h1>"The Cider Hill"</h1>
+      <Toolbar/>
+    </header>
     <main>
       <div class="stage"><Scene/></div>
+      <aside><Shed/></aside>
     </main>
+    <toasts.ToastList/>
+    <tooltips.Tooltips/>
   </div>
 }

@@ -7,3 +7,5 @@
 
 .sprouting { animation: sprout 0.3s cubic-bezier(0.3, 1.6, 0.6, 1); }
 @keyframes sprout { from { transform: translateY(12px) scale(0.4); } }
+
+.preview { opacity: 0.6; }

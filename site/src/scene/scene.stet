@@ -1,4 +1,6 @@
 // The picture of the hill, in layers from the back to the front.
+import ../hands
+import ./targets { Targets }
 import ../game
 import ../rules/plots { all_plots }
 import ./backdrop { Backdrop }
@@ -11,6 +13,10 @@ pub view Scene() {
   <svg class="scene in-spring" viewBox="0 0 {width} {height}" role="group" aria-label="The hill">
     <Backdrop/>
     <Pieces/>
+    if hands.preview() is some((plot, piece)) {
+      <g class="preview" transform={standing_on(plot)}><Sprite piece={piece}/></g>
+    }
+    <Targets/>
   </svg>
 }
 

@@ -1,0 +1,88 @@
+// The things to plant. The saplings' buttons line up into a calendar of their blossom weeks.
+import icons { Icon }
+import ../game
+import ../hands { Tool }
+import ../rules/orchard { Piece }
+import ../rules/varieties { Variety, all_weeks }
+import ../scene/sprites { Sprite }
+import ../wording { title_of }
+import ./apple { AppleIcon }
+
+const fittings: List<Piece> = [:hive, :hedge(:left), :hedge(:right), :press]
+
+pub view Shed() {
+  // A variety that only grows as an old tree is listed too, since its weeks matter as much.
+  live varieties = Variety.all.filter(
+    variety => game.plan.offers(:tree(variety)) or game.plan.fixed.values().has(:tree(variety))
+  )
+
+  <section class="sheet shed" aria-label="The shed">
+    <header class="calendar-row">
+      <h2>"The shed"</h2>
+      <span class="weeks" aria-hidden="true">
+        <span class="weeks-title">"Blossom week"</span>
+        for week in all_weeks { <span>{week}</span> }
+      </span>
+    </header>
+    for variety in @varieties key variety.name { <Sapling variety={variety}/> }
+    <div class="fittings">
+      for piece in fittings key piece.word() { <Fitting piece={piece}/> }
+      <ToolButton tool={:spade} class="fitting" aria-label="Dig up">
+        <Icon name={icons.shovel} class="spade"/>
+        "Dig up"
+      </ToolButton>
+    </div>
+  </section>
+}
+
+view Sapling(variety: Variety) {
+  <ToolButton
+    tool={:plant(:tree(variety))}
+    class="calendar-row is-{variety.name}"
+    aria-label={variety.title}
+    aria-describedby="about-{variety.name} stock-{variety.name}"
+  >
+    <AppleIcon variety={variety}/>
+    <span class="name">{variety.title} <small>" {variety.taste.name}"</small></span>
+    <span class="weeks">
+      for week in all_weeks {
+        <span class="week" class.blooms={variety.blooms_in(week)}></span>
+      }
+    </span>
+    <span id="about-{variety.name}" hidden>
+      "{variety.taste.title}. Blooms in weeks {variety.first_week} to {variety.last_week}."
+    </span>
+    <Remaining piece={:tree(variety)}/>
+  </ToolButton>
+}
+
+view Fitting(piece: Piece) {
+  <ToolButton
+    tool={:plant(piece)}
+    class="fitting"
+    aria-label={title_of(piece)}
+    aria-describedby="stock-{piece.word()}"
+  >
+    <svg viewBox="-42 -36 84 72" aria-hidden="true"><Sprite piece={piece}/></svg>
+    if piece is :hedge(_) { "Hedge" } else { {title_of(piece)} }
+    <Remaining piece={piece}/>
+  </ToolButton>
+}
+
+view Remaining(piece: Piece) {
+  live count = game.plan.remaining(piece)
+
+  <span id="stock-{piece.word()}" class="stock" class.used-up={@count == 0}>"×{@count}"</span>
+}
+
+view ToolButton(tool: Tool, children: view(), ...button) {
+  <button
+    ...
+    class="plain tool"
+    aria-pressed={hands.tool == tool}
+    disabled={tool is :plant(piece) and not game.plan.offers(piece)}
+    on.click={hands.pick(tool)}
+  >
+    children()
+  </button>
+}

@@ -1,0 +1,35 @@
+// The buttons that act on the whole plan.
+import icons { Icon }
+import ../game
+
+pub view Toolbar() {
+  <div class="toolbar">
+    <button
+      class="ghost icon"
+      aria-label="Undo"
+      data-tip="Undo"
+      disabled={not game.can_undo}
+      on.click={game.step_back()}
+    >
+      <Icon name={icons.undo_2}/>
+    </button>
+    <button
+      class="ghost icon"
+      aria-label="Redo"
+      data-tip="Redo"
+      disabled={not game.can_redo}
+      on.click={game.step_forward()}
+    >
+      <Icon name={icons.redo_2}/>
+    </button>
+    <button
+      class="ghost icon"
+      aria-label="Clear the hill"
+      data-tip="Clear the hill"
+      disabled={game.plan.planted.is_empty()}
+      on.click={game.clear()}
+    >
+      <Icon name={icons.eraser}/>
+    </button>
+  </div>
+}
