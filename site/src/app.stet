@@ -1,5 +1,6 @@
 import widgets/toasts
 import widgets/tooltips
+import ./panels/field_note { FieldNote }
 import ./panels/shed { Shed }
 import ./panels/toolbar { Toolbar }
 import ./scene/scene { Scene }
@@ -11,7 +12,7 @@ view Page() {
       <Toolbar/>
     </header>
     <main>
-      <div class="stage"><Scene/></div>
+      <div class="stage"><Scene/><FieldNote/></div>
       <aside><Shed/></aside>
     </main>
     <toasts.ToastList/>

@@ -1,5 +1,10 @@
 // The words that the page uses for what the rules work out.
-import ./rules/orchard { Piece }
+import ./rules/plots { Plot }
+import ./rules/pollination {
+  Lack, apples_per_week, crop, hive_range, is_pollinated, lack_of, partners_during,
+}
+import ./rules/varieties { Variety, Week, all_weeks }
+import ./rules/orchard { Orchard, Piece }
 import ./rules/plans { Refusal }
 
 pub fn title_of(piece: Piece?) -> Str {
@@ -20,4 +25,49 @@ pub table explain_refusal(refusal: Refusal) -> Str {
   :out_of_stock  => "There are no more of those in the shed. Move one, or dig one up."
   :fixed         => "That was here before you, and it's staying."
   :nothing_there => "There's nothing there to dig up."
+}
+
+pub fn describe_piece(piece: Piece) -> Text {
+  match piece {
+    :tree(variety) => "A {variety.taste.name} apple that blooms in {blossom_time(variety)}. It bears {apples_per_week} apples for each week that it shares with another variety near the same hive."
+    :hive => "Its bees carry pollen between trees up to {hive_range} plots away, if they're different varieties in blossom in the same week."
+    :hedge(side) => "It sends rolling apples down to the {side.name}. Choose a hedge of your own again to turn it."
+    :press => "It blends every apple that rolls into it. The taste with the most apples wins."
+    :boulder => "Apples bounce off it, half to each side, as they do off trunks and hives."
+    :long_grass => "An apple that rolls in here stays here."
+  }
+}
+
+pub fn describe_tree(orchard: Orchard, tree: Plot, variety: Variety) -> Text {
+  if lack_of(orchard, tree) is some(lack) { return "No fruit: {explain_lack(lack, variety)}" }
+
+  weeks = all_weeks.filter(week => is_pollinated(orchard, tree, week))
+  partners = partners_during(orchard, tree, weeks)
+  source = match partners {
+    [only] => "the {title_of(orchard.get(only))} at {only.name()}"
+    else => "{partners.size} partners"
+  }
+
+  "{crop(orchard, tree)} {variety.taste.name} apples, with pollen from {source} in {name_weeks(weeks)}."
+}
+
+table explain_lack(lack: Lack, variety: Variety) -> Text {
+  :hive        | _ => "there's no hive within {hive_range} plots."
+  :partner     | _ => "no other variety shares a hive with it."
+  :shared_week | _ => "it blooms in {blossom_time(variety)}, and no other variety that shares its hive does."
+}
+
+fn blossom_time(variety: Variety) -> Text {
+  name_weeks(all_weeks.filter(week => variety.blooms_in(week)))
+}
+
+fn name_weeks(weeks: [Week]) -> Text {
+  noun = if weeks.size == 1 { "week" } else { "weeks" }
+  "{noun} {in_a_list(weeks.map(week => "{week}"))}"
+}
+
+// Gives "a", "a and b" or "a, b and c".
+fn in_a_list(items: [Text]) -> Text {
+  if items.size < 2 { return items.join("") }
+  "{items[..items.size - 1].join(", ")} and {items[items.size - 1]}"
 }

@@ -1,7 +1,7 @@
 // Spring. A tree bears fruit only when a tree of another variety shares both a hive's range and a
 // blossom week with it.
 import ./orchard { Orchard, Piece }
-import ./plots { Plot, distance }
+import ./plots { Plot, all_plots, distance }
 import ./varieties { Variety, Week, all_weeks }
 
 pub const hive_range = 2
@@ -71,6 +71,12 @@ pub fn partners_of(orchard: Orchard, tree: Plot, week: Week) -> List<Plot> {
       and are_compatible(orchard, tree, other)
       and share_a_hive(orchard, tree, other)
   )
+}
+
+// Each is listed once, in the order of their plots.
+pub fn partners_during(orchard: Orchard, tree: Plot, weeks: [Week]) -> List<Plot> {
+  partners = weeks.flat_map(week => partners_of(orchard, tree, week))
+  all_plots.filter(plot => partners.has(plot))
 }
 
 pub fn is_pollinated(orchard: Orchard, tree: Plot, week: Week) -> Bool {

@@ -16,3 +16,4 @@ stop, path { transition: stop-color 0.8s, fill 0.8s; }
 
 .fence { stroke: #8a6843; stroke-width: 3; }
 .posts { stroke-width: 16; stroke-dasharray: 5 36.4; }
+.marker { fill: #fffde0; font: 700 14px var(--font-heading); text-anchor: middle; }

@@ -1,4 +1,7 @@
 // The picture of the hill, in layers from the back to the front.
+import ./bees { Bees, Ranges, Threads }
+import ./tags { CropTags }
+import ../rules/varieties { all_weeks }
 import ../hands
 import ./targets { Targets }
 import ../game
@@ -12,10 +15,14 @@ const back_to_front = all_plots.sorted_by(plot => plot.depth())
 pub view Scene() {
   <svg class="scene in-spring" viewBox="0 0 {width} {height}" role="group" aria-label="The hill">
     <Backdrop/>
+    <Ranges/>
+    <Threads weeks={all_weeks}/>
     <Pieces/>
     if hands.preview() is some((plot, piece)) {
       <g class="preview" transform={standing_on(plot)}><Sprite piece={piece}/></g>
     }
+    <CropTags/>
+    <Bees weeks={all_weeks}/>
     <Targets/>
   </svg>
 }

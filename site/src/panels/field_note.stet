@@ -1,0 +1,23 @@
+// The line under the hill, which explains the piece that's pointed at, or else the tool in hand.
+import ../game
+import ../hands
+import ../wording { describe_piece, describe_tree, title_of }
+
+pub view FieldNote() {
+  <p class="field-note" role="status">
+    if hands.pointed is some(plot) and game.orchard.get(plot) is some(piece) {
+      <strong>"{title_of(piece)} at {plot.name()}. "</strong>
+      if piece is :tree(variety) {
+        {describe_tree(game.orchard, plot, variety)}
+      } else {
+        {describe_piece(piece)}
+      }
+    } else if hands.tool is :plant(piece) {
+      <strong>"{title_of(piece)} in hand. Choose a plot. "</strong>
+      {describe_piece(piece)}
+    } else {
+      <strong>"Spade in hand. "</strong>
+      "Choose something that you planted, and it goes back to the shed."
+    }
+  </p>
+}

@@ -1,0 +1,5 @@
+text { fill: var(--ink); font-size: 13px; font-weight: 700; text-anchor: middle; dominant-baseline: central; }
+
+.crop-tag circle { fill: #fffcf3; stroke: var(--skin); stroke-width: 2.5; }
+.bare circle { fill: var(--ink); stroke: #fffcf3; stroke-width: 1.5; }
+.bare text { fill: white; }
