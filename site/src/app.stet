@@ -1,5 +1,6 @@
 import widgets/toasts
 import widgets/tooltips
+import ./panels/sky_controls { SkyControls }
 import ./panels/field_note { FieldNote }
 import ./panels/shed { Shed }
 import ./panels/toolbar { Toolbar }
@@ -12,7 +13,7 @@ view Page() {
       <Toolbar/>
     </header>
     <main>
-      <div class="stage"><Scene/><FieldNote/></div>
+      <div class="stage"><SkyControls/><Scene/><FieldNote/></div>
       <aside><Shed/></aside>
     </main>
     <toasts.ToastList/>

@@ -1,5 +1,7 @@
 // The hill that's being played, and all that follows from what's planted on it.
 import extra/undo
+import ./rules/harvest { gather }
+import ./scene/routes { routes_of }
 import ./rules/hills { Hill, first_plan }
 import ./rules/plans { Plan }
 
@@ -8,6 +10,8 @@ pub var plan = first_plan(:home_farm)
 var history = undo.History<Plan>.new()
 
 pub live orchard = @plan.orchard()
+pub live harvest = gather(@orchard)
+pub live routes = routes_of(@harvest.tumbles)
 pub live can_undo = @history.can_undo()
 pub live can_redo = @history.can_redo()
 

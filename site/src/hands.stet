@@ -1,5 +1,6 @@
 // What the player is holding and pointing at, and what a click on the hill does.
 import widgets/toasts
+import ./almanac
 import ./game
 import ./rules/orchard { Piece }
 import ./rules/plans { Refusal }
@@ -18,7 +19,13 @@ pub fn preview() -> (Plot, Piece)? {
   if game.orchard.has(plot) or game.plan.remaining(piece) == 0 { none } else { (plot, piece) }
 }
 
-pub fn pick(picked: Tool) { @tool = picked }
+// The hill turns to the season in which the new tool matters.
+pub fn pick(picked: Tool) {
+  @tool = picked
+  if picked is :plant(piece) {
+    almanac.look_at(if piece is :tree(_) | :hive { :spring } else { :fall })
+  }
+}
 
 pub fn point_at(plot: Plot?) { @pointed = plot }
 

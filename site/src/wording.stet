@@ -1,4 +1,6 @@
 // The words that the page uses for what the rules work out.
+import ./rules/blends { Blend }
+import ./rules/harvest { Harvest }
 import ./rules/plots { Plot }
 import ./rules/pollination {
   Lack, apples_per_week, crop, hive_range, is_pollinated, lack_of, partners_during,
@@ -49,6 +51,14 @@ pub fn describe_tree(orchard: Orchard, tree: Plot, variety: Variety) -> Text {
   }
 
   "{crop(orchard, tree)} {variety.taste.name} apples, with pollen from {source} in {name_weeks(weeks)}."
+}
+
+// Names the apples that come to rest on a plot, if any do.
+pub fn describe_arrivals(harvest: Harvest, plot: Plot) -> Text? {
+  blend = Blend.of(harvest.tumbles.filter(it => it.end() == plot).map(it => it.apple))
+  if blend.lots.is_empty() { return none }
+  counts = blend.varieties().map(variety => "{blend.count_of(variety)} {variety.title}")
+  "{in_a_list(counts)} will end up here."
 }
 
 table explain_lack(lack: Lack, variety: Variety) -> Text {

@@ -1,17 +1,14 @@
 // The line under the hill, which explains the piece that's pointed at, or else the tool in hand.
 import ../game
 import ../hands
-import ../wording { describe_piece, describe_tree, title_of }
+import ../rules/orchard { Piece }
+import ../rules/plots { Plot }
+import ../wording { describe_arrivals, describe_piece, describe_tree, title_of }
 
 pub view FieldNote() {
   <p class="field-note" role="status">
     if hands.pointed is some(plot) and game.orchard.get(plot) is some(piece) {
-      <strong>"{title_of(piece)} at {plot.name()}. "</strong>
-      if piece is :tree(variety) {
-        {describe_tree(game.orchard, plot, variety)}
-      } else {
-        {describe_piece(piece)}
-      }
+      <AboutPiece plot={plot} piece={piece}/>
     } else if hands.tool is :plant(piece) {
       <strong>"{title_of(piece)} in hand. Choose a plot. "</strong>
       {describe_piece(piece)}
@@ -20,4 +17,13 @@ pub view FieldNote() {
       "Choose something that you planted, and it goes back to the shed."
     }
   </p>
+}
+
+view AboutPiece(plot: Plot, piece: Piece) {
+  <strong>"{title_of(piece)} at {plot.name()}. "</strong>
+  match piece {
+    :tree(variety) => "{describe_tree(game.orchard, plot, variety)}"
+    else => "{describe_piece(piece)}"
+  }
+  if describe_arrivals(game.harvest, plot) is some(arrivals) { " {arrivals}" }
 }

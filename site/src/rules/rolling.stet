@@ -11,6 +11,8 @@ pub type Fate = pressed(Plot) | grass
 // One apple's whole journey. Its path begins at its tree and ends where it comes to rest.
 pub data Tumble { apple: Apple, path: List<Plot>, fate: Fate }
 
+pub fn Tumble.end(self) -> Plot { @path[@path.size - 1] }
+
 // Whether an apple can roll on from one plot to the next. A next of none means that it stops,
 // as it does at the edge of the hill.
 spec fn leads_to(orchard: Orchard, from: Plot, next: Plot?) -> Bool {

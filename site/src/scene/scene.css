@@ -2,7 +2,12 @@
 
 .in-spring {
   --sky-top: #9fd3ec; --sky-low: #f4f5df; --distance: #8fbb98; --sun: 310px 84px;
-  --grass: #8dbd5e; --long-grass: #4a853c; --leaves: #5c9c4c; --ripeness: 0.6;
+  --grass: #8dbd5e; --long-grass: #4a853c; --leaves: #5c9c4c; --ripeness: 0.6; --track-opacity: 0.6;
+}
+
+.in-fall {
+  --sky-top: #f0b987; --sky-low: #fdeec8; --distance: #bd9668; --sun: 640px 104px;
+  --grass: #cdbb68; --long-grass: #8f7c2e; --leaves: #5f7d38; --track-opacity: 1;
 }
 
 .sprouting { animation: sprout 0.3s cubic-bezier(0.3, 1.6, 0.6, 1); }

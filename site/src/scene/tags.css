@@ -3,3 +3,6 @@ text { fill: var(--ink); font-size: 13px; font-weight: 700; text-anchor: middle;
 .crop-tag circle { fill: #fffcf3; stroke: var(--skin); stroke-width: 2.5; }
 .bare circle { fill: var(--ink); stroke: #fffcf3; stroke-width: 1.5; }
 .bare text { fill: white; }
+
+.press-tag rect { fill: var(--taste); stroke: #fffcf3; stroke-width: 1.5; }
+.press-tag text { fill: white; font-size: 12px; }

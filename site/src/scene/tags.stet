@@ -1,4 +1,7 @@
 // The small numbers that are pinned to things on the hill.
+import ../rules/blends { Blend }
+import ../rules/plots { Plot }
+import ../rules/rolling { Apple }
 import ../game
 import ../rules/pollination { crop }
 import ./perspective { standing_on }
@@ -15,6 +18,20 @@ pub view CropTags() {
     >
       <circle r="11.5"/>
       <text>{apples}</text>
+    </g>
+  }
+}
+
+pub view PressTags(pressed: Map<Plot, List<Apple>>) {
+  for press, apples in pressed {
+    taste = Blend.of(apples).taste()
+    <g
+      id="pressed-{press.name()}"
+      class="press-tag is-{taste.name}"
+      transform="{standing_on(press)} translate(0 29)"
+    >
+      <rect x="-34" y="-10" width="68" height="20" rx="10"/>
+      <text>"{taste.title} {apples.size}"</text>
     </g>
   }
 }

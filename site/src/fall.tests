@@ -1,0 +1,53 @@
+import test_tabs { css, open_tab }
+import ./helpers { click_plot, plant }
+
+with test_tabs
+
+test "each stream of apples is drawn along the plots that it crosses" {
+  tab = open_tab("/")
+  expect tab.count(css(".track")) == 5
+  for track in [
+    "C2-C3-C4-C5-C6.is-dawn_blush",
+    "D1-D2-D3-C4-C5-C6.is-rusty_monk",
+    "D1-D2-D3-E4-E5-F5-G6-G7.is-rusty_monk",
+    "G2-G3-G4-G5-G6-G7.is-green_vixen",
+    "I1-I2-I3-H3-H4-G5-G6-G7.is-honey_bell",
+  ] {
+    expect tab.count(css("#track-{track}")) == 1
+  }
+}
+
+test "each press is tagged with its blend, and says what will roll into it" {
+  tab = open_tab("/")
+  expect tab.texts(css("#pressed-C6")) == ["Sweet 14"]
+    and tab.texts(css("#pressed-G7")) == ["Sharp 26"]
+  tab.hover(css("#plot-G7"))
+  expect tab.has_text(
+    css(".field-note"),
+    "wins. 12 Green Vixen, 8 Honey Bell and 6 Rusty Monk will end up here.",
+  )
+}
+
+test "a hedge that's turned away leaves its apples in the grass" {
+  tab = open_tab("/")
+  tab.click("Fall")
+  expect tab.count(css("#piece-D1 .fruit")) == 12 and tab.count(css(".loose-apple")) == 0
+  click_plot(tab, "F5")
+  expect tab.texts(css("#pressed-G7")) == ["Sharp 20"]
+  expect tab.count(css(".loose-apple")) == 6 and tab.count(css(".loose-apple.is-rusty_monk")) == 6
+}
+
+test "a press further up takes the apples from the one below" {
+  tab = open_tab("/")
+  plant(tab, "Press", "G4")
+  expect tab.texts(css("#pressed-G4")) == ["Sharp 12"]
+    and tab.texts(css("#pressed-G7")) == ["Sweet 14"]
+}
+
+test "picking a tool shows the season that it's for" {
+  tab = open_tab("/")
+  tab.click("Left hedge")
+  expect tab.count(css(".in-fall")) == 1 and tab.count(css(".range")) == 0
+  tab.click("Crowheart")
+  expect tab.count(css(".in-spring")) == 1 and tab.count(css(".range")) == 2
+}

@@ -1,0 +1,22 @@
+.worn-grass {
+  fill: none;
+  stroke: #fff9dc;
+  stroke-width: 15;
+  stroke-linecap: round;
+  stroke-linejoin: round;
+  opacity: calc(var(--track-opacity) * 0.5);
+}
+
+.track {
+  fill: none;
+  stroke: color-mix(in oklab, var(--skin), #302010 12%);
+  stroke-width: 5.5;
+  stroke-linecap: round;
+  stroke-dasharray: 0 11;
+  opacity: var(--track-opacity);
+}
+.pointed { stroke-width: 7.5; opacity: 1; animation: trickle 0.4s linear infinite; }
+@keyframes trickle { to { stroke-dashoffset: -11; } }
+
+.loose-apple circle { fill: var(--skin); stroke: #fff8e1; stroke-width: 1; }
+.loose-apple path { stroke: var(--ink); stroke-width: 1.5; stroke-linecap: round; }
