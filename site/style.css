@@ -38,6 +38,10 @@ aside { display: grid; gap: 0.75rem; }
 
 .stage { position: relative; overflow: hidden; border: 1px solid var(--rule); border-radius: 16px; background: var(--paper); }
 
+dialog { background: var(--paper); }
+dialog h2, dialog h3 { font-family: var(--font-heading); }
+dialog.roomy { width: fit-content; max-width: min(64rem, 100vw - 1.5rem); }
+
 @media (prefers-reduced-motion: reduce) {
   * { animation: none !important; transition: none !important; }
 }

@@ -1,5 +1,7 @@
 import widgets/toasts
 import widgets/tooltips
+import ./almanac
+import ./panels/pressing_day { PressingDay }
 import ./panels/sky_controls { SkyControls }
 import ./panels/field_note { FieldNote }
 import ./panels/shed { Shed }
@@ -16,6 +18,7 @@ view Page() {
       <div class="stage"><SkyControls/><Scene/><FieldNote/></div>
       <aside><Shed/></aside>
     </main>
+    if almanac.is_pressing_day { <PressingDay/> }
     <toasts.ToastList/>
     <tooltips.Tooltips/>
   </div>

@@ -12,3 +12,5 @@ pub fn piece_on(tab: BrowserTab, name: Str) -> Text {
   label = tab.attribute(css("#plot-{name}"), "aria-label") else panic("the plot has no label")
   label.strip_prefix("{name}: ") else panic("the plot's label has another form")
 }
+
+pub fn finish_year(tab: BrowserTab) { tab.click("Run the year") }

@@ -61,6 +61,19 @@ pub fn describe_arrivals(harvest: Harvest, plot: Plot) -> Text? {
   "{in_a_list(counts)} will end up here."
 }
 
+pub fn sum_up(harvest: Harvest) -> Text {
+  (grown, lost) = (harvest.tumbles.size, harvest.in_grass.size)
+  if grown == 0 {
+    return "No tree fruited. Each needs another variety that shares a hive and a blossom week."
+  }
+
+  if lost == grown {
+    return "{grown} apples fell, and all stayed in the grass. They need a press in their way."
+  }
+
+  "{grown} apples fell: {grown - lost} pressed, and {lost} left in the grass."
+}
+
 table explain_lack(lack: Lack, variety: Variety) -> Text {
   :hive        | _ => "there's no hive within {hive_range} plots."
   :partner     | _ => "no other variety shares a hive with it."

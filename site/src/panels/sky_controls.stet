@@ -20,5 +20,8 @@ pub view SkyControls() {
         <Icon name={icons.apple}/>"Fall"
       </button>
     </div>
+    <button class="primary run" on.click={almanac.run_year()}>
+      <Icon name={icons.play}/>"Run the year"
+    </button>
   </div>
 }

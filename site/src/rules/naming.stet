@@ -1,4 +1,4 @@
-// Makes up the words on a label. The same apples always get the same words.
+// Makes up a label's words and its frame. The same apples always get the same label.
 import random
 import ./blends { Blend }
 import ./varieties { Taste, Variety }
@@ -42,6 +42,10 @@ pub fn tasting_note(blend: Blend) -> Text {
       "First {flavor(first)}, then {flavor(second)}, and a last word of {flavor(third)}."
   }
 }
+
+pub type Frame = arch | leaf | ticket | stitched
+
+pub fn frame_of(blend: Blend) -> Frame { Frame.all[seed_of(blend).floor_mod(Frame.all.size)] }
 
 fn seed_of(blend: Blend) -> Int {
   var seed = 0

@@ -1,0 +1,76 @@
+// A bottle of cider, with its label.
+import ../rules/blends { Blend }
+import ../rules/bottles { Bottle }
+import ../rules/hills { Hill }
+import ../rules/naming { frame_of, name_of, tasting_note }
+import ../rules/varieties { Taste }
+import ../scene/shapes { seed_spot }
+import ./apple { AppleIcon, AppleShape }
+
+pub view Shelf(hill: Hill, bottles: List<Bottle>) {
+  <div class="shelf">
+    for bottle in bottles key bottle.press.name() { <Flagon hill={hill} bottle={bottle}/> }
+  </div>
+}
+
+view Flagon(hill: Hill, bottle: Bottle) {
+  // Sharp apples make a cider paler and greener, and bitter ones make it darker and redder.
+  live paleness = share_of(bottle.blend, :sharp) - share_of(bottle.blend, :bitter)
+
+  <article
+    class="flagon is-{bottle.blend.taste().name} from-{bottle.press.name()}"
+    style.--cider="hsl({38.0 + 16.0 * @paleness} 72% {47.0 + 15.0 * @paleness}%)"
+  >
+    <svg class="neck" viewBox="0 0 240 130" aria-hidden="true">
+      <circle class="handle" cx="160" cy="60" r="23"/>
+      <rect x="105" width="30" height="24" rx="5" fill="#c9a070"/>
+      <path class="glass" d="M0 131C0 76 100 88 100 46V22h40v24C140 88 240 76 240 131Z"/>
+      <rect class="seal" x="95" y="15" width="50" height="22" rx="6"/>
+      <path class="glint" d="M22 118C36 94 92 92 106 66"/>
+    </svg>
+    <div class="belly"><Label hill={hill} press={bottle.press.name()} blend={bottle.blend}/></div>
+  </article>
+}
+
+fn share_of(blend: Blend, taste: Taste) -> F64 {
+  F64(blend.count_tasting(taste)) / F64(blend.size())
+}
+
+view Label(hill: Hill, press: Str, blend: Blend) {
+  <div class="label frame-{frame_of(blend).name}">
+    <Emblem blend={blend}/>
+    <h3>{name_of(blend)}</h3>
+    <p class="taste">"{blend.taste().title} cider"</p>
+    <p class="tasting-note">{tasting_note(blend)}</p>
+    <ul class="lots">
+      for lot in blend.lots key lot.tree.name() {
+        <li>
+          <AppleIcon variety={lot.variety}/>
+          <span>"{lot.count} {lot.variety.title} "</span>
+          <small>"from {lot.tree.name()}"</small>
+        </li>
+      }
+    </ul>
+    <p class="total">"{blend.size().with_noun("apple", "apples")}, pressed at {press}"</p>
+    <p class="origin">{hill.title}</p>
+  </div>
+}
+
+// A rosette of the very apples that are in the bottle.
+view Emblem(blend: Blend) {
+  live apples = blend.lots.flat_map(lot => List.filled(lot.count, lot.variety))
+  live radius = 13.0 * F64(@apples.size).sqrt() + 18.0
+
+  <svg
+    class="emblem"
+    viewBox="{-@radius} {-@radius} {2.0 * @radius} {2.0 * @radius}"
+    aria-hidden="true"
+  >
+    <circle class="rays" r={@radius * 0.95} pathLength="96" stroke-width={@radius * 0.1}/>
+    for i, variety in @apples key i {
+      <g transform="translate({seed_spot(i, 13.0).svg()}) rotate({i * 47 % 60 - 30})">
+        <AppleShape variety={variety}/>
+      </g>
+    }
+  </svg>
+}

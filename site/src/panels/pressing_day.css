@@ -1,0 +1,4 @@
+.pressing-day { display: grid; gap: 0.6rem; text-align: center; }
+h2 { margin: 0; outline: none; font-size: 1.8rem; }
+p { margin: 0; }
+.choices { display: flex; flex-wrap: wrap; justify-content: center; gap: 0.5rem; margin-top: 0.4rem; }
