@@ -18,7 +18,7 @@ view Page() {
       <div class="stage"><SkyControls/><Scene/><FieldNote/></div>
       <aside><Shed/></aside>
     </main>
-    if almanac.is_pressing_day { <PressingDay/> }
+    if almanac.phase == :pressing_day { <PressingDay/> }
     <toasts.ToastList/>
     <tooltips.Tooltips/>
   </div>

@@ -14,6 +14,7 @@ pub var pointed: Plot? = none
 
 // What a click would plant, and where.
 pub fn preview() -> (Plot, Piece)? {
+  if almanac.is_running { return none }
   plot = try @pointed
   :plant(piece) = @tool else return none
   if game.orchard.has(plot) or game.plan.remaining(piece) == 0 { none } else { (plot, piece) }

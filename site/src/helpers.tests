@@ -13,4 +13,12 @@ pub fn piece_on(tab: BrowserTab, name: Str) -> Text {
   label.strip_prefix("{name}: ") else panic("the plot's label has another form")
 }
 
-pub fn finish_year(tab: BrowserTab) { tab.click("Run the year") }
+pub fn finish_year(tab: BrowserTab) {
+  tab.click("Run the year")
+  tab.click("Skip to the cider")
+}
+
+// The tags on the five trees that Home Farm starts with, from left to right.
+pub fn crops(tab: BrowserTab) -> List<Text> {
+  ["C2", "D1", "G2", "I1", "J3"].flat_map(name => tab.texts(css("#crop-{name}")))
+}

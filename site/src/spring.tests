@@ -1,11 +1,7 @@
 import test_tabs { BrowserTab, css, open_tab }
-import ./helpers { click_plot, plant }
+import ./helpers { crops, plant }
 
 with test_tabs
-
-fn crops(tab: BrowserTab) -> List<Text> {
-  ["C2", "D1", "G2", "I1", "J3"].flat_map(name => tab.texts(css("#crop-{name}")))
-}
 
 fn note_on(tab: BrowserTab, name: Str) -> Text {
   tab.hover(css("#plot-{name}"))

@@ -1,4 +1,5 @@
 // The line under the hill, which explains the piece that's pointed at, or else the tool in hand.
+import ../almanac { Season }
 import ../game
 import ../hands
 import ../rules/orchard { Piece }
@@ -7,7 +8,9 @@ import ../wording { describe_arrivals, describe_piece, describe_tree, title_of }
 
 pub view FieldNote() {
   <p class="field-note" role="status">
-    if hands.pointed is some(plot) and game.orchard.get(plot) is some(piece) {
+    if almanac.is_running {
+      {commentary(almanac.season)}
+    } else if hands.pointed is some(plot) and game.orchard.get(plot) is some(piece) {
       <AboutPiece plot={plot} piece={piece}/>
     } else if hands.tool is :plant(piece) {
       <strong>"{title_of(piece)} in hand. Choose a plot. "</strong>
@@ -26,4 +29,10 @@ view AboutPiece(plot: Plot, piece: Piece) {
     else => "{describe_piece(piece)}"
   }
   if describe_arrivals(game.harvest, plot) is some(arrivals) { " {arrivals}" }
+}
+
+table commentary(season: Season) -> Str {
+  :spring => "Each variety blooms in its turn, and the bees look for partners near their hives."
+  :summer => "Whatever the bees pollinated is ripening."
+  :fall   => "Down they come. Each apple rolls into one press, or stays in the grass."
 }

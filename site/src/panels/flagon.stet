@@ -5,7 +5,7 @@ import ../rules/hills { Hill }
 import ../rules/naming { frame_of, name_of, tasting_note }
 import ../rules/varieties { Taste }
 import ../scene/shapes { seed_spot }
-import ./apple { AppleIcon, AppleShape }
+import ../scene/fruit { AppleIcon, AppleShape }
 
 pub view Shelf(hill: Hill, bottles: List<Bottle>) {
   <div class="shelf">

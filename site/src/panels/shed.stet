@@ -6,7 +6,7 @@ import ../rules/orchard { Piece }
 import ../rules/varieties { Variety, all_weeks }
 import ../scene/sprites { Sprite }
 import ../wording { title_of }
-import ./apple { AppleIcon }
+import ../scene/fruit { AppleIcon }
 
 const fittings: List<Piece> = [:hive, :hedge(:left), :hedge(:right), :press]
 

@@ -1,27 +1,46 @@
 // The controls that float over the hill.
 import icons { Icon }
-import ../almanac
+import ../almanac { Season }
+import ../rules/varieties { Variety }
+import ../scene/fruit { AppleIcon }
 
 pub view SkyControls() {
   <div class="sky-controls">
-    <div class="seasons" role="group" aria-label="Season to show">
-      <button
-        class="plain"
-        aria-pressed={almanac.season == :spring}
-        on.click={almanac.look_at(:spring)}
-      >
-        <Icon name={icons.flower}/>"Spring"
-      </button>
-      <button
-        class="plain"
-        aria-pressed={almanac.season == :fall}
-        on.click={almanac.look_at(:fall)}
-      >
-        <Icon name={icons.apple}/>"Fall"
-      </button>
-    </div>
-    <button class="primary run" on.click={almanac.run_year()}>
-      <Icon name={icons.play}/>"Run the year"
+    if almanac.is_running {
+      <TimeOfYear/>
+    } else {
+      <div class="seasons" role="group" aria-label="Season to show">
+        <SeasonButton season={:spring}><Icon name={icons.flower}/></SeasonButton>
+        <SeasonButton season={:fall}><Icon name={icons.apple}/></SeasonButton>
+      </div>
+    }
+    // The second half of a double click would skip the year that the first half began.
+    <button class="primary run" on.click={if event.click_count < 2 { almanac.run_or_skip() }}>
+      if almanac.is_running {
+        <Icon name={icons.fast_forward}/> "Skip to the cider"
+      } else {
+        <Icon name={icons.play}/> "Run the year"
+      }
     </button>
   </div>
+}
+
+view SeasonButton(season: Season, children: view()) {
+  <button class="plain" aria-pressed={almanac.season == season} on.click={almanac.look_at(season)}>
+    children()
+    {season.title}
+  </button>
+}
+
+view TimeOfYear() {
+  <p class="time-of-year">
+    if almanac.week is some(week) {
+      "Week {week}"
+      for variety in Variety.all key variety.name {
+        if variety.blooms_in(week) { <AppleIcon variety={variety}/> }
+      }
+    } else {
+      {almanac.season.title}
+    }
+  </p>
 }

@@ -2,7 +2,7 @@
 // blossom week with it.
 import ./orchard { Orchard, Piece }
 import ./plots { Plot, all_plots, distance }
-import ./varieties { Variety, Week, all_weeks }
+import ./varieties { Variety, Week, all_weeks, week_count }
 
 pub const hive_range = 2
 pub const apples_per_week = 4
@@ -91,6 +91,13 @@ pub fn crop(orchard: Orchard, tree: Plot) -> Size {
   claim result == 4 * all_weeks.count(week => gets_pollen(orchard, tree, week))
 
   apples_per_week * all_weeks.count(week => is_pollinated(orchard, tree, week))
+}
+
+// How much of the crop has set by the end of a week.
+pub fn crop_by(orchard: Orchard, tree: Plot, last: Week) -> Size {
+  claim if last == week_count { result == crop(orchard, tree) }
+
+  apples_per_week * all_weeks.count(week => week <= last and is_pollinated(orchard, tree, week))
 }
 
 // A player is never punished in spring for planting something more.

@@ -17,6 +17,3 @@
 }
 .pointed { stroke-width: 7.5; opacity: 1; animation: trickle 0.4s linear infinite; }
 @keyframes trickle { to { stroke-dashoffset: -11; } }
-
-.loose-apple circle { fill: var(--skin); stroke: #fff8e1; stroke-width: 1; }
-.loose-apple path { stroke: var(--ink); stroke-width: 1.5; stroke-linecap: round; }

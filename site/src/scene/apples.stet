@@ -1,4 +1,5 @@
 // Fall's part of the picture: the ways that the apples will roll, and where they'll lie.
+import ./fruit { AppleShape }
 import ../game
 import ../hands
 import ../rules/plots { Plot }
@@ -33,13 +34,23 @@ pub view Windfalls() {
   }
 }
 
+// Every apple, so many seconds into fall. One that has gone into a press is no longer drawn.
+pub view Tumbling(seconds: F64) {
+  for i, route in game.routes key i {
+    if route.tumble.fate == :grass or seconds < route.arrival() {
+      <LooseApple variety={route.tumble.apple.variety} place={route.place_at(seconds)}/>
+    }
+  }
+}
+
 view LooseApple(variety: Variety, place: Point) {
   // It turns as it travels, which is what makes it seem to roll.
+  turn = (place.x + place.y) * 4.0
+
   <g
     class="loose-apple is-{variety.name}"
-    transform="translate({place.svg()}) rotate({((place.x + place.y) * 4.0).to_fixed(0)})"
+    transform="translate({place.svg()}) rotate({turn.to_fixed(0)}) scale(0.72)"
   >
-    <circle r="6"/>
-    <path d="M0-3.5l1.5-5"/>
+    <AppleShape variety={variety}/>
   </g>
 }

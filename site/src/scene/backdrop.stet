@@ -5,7 +5,7 @@ import ./perspective { ground, height, outline, width }
 const hillside = "M0 330C50 170 270 116 500 116S950 170 1000 330V750H0Z"
 
 pub view Backdrop() {
-  <g aria-hidden="true">
+  <g>
     <linearGradient id="sky" x2="0" y2="1">
       <stop class="sky-top" offset="0"/>
       <stop class="sky-low" offset="0.8"/>

@@ -1,5 +1,5 @@
 // Where things go in the picture. The honeycomb is draped over a dome, and grows toward the viewer.
-import ../rules/plots { Plot, column_count }
+import ../rules/plots { Plot, all_plots, column_count }
 
 pub const width = 1000.0
 pub const height = 750.0
@@ -7,6 +7,10 @@ pub const height = 750.0
 pub data Point { x: F64 = 0.0, y: F64 = 0.0 }
 
 pub fn Point.moved(self, x: F64, y: F64) -> Point { Point { x: @x + x, y: @y + y } }
+
+pub fn Point.toward(self, goal: Point, part: F64) -> Point {
+  @moved((goal.x - @x) * part, (goal.y - @y) * part)
+}
 
 pub fn Point.svg(self) -> Text { "{@x.to_fixed(1)} {@y.to_fixed(1)}" }
 
@@ -41,3 +45,12 @@ pub fn scale_at(plot: Plot) -> F64 { 0.98 + 0.014 * F64(plot.depth()) }
 pub fn standing_on(plot: Plot) -> Text {
   "translate({ground(plot).svg()}) scale({scale_at(plot).to_fixed(2)})"
 }
+
+// The plot at a point in the picture, or none in the sky or the margins.
+pub fn plot_at(point: Point) -> Plot? {
+  widest_plot_radius = 55.0
+  nearest = try all_plots.min_by(plot => gap(point, ground(plot)))
+  if gap(point, ground(nearest)) <= widest_plot_radius { nearest } else { none }
+}
+
+fn gap(a: Point, b: Point) -> F64 { (a.x - b.x).hypot(a.y - b.y) }

@@ -1,57 +1,69 @@
 // The picture of the hill, in layers from the back to the front.
 import ../almanac
-import ./apples { Tracks, Windfalls }
-import ../rules/pollination { crop }
-import ./bees { Bees, Ranges, Threads }
-import ./tags { CropTags, PressTags }
-import ../rules/varieties { all_weeks }
-import ../hands
-import ./targets { Targets }
 import ../game
-import ../rules/plots { all_plots }
+import ../hands
+import ../rules/orchard { Piece }
+import ../rules/plots { Plot, all_plots }
+import ./apples { Tracks, Tumbling, Windfalls }
 import ./backdrop { Backdrop }
+import ./bees { Bees, Ranges, Threads }
 import ./perspective { height, standing_on, width }
 import ./sprites { Sprite }
+import ./tags { CropTags, PressTags }
+import ./targets { Targets }
 
 const back_to_front = all_plots.sorted_by(plot => plot.depth())
 
 pub view Scene() {
   <svg
     class="scene in-{almanac.season.name}"
+    class.running={almanac.is_running}
     viewBox="0 0 {width} {height}"
     role="group"
     aria-label="The hill"
   >
-    <Backdrop/>
-    if almanac.season == :spring {
-      <Ranges/>
-      <Threads weeks={all_weeks}/>
-    }
-    <Tracks/>
-    <Pieces/>
-    if almanac.season == :fall { <Windfalls/> }
-    if hands.preview() is some((plot, piece)) {
-      <g class="preview" transform={standing_on(plot)}><Sprite piece={piece}/></g>
-    }
-    <CropTags/>
-    <PressTags pressed={game.harvest.pressed}/>
-    if almanac.season == :spring { <Bees weeks={all_weeks}/> }
-    <Targets/>
+    <g aria-hidden="true">
+      <Backdrop/>
+      if almanac.season == :spring { <Ranges/> }
+      if not almanac.is_running {
+        <Tracks/>
+        <Threads weeks={almanac.blossom_weeks}/>
+      }
+      <Pieces/>
+      if almanac.apples_are_falling {
+        <Tumbling seconds={almanac.fall_seconds}/>
+      } else if almanac.season == :fall {
+        <Windfalls/>
+      }
+      <CropTags/>
+      <PressTags/>
+      <Bees weeks={almanac.blossom_weeks}/>
+    </g>
+    if not almanac.is_running { <Targets/> }
   </svg>
 }
 
 view Pieces() {
   for plot in back_to_front key plot.name() {
-    if game.orchard.get(plot) is some(piece) {
-      <g id="piece-{plot.name()}" transform={standing_on(plot)}>
-        <g class="sprouting">
-          <Sprite
-            piece={piece}
-            is_in_blossom={almanac.season == :spring}
-            apples={if almanac.season == :fall { crop(game.orchard, plot) } else { 0 }}
-          />
-        </g>
-      </g>
-    }
+    if game.orchard.get(plot) is some(piece) { <Standing plot={plot} piece={piece}/> }
   }
+  if hands.preview() is some((plot, piece)) {
+    <g class="preview" transform={standing_on(plot)}><Sprite piece={piece}/></g>
+  }
+}
+
+view Standing(plot: Plot, piece: Piece) {
+  live is_in_blossom =
+    piece is :tree(variety) and almanac.blossom_weeks.any(week => variety.blooms_in(week))
+
+  // Once the apples begin to fall, Tumbling draws them all, even those that still hang.
+  live apples = if @is_in_blossom or almanac.apples_are_falling {
+    0
+  } else {
+    almanac.crop_so_far(plot)
+  }
+
+  <g id="piece-{plot.name()}" transform={standing_on(plot)}>
+    <g class="sprouting"><Sprite piece={piece} is_in_blossom={@is_in_blossom} apples={@apples}/></g>
+  </g>
 }

@@ -23,3 +23,8 @@ pub fn seed_spot(index: Int, spacing: F64) -> Point {
   radius = spacing * (F64(index) + 0.5).sqrt()
   on_ellipse(F64(index) * golden_turn, radius, radius)
 }
+
+pub const crown_center = Point { y: -17.0 }
+
+// Where an apple hangs in its tree.
+pub fn bough(number: Int) -> Point { seed_spot(number, 6.6).moved(0.0, crown_center.y) }

@@ -2,9 +2,7 @@
 import ../rules/orchard { Piece, Side }
 import ../rules/varieties { Variety }
 import ./perspective { Point }
-import ./shapes { scalloped, seed_spot }
-
-const crown_center = Point { y: -17.0 }
+import ./shapes { bough, crown_center, scalloped, seed_spot }
 
 // Each variety has its own outline, so that color isn't the only way to tell them apart.
 table crown(variety: Variety) -> Text {
@@ -19,9 +17,6 @@ table crown(variety: Variety) -> Text {
 const blossom: Text = List
   .filled_by(15, i => scalloped(seed_spot(i, 6.2).moved(0.0, crown_center.y), 2.7, 2.7, 5, 1.6))
   .join("")
-
-// Where an apple hangs in its tree.
-pub fn bough(number: Int) -> Point { seed_spot(number, 6.6).moved(0.0, crown_center.y) }
 
 pub view Sprite(piece: Piece, is_in_blossom: Bool = true, apples: Int = 0) {
   match piece {

@@ -3,13 +3,13 @@ import ../rules/blends { Blend }
 import ../rules/plots { Plot }
 import ../rules/rolling { Apple }
 import ../game
-import ../rules/pollination { crop }
+import ../almanac
 import ./perspective { standing_on }
 
 pub view CropTags() {
   for plot, piece in game.orchard {
     :tree(variety) = piece else continue
-    apples = crop(game.orchard, plot)
+    apples = almanac.crop_so_far(plot)
     <g
       id="crop-{plot.name()}"
       class="crop-tag is-{variety.name}"
@@ -22,8 +22,21 @@ pub view CropTags() {
   }
 }
 
-pub view PressTags(pressed: Map<Plot, List<Apple>>) {
-  for press, apples in pressed {
+fn pressed_so_far() -> Map<Plot, List<Apple>> {
+  var pressed = Map<Plot, List<Apple>>()
+  for route in game.routes {
+    if route.tumble.fate is :pressed(press) and route.arrival() <= almanac.fall_seconds {
+      pressed.get_or_insert(press, []).push(route.tumble.apple)
+    }
+  }
+
+  pressed
+}
+
+pub view PressTags() {
+  live pressed = if almanac.is_running { pressed_so_far() } else { game.harvest.pressed }
+
+  for press, apples in @pressed {
     taste = Blend.of(apples).taste()
     <g
       id="pressed-{press.name()}"

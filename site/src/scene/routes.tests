@@ -1,0 +1,12 @@
+import ../rules/harvest { gather }
+import ../rules/hills { first_plan }
+import ./perspective { plot_at }
+
+test "once it has dropped, an apple is seen to cross just the plots of its path" {
+  for route in routes_of(gather(first_plan(:home_farm).orchard()).tumbles) {
+    landings =
+      List.filled_by(route.track.size, hop => route.release() + seconds_per_hop * F64(hop + 1))
+    expect landings.filter_map(seconds => plot_at(route.place_at(seconds))) == route.tumble.path
+    expect plot_at(route.place_at(route.arrival() + 9.0)) == route.tumble.end()
+  }
+}

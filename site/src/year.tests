@@ -1,0 +1,68 @@
+import test_tabs { BrowserTab, becomes_true, css, open_tab, wait }
+import ./helpers { click_plot, crops }
+
+with test_tabs
+
+fn start_year(tab: BrowserTab) {
+  tab.set_frame_rate(5)
+  tab.click("Run the year")
+}
+
+test "week by week, trees bloom, bees visit those with partners, and fruit sets" {
+  tab = open_tab("/")
+  start_year(tab)
+  wait(700ms)
+  for (week, in_blossom, bees, tags) in [
+    (1, 2, 2, "4 4 0 0 0"),
+    (2, 3, 3, "8 8 4 0 0"),
+    (3, 3, 3, "8 12 8 4 0"),
+    (4, 2, 2, "8 12 12 8 0"),
+    (5, 2, 0, "8 12 12 8 0"),
+    (6, 1, 0, "8 12 12 8 0"),
+  ] {
+    expect tab.texts(css(".time-of-year")) == ["Week {week}"]
+    expect (tab.count(css(".scene .in-blossom")), tab.count(css(".bee"))) == (in_blossom, bees)
+    expect crops(tab).join(" ") == tags
+    wait(1s)
+  }
+
+  expect tab.is_visible("Summer") and tab.count(css(".fruit")) == 40
+}
+
+fn count_in_presses(tab: BrowserTab) -> Int {
+  tab.texts(css(".press-tag")).sum(tag => tag.cut(' ').1?.to_int() else panic("a tag has a count"))
+}
+
+test "all through fall, each apple is either on the hill or counted in a press" {
+  tab = open_tab("/")
+  click_plot(tab, "F5")
+  start_year(tab)
+  wait(7.7s)
+  expect tab.count(css(".fruit")) == 0 and count_in_presses(tab) == 0
+  for _ in 0..16 {
+    expect tab.count(css(".loose-apple")) + count_in_presses(tab) == 40
+    wait(500ms)
+  }
+
+  expect tab.is_visible("Pressing day") and count_in_presses(tab) == 34
+}
+
+test "a double click runs the year without skipping it" {
+  tab = open_tab("/")
+  tab.double_click("Run the year")
+  expect tab.texts(css(".time-of-year")) == ["Week 1"]
+}
+
+test "the hill can't be planted while the year runs, and Undo calls the year off" {
+  tab = open_tab("/")
+  click_plot(tab, "F5")
+  start_year(tab)
+  wait(9s)
+  expect tab.count(css("#plot-F5")) == 0
+  tab.click("Undo")
+  wait(20s)
+  expect tab.is_visible("Run the year") and not tab.is_visible("Pressing day")
+  start_year(tab)
+  expect tab.texts(css(".time-of-year")) == ["Week 1"]
+  expect becomes_true(20s, () => tab.is_visible("Pressing day"))
+}
