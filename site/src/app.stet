@@ -1,5 +1,6 @@
 import widgets/toasts
 import widgets/tooltips
+import ./panels/order_book { OrderBook }
 import ./almanac
 import ./panels/pressing_day { PressingDay }
 import ./panels/sky_controls { SkyControls }
@@ -16,7 +17,7 @@ view Page() {
     </header>
     <main>
       <div class="stage"><SkyControls/><Scene/><FieldNote/></div>
-      <aside><Shed/></aside>
+      <aside><OrderBook/><Shed/></aside>
     </main>
     if almanac.phase == :pressing_day { <PressingDay/> }
     <toasts.ToastList/>

@@ -1,29 +1,69 @@
 // The hill that's being played, and all that follows from what's planted on it.
+import storage
 import extra/undo
 import ./rules/harvest { gather }
-import ./scene/routes { routes_of }
-import ./rules/hills { Hill, first_plan }
+import ./rules/hills { Hill, bare_plan, first_plan, orders_of, read_plan }
+import ./rules/orchard { write_orchard }
+import ./rules/orders { ribbon_for }
 import ./rules/plans { Plan }
+import ./scene/routes { routes_of }
 
-pub var hill = Hill.home_farm
-pub var plan = first_plan(:home_farm)
+// This has what's planted on each hill, written out under the hill's name.
+live saved_plans = storage.slot("plans", Map<Text, Text>(), on.outside_change: catch_up())
+live saved_hill = storage.slot("hill", Text())
+
+pub var hill = Hill.from_name(@saved_hill.value) else :home_farm
+pub var plan = saved_plan(@hill)
 var history = undo.History<Plan>.new()
 
 pub live orchard = @plan.orchard()
 pub live harvest = gather(@orchard)
 pub live routes = routes_of(@harvest.tumbles)
+pub live orders = orders_of(@hill)
+pub live ribbon = ribbon_for(@orders, @harvest)
 pub live can_undo = @history.can_undo()
 pub live can_redo = @history.can_redo()
+
+pub fn go_to(chosen: Hill) {
+  if chosen == @hill { return }
+  @hill = chosen
+  @plan = saved_plan(chosen)
+  @history.clear()
+  @saved_hill.set(chosen.name)
+}
 
 // Makes this the plan, as one step that can be undone.
 pub fn adopt(changed: Plan) {
   if changed == @plan { return }
   @history.record(@plan)
   @plan = changed
+  save()
 }
 
-pub fn step_back() { @history.undo(edit @plan) }
+pub fn step_back() {
+  if @history.undo(edit @plan) { save() }
+}
 
-pub fn step_forward() { @history.redo(edit @plan) }
+pub fn step_forward() {
+  if @history.redo(edit @plan) { save() }
+}
 
-pub fn clear() { adopt(Plan(@plan.fixed, @plan.stock)) }
+pub fn clear() { adopt(bare_plan(@hill)) }
+
+fn save() {
+  (name, text) = (@hill.name, write_orchard(@plan.planted))
+  @saved_plans.change(plans => plans[name] = copy text)
+}
+
+fn saved_plan(wanted: Hill) -> Plan {
+  text = @saved_plans.value.get(wanted.name) else return first_plan(wanted)
+  read_plan(wanted, text) else first_plan(wanted)
+}
+
+// If another tab has changed this hill, the history has to go, or Undo would erase that work.
+fn catch_up() {
+  latest = saved_plan(@hill)
+  if latest == @plan { return }
+  @plan = latest
+  @history.clear()
+}

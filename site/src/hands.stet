@@ -28,6 +28,14 @@ pub fn pick(picked: Tool) {
   }
 }
 
+// The next hill's shed may not have the tool that was in hand.
+task arrive_at_hill {
+  restart on game.hill
+
+  pick(:plant(if game.plan.offers(:hive) { :hive } else { :tree(:dawn_blush) }))
+  @pointed = none
+}
+
 pub fn point_at(plot: Plot?) { @pointed = plot }
 
 pub fn use_tool(plot: Plot) {

@@ -22,3 +22,8 @@ pub fn finish_year(tab: BrowserTab) {
 pub fn crops(tab: BrowserTab) -> List<Text> {
   ["C2", "D1", "G2", "I1", "J3"].flat_map(name => tab.texts(css("#crop-{name}")))
 }
+
+pub fn go_to(tab: BrowserTab, hill: Str) {
+  tab.click("Hill")
+  tab.click(css("[role=option]", text: hill))
+}

@@ -1,11 +1,12 @@
 // The words that the page uses for what the rules work out.
+import ./rules/orders { Progress }
 import ./rules/blends { Blend }
 import ./rules/harvest { Harvest }
 import ./rules/plots { Plot }
 import ./rules/pollination {
   Lack, apples_per_week, crop, hive_range, is_pollinated, lack_of, partners_during,
 }
-import ./rules/varieties { Variety, Week, all_weeks }
+import ./rules/varieties { Taste, Variety, Week, all_weeks }
 import ./rules/orchard { Orchard, Piece }
 import ./rules/plans { Refusal }
 
@@ -72,6 +73,17 @@ pub fn sum_up(harvest: Harvest) -> Text {
   }
 
   "{grown} apples fell: {grown - lost} pressed, and {lost} left in the grass."
+}
+
+// What a customer says about their order.
+pub fn describe_progress(progress: Progress, taste: Taste) -> Text {
+  match progress {
+    :no_such_blend => "No {taste.name} blend yet?"
+    :too_few_apples(count) => "I count only {count}."
+    :too_few_varieties(count) => "I taste only {count.with_noun("variety", "varieties")}."
+    :strays(count) => "I taste {count.with_noun("stray apple", "stray apples")}."
+    :filled => "Just the thing!"
+  }
 }
 
 table explain_lack(lack: Lack, variety: Variety) -> Text {

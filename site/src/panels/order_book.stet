@@ -1,0 +1,38 @@
+// The hill's story and its orders, with how the orchard would do as it stands.
+import icons { Icon }
+import ../game
+import ../rules/hills { story_of }
+import ../rules/orders { Order }
+import ../wording { describe_progress }
+import ./hill_picker { HillPicker }
+
+pub view OrderBook() {
+  live lost = game.harvest.in_grass.size
+
+  <section class="sheet order-book" aria-label="Orders">
+    <HillPicker/>
+    <p class="story">{story_of(game.hill)}</p>
+    <ul>
+      for order in game.orders { <OrderLine order={order}/> }
+    </ul>
+    <p class="outlook" class.ready={game.ribbon is not none}>
+      match game.ribbon {
+        some(:gold) => "Not an apple wasted. Run the year for a gold ribbon!"
+        some(:blue) => "Run the year for a blue ribbon. For gold, rescue the {@lost} in the grass."
+        none => "{game.harvest.tumbles.size} apples will fall, and {@lost} will stay in the grass."
+      }
+    </p>
+  </section>
+}
+
+view OrderLine(order: Order) {
+  live progress = order.progress(game.harvest)
+
+  <li class="order is-{order.taste.name}" class.filled={@progress == :filled}>
+    <span class="tick">
+      if @progress == :filled { <Icon name={icons.check}/> }
+    </span>
+    <strong>{order.wording()}</strong>
+    <small>"{order.customer}: “{describe_progress(@progress, order.taste)}”"</small>
+  </li>
+}

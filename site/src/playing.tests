@@ -1,0 +1,50 @@
+import test_tabs { css, open_tab }
+import ./helpers { click_plot, go_to, piece_on, plant }
+import ./rules/hills { Hill }
+
+with test_tabs
+
+test "the customers say how near their orders are" {
+  tab = open_tab("/")
+  expect tab.texts(css(".order strong")) == [
+    "A sweet blend of 12+ apples",
+    "A sharp blend of 32+ apples",
+    "A bitter blend of 12+ apples",
+  ]
+  expect tab.texts(css(".order small")) == [
+    "The baker: “Just the thing!”",
+    "The ferryman: “I count only 26.”",
+    "The sexton: “No bitter blend yet?”",
+  ]
+  expect tab.texts(css(".order.filled strong")) == ["A sweet blend of 12+ apples"]
+  click_plot(tab, "F5")
+  expect tab.is_visible("40 apples will fall, and 6 will stay in the grass.")
+}
+
+test "the first puzzle can be played to a blue ribbon, and then to a gold one" {
+  tab = open_tab("/")
+  go_to(tab, "The Lonely Tree")
+  expect tab.is_disabled("Left hedge")
+  click_plot(tab, "G2")
+  plant(tab, "Rusty Monk", "H2")
+  plant(tab, "Press", "F4")
+  expect tab.is_visible("Run the year for a blue ribbon. For gold, rescue the 8 in the grass.")
+  click_plot(tab, "H4")
+  expect tab.is_visible("Not an apple wasted. Run the year for a gold ribbon!")
+}
+
+test "every hill starts with a tool in hand that its shed has" {
+  tab = open_tab("/")
+  tab.click("Crowheart")
+  for hill in Hill.all {
+    go_to(tab, hill.title)
+    expect not tab.is_disabled(css(".tool[aria-pressed=true]"))
+  }
+}
+
+test "Undo doesn't reach back to another hill" {
+  tab = open_tab("/")
+  click_plot(tab, "A1")
+  go_to(tab, "Boulder Brow")
+  expect tab.is_disabled("Undo") and piece_on(tab, "A1") == "Open grass"
+}

@@ -1,0 +1,44 @@
+import test_tabs { open_blank_tab, open_tab }
+import ./helpers { click_plot, go_to, piece_on }
+
+with test_tabs
+
+test "each hill keeps its own plan through a reload, without what was undone" {
+  tab = open_tab("/")
+  tab.click("Clear the hill")
+  go_to(tab, "The Wedding Field")
+  click_plot(tab, "A1")
+  click_plot(tab, "A2")
+  tab.click("Undo")
+  tab.reload()
+  expect ["A1", "A2", "C1"].map(name => piece_on(tab, name)) == ["Hive", "Open grass", "Crowheart"]
+  go_to(tab, "Home Farm")
+  expect piece_on(tab, "C2") == "Open grass"
+}
+
+test "two tabs plant one hill, and neither can undo the other's work" {
+  (first, second) = (open_tab("/"), open_tab("/"))
+  click_plot(first, "A1")
+  click_plot(second, "A2")
+  expect piece_on(first, "A2") == "Hive" and piece_on(second, "A1") == "Hive"
+  expect first.is_disabled("Undo")
+
+  go_to(first, "Boulder Brow")
+  click_plot(first, "A1")
+  expect piece_on(second, "C2") == "Dawn Blush" and not second.is_disabled("Undo")
+}
+
+test "a damaged save gives the hill as it first was" {
+  tab = open_blank_tab()
+  tab.store(:local, "plans", each("[", `{"home_farm":"A1:pear"}`, `{"home_farm":"D3:hive"}`))
+  tab.visit("/")
+  expect piece_on(tab, "C2") == "Dawn Blush" and piece_on(tab, "D3") == "Boulder"
+}
+
+test "the game goes on when the browser has no room to save it" {
+  tab = open_tab("/")
+  tab.set_storage_full(true)
+  click_plot(tab, "A1")
+  click_plot(tab, "A2")
+  expect piece_on(tab, "A1") == "Hive" and piece_on(tab, "A2") == "Hive"
+}
