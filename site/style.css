@@ -40,6 +40,8 @@ aside { display: grid; gap: 0.75rem; }
 
 dialog { background: var(--paper); }
 dialog h2, dialog h3 { font-family: var(--font-heading); }
+.dialog-title { display: flex; align-items: center; justify-content: space-between; gap: 1rem; }
+.dialog-title h2 { margin: 0; font-size: 1.6rem; }
 dialog.roomy { width: fit-content; max-width: min(64rem, 100vw - 1.5rem); }
 
 @media (prefers-reduced-motion: reduce) {

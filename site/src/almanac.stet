@@ -1,5 +1,6 @@
 // The time of year that the picture shows. The player chooses it while planning, and a clock sets
 // it while the year runs.
+import ./cellar
 import ./rules/plots { Plot }
 import ./rules/pollination { crop_by }
 import ./game
@@ -69,6 +70,7 @@ fn run_year() {
 fn end_year() {
   @phase = :pressing_day
   @chosen_season = :fall
+  cellar.record_year()
 }
 
 pub fn back_to_planning() { @phase = :planning }

@@ -3,7 +3,7 @@ import ./helpers { click_plot, finish_year, plant }
 
 with test_tabs
 
-test "each label lists the apples in its own press, and its rosette shows each one" {
+test "each label lists the apples in its own press, and its emblem shows each one" {
   tab = open_tab("/")
   finish_year(tab)
   expect tab.texts(css(".label .taste")) == ["Sweet cider", "Sharp cider"]

@@ -56,7 +56,7 @@ view Label(hill: Hill, press: Str, blend: Blend) {
   </div>
 }
 
-// A rosette of the very apples that are in the bottle.
+// A wreath of the very apples that are in the bottle.
 view Emblem(blend: Blend) {
   live apples = blend.lots.flat_map(lot => List.filled(lot.count, lot.variety))
   live radius = 13.0 * F64(@apples.size).sqrt() + 18.0

@@ -1,4 +1,6 @@
 import widgets/menus
+import ../cellar
+import ./rosette { Rosette }
 import ../game
 import ../rules/hills { Hill }
 
@@ -6,12 +8,18 @@ pub view HillPicker() {
   <menus.Select class="hill-picker" aria-label="Hill">
     view label() {
       <span class="hill-title">{game.hill.title}</span>
+      <Award hill={game.hill}/>
       <small>"Hill {Int(game.hill) + 1} of {Hill.all.size}"</small>
     }
     for hill in Hill.all key hill.name {
       <menus.Option selected={hill == game.hill} on.click={game.go_to(hill)}>
         {hill.title}
+        <Award hill={hill}/>
       </menus.Option>
     }
   </menus.Select>
+}
+
+view Award(hill: Hill) {
+  if cellar.ribbons.get(hill) is some(ribbon) { <Rosette ribbon={ribbon}/> }
 }

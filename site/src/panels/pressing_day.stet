@@ -3,8 +3,10 @@ import widgets/dialog
 import ../almanac
 import ../game
 import ../rules/bottles { bottles_of }
+import ../rules/hills { Hill }
 import ../wording { sum_up }
 import ./flagon { Shelf }
+import ./rosette { Rosette }
 
 pub view PressingDay() {
   <dialog.Dialog class="roomy" aria-label="Pressing day" on.close={almanac.back_to_planning()}>
@@ -12,9 +14,26 @@ pub view PressingDay() {
       <h2 tabindex="-1" autofocus>"Pressing day"</h2>
       <p class="tally">{sum_up(game.harvest)}</p>
       <Shelf hill={game.hill} bottles={bottles_of(game.harvest)}/>
+      <Verdict/>
       <div class="choices">
         <button on.click={almanac.back_to_planning()}>"Back to the hill"</button>
+        if game.ribbon is not none and Hill.all.get(Int(game.hill) + 1) is some(next) {
+          <button class="primary" on.click={game.go_to(next)}>"On to {next.title}"</button>
+        }
       </div>
     </div>
   </dialog.Dialog>
+}
+
+view Verdict() {
+  live filled = game.orders.count(order => order.progress(game.harvest) == :filled)
+
+  <p class="verdict">
+    if game.ribbon is some(ribbon) {
+      <Rosette ribbon={ribbon}/>
+      "Every order filled. A {ribbon.name} ribbon!"
+    } else {
+      "{@filled} of {game.orders.size.with_noun("order", "orders")} filled"
+    }
+  </p>
 }

@@ -1,5 +1,6 @@
 // The buttons that act on the whole plan.
 import icons { Icon }
+import ./cellar_door { CellarDoor }
 import ../game
 
 pub view Toolbar() {
@@ -31,5 +32,6 @@ pub view Toolbar() {
     >
       <Icon name={icons.eraser}/>
     </button>
+    <CellarDoor/>
   </div>
 }

@@ -1,0 +1,37 @@
+// What's kept of the years that have been run: the latest bottles, and each hill's best ribbon.
+import json { Json }
+import storage
+import ./game
+import ./rules/hills { Hill }
+import ./rules/orchard { write_orchard }
+import ./rules/orders { Ribbon }
+
+pub const most_vintages = 10
+
+// An orchard always gives the same bottles, so keeping the one keeps the others.
+pub data Vintage { hill: Hill, planted: Text }
+
+data Records { vintages: List<Vintage> = [], ribbons: Map<Hill, Ribbon> = Map() }
+Records is Json
+
+live records = storage.slot("cellar", Records {})
+
+// The newest is first.
+pub live vintages = @records.value.vintages
+pub live ribbons = @records.value.ribbons
+
+pub fn record_year() {
+  if game.harvest.pressed.is_empty() { return }
+  vintage = Vintage { hill: game.hill, planted: write_orchard(game.plan.planted) }
+  ribbon = game.ribbon
+  @records.change(it => it.add(vintage, ribbon))
+}
+
+fn Records.add(edit self, vintage: Vintage, ribbon: Ribbon?) {
+  @vintages.retain(other => other != vintage)
+  @vintages.insert(0, vintage)
+  @vintages.truncate(most_vintages)
+  if ribbon is some(won) and @ribbons.get(vintage.hill) != Ribbon.gold {
+    @ribbons[vintage.hill] = won
+  }
+}

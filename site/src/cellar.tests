@@ -1,0 +1,69 @@
+import test_tabs { BrowserTab, css, open_tab }
+import ./helpers { click_plot, finish_year, go_to, piece_on, plant }
+
+fn bottle(tab: BrowserTab) {
+  finish_year(tab)
+  tab.click("Back to the hill")
+}
+
+test "the cellar keeps each orchard's bottles once, newest first, and can replant it"
+    with test_tabs {
+  tab = open_tab("/")
+  bottle(tab)
+  bottle(tab)
+  plant(tab, "Dig up", "C6")
+  click_plot(tab, "I1")
+  bottle(tab)
+  go_to(tab, "Boulder Brow")
+  tab.reload()
+  tab.click("Cellar")
+  expect tab.texts(css(".total"))
+    == ["14 apples, pressed at G7", "14 apples, pressed at C6", "26 apples, pressed at G7"]
+  expect tab.texts(css(".origin")).all(origin => origin == "Home Farm")
+  tab.click(css(".rack:last-of-type button"))
+  expect piece_on(tab, "C6") == "Press" and piece_on(tab, "I1") == "Honey Bell"
+  tab.click("Undo")
+  expect piece_on(tab, "C6") == "Open grass"
+}
+
+test "a year with no cider leaves the cellar empty" with test_tabs {
+  tab = open_tab("/")
+  tab.click("Clear the hill")
+  bottle(tab)
+  tab.click("Cellar")
+  expect tab.has_text(css("dialog"), "Only cobwebs so far.")
+}
+
+test "a ribbon is won by running the year, and leads on to the next hill" with test_tabs {
+  tab = open_tab("/")
+  finish_year(tab)
+  expect tab.texts(css(".verdict")) == ["1 of 3 orders filled"]
+  tab.click("Back to the hill")
+
+  go_to(tab, "The Lonely Tree")
+  for (tool, name) in [("Hive", "G2"), ("Rusty Monk", "H2"), ("Press", "F4")] {
+    plant(tab, tool, name)
+  }
+
+  expect tab.count(css(".rosette")) == 0
+  finish_year(tab)
+  expect tab.has_text(css(".verdict"), "A blue ribbon!")
+  tab.click("On to Hedger's Bank")
+  expect piece_on(tab, "H1") == "Crowheart" and not tab.is_visible("Pressing day")
+  tab.click("Hill")
+  expect tab.count(css(".rosette")) == 1 and tab.count(css("[role=option] .won-blue")) == 1
+}
+
+test "a worse year never takes a ribbon away, even once its bottles have gone" {
+  var kept = Records {}
+  kept.add(Vintage { hill: :home_farm, planted: "best" }, :gold)
+  for year in 1..=12 {
+    kept.add(
+      Vintage { hill: :home_farm, planted: "{year}" },
+      if year % 2 == 0 { :blue } else { none },
+    )
+  }
+
+  expect kept.ribbons.get(:home_farm) == Ribbon.gold
+  expect kept.vintages.map(it => it.planted).join(" ") == "12 11 10 9 8 7 6 5 4 3"
+}
