@@ -1,4 +1,4 @@
-// What the player is holding and pointing at, and what a click on the hill does.
+// What the player is holding and pointing at, and what a click or a drag on the hill does.
 import widgets/toasts
 import ./almanac
 import ./game
@@ -12,12 +12,22 @@ pub type Tool = plant(Piece) | spade
 pub var tool = Tool.plant(:hive)
 pub var pointed: Plot? = none
 
-// What a click would plant, and where.
+// `grabbed` is where the pointer went down, and `has_dragged` says that it has left there since.
+pub var grabbed: Plot? = none
+var has_dragged = false
+
+pub live is_holding_piece = @grabbed is some(plot) and game.plan.planted.has(plot)
+pub live dragged_from = if @has_dragged { @grabbed } else { none }
+
+// What a click or a drop would put on the hill, and where.
 pub fn preview() -> (Plot, Piece)? {
   if almanac.is_running { return none }
   plot = try @pointed
+  if game.orchard.has(plot) { return none }
+  if @dragged_from is some(from) { return (plot, try game.plan.planted.get(from)) }
+
   :plant(piece) = @tool else return none
-  if game.orchard.has(plot) or game.plan.remaining(piece) == 0 { none } else { (plot, piece) }
+  if game.plan.remaining(piece) == 0 { none } else { (plot, piece) }
 }
 
 // The hill turns to the season in which the new tool matters.
@@ -37,6 +47,12 @@ task arrive_at_hill {
 }
 
 pub fn point_at(plot: Plot?) { @pointed = plot }
+
+// A drag ends with a click on the plot where it began, which mustn't plant anything there.
+pub fn click(plot: Plot) {
+  if not @has_dragged { use_tool(plot) }
+  @has_dragged = false
+}
 
 pub fn use_tool(plot: Plot) {
   @pointed = plot
@@ -61,6 +77,37 @@ fn plant(plot: Plot, piece: Piece) {
 pub fn dig_up(plot: Plot) {
   var plan = copy game.plan
   _ = plan.dig_up(plot) catch refusal { return refuse(refusal) }
+  game.adopt(plan)
+}
+
+pub fn grab(plot: Plot) {
+  @grabbed = plot
+  @has_dragged = false
+}
+
+pub fn drag_over(plot: Plot?) {
+  @pointed = plot
+  if plot != @grabbed { @has_dragged = true }
+}
+
+pub fn let_go(from: Plot) {
+  if @dragged_from == from and @pointed is some(to) and to != from { move(from, to) }
+  @grabbed = none
+}
+
+pub fn abandon_drag() { @grabbed = none }
+
+// After an Undo or another tab's change, the piece that was picked up may no longer be there.
+task drop_stale_drag {
+  restart on game.plan, almanac.phase
+
+  abandon_drag()
+}
+
+fn move(from: Plot, to: Plot) {
+  if not game.orchard.has(from) { return }
+  var plan = copy game.plan
+  plan.move(from, to) catch refusal { return refuse(refusal) }
   game.adopt(plan)
 }
 

@@ -50,3 +50,9 @@ test "the calendar marks each variety's blossom weeks" {
     [1, 2, 3, 4, 5, 6].map(week => tab.count(css(".shed .is-honey_bell .blooms:nth-child({week})")))
   expect marks == [0, 0, 1, 1, 1, 0]
 }
+
+test "a right click digs up a piece, whatever is in hand" {
+  tab = open_tab("/")
+  tab.right_click(css("#plot-C2"))
+  expect piece_on(tab, "C2") == "Open grass"
+}

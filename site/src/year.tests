@@ -66,3 +66,10 @@ test "the hill can't be planted while the year runs, and Undo calls the year off
   expect tab.texts(css(".time-of-year")) == ["Week 1"]
   expect becomes_true(20s, () => tab.is_visible("Pressing day"))
 }
+
+test "someone who asks for less motion goes straight to the cider" {
+  tab = open_tab("/")
+  tab.set_reduced_motion(true)
+  tab.click("Run the year")
+  expect tab.is_visible("Pressing day")
+}

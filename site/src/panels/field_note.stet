@@ -23,7 +23,9 @@ pub view FieldNote() {
 }
 
 view AboutPiece(plot: Plot, piece: Piece) {
-  <strong>"{title_of(piece)} at {plot.name()}. "</strong>
+  <strong>
+    "{title_of(piece)} at {plot.name()}" if game.plan.fixed.has(plot) { ", here to stay" } ". "
+  </strong>
   match piece {
     :tree(variety) => "{describe_tree(game.orchard, plot, variety)}"
     else => "{describe_piece(piece)}"

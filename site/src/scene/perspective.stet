@@ -48,9 +48,15 @@ pub fn standing_on(plot: Plot) -> Text {
 
 // The plot at a point in the picture, or none in the sky or the margins.
 pub fn plot_at(point: Point) -> Plot? {
-  widest_plot_radius = 55.0
-  nearest = try all_plots.min_by(plot => gap(point, ground(plot)))
-  if gap(point, ground(nearest)) <= widest_plot_radius { nearest } else { none }
+  all_plots.first_where(plot => surrounds(corners(plot), point))
 }
 
-fn gap(a: Point, b: Point) -> F64 { (a.x - b.x).hypot(a.y - b.y) }
+// A point is inside a clockwise outline if it's to the right of every side.
+fn surrounds(ends: [Point], point: Point) -> Bool {
+  for i, from in ends {
+    to = ends[(i + 1) % ends.size]
+    if (to.x - from.x) * (point.y - from.y) < (to.y - from.y) * (point.x - from.x) { return false }
+  }
+
+  true
+}

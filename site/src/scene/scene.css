@@ -21,3 +21,5 @@
 @keyframes sprout { from { transform: translateY(12px) scale(0.4); } }
 
 .preview { opacity: 0.6; }
+.lifted { opacity: 0.3; }
+.stone-ring { fill: rgb(110 85 50 / 0.45); stroke: #e9e6da; stroke-width: 6; stroke-linecap: round; stroke-dasharray: 1 7.6; }

@@ -7,7 +7,7 @@ import ../rules/plots { Plot, all_plots }
 import ./apples { Tracks, Tumbling, Windfalls }
 import ./backdrop { Backdrop }
 import ./bees { Bees, Ranges, Threads }
-import ./perspective { height, standing_on, width }
+import ./perspective { Point, height, plot_at, standing_on, width }
 import ./sprites { Sprite }
 import ./tags { CropTags, PressTags }
 import ./targets { Targets }
@@ -15,12 +15,15 @@ import ./targets { Targets }
 const back_to_front = all_plots.sorted_by(plot => plot.depth())
 
 pub view Scene() {
+  // A finger scrolls the page unless it holds a piece. Chromium ignores `touch-action` on a shape.
   <svg
     class="scene in-{almanac.season.name}"
     class.running={almanac.is_running}
     viewBox="0 0 {width} {height}"
     role="group"
     aria-label="The hill"
+    on.touchmove={if hands.is_holding_piece { event.prevent_default() }}
+    on.pointermove={if hands.grabbed is not none { hands.drag_over(plot_under(event)) }}
   >
     <g aria-hidden="true">
       <Backdrop/>
@@ -43,6 +46,11 @@ pub view Scene() {
   </svg>
 }
 
+fn plot_under(event: PointerEvent) -> Plot? {
+  scale = width / event.width
+  plot_at(Point { x: event.x * scale, y: event.y * scale })
+}
+
 view Pieces() {
   for plot in back_to_front key plot.name() {
     if game.orchard.get(plot) is some(piece) { <Standing plot={plot} piece={piece}/> }
@@ -63,7 +71,16 @@ view Standing(plot: Plot, piece: Piece) {
     almanac.crop_so_far(plot)
   }
 
-  <g id="piece-{plot.name()}" transform={standing_on(plot)}>
+  live is_old = game.plan.fixed.has(plot)
+
+  <g
+    id="piece-{plot.name()}"
+    class.lifted={hands.dragged_from == plot and not @is_old}
+    transform={standing_on(plot)}
+  >
+    if @is_old and piece is not :boulder | :long_grass {
+      <ellipse class="stone-ring" cy="20" rx="31" ry="10"/>
+    }
     <g class="sprouting"><Sprite piece={piece} is_in_blossom={@is_in_blossom} apples={@apples}/></g>
   </g>
 }

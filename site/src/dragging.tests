@@ -1,0 +1,61 @@
+import test_tabs { BrowserTab, css, open_blank_tab, open_tab }
+import ./helpers { click_plot, piece_on }
+
+with test_tabs
+
+fn point_to(tab: BrowserTab, name: Str) { tab.point_at(css("#plot-{name}"), 40.0, 32.0) }
+
+fn carry(tab: BrowserTab, from: Str, to: Str) {
+  point_to(tab, from)
+  tab.pointer_down()
+  point_to(tab, to)
+}
+
+test "a dragged piece moves in one step, and nothing is planted where it was" {
+  tab = open_tab("/")
+  carry(tab, "J3", "F1")
+  expect tab.count(css(".preview .is-frost_nip")) == 1
+  tab.pointer_up()
+  expect piece_on(tab, "F1") == "Frost Nip" and piece_on(tab, "J3") == "Open grass"
+  expect tab.texts(css("#crop-F1")) == ["4"]
+  tab.click("Undo")
+  expect piece_on(tab, "J3") == "Frost Nip" and tab.is_disabled("Undo")
+  click_plot(tab, "A1")
+  expect piece_on(tab, "A1") == "Hive"
+}
+
+test "a drag changes nothing if it ends on a taken plot, in the sky or where it began" {
+  tab = open_tab("/")
+  carry(tab, "E5", "D3")
+  tab.pointer_up()
+  expect tab.is_visible("That plot is taken.")
+
+  carry(tab, "E5", "E6")
+  tab.point_at(css(".scene"), 440.0, 70.0)
+  tab.pointer_up()
+
+  carry(tab, "E5", "E6")
+  point_to(tab, "E5")
+  tab.pointer_up()
+  expect piece_on(tab, "E5") == "Right hedge" and tab.is_disabled("Undo")
+}
+
+test "a drag is dropped if another tab changes the hill meanwhile" {
+  tab = open_tab("/")
+  carry(tab, "E5", "E6")
+  tab.store(:local, "plans", `{"home_farm":"E5:press"}`)
+  tab.pointer_up()
+  expect piece_on(tab, "E5") == "Press" and piece_on(tab, "E6") == "Open grass"
+}
+
+test "a finger can drag a piece, and then tap to plant" {
+  tab = open_blank_tab()
+  tab.add_touch_screen()
+  tab.visit("/")
+  tab.finger_down(css("#plot-J3"), 40.0, 32.0)
+  tab.finger_move(css("#plot-J2"), 40.0, 32.0)
+  tab.finger_move(css("#plot-J1"), 40.0, 32.0)
+  tab.finger_up()
+  tab.tap(css("#plot-A1"))
+  expect ["J3", "J1", "A1"].map(name => piece_on(tab, name)) == ["Open grass", "Frost Nip", "Hive"]
+}
