@@ -1,5 +1,6 @@
 import widgets/toasts
 import widgets/tooltips
+import ./keys
 import ./panels/order_book { OrderBook }
 import ./almanac
 import ./panels/pressing_day { PressingDay }
@@ -10,7 +11,7 @@ import ./panels/toolbar { Toolbar }
 import ./scene/scene { Scene }
 
 view Page() {
-  <div class="app">
+  <div class="app" on.keydown={keys.press(event)}>
     <header class="masthead">
       <h1>"The Cider Hill"</h1>
       <Toolbar/>

@@ -30,6 +30,11 @@ pub fn preview() -> (Plot, Piece)? {
   if game.plan.remaining(piece) == 0 { none } else { (plot, piece) }
 }
 
+pub fn can_pick(wanted: Tool) -> Bool {
+  :plant(piece) = wanted else return true
+  game.plan.offers(piece)
+}
+
 // The hill turns to the season in which the new tool matters.
 pub fn pick(picked: Tool) {
   @tool = picked

@@ -80,7 +80,7 @@ view ToolButton(tool: Tool, children: view(), ...button) {
     ...
     class="plain tool"
     aria-pressed={hands.tool == tool}
-    disabled={tool is :plant(piece) and not game.plan.offers(piece)}
+    disabled={not hands.can_pick(tool)}
     on.click={hands.pick(tool)}
   >
     children()

@@ -1,5 +1,6 @@
 // The buttons that act on the whole plan.
 import icons { Icon }
+import ./help { Help }
 import ./cellar_door { CellarDoor }
 import ../game
 
@@ -33,5 +34,6 @@ pub view Toolbar() {
       <Icon name={icons.eraser}/>
     </button>
     <CellarDoor/>
+    <Help/>
   </div>
 }

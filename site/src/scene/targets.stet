@@ -5,6 +5,9 @@ import ../rules/plots { Plot, all_plots }
 import ../wording { title_of }
 import ./perspective { outline }
 
+// The hill is one stop for the Tab key, which comes back to the plot that last had the focus.
+var tab_stop = Plot { column: 5, row: 0 }
+
 pub view Targets() {
   <g on.pointerleave={hands.point_at(none)}>
     for i, plot in all_plots key i { <Target plot={plot}/> }
@@ -20,7 +23,7 @@ view Target(plot: Plot) {
     class.movable={game.plan.planted.has(plot)}
     d={outline(plot)}
     role="button"
-    tabindex="0"
+    tabindex={if plot == @tab_stop { 0 } else { -1 }}
     aria-label="{plot.name()}: {title_of(game.orchard.get(plot))}"
     on.pointerenter={hands.point_at(plot)}
     on.pointerdown={if event.button == 0 { hands.grab(plot) }}
@@ -29,7 +32,29 @@ view Target(plot: Plot) {
     on.pointercancel={hands.abandon_drag()}
     on.click={hands.click(plot)}
     on.contextmenu.prevent={if not event.touch { hands.dig_up(plot) }}
-    on.keydown.enter={hands.use_tool(plot)}
-    on.keydown.space.prevent={hands.use_tool(plot)}
+    on.focus={
+      @tab_stop = plot
+      hands.point_at(plot)
+    }
+    on.keydown={press_key(plot, event)}
   />
+}
+
+fn press_key(plot: Plot, event: KeyEvent) {
+  if event.alt or event.ctrl or event.meta { return }
+  match event.key {
+    "ArrowLeft" => focus_on(plot.column - 1, plot.row)
+    "ArrowRight" => focus_on(plot.column + 1, plot.row)
+    "ArrowUp" => focus_on(plot.column, plot.row - 1)
+    "ArrowDown" => focus_on(plot.column, plot.row + 1)
+    "Enter" | " " => if not event.repeat { hands.use_tool(plot) }
+    "Delete" | "Backspace" => if not event.repeat { hands.dig_up(plot) }
+    else => return
+  }
+
+  event.prevent_default()
+}
+
+fn focus_on(column: Int, row: Int) {
+  if Plot.at(column, row) is some(plot) { Window.focus("plot-{plot.name()}") }
 }

@@ -1,0 +1,45 @@
+import test_tabs { BrowserTab, css, open_tab }
+import ./helpers { go_to, piece_on }
+
+with test_tabs
+
+fn press_all(tab: BrowserTab, keys: Str) {
+  for name in keys.split(' ') { tab.press(name) }
+}
+
+test "the hill can be planted and dug from the keyboard" {
+  tab = open_tab("/")
+  tab.focus("Run the year")
+  press_all(tab, "tab up 5 enter down r space left delete")
+  expect ["F1", "F2", "E2"].map(name => piece_on(tab, name))
+    == ["Crowheart", "Right hedge", "Open grass"]
+  tab.press("ctrl+z")
+  expect piece_on(tab, "E2") == "Hive"
+  tab.press("ctrl+shift+z")
+  expect piece_on(tab, "E2") == "Open grass"
+}
+
+test "Y runs the year, and Escape stops it" {
+  tab = open_tab("/")
+  tab.press("y")
+  expect tab.is_visible("Skip to the cider")
+  tab.press("escape")
+  expect tab.is_visible("Run the year") and tab.count(css("dialog")) == 0
+}
+
+test "a key can't pick what the shed doesn't have" {
+  tab = open_tab("/")
+  go_to(tab, "Hedger's Bank")
+  tab.focus(css("#plot-F1"))
+  press_all(tab, "p enter")
+  expect piece_on(tab, "F1") == "Hive"
+}
+
+test "the guide lists the keys, which do nothing while it's open" {
+  tab = open_tab("/")
+  tab.click("How to play")
+  expect tab.is_visible("Run or skip the year")
+  tab.press("y")
+  tab.click("Close")
+  expect tab.is_visible("Run the year")
+}

@@ -1,0 +1,52 @@
+import icons { Icon }
+import widgets/dialog
+import widgets/shortcuts
+import ../keys
+import ../rules/orchard { Piece }
+import ../scene/sprites { Sprite }
+import ../wording { describe_piece, title_of }
+
+const examples: List<Piece> = [
+  :tree(:dawn_blush), :hive, :hedge(:right), :press, :boulder, :long_grass,
+]
+
+pub view Help() {
+  var is_open = false
+
+  <button class="ghost" aria-label="How to play" on.click={@is_open = true}>
+    <Icon name={icons.book_open}/>
+    <span class="wide-only">"How to play"</span>
+  </button>
+  if @is_open {
+    <dialog.Dialog class="help" aria-label="The orchardist's guide" on.close={@is_open = false}>
+      <div class="dialog-title">
+        <h2>"The orchardist's guide"</h2>
+        <button on.click={@is_open = false}>"Close"</button>
+      </div>
+      <Guide/>
+    </dialog.Dialog>
+  }
+}
+
+view Guide() {
+  <p>
+    "In spring, a tree fruits only if a different variety shares both a hive's range and a blossom "
+    "week with it. In fall, its apples roll straight downhill into the first press that they meet. "
+    "Fill every order for a blue ribbon, and leave nothing in the grass for a gold one. If two "
+    "tastes tie in a press, bitter beats sharp, and both beat sweet."
+  </p>
+  <div class="pieces">
+    for piece in examples key piece.word() {
+      <div>
+        <svg viewBox="-44 -52 88 88" aria-hidden="true"><Sprite piece={piece}/></svg>
+        <p><strong>"{title_of(piece)}. "</strong> {describe_piece(piece)}</p>
+      </div>
+    }
+  </div>
+  <h3>"Controls"</h3>
+  <p>
+    "Pick something from the shed, and click a plot. Drag a piece to move it, or right-click to dig "
+    "it up. From the keyboard, Tab to the hill, and use the arrows, Enter and Delete."
+  </p>
+  <shortcuts.Sheet class="key-list" commands={keys.commands}/>
+}
