@@ -1,3 +1,4 @@
+import widgets/dialog
 import widgets/toasts
 import widgets/tooltips
 import ./keys
@@ -21,6 +22,7 @@ view Page() {
       <aside><OrderBook/><Shed/></aside>
     </main>
     if almanac.phase == :pressing_day { <PressingDay/> }
+    <dialog.ConfirmDialog/>
     <toasts.ToastList/>
     <tooltips.Tooltips/>
   </div>

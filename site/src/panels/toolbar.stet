@@ -1,5 +1,6 @@
 // The buttons that act on the whole plan.
 import icons { Icon }
+import ../sharing
 import ./help { Help }
 import ./cellar_door { CellarDoor }
 import ../game
@@ -32,6 +33,10 @@ pub view Toolbar() {
       on.click={game.clear()}
     >
       <Icon name={icons.eraser}/>
+    </button>
+    <button class="ghost" aria-label="Copy link" on.click={sharing.copy_link()}>
+      <Icon name={icons.link}/>
+      <span class="wide-only">"Copy link"</span>
     </button>
     <CellarDoor/>
     <Help/>

@@ -1,0 +1,51 @@
+// Links that carry a whole orchard.
+import browser
+import router
+import widgets/dialog
+import widgets/toasts
+import ./game
+import ./rules/hills { Hill, first_plan, read_plan }
+import ./rules/orchard { write_orchard }
+import ./rules/plans { Plan }
+
+pub action copy_link() {
+  skip if running
+
+  link = "{window.location.origin}/?hill={game.hill.name}&plan={write_orchard(game.plan.planted)}"
+  if await Clipboard.write(link) {
+    toasts.show("Copied a link to this orchard.", kind: :success)
+  } else {
+    toasts.show("This browser wouldn't copy the link.", kind: :error)
+  }
+}
+
+fn linked_orchard() -> (Hill, Plan)? {
+  hill = try Hill.from_name(try router.query("hill"))
+  (hill, try read_plan(hill, try router.query("plan")))
+}
+
+task follow_link {
+  if router.query("hill") is none { return }
+  linked = linked_orchard()
+
+  // If the link stayed in the address, a reload would plant it again over later work.
+  router.replace("/")
+  some((hill, plan)) = linked else {
+    toasts.show("That link doesn't hold an orchard that fits its hill.", kind: :error)
+    return
+  }
+
+  game.go_to(hill)
+  has_own_work = game.plan != first_plan(hill) and game.plan != plan
+  if has_own_work and not await may_replace(hill) { return }
+  game.adopt(plan)
+}
+
+fn may_replace(hill: Hill) -> Bool {
+  await dialog.confirm(
+    "Plant the shared orchard?",
+    detail: "It will replace what you've planted on {hill.title}.",
+    accept: "Plant it",
+    decline: "Keep mine",
+  )
+}
