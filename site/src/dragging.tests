@@ -43,7 +43,7 @@ test "a drag changes nothing if it ends on a taken plot, in the sky or where it 
 test "a drag is dropped if another tab changes the hill meanwhile" {
   tab = open_tab("/")
   carry(tab, "E5", "E6")
-  tab.store(:local, "plans", `{"home_farm":"E5:press"}`)
+  tab.store(:local, "plans", `{"hills":{"home_farm":"E5:press"}}`)
   tab.pointer_up()
   expect piece_on(tab, "E5") == "Press" and piece_on(tab, "E6") == "Open grass"
 }

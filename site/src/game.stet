@@ -1,4 +1,5 @@
 // The hill that's being played, and all that follows from what's planted on it.
+import json { Json }
 import storage
 import extra/undo
 import ./rules/harvest { gather }
@@ -9,7 +10,10 @@ import ./rules/plans { Plan }
 import ./scene/routes { routes_of }
 
 // This has what's planted on each hill, written out under the hill's name.
-live saved_plans = storage.slot("plans", Map<Text, Text>(), on.outside_change: catch_up())
+data SavedPlans { hills: Map<Text, Text> = Map() }
+SavedPlans is Json
+
+live saved_plans = storage.slot("plans", SavedPlans {}, on.outside_change: catch_up())
 live saved_hill = storage.slot("hill", Text())
 
 pub var hill = Hill.from_name(@saved_hill.value) else :home_farm
@@ -52,11 +56,11 @@ pub fn clear() { adopt(bare_plan(@hill)) }
 
 fn save() {
   (name, text) = (@hill.name, write_orchard(@plan.planted))
-  @saved_plans.change(plans => plans[name] = copy text)
+  @saved_plans.change(plans => plans.hills[name] = copy text)
 }
 
 fn saved_plan(wanted: Hill) -> Plan {
-  text = @saved_plans.value.get(wanted.name) else return first_plan(wanted)
+  text = @saved_plans.value.hills.get(wanted.name) else return first_plan(wanted)
   read_plan(wanted, text) else first_plan(wanted)
 }
 

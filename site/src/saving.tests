@@ -30,7 +30,11 @@ test "two tabs plant one hill, and neither can undo the other's work" {
 
 test "a damaged save gives the hill as it first was" {
   tab = open_blank_tab()
-  tab.store(:local, "plans", each("[", `{"home_farm":"A1:pear"}`, `{"home_farm":"D3:hive"}`))
+  tab.store(
+    :local,
+    "plans",
+    each("[", `{"hills":{"home_farm":"A1:pear"}}`, `{"hills":{"home_farm":"D3:hive"}}`),
+  )
   tab.visit("/")
   expect piece_on(tab, "C2") == "Dawn Blush" and piece_on(tab, "D3") == "Boulder"
 }
