@@ -10,7 +10,7 @@
   --ink: #3b2a1c;
 }
 
-body { background: light-dark(#f6eedb, #1c1914); }
+html, body { background: light-dark(#f6eedb, #1c1914); }
 
 /* Whatever shows a variety or a taste takes its colors from these. */
 .is-dawn_blush { --skin: #e2434f; --petals: #f79ab0; }
@@ -31,10 +31,11 @@ body { background: light-dark(#f6eedb, #1c1914); }
 .toolbar { display: flex; }
 
 main { display: grid; grid-template-columns: minmax(0, 1fr) 21.5rem; align-items: start; gap: 1rem; }
+.tree-book { --background: var(--paper); display: grid; grid-column: 1 / -1; gap: 0.5rem; }
 aside { display: grid; gap: 0.75rem; }
 
 .sheet { padding: 0.7rem 1rem; border: 1px solid var(--rule); border-radius: 14px; background: var(--paper); }
-.sheet h2 { margin: 0; font-size: 1.2rem; }
+.sheet h2 { margin: 0; font: 700 1.25rem/1.4 var(--font-heading); }
 
 .stage { position: relative; overflow: hidden; border: 1px solid var(--rule); border-radius: 16px; background: var(--paper); }
 
@@ -43,6 +44,19 @@ dialog h2, dialog h3 { font-family: var(--font-heading); }
 .dialog-title { display: flex; align-items: center; justify-content: space-between; gap: 1rem; }
 .dialog-title h2 { margin: 0; font-size: 1.6rem; }
 dialog.roomy { width: fit-content; max-width: min(64rem, 100vw - 1.5rem); }
+
+@media (max-width: 60rem) {
+  main { grid-template-columns: minmax(0, 1fr); gap: 0.6rem; }
+  aside { grid-template-columns: repeat(auto-fit, minmax(min(20rem, 100%), 1fr)); align-items: start; }
+}
+
+/* On a phone the shed comes straight after the hill, since the hand goes back and forth between them. */
+@media (max-width: 40rem) {
+  .app { padding-inline: 0.4rem; }
+  .masthead { flex-wrap: wrap; gap: 0; min-height: 3rem; }
+  .masthead h1 { font-size: 1.15rem; }
+  .shed { order: -1; }
+}
 
 @media (prefers-reduced-motion: reduce) {
   * { animation: none !important; transition: none !important; }

@@ -1,6 +1,7 @@
 import widgets/dialog
 import widgets/toasts
 import widgets/tooltips
+import ./panels/tree_book { TreeBook }
 import ./keys
 import ./panels/order_book { OrderBook }
 import ./almanac
@@ -20,6 +21,7 @@ view Page() {
     <main>
       <div class="stage"><SkyControls/><Scene/><FieldNote/></div>
       <aside><OrderBook/><Shed/></aside>
+      <TreeBook/>
     </main>
     if almanac.phase == :pressing_day { <PressingDay/> }
     <dialog.ConfirmDialog/>

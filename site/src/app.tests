@@ -10,3 +10,9 @@ test "the page opens on Home Farm, half planted" {
   expect tab.count(css("#piece-C2 .tree.is-dawn_blush")) == 1
   expect tab.count(css("#piece-I3 .hedge.to-left")) == 1
 }
+
+test "the page fits a phone" {
+  tab = open_tab("/")
+  tab.resize(360, 740)
+  expect not tab.overflows_horizontally(css("html"))
+}

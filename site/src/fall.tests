@@ -51,3 +51,13 @@ test "picking a tool shows the season that it's for" {
   tab.click("Crowheart")
   expect tab.count(css(".in-spring")) == 1 and tab.count(css(".range")) == 2
 }
+
+test "the tree book accounts for each tree's apples" {
+  tab = open_tab("/")
+  click_plot(tab, "F5")
+  expect tab.texts(css(".tree-book td:nth-child(2)")) == ["C2", "D1", "G2", "I1", "J3"]
+  expect tab.texts(css(".tree-book td:nth-child(4)")) == ["8", "12", "12", "8", "0"]
+  expect tab.texts(css(".tree-book td:nth-child(5)"))
+    == ["8 in press C6", "6 in press C6, 6 in the grass", "12 in press G7", "8 in press G7", ""]
+  expect tab.is_visible("Pollen from the Green Vixen at G2 in weeks 3 and 4.")
+}

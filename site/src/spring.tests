@@ -26,7 +26,7 @@ test "a bare tree says what it lacks, until it has a hive, a partner and a week"
   expect note_on(tab, "J3").contains("No fruit: it blooms in weeks 5 and 6, and no other variety")
   plant(tab, "Honey Bell", "K4")
   expect note_on(tab, "J3")
-    == "Frost Nip at J3. 4 sharp apples, with pollen from the Honey Bell at K4 in week 5."
+    == "Frost Nip at J3. 4 sharp apples. Pollen from the Honey Bell at K4 in week 5."
 }
 
 test "pointing at a tree draws a thread to each of its partners" {

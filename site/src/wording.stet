@@ -42,6 +42,11 @@ pub fn describe_piece(piece: Piece) -> Text {
 }
 
 pub fn describe_tree(orchard: Orchard, tree: Plot, variety: Variety) -> Text {
+  (apples, pollen) = (crop(orchard, tree), describe_pollen(orchard, tree, variety))
+  if apples == 0 { pollen } else { "{apples} {variety.taste.name} apples. {pollen}" }
+}
+
+pub fn describe_pollen(orchard: Orchard, tree: Plot, variety: Variety) -> Text {
   if lack_of(orchard, tree) is some(lack) { return "No fruit: {explain_lack(lack, variety)}" }
 
   weeks = all_weeks.filter(week => is_pollinated(orchard, tree, week))
@@ -51,7 +56,7 @@ pub fn describe_tree(orchard: Orchard, tree: Plot, variety: Variety) -> Text {
     else => "{partners.size} partners"
   }
 
-  "{crop(orchard, tree)} {variety.taste.name} apples, with pollen from {source} in {name_weeks(weeks)}."
+  "Pollen from {source} in {name_weeks(weeks)}."
 }
 
 // Names the apples that come to rest on a plot, if any do.

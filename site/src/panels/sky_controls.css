@@ -7,3 +7,7 @@
 .run { min-height: 2.5rem; padding-inline: 1.1rem; border-radius: 2rem; font-weight: 700; box-shadow: 0 2px 8px rgb(60 20 0 / 0.25); }
 
 .time-of-year { display: flex; align-items: center; gap: 0.4rem; margin: 0; padding: 0.3rem 1rem; border-radius: 2rem; background: rgb(255 252 243 / 0.8); color: var(--ink); font: 700 1.15rem/1.6 var(--font-heading); }
+
+@media (max-width: 40rem) {
+  .sky-controls { position: static; padding: 0.4rem; font-size: 0.875rem; }
+}
