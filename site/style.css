@@ -17,7 +17,7 @@ html, body { background: light-dark(#f6eedb, #1c1914); }
 .is-rusty_monk { --skin: #a85a22; --petals: #e5a070; }
 .is-green_vixen { --skin: #7fc41c; --petals: #c9ea86; }
 .is-honey_bell { --skin: #f7bb14; --petals: #fbdb6b; }
-.is-crowheart { --skin: #692a72; --petals: #b48bd2; }
+.is-crowheart { --skin: #7f3690; --petals: #b48bd2; }
 .is-frost_nip { --skin: #4fb9d1; --petals: #9fdcec; }
 .is-sweet { --taste: #c23a4b; }
 .is-sharp { --taste: #3d7a2a; }
@@ -26,9 +26,10 @@ html, body { background: light-dark(#f6eedb, #1c1914); }
 /* The hill is as large as it can be while all of it stays in the window. */
 .app { max-width: max(66rem, (100vh - 8.5rem) * 4 / 3 + 25rem); margin-inline: auto; padding: 0 1.25rem 3rem; }
 .masthead { display: flex; align-items: center; gap: 0.5rem; min-height: 3.5rem; }
-.masthead h1 { margin: 0 auto 0 0; font-size: 1.7rem; white-space: nowrap; }
+.masthead h1 { margin: 0; font-size: 1.7rem; white-space: nowrap; }
+.tagline { margin: 0.35rem 0 0 0.5rem; color: var(--muted-foreground); font: italic 1rem var(--font-heading); }
 
-.toolbar { display: flex; }
+.toolbar { display: flex; margin-inline-start: auto; }
 
 main { display: grid; grid-template-columns: minmax(0, 1fr) 21.5rem; align-items: start; gap: 1rem; }
 .tree-book { --background: var(--paper); display: grid; grid-column: 1 / -1; gap: 0.5rem; }
@@ -46,6 +47,7 @@ dialog h2, dialog h3 { font-family: var(--font-heading); }
 dialog.roomy { width: fit-content; max-width: min(64rem, 100vw - 1.5rem); }
 
 @media (max-width: 60rem) {
+  .tagline { display: none; }
   main { grid-template-columns: minmax(0, 1fr); gap: 0.6rem; }
   aside { grid-template-columns: repeat(auto-fit, minmax(min(20rem, 100%), 1fr)); align-items: start; }
 }

@@ -16,6 +16,7 @@ view Page() {
   <div class="app" on.keydown={keys.press(event)}>
     <header class="masthead">
       <h1>"The Cider Hill"</h1>
+      <p class="tagline">"Match the blossoms in spring. Steer the apples in fall."</p>
       <Toolbar/>
     </header>
     <main>

@@ -16,3 +16,10 @@ test "the page fits a phone" {
   tab.resize(360, 740)
   expect not tab.overflows_horizontally(css("html"))
 }
+
+test "clicking about at random breaks nothing" {
+  set_time_limit(120s)
+  tab = open_tab("/")
+  tab.set_frame_rate(4)
+  tab.run_random_steps(120)
+}

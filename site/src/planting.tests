@@ -26,6 +26,7 @@ test "the page says why it won't plant a fifth press, or dig up a boulder" {
   tab = open_tab("/")
   for name in ["A1", "A2", "A3"] { plant(tab, "Press", name) }
   expect piece_on(tab, "A3") == "Open grass"
+  expect tab.has_text(css(".field-note"), "Press: none left in the shed.")
   expect tab.is_visible("There are no more of those in the shed. Move one, or dig one up.")
   plant(tab, "Dig up", "D3")
   expect piece_on(tab, "D3") == "Boulder"

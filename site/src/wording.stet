@@ -33,8 +33,8 @@ pub table explain_refusal(refusal: Refusal) -> Str {
 pub fn describe_piece(piece: Piece) -> Text {
   match piece {
     :tree(variety) => "A {variety.taste.name} apple that blooms in {blossom_time(variety)}. It bears {apples_per_week} apples for each week that it shares with another variety near the same hive."
-    :hive => "Its bees carry pollen between trees up to {hive_range} plots away, if they're different varieties in blossom in the same week."
-    :hedge(side) => "It sends rolling apples down to the {side.name}. Choose a hedge of your own again to turn it."
+    :hive => "Its bees carry pollen between trees within {hive_range} plots of it, if they're different varieties in blossom in the same week."
+    :hedge(side) => "It sends rolling apples down to the {side.name}. Click a hedge to turn it."
     :press => "It blends every apple that rolls into it. The taste with the most apples wins."
     :boulder => "Apples bounce off it, half to each side, as they do off trunks and hives."
     :long_grass => "An apple that rolls in here stays here."

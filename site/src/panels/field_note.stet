@@ -13,13 +13,22 @@ pub view FieldNote() {
     } else if hands.pointed is some(plot) and game.orchard.get(plot) is some(piece) {
       <AboutPiece plot={plot} piece={piece}/>
     } else if hands.tool is :plant(piece) {
-      <strong>"{title_of(piece)} in hand. Choose a plot. "</strong>
-      {describe_piece(piece)}
+      <AboutTool piece={piece}/>
     } else {
       <strong>"Spade in hand. "</strong>
       "Choose something that you planted, and it goes back to the shed."
     }
   </p>
+}
+
+view AboutTool(piece: Piece) {
+  if game.plan.remaining(piece) > 0 {
+    <strong>"{title_of(piece)} in hand. Choose a plot. "</strong>
+    {describe_piece(piece)}
+  } else {
+    <strong>"{title_of(piece)}: none left in the shed. "</strong>
+    "Pick something else, or drag what you've planted to another plot."
+  }
 }
 
 view AboutPiece(plot: Plot, piece: Piece) {

@@ -1,5 +1,17 @@
 .pressing-day { display: grid; gap: 0.6rem; text-align: center; }
 h2 { margin: 0; outline: none; font-size: 1.8rem; }
 p { margin: 0; }
-.choices { display: flex; flex-wrap: wrap; justify-content: center; gap: 0.5rem; margin-top: 0.4rem; }
-.verdict { display: flex; align-items: center; justify-content: center; gap: 0.5rem; font: 700 1.25rem var(--font-heading); }
+
+/* The way on stays in view, however tall the bottles are. */
+.choices {
+  position: sticky;
+  bottom: 0;
+  display: flex;
+  flex-wrap: wrap;
+  justify-content: center;
+  gap: 0.4rem 0.5rem;
+  padding-top: 0.4rem;
+  background: var(--paper);
+  box-shadow: 0 2rem var(--paper);
+}
+.verdict { display: flex; width: 100%; align-items: center; justify-content: center; gap: 0.5rem; font: 700 1.25rem var(--font-heading); }

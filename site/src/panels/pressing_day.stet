@@ -14,8 +14,8 @@ pub view PressingDay() {
       <h2 tabindex="-1" autofocus>"Pressing day"</h2>
       <p class="tally">{sum_up(game.harvest)}</p>
       <Shelf hill={game.hill} bottles={bottles_of(game.harvest)}/>
-      <Verdict/>
       <div class="choices">
+        <Verdict/>
         <button on.click={almanac.back_to_planning()}>"Back to the hill"</button>
         if game.ribbon is not none and Hill.all.get(Int(game.hill) + 1) is some(next) {
           <button class="primary" on.click={game.go_to(next)}>"On to {next.title}"</button>

@@ -17,14 +17,14 @@ pub table Hill   | title: Str {
 }
 
 pub table story_of(hill: Hill) -> Str {
-  :home_farm      => "A half-planted slope and a full shed. Change anything you like."
+  :home_farm      => "Run a year to see this half-planted slope at work. Then make it your own."
   :lonely_tree    => "The old Dawn Blush has never fruited. Only one sapling in the shed can help."
   :hedgers_bank   => "Two good trees, one far-off press, and a lot of long grass in between."
   :two_sisters    => "These trees need each other in spring, but their owners won't share a bottle."
   :boulder_brow   => "Every stone splits a stream of apples in two. Let the stones do the steering."
   :queens_knoll   => "One old hive must serve all six varieties, and no two tastes may mix."
   :early_and_late => "One old tree blooms first and the other last. A tree can belong to two hives."
-  :wedding_field  => "The whole village is coming, and the bride wants every apple on the hill."
+  :wedding_field  => "The whole village is coming, and the bride wants a taste of every variety."
 }
 
 pub fn orders_of(hill: Hill) -> List<Order> {

@@ -11,7 +11,7 @@ pub fn Order.wording(self) -> Text {
   match @wish {
     :any_blend => "A {@taste.name} blend of {@apples}+ apples"
     :unmixed => "A blend of {@apples}+ apples, all {@taste.name}"
-    :varieties(count) => "A {@taste.name} blend of {@apples}+ apples, from {count}+ varieties"
+    :varieties(count) => "A {@taste.name} blend of {@apples}+ apples, with {count} varieties in it"
   }
 }
 

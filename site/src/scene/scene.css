@@ -2,7 +2,7 @@
 
 .in-spring {
   --sky-top: #9fd3ec; --sky-low: #f4f5df; --distance: #8fbb98; --sun: 310px 84px;
-  --grass: #8dbd5e; --long-grass: #4a853c; --leaves: #5c9c4c; --ripeness: 0.6; --track-opacity: 0.6;
+  --grass: #8dbd5e; --long-grass: #4a853c; --leaves: #5c9c4c; --ripeness: 0.6; --track-opacity: 0.8;
 }
 
 .in-summer {

@@ -17,5 +17,7 @@
   transition: scale 1s;
 }
 
+/* On the hill a hedge lies below the apples' path. As an icon, it can be raised to the middle. */
+.hedge { translate: 0 calc(-1 * var(--hedge-lift, 0px)); }
 .hedge-arrows { fill: none; stroke: #d6ecae; stroke-width: 2.4; stroke-linecap: round; stroke-linejoin: round; }
 .blades { fill: var(--long-grass); stroke: var(--grass); stroke-width: 0.8; transition: fill 0.8s; }
