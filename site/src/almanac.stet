@@ -1,9 +1,9 @@
 // The time of year that the picture shows. The player chooses it while planning, and a clock sets
 // it while the year runs.
 import ./cellar
+import ./game
 import ./rules/plots { Plot }
 import ./rules/pollination { crop_by }
-import ./game
 import ./rules/varieties { Week, all_weeks, week_count }
 
 const seconds_per_week = 1.0

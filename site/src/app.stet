@@ -1,15 +1,15 @@
 import widgets/dialog
 import widgets/toasts
 import widgets/tooltips
-import ./panels/tree_book { TreeBook }
-import ./keys
-import ./panels/order_book { OrderBook }
 import ./almanac
-import ./panels/pressing_day { PressingDay }
-import ./panels/sky_controls { SkyControls }
+import ./keys
 import ./panels/field_note { FieldNote }
+import ./panels/order_book { OrderBook }
+import ./panels/pressing_day { PressingDay }
 import ./panels/shed { Shed }
+import ./panels/sky_controls { SkyControls }
 import ./panels/toolbar { Toolbar }
+import ./panels/tree_book { TreeBook }
 import ./scene/scene { Scene }
 
 view Page() {

@@ -1,14 +1,14 @@
 // The words that the page uses for what the rules work out.
-import ./rules/orders { Progress }
 import ./rules/blends { Blend }
 import ./rules/harvest { Harvest }
+import ./rules/orchard { Orchard, Piece }
+import ./rules/orders { Progress }
+import ./rules/plans { Refusal }
 import ./rules/plots { Plot }
 import ./rules/pollination {
   Lack, apples_per_week, crop, hive_range, is_pollinated, lack_of, partners_during,
 }
 import ./rules/varieties { Taste, Variety, Week, all_weeks }
-import ./rules/orchard { Orchard, Piece }
-import ./rules/plans { Refusal }
 
 pub fn title_of(piece: Piece?) -> Str {
   match piece {

@@ -1,7 +1,7 @@
 import test_tabs { BrowserTab, becomes_true, css, open_tab, wait }
+import ./helpers { click_plot, crops }
 import ./rules/plots { all_plots }
 import ./rules/varieties { Variety }
-import ./helpers { click_plot, crops }
 
 with test_tabs
 

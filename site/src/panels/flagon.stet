@@ -4,8 +4,8 @@ import ../rules/bottles { Bottle }
 import ../rules/hills { Hill }
 import ../rules/naming { frame_of, name_of, tasting_note }
 import ../rules/varieties { Taste }
-import ../scene/shapes { seed_spot }
 import ../scene/fruit { AppleIcon, AppleShape }
+import ../scene/shapes { seed_spot }
 
 pub view Shelf(hill: Hill, bottles: List<Bottle>) {
   <div class="shelf">

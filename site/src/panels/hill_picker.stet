@@ -1,8 +1,8 @@
 import widgets/menus
 import ../cellar
-import ./rosette { Rosette }
 import ../game
 import ../rules/hills { Hill }
+import ./rosette { Rosette }
 
 pub view HillPicker() {
   <menus.Select class="hill-picker" aria-label="Hill">

@@ -4,9 +4,9 @@ import ../game
 import ../hands { Tool }
 import ../rules/orchard { Piece }
 import ../rules/varieties { Variety, all_weeks }
+import ../scene/fruit { AppleIcon }
 import ../scene/sprites { Sprite }
 import ../wording { title_of }
-import ../scene/fruit { AppleIcon }
 
 const fittings: List<Piece> = [:hive, :hedge(:left), :hedge(:right), :press]
 

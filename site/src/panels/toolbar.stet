@@ -1,9 +1,9 @@
 // The buttons that act on the whole plan.
 import icons { Icon }
-import ../sharing
-import ./help { Help }
-import ./cellar_door { CellarDoor }
 import ../game
+import ../sharing
+import ./cellar_door { CellarDoor }
+import ./help { Help }
 
 pub view Toolbar() {
   <div class="toolbar">

@@ -1,9 +1,9 @@
 // Fall's part of the picture: the ways that the apples will roll, and where they'll lie.
-import ./fruit { AppleShape }
 import ../game
 import ../hands
 import ../rules/plots { Plot }
 import ../rules/varieties { Variety }
+import ./fruit { AppleShape }
 import ./perspective { Point, line_through }
 import ./routes { Route }
 

@@ -1,9 +1,9 @@
 // The small numbers that are pinned to things on the hill.
+import ../almanac
+import ../game
 import ../rules/blends { Blend }
 import ../rules/plots { Plot }
 import ../rules/rolling { Apple }
-import ../game
-import ../almanac
 import ./perspective { standing_on }
 
 pub view CropTags() {
