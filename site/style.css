@@ -32,7 +32,8 @@ html, body { background: light-dark(#f6eedb, #1c1914); }
 .toolbar { display: flex; margin-inline-start: auto; }
 
 main { display: grid; grid-template-columns: minmax(0, 1fr) 21.5rem; align-items: start; gap: 1rem; }
-.tree-book { --background: var(--paper); display: grid; grid-column: 1 / -1; gap: 0.5rem; }
+.tree-book tr { --row-background: var(--paper); }
+.tree-book { display: grid; grid-column: 1 / -1; gap: 0.5rem; }
 aside { display: grid; gap: 0.75rem; }
 
 .sheet { padding: 0.7rem 1rem; border: 1px solid var(--rule); border-radius: 14px; background: var(--paper); }

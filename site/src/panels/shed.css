@@ -42,5 +42,5 @@ h2 { grid-column: span 2; }
 .fitting .spade { width: 3rem; height: 2.5rem; padding: 0.35rem; color: #a0703f; }
 
 @media (pointer: coarse) {
-  button.calendar-row { min-height: 2.4rem; }
+  button.calendar-row { min-height: 2.1rem; }
 }
