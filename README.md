@@ -21,7 +21,7 @@ The first three are the brief's, in SPEC.md. The details and the rest were decid
 1. **A tree bears fruit only when a compatible partner shares both a hive's range and a blossom week.** Any other variety is compatible. A hive reaches two plots, and both trees must be near the same hive. A tree bears four apples for each such week.
 2. **Every apple ends in one press or stays in the grass.**
 3. **Each label lists the exact apples that went into it,** by variety and by tree.
-4. An apple rolls straight down. A hedge sends it to one side, and a press, long grass or the edge of the hill stops it. A trunk, a hive or a boulder sends half of each tree's apples each way, and an odd one goes left. Nothing is left to chance.
+4. An apple rolls straight down. A hedge sends it to one side, and a press, long grass or the edge of the hill stops it. A trunk, a hive or a boulder splits the apples that have come the same way from one tree: half go to each side, and an odd one goes left. Nothing is left to chance.
 5. The taste with the most apples names a blend. In a tie, bitter beats sharp, and both beat sweet.
 6. An order is filled from a single press.
 7. You can't plant more than the shed has, or disturb what was on the hill before you.
@@ -35,7 +35,7 @@ These are proved for every orchard, in site/src/rules:
 - Every roll ends. Each step of it is one that the plot allows, and so is its stop. That a bounce splits apples evenly is only tested.
 - Each press that caught apples has one bottle. Its label's list has the true count for every variety and tree.
 - No taste in a blend has more apples than the one that names it, and a tie goes to the stronger. Adding up the apples of a taste is only tested.
-- A plan never uses more than its stock, or covers what was there first. A planting, a dig or a move that's refused changes nothing.
+- A plan never uses more than its stock, or covers what was there first. Counting the pieces that it uses is only tested. A planting, a dig or a move that's refused changes nothing.
 - No two varieties of the same taste share a blossom week.
 
 The rest is only tested: what the page draws and says, including the printed labels; the animation; clicks, drags and keys; saves and links; orders and ribbons; and that every hill can be played for gold. The solutions are in site/src/rules/helpers.tests. Nobody has tried the page with a screen reader.
