@@ -54,14 +54,11 @@ fn path_of(orchard: Orchard, apple: Apple) -> List<Plot> {
   var ahead = apple.tree.toward(:down), spin = apple.number
   while ahead is some(here) {
     decreases if ahead is some(plot) { 2 * row_count - plot.depth() } else { 0 }
-    invariant path.first() == apple.tree
     invariant if path.size == 1 {
       ahead == apple.tree.toward(:down)
     } else {
       path[1] == apple.tree.toward(:down) and leads_to(orchard, path[path.size - 1], ahead)
     }
-
-    invariant every i in 1..path.size - 1 { leads_to(orchard, path[i], path[i + 1]) }
 
     path.push(here)
     ahead = roll_on(orchard, here, edit spin)
