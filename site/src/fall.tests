@@ -1,5 +1,5 @@
 import test_tabs { css, open_tab }
-import ./helpers { click_plot, plant }
+import ./helpers { click_plot, plant, plots_under }
 
 with test_tabs
 
@@ -15,6 +15,9 @@ test "each stream of apples is drawn along the plots that it crosses" {
   ] {
     expect tab.count(css("#track-{track}")) == 1
   }
+
+  line = tab.attribute(css(".track.is-honey_bell"), "d") else ""
+  expect plots_under(line).join(" ") == "I1 I2 I3 H3 H4 G5 G6 G7"
 }
 
 test "each press is tagged with its blend, and says what will roll into it" {

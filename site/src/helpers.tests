@@ -1,4 +1,5 @@
 import test_tabs { BrowserTab, css }
+import ./scene/perspective { Point, plot_at }
 
 pub fn click_plot(tab: BrowserTab, name: Str) { tab.click(css("#plot-{name}")) }
 
@@ -26,4 +27,11 @@ pub fn crops(tab: BrowserTab) -> List<Text> {
 pub fn go_to(tab: BrowserTab, hill: Str) {
   tab.click("Hill")
   tab.click(css("[role=option]", text: hill))
+}
+
+// Reads the pairs of numbers in some path data or a style, and names the plot under each.
+pub fn plots_under(text: Str) -> List<Text> {
+  digits = text.bytes.map(letter => if letter.is_digit() or letter == '.' { letter } else { ' ' })
+  numbers = digits.words().list().filter_map(word => word.utf8()?.to_float())
+  numbers.chunks(2).map(pair => plot_at(Point { x: pair[0], y: pair[1] })?.name() else "sky")
 }

@@ -7,6 +7,7 @@ test "each label lists the apples in its own press, and its emblem shows each on
   tab = open_tab("/")
   finish_year(tab)
   expect tab.texts(css(".label .taste")) == ["Sweet cider", "Sharp cider"]
+  expect tab.texts(css(".from-C6 .tasting-note")) == ["First strawberry jam, then burnt toast."]
   expect tab.texts(css(".from-C6 li")) == ["8 Dawn Blush from C2", "6 Rusty Monk from D1"]
   expect tab.texts(css(".from-G7 li"))
     == ["6 Rusty Monk from D1", "12 Green Vixen from G2", "8 Honey Bell from I1"]

@@ -16,6 +16,15 @@ test "each hill keeps its own plan through a reload, without what was undone" {
   expect piece_on(tab, "C2") == "Open grass"
 }
 
+test "a step that's redone is saved again" {
+  tab = open_tab("/")
+  click_plot(tab, "A1")
+  tab.click("Undo")
+  tab.click("Redo")
+  tab.reload()
+  expect piece_on(tab, "A1") == "Hive"
+}
+
 test "two tabs plant one hill, and neither can undo the other's work" {
   (first, second) = (open_tab("/"), open_tab("/"))
   click_plot(first, "A1")

@@ -1,5 +1,5 @@
 import test_tabs { BrowserTab, css, open_tab }
-import ./helpers { crops, plant }
+import ./helpers { crops, plant, plots_under }
 
 with test_tabs
 
@@ -33,6 +33,16 @@ test "pointing at a tree draws a thread to each of its partners" {
   tab = open_tab("/")
   expect note_on(tab, "D1").ends_with("from 2 partners in weeks 1, 2 and 3.")
   expect tab.count(css(".thread")) == 2 and tab.count(css("#thread-C2, #thread-G2")) == 2
+  expect plots_under(tab.attribute(css("#thread-G2"), "d") else "") is ["G2", _, "D1"]
+}
+
+test "a bee flies from the hive that two trees share, to the partner, and on to the tree" {
+  tab = open_tab("/")
+  style = tab.attribute(css("#bee-I1"), "style") else ""
+  stops = ["--hive", "--partner", "--tree"].flat_map(
+    name => plots_under((style.cut_text(name).1 else "").cut(';').0)
+  )
+  expect stops == ["H1", "G2", "I1"]
 }
 
 fn strokes(tab: BrowserTab, selector: Str) -> Int {
