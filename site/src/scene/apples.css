@@ -15,5 +15,5 @@
   stroke-dasharray: 0 11;
   opacity: var(--track-opacity);
 }
-.pointed { stroke-width: 7.5; opacity: 1; animation: trickle 0.4s linear infinite; }
+.pointed { stroke-width: 7.5; opacity: 1; animation: trickle 0.4s linear 12; }
 @keyframes trickle { to { stroke-dashoffset: -11; } }
