@@ -19,7 +19,7 @@ fn are_neighbors(a: Plot, b: Plot) -> Bool {
 }
 
 test "distance counts the steps of the shortest walk" {
-  start = at(each("A1", "F4", "E3", "J7"))
+  start = all_plots[each(0..77)]
   var reached: List<Plot> = [start]
   for steps in 0..12 {
     expect reached == all_plots.filter(plot => distance(start, plot) <= steps)

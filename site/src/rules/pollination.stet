@@ -1,13 +1,18 @@
 // Spring. A tree bears fruit only when a tree of another variety shares both a hive's range and a
 // blossom week with it.
 import ./orchard { Orchard, Piece }
-import ./plots { Plot, all_plots, distance }
+import ./plots { Plot, all_plots, distance, distance_is_the_shortest_walk, is_within }
 import ./varieties { Variety, Week, all_weeks, week_count }
 
 pub const hive_range = 2
 pub const apples_per_week = 4
 
-pub fn is_in_range(hive: Plot, plot: Plot) -> Bool { distance(hive, plot) <= hive_range }
+pub fn is_in_range(hive: Plot, plot: Plot) -> Bool {
+  claim result == is_within(2, hive, plot)
+
+  proof distance_is_the_shortest_walk(2, hive, plot)
+  distance(hive, plot) <= hive_range
+}
 
 pub fn variety_at(orchard: Orchard, plot: Plot) -> Variety? {
   some(:tree(variety)) = orchard.get(plot) else return none
@@ -28,8 +33,8 @@ pub spec fn carries_pollen(
     and own.first_week <= week <= own.last_week
     and other.first_week <= week <= other.last_week
     and orchard.get(hive) == Piece.hive
-    and distance(hive, tree) <= 2
-    and distance(hive, partner) <= 2
+    and is_within(2, hive, tree)
+    and is_within(2, hive, partner)
 }
 
 pub spec fn gets_pollen(orchard: Orchard, tree: Plot, week: Week) -> Bool {
