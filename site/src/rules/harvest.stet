@@ -3,6 +3,7 @@ import ./orchard { Orchard, Piece }
 import ./plots { Plot }
 import ./pollination { crop, variety_at }
 import ./rolling { Apple, Tumble, roll }
+import ./streams { adds_to, crop_adds_up, no_crop_makes_no_stream, once_if, stream }
 import ./varieties { Variety }
 
 // A press that caught nothing isn't in `pressed`.
@@ -18,15 +19,14 @@ spec fn grows(orchard: Orchard, apple: Apple) -> Bool {
 
 spec fn copies(apples: [Apple], apple: Apple) -> Int { apples.count(other => other == apple) }
 
-spec fn once_if(condition: Bool) -> Int {
-  if condition { 1 } else { 0 }
-}
-
 fn apples_on(tree: Plot, variety: Variety, count: Size) -> List<Apple> {
   claim every apple: Apple {
     copies(result, apple)
       == once_if(apple.tree == tree and apple.variety == variety and apple.number < count)
   }
+
+  claim result.size == count
+  claim every i in 0..count { result[i].tree == tree and result[i].number == i }
 
   var apples = List<Apple>()
   for number in 0..count { apples.push(Apple { tree, variety, number }) }
@@ -36,6 +36,15 @@ fn apples_on(tree: Plot, variety: Variety, count: Size) -> List<Apple> {
 
 fn all_apples(orchard: Orchard) -> List<Apple> {
   claim every apple: Apple { copies(result, apple) == once_if(grows(orchard, apple)) }
+  claim every way: List<Plot> {
+    if way.first() is some(tree) {
+      result.sum(apple => adds_to(orchard, way, apple)) == stream(orchard, way, crop(orchard, tree))
+    }
+  }
+
+  prove every way: List<Plot> { stream(orchard, way, 0) == 0 } by {
+    no_crop_makes_no_stream(orchard, way)
+  }
 
   var apples = List<Apple>()
   for plot, piece in orchard {
@@ -43,7 +52,24 @@ fn all_apples(orchard: Orchard) -> List<Apple> {
       copies(apples, apple) == once_if(not _rest.has(apple.tree) and grows(orchard, apple))
     }
 
-    if piece is :tree(variety) { apples.append(apples_on(plot, variety, crop(orchard, plot))) }
+    invariant every way: List<Plot> {
+      if way.first() is some(tree) {
+        apples.sum(apple => adds_to(orchard, way, apple))
+          == if _rest.has(tree) { 0 } else { stream(orchard, way, crop(orchard, tree)) }
+      }
+    }
+
+    if piece is :tree(variety) {
+      grown = apples_on(plot, variety, crop(orchard, plot))
+      prove every way: List<Plot> {
+        grown.sum(apple => adds_to(orchard, way, apple))
+          == if way.first() == plot { stream(orchard, way, grown.size) } else { 0 }
+      } by {
+        crop_adds_up(orchard, way, plot, grown)
+      }
+
+      apples.append(grown)
+    }
   }
 
   apples
@@ -63,12 +89,27 @@ pub fn gather(orchard: Orchard) -> Harvest {
 
   claim every apple in result.in_grass { roll(orchard, apple).fate == :grass }
 
+  // Along every way from every tree, as many apples tumble as rule 4 says.
+  claim every way: List<Plot> {
+    if way.first() is some(tree) {
+      result.tumbles.count(tumble => way.is_prefix_of(tumble.path))
+        == stream(orchard, way, crop(orchard, tree))
+    }
+  }
+
   var harvest = Harvest {}
   apples = all_apples(orchard)
   for i, apple in apples {
     invariant every one: Apple {
       harvest.pressed.values().sum(batch => copies(batch, one)) + copies(harvest.in_grass, one)
         == copies(apples[..i], one)
+    }
+
+    invariant every way: List<Plot> {
+      if way.size > 0 {
+        harvest.tumbles.count(rolled => way.is_prefix_of(rolled.path))
+          == apples[..i].sum(one => adds_to(orchard, way, one))
+      }
     }
 
     tumble = roll(orchard, apple)

@@ -1,6 +1,9 @@
 // Fall. An apple drops from its tree and rolls downhill until something stops it.
 import ./orchard { Orchard, Piece }
 import ./plots { Plot, row_count }
+import ./streams {
+  adds_to, gain, is_due, once_if, only_its_own_ways_gain, sent_on, stream, takes_its_turn,
+}
 import ./varieties { Variety }
 
 // The apples of each tree are numbered from 0, so no two on the hill are equal.
@@ -25,9 +28,16 @@ spec fn leads_to(orchard: Orchard, from: Plot, next: Plot?) -> Bool {
   }
 }
 
-// Each bounce uses up one binary digit of `spin`, which starts as the apple's number. So a bounce
-// shares out a tree's apples evenly, and the same orchard always gives the same harvest.
+// Each bounce uses up one binary digit of `spin`, which starts as the apple's number. So it's
+// always how many of the tree's apples have come this way before, a bounce shares them out evenly,
+// and the same orchard always gives the same harvest.
 fn roll_on(orchard: Orchard, from: Plot, edit spin: Size) -> Plot? {
+  claim every next: Plot {
+    sent_on(orchard.get(from), from, next, old spin + 1)
+      == sent_on(orchard.get(from), from, next, old spin) + once_if(result == next)
+  }
+
+  claim if result is some(next) { spin == sent_on(orchard.get(from), from, next, old spin) }
   claim leads_to(orchard, from, result)
   claim if result is some(next) { next.depth() > from.depth() }
 
@@ -49,6 +59,7 @@ fn path_of(orchard: Orchard, apple: Apple) -> List<Plot> {
 
   // Every step obeys the plot that it leaves, and so does the stop at the end.
   claim every i in 1..result.size { leads_to(orchard, result[i], result.get(i + 1)) }
+  claim takes_its_turn(orchard, apple.number, result)
 
   var path: List<Plot> = [apple.tree]
   var ahead = apple.tree.toward(:down), spin = apple.number
@@ -60,8 +71,20 @@ fn path_of(orchard: Orchard, apple: Apple) -> List<Plot> {
       path[1] == apple.tree.toward(:down) and leads_to(orchard, path[path.size - 1], ahead)
     }
 
+    invariant every i in 1..path.size { is_due(orchard, apple.number, path[..i], path[i]) }
+    invariant is_due(orchard, apple.number, path, ahead)
+    invariant if ahead is some(next) { spin == stream(orchard, path + [next], apple.number) }
+
+    prove gain(orchard, path + [here], apple.number) == 1
     path.push(here)
+    prove stream(orchard, path, apple.number) == spin
+      and stream(orchard, path, apple.number + 1) == spin + 1
     ahead = roll_on(orchard, here, edit spin)
+    prove every next: Plot {
+      gain(orchard, path + [next], apple.number) == once_if(ahead == next)
+    } by {
+      prove (path + [next])[..path.size] == path
+    }
   }
 
   path
@@ -75,7 +98,22 @@ pub fn roll(orchard: Orchard, apple: Apple) -> Tumble {
       == (result.path.last() == press and orchard.get(press) == Piece.press)
   }
 
+  // The streams that it adds to are just those that it rolls along.
+  claim every way: List<Plot> {
+    if way.size > 0 {
+      adds_to(orchard, way, apple) == once_if(way.is_prefix_of(result.path))
+    }
+  }
+
   path = path_of(orchard, apple)
+  prove every way: List<Plot> {
+    if way.first() == apple.tree {
+      gain(orchard, way, apple.number) == once_if(way.is_prefix_of(path))
+    }
+  } by {
+    only_its_own_ways_gain(orchard, apple.number, path, way)
+  }
+
   end = path[path.size - 1]
   Tumble { apple, path, fate: if orchard.get(end) == Piece.press { :pressed(end) } else { :grass } }
 }

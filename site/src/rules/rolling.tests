@@ -36,3 +36,21 @@ test "each bounce sends half of a tree's apples each way" {
   routes = [0, 1, 2, 3].map(n => tumble("E6:{obstacle}, D6:{obstacle}", "E5", number: n).route())
   expect routes == ["E5 E6 D6 C7", "E5 E6 F6 F7", "E5 E6 D6 E7", "E5 E6 F6 F7"]
 }
+
+// How many of a crop from F1 cross each of these plots.
+fn crossings(pieces: Str, crop: Size, names: Str) -> List<Int> {
+  tumbles = List.filled_by(crop, number => tumble(pieces, "F1", number: number))
+  names.split(' ').list().map(name => tumbles.count(rolled => rolled.path.has(at(name))))
+}
+
+test "a stream is still halved at its fifth bounce, and an odd apple goes left" {
+  zigzag = "F2:boulder, E3:hive, F3:dawn_blush, E4:boulder, F4:boulder"
+  expect crossings(zigzag, 32, "F2 E3 F3 E4 F4 E5") == [32, 16, 8, 4, 2, 1]
+  expect crossings(zigzag, 12, "F2 E3 F3 E4 F4 E5") == [12, 6, 3, 2, 1, 1]
+  expect crossings(zigzag, 12, "D7 E7 G7") == [3 + 1, 1, 6 + 1]
+}
+
+test "a bounce at the side of the hill stops the half that has nowhere to go" {
+  expect [0, 1].map(n => tumble("A6:boulder", "A5", number: n).route()) == ["A5 A6", "A5 A6 B6 B7"]
+  expect [0, 1].map(n => tumble("K6:boulder", "K5", number: n).route()) == ["K5 K6 J6 J7", "K5 K6"]
+}
