@@ -2,7 +2,7 @@
 import ./orchard { Orchard, Piece }
 import ./plots { Plot }
 import ./pollination { crop, variety_at }
-import ./rolling { Apple, Tumble, roll }
+import ./rolling { Apple, Fate, Tumble, roll }
 import ./streams { adds_to, crop_adds_up, no_crop_makes_no_stream, once_if, stream }
 import ./varieties { Variety }
 
@@ -18,6 +18,10 @@ spec fn grows(orchard: Orchard, apple: Apple) -> Bool {
 }
 
 spec fn copies(apples: [Apple], apple: Apple) -> Int { apples.count(other => other == apple) }
+
+spec fn ending_in(tumbles: [Tumble], fate: Fate) -> [Apple] {
+  tumbles.filter(tumble => tumble.fate == fate).map(tumble => tumble.apple)
+}
 
 fn apples_on(tree: Plot, variety: Variety, count: Size) -> List<Apple> {
   claim every apple: Apple {
@@ -88,6 +92,23 @@ pub fn gather(orchard: Orchard) -> Harvest {
   }
 
   claim every apple in result.in_grass { roll(orchard, apple).fate == :grass }
+
+  claim every _, batch in result.pressed { batch.size > 0 }
+
+  // The tally, the tree book and the picture are made from the tumbles. Every apple that grew has
+  // one, which is its own roll, and they agree with what's in the presses and the grass.
+  claim every apple: Apple {
+    result.tumbles.count(tumble => tumble.apple == apple) == once_if(grows(orchard, apple))
+  }
+
+  claim every tumble in result.tumbles { tumble == roll(orchard, tumble.apple) }
+  claim result.in_grass == ending_in(result.tumbles, :grass)
+  claim every press: Plot {
+    (result.pressed.get(press) else []) == ending_in(result.tumbles, :pressed(press))
+  }
+
+  claim result.tumbles.size
+    == result.pressed.values().sum(batch => batch.size) + result.in_grass.size
 
   // Along every way from every tree, as many apples tumble as rule 4 says.
   claim every way: List<Plot> {
