@@ -1,7 +1,8 @@
 // What the village wants from a hill.
-import ./blends { Blend }
+import ./blends { Blend, apples_tasting, is_named_for }
 import ./harvest { Harvest }
-import ./varieties { Taste }
+import ./rolling { Apple }
+import ./varieties { Taste, Variety }
 
 pub type Wish = any_blend | unmixed | varieties(Int)
 
@@ -22,6 +23,32 @@ pub type Progress =
   | too_few_varieties(Int)
   | strays(Int)
   | filled
+
+// What the order's wording asks of the apples in one press.
+spec fn Order.is_met_by(self, apples: [Apple]) -> Bool {
+  has_its_wish = match @wish {
+    :any_blend => true
+    :unmixed => apples_tasting(apples, @taste) == apples.size
+    :varieties(wanted) => varieties_among(apples) >= wanted
+  }
+
+  is_named_for(apples, @taste) and apples.size >= @apples and has_its_wish
+}
+
+spec fn varieties_among(apples: [Apple]) -> Int {
+  Variety.all.count(variety => apples.count(apple => apple.variety == variety) > 0)
+}
+
+// Rule 6.
+spec fn Order.is_filled(self, harvest: Harvest) -> Bool {
+  any _, apples in harvest.pressed { @is_met_by(apples) }
+}
+
+fn Order.judge_press(self, apples: [Apple]) -> Progress {
+  claim (result == :filled) == @is_met_by(apples)
+
+  @judge(Blend.of(apples))
+}
 
 fn Order.judge(self, blend: Blend) -> Progress {
   strays = blend.size() - blend.count_tasting(@taste)
@@ -49,7 +76,9 @@ fn Progress.nearness(self) -> (Int, Int) {
 // An order is filled from one press. No two of a hill's orders are for the same taste, so no blend
 // can count twice.
 pub fn Order.progress(self, harvest: Harvest) -> Progress {
-  verdicts = harvest.pressed.map((_, apples) => @judge(Blend.of(apples)))
+  claim (result == :filled) == @is_filled(harvest)
+
+  verdicts = harvest.pressed.map((_, apples) => @judge_press(apples))
   verdicts.max_by(verdict => verdict.nearness()) else :no_such_blend
 }
 
@@ -57,6 +86,9 @@ pub fn Order.progress(self, harvest: Harvest) -> Progress {
 pub type Ribbon = blue | gold
 
 pub fn ribbon_for(orders: [Order], harvest: Harvest) -> Ribbon? {
+  claim (result is not none) == every order in orders { order.is_filled(harvest) }
+  claim if result is some(ribbon) { (ribbon == :gold) == (harvest.in_grass.size == 0) }
+
   if orders.any(order => order.progress(harvest) != :filled) { return none }
   if harvest.in_grass.is_empty() { :gold } else { :blue }
 }

@@ -1,5 +1,6 @@
 import ./harvest { gather }
 import ./helpers { blend_of, planted }
+import ./plots { all_plots }
 
 const plain = Order { customer: "Ann", taste: :sweet, apples: 12 }
 
@@ -33,4 +34,54 @@ test "the ribbon is gold only when the grass is clear" {
   sweet_press = "{three_trees}, C2:right, E2:left, D2:press"
   expect ribbon_for([plain], gather(planted(sweet_press))) == Ribbon.blue
   expect ribbon_for([plain], gather(planted("{sweet_press}, F2:press"))) == Ribbon.gold
+}
+
+test "there's no ribbon while any one order is unfilled, wherever it's listed" {
+  harvest = gather(planted("{three_trees}, C2:right, E2:left, D2:press, F2:press"))
+  var orders = List.filled(4, plain)
+  expect ribbon_for(orders, harvest) == Ribbon.gold
+  orders[each(0..4)].taste = :sharp
+  expect ribbon_for(orders, harvest) is none
+}
+
+test "a single apple in the grass costs the gold" {
+  var harvest = gather(planted("{three_trees}, C2:right, E2:left, D2:press"))
+  harvest.in_grass.truncate(each(1..=4))
+  expect ribbon_for([plain], harvest) == Ribbon.blue
+}
+
+// A harvest with one press for each list of apples.
+fn pressed(batches: [List<(Variety, Size)>]) -> Harvest {
+  var harvest = Harvest {}
+  for i, batch in batches {
+    harvest.pressed[all_plots[i]] = batch.flat_map(
+      ((variety, count)) => List.filled_by(count, number => Apple {
+        tree: all_plots[Int(variety)],
+        variety,
+        number,
+      })
+    )
+  }
+
+  harvest
+}
+
+test "a customer speaks of the press that comes nearest, whichever was filled first" {
+  batches: List<List<(Variety, Size)>> = [
+    [(:crowheart, 40)],
+    [(:honey_bell, 9)],
+    [(:honey_bell, 12), (:frost_nip, 2)],
+    [(:honey_bell, 12), (:frost_nip, 2), (:crowheart, 3)],
+  ]
+  harvest = pressed(each(batches, batches.reversed()))
+  expect Order { ..plain, apples: 18 }.progress(harvest) == :too_few_apples(17)
+  expect Order { ..plain, wish: :unmixed }.progress(harvest) == :strays(2)
+  expect Order { ..plain, wish: :varieties(4) }.progress(harvest) == :too_few_varieties(3)
+  expect Order { ..plain, taste: :sharp }.progress(harvest) == :no_such_blend
+}
+
+test "an order's wording says what it wishes for" {
+  expect Order { ..plain, wish: :unmixed }.wording() == "A blend of 12+ apples, all sweet"
+  expect Order { ..plain, wish: :varieties(3) }.wording()
+    == "A sweet blend of 12+ apples, with 3 varieties in it"
 }
