@@ -172,5 +172,13 @@ pub fn first_plan(hill: Hill) -> Plan {
 
 // Returns none unless the text is something that a player could have planted on this hill.
 pub fn read_plan(hill: Hill, text: Str) -> Plan? {
+  claim (result is not none)
+    == (read_orchard(text) is some(pieces) and bare_plan(hill).has_room_for(pieces))
+  claim if result is some(plan) {
+    read_orchard(text) == plan.planted
+      and plan.fixed == bare_plan(hill).fixed
+      and plan.stock == bare_plan(hill).stock
+  }
+
   bare_plan(hill).replanted(try read_orchard(text))
 }

@@ -8,6 +8,8 @@ pub type Supply = sapling(Variety) | hive | hedge | press
 pub type Stock = Map<Supply, Size>
 
 pub fn supply_for(piece: Piece) -> Supply? {
+  claim every supply: Supply { (result == supply) == draws_on(piece, supply) }
+
   match piece {
     :tree(variety) => :sapling(variety)
     :hive => :hive
@@ -27,16 +29,48 @@ pub type Plan {
 }
   claim every plot, piece in @planted { not @fixed.has(plot) and supply_for(piece) is not none }
   claim every supply: Supply { used(@planted, supply) <= (@stock.get(supply) else 0) }
+  // No method can disturb the hill, or add to the shed.
+  claim every method {
+    identical(@fixed, old @fixed) and identical(@stock, old @stock)
+  }
+
+spec fn draws_on(piece: Piece, supply: Supply) -> Bool {
+  match supply {
+    :sapling(variety) => piece == :tree(variety)
+    :hive => piece == :hive
+    :hedge => piece is :hedge(_)
+    :press => piece == :press
+  }
+}
+
+spec fn drawn(pieces: Orchard, supply: Supply) -> Int {
+  pieces.values().count(piece => draws_on(piece, supply))
+}
+
+// Rule 7. Whether a player could have planted all of these pieces on the bare hill.
+pub spec fn Plan.has_room_for(self, pieces: Orchard) -> Bool {
+  (every plot, piece in pieces { not @fixed.has(plot) and piece is not :boulder | :long_grass })
+    and every supply: Supply { drawn(pieces, supply) <= (@stock.get(supply) else 0) }
+}
 
 fn used(planted: Orchard, supply: Supply) -> Int {
+  claim result == drawn(planted, supply)
+
   planted.values().count(piece => supply_for(piece) == supply)
 }
 
 pub fn Plan.new(take fixed: Orchard, take stock: Stock) -> Plan {
+  claim identical(result.fixed, fixed) and identical(result.stock, stock)
+  claim result.planted.is_empty()
+
   Plan { fixed, stock, planted: Map() }
 }
 
 pub fn Plan.at(self, plot: Plot) -> Piece? {
+  claim every piece: Piece {
+    (result == piece) == (@fixed.get(plot) == piece or @planted.get(plot) == piece)
+  }
+
   if @fixed.has(plot) { @fixed.get(plot) } else { @planted.get(plot) }
 }
 
@@ -55,6 +89,12 @@ pub fn Plan.offers(self, piece: Piece) -> Bool {
 }
 
 pub fn Plan.remaining(self, piece: Piece) -> Int {
+  claim every kind: Supply {
+    if draws_on(piece, kind) { result + drawn(@planted, kind) == (@stock.get(kind) else 0) }
+  }
+
+  claim if piece is :boulder | :long_grass { result == 0 }
+
   supply = supply_for(piece) else return 0
   (@stock.get(supply) else 0) - used(@planted, supply)
 }
@@ -85,11 +125,17 @@ pub fn Plan.dig_up(edit self, plot: Plot) -> Piece {
 }
 
 pub fn Plan.move(edit self, from: Plot, to: Plot) {
+  claim succeeds == ((old @planted).has(from) and old @at(to) is none)
+
   // A move that's refused never loses the piece.
   claim if fails {
     identical(self, old self)
   } else {
     @at(to) == old @at(from) and @at(from) is none
+  }
+
+  claim every other: Plot {
+    other == from or other == to or @at(other) == (old self).at(other)
   }
 
   if @at(to) is not none { fail Refusal.taken }
@@ -98,14 +144,38 @@ pub fn Plan.move(edit self, from: Plot, to: Plot) {
 }
 
 pub fn Plan.turn_hedge(edit self, plot: Plot) {
+  claim match (old @planted).get(plot) {
+    some(:hedge(:left)) => @at(plot) == Piece.hedge(:right)
+    some(:hedge(:right)) => @at(plot) == Piece.hedge(:left)
+    else => identical(self, old self)
+  }
+
+  claim every other: Plot { other == plot or @at(other) == (old self).at(other) }
+
   some(:hedge(side)) = @planted.get(plot) else return
   @planted[plot] = :hedge(if side == :left { :right } else { :left })
 }
 
 // The same hill with just these pieces planted, or none if a player couldn't have done that.
 pub fn Plan.replanted(self, pieces: Orchard) -> Plan? {
+  claim (result is not none) == @has_room_for(pieces)
+  claim if result is some(new) {
+    new.planted == pieces and identical(new.fixed, @fixed) and identical(new.stock, @stock)
+  }
+
   var plan = Plan(@fixed, @stock)
   for plot, piece in pieces {
+    invariant every other: Plot {
+      plan.planted.get(other) == if _rest.has(other) { none } else { pieces.get(other) }
+    }
+
+    invariant every supply: Supply {
+      drawn(plan.planted, supply) + _rest.entry_list().count(later => draws_on(later.value, supply))
+        == drawn(pieces, supply)
+    }
+
+    invariant identical(plan.fixed, @fixed) and identical(plan.stock, @stock)
+
     plan.place(plot, piece) catch _ { return none }
   }
 
