@@ -80,6 +80,10 @@ pub fn partners_of(orchard: Orchard, tree: Plot, week: Week) -> List<Plot> {
 
 // Each is listed once, in the order of their plots.
 pub fn partners_during(orchard: Orchard, tree: Plot, weeks: [Week]) -> List<Plot> {
+  claim every partner in all_plots {
+    result.has(partner) == any week in weeks { partners_of(orchard, tree, week).has(partner) }
+  }
+
   partners = weeks.flat_map(week => partners_of(orchard, tree, week))
   all_plots.filter(plot => partners.has(plot))
 }
@@ -101,6 +105,7 @@ pub fn crop(orchard: Orchard, tree: Plot) -> Size {
 // How much of the crop has set by the end of a week.
 pub fn crop_by(orchard: Orchard, tree: Plot, last: Week) -> Size {
   claim if last == week_count { result == crop(orchard, tree) }
+  claim result == 4 * all_weeks.count(week => week <= last and gets_pollen(orchard, tree, week))
 
   apples_per_week * all_weeks.count(week => week <= last and is_pollinated(orchard, tree, week))
 }
@@ -114,7 +119,29 @@ pub proof fn planting_never_costs_pollen(before: Orchard, after: Orchard, tree: 
 // The first thing that a bare tree is missing.
 pub type Lack = hive | partner | shared_week
 
+spec fn has_hive(orchard: Orchard, tree: Plot) -> Bool {
+  any hive, piece in orchard { piece == :hive and is_within(2, hive, tree) }
+}
+
+spec fn has_company(orchard: Orchard, tree: Plot) -> Bool {
+  any other, theirs in orchard {
+    theirs is :tree(_) and orchard.get(tree) != theirs and any hive, piece in orchard {
+      piece == :hive and is_within(2, hive, tree) and is_within(2, hive, other)
+    }
+  }
+}
+
 pub fn lack_of(orchard: Orchard, tree: Plot) -> Lack? {
+  claim (result is not none) == (orchard.get(tree) is some(:tree(_)) and crop(orchard, tree) == 0)
+
+  // The player is never sent to look for something that the tree already has.
+  claim match result {
+    some(:hive) => not has_hive(orchard, tree)
+    some(:partner) => has_hive(orchard, tree) and not has_company(orchard, tree)
+    some(:shared_week) => has_company(orchard, tree)
+    none => true
+  }
+
   if variety_at(orchard, tree) is none or crop(orchard, tree) > 0 { return none }
   if hives_near(orchard, tree).is_empty() { return :hive }
 

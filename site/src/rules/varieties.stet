@@ -6,6 +6,9 @@ pub type Week = Int where 1 <= it <= week_count
 
 pub const all_weeks: List<Week> = [1, 2, 3, 4, 5, 6]
 
+// A crop and its claim both count over this list.
+claim every week: Week { all_weeks.count(other => other == week) == 1 }
+
 // They go from the mildest to the strongest.
 pub table Taste | title: Str {
   sweet         | "Sweet"
