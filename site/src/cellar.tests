@@ -26,6 +26,23 @@ test "the cellar keeps each orchard's bottles once, newest first, and can replan
   expect piece_on(tab, "C6") == "Open grass"
 }
 
+test "a puzzle's bottle keeps the apples of its old tree, and is replanted on its own hill"
+    with test_tabs {
+  tab = open_tab("/?hill=lonely_tree&plan=G2:hive,H2:rusty_monk,F4:press")
+  bottle(tab)
+  tab.click("Clear the hill")
+  go_to(tab, "Home Farm")
+  tab.click("Cellar")
+  expect tab.texts(css(".rack li")) == ["8 Dawn Blush from F2"]
+  expect tab.texts(css(".origin")) == ["The Lonely Tree"]
+  tab.click("Replant this orchard")
+  expect ["F2", "F4", "D3"].map(name => piece_on(tab, name))
+    == ["Dawn Blush", "Press", "Open grass"]
+  go_to(tab, "Home Farm")
+  expect ["C2", "F4", "D3"].map(name => piece_on(tab, name))
+    == ["Dawn Blush", "Open grass", "Boulder"]
+}
+
 test "a year with no cider leaves the cellar empty" with test_tabs {
   tab = open_tab("/")
   tab.click("Clear the hill")

@@ -20,6 +20,9 @@ pub var hill = Hill.from_name(@saved_hill.value) else :home_farm
 pub var plan = saved_plan(@hill)
 var history = undo.History<Plan>.new()
 
+// Whatever a save, a link, the cellar or Undo brings back, it has this hill's ground and shed.
+tested claim @plan.fixed == bare_plan(@hill).fixed and @plan.stock == bare_plan(@hill).stock
+
 pub live orchard = @plan.orchard()
 pub live harvest = gather(@orchard)
 pub live routes = routes_of(@harvest.tumbles)
