@@ -28,6 +28,18 @@ pub fn record_year() {
 }
 
 fn Records.add(edit self, vintage: Vintage, ribbon: Ribbon?) {
+  // The new vintage comes first, and the nine latest of the others follow it in their order.
+  spec others = (old @vintages).filter(other => other != vintage)
+  claim @vintages == [vintage] + others[..min(others.size, 9)]
+
+  // A hill keeps the best ribbon that it has won, and wins none for another hill's year.
+  spec held = (old @ribbons).get(vintage.hill)
+  claim @ribbons.get(vintage.hill)
+    == if held == Ribbon.gold or ribbon is none { held } else { ribbon }
+  claim every hill: Hill {
+    hill == vintage.hill or @ribbons.get(hill) == (old @ribbons).get(hill)
+  }
+
   @vintages.retain(other => other != vintage)
   @vintages.insert(0, vintage)
   @vintages.truncate(most_vintages)

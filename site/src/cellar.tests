@@ -43,6 +43,30 @@ test "a puzzle's bottle keeps the apples of its old tree, and is replanted on it
     == ["Dawn Blush", "Open grass", "Boulder"]
 }
 
+test "two tabs whose years overlap fill one cellar, even while it's open" with test_tabs {
+  farm = open_tab("/")
+  puzzle = open_tab("/?hill=lonely_tree&plan=G2:hive,H2:rusty_monk,F4:press")
+  farm.set_frame_rate(4)
+  farm.click("Run the year")
+  bottle(puzzle)
+  puzzle.click("Cellar")
+  expect puzzle.texts(css(".total")) == ["8 apples, pressed at F4"]
+  farm.click("Skip to the cider")
+  expect puzzle.texts(css(".total"))
+    == ["14 apples, pressed at C6", "26 apples, pressed at G7", "8 apples, pressed at F4"]
+  expect puzzle.count(css(".hill-picker .won-blue")) == 1
+}
+
+test "a vintage that's damaged, or that cheats, is left off the shelves" with test_tabs {
+  tab = open_tab("/")
+  saved = ["F4:pear", "F5:press", "F4:press,H4:press,A1:press", "F3:press"].map(
+    presses => `{"hill":"lonely_tree","planted":"G2:hive,H2:rusty_monk,` + presses + `"}`
+  )
+  tab.store(:local, "cellar", `{"vintages":[` + saved.join(",") + `]}`)
+  tab.click("Cellar")
+  expect tab.count(css(".rack")) == 1 and tab.texts(css(".total")) == ["8 apples, pressed at F3"]
+}
+
 test "a year with no cider leaves the cellar empty" with test_tabs {
   tab = open_tab("/")
   tab.click("Clear the hill")
