@@ -85,6 +85,7 @@ pub fn distance(from: Plot, to: Plot) -> Int {
 pub proof fn distance_is_the_shortest_walk(steps: Int, from: Plot, to: Plot) {
   claim (distance(from, to) <= steps) == is_within(steps, from, to)
 
+  // No step brings a walker nearer by more than one, and some step always gains one.
   if steps > 0 {
     prove every next: Plot {
       (distance(next, to) <= steps - 1) == is_within(steps - 1, next, to)
@@ -92,19 +93,8 @@ pub proof fn distance_is_the_shortest_walk(steps: Int, from: Plot, to: Plot) {
       distance_is_the_shortest_walk(steps - 1, next, to)
     }
 
-    prove every next: Plot {
-      if touches(from, next) { distance(next, to) >= distance(from, to) - 1 }
-    } by {
-      no_step_gains_two(from, next, to)
-    }
-
     if from != to { some_step_gains_one(from, to) }
   }
-}
-
-proof fn no_step_gains_two(from: Plot, next: Plot, to: Plot) {
-  require touches(from, next)
-  claim distance(next, to) >= distance(from, to) - 1
 }
 
 proof fn some_step_gains_one(from: Plot, to: Plot) {

@@ -75,15 +75,10 @@ fn path_of(orchard: Orchard, apple: Apple) -> List<Plot> {
     invariant is_due(orchard, apple.number, path, ahead)
     invariant if ahead is some(next) { spin == stream(orchard, path + [next], apple.number) }
 
-    prove gain(orchard, path + [here], apple.number) == 1
     path.push(here)
-    prove stream(orchard, path, apple.number) == spin
-      and stream(orchard, path, apple.number + 1) == spin + 1
     ahead = roll_on(orchard, here, edit spin)
     prove every next: Plot {
       gain(orchard, path + [next], apple.number) == once_if(ahead == next)
-    } by {
-      prove (path + [next])[..path.size] == path
     }
   }
 

@@ -80,7 +80,6 @@ pub proof fn only_its_own_ways_gain(orchard: Orchard, number: Int, path: [Plot],
     only_its_own_ways_gain(orchard, number, path, before)
     if before.is_prefix_of(path) {
       prove path[..before.size] == before
-      prove is_due(orchard, number, before, path.get(before.size))
       prove before + [way[before.size]] == way
     }
   }
