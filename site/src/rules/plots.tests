@@ -19,11 +19,14 @@ fn are_neighbors(a: Plot, b: Plot) -> Bool {
 }
 
 test "distance counts the steps of the shortest walk" {
-  start = all_plots[each(0..77)]
-  var reached: List<Plot> = [start]
-  for steps in 0..12 {
-    expect reached == all_plots.filter(plot => distance(start, plot) <= steps)
-    reached =
-      all_plots.filter(plot => reached.any(near => near == plot or are_neighbors(near, plot)))
+  neighbors = Map.of(all_plots, plot => (plot, all_plots.filter(it => are_neighbors(plot, it))))
+  for start in all_plots {
+    var reached = Set.of([start])
+    for steps in 0..12 {
+      expect reached == Set.of(all_plots.filter(plot => distance(start, plot) <= steps))
+      for near in copy reached {
+        for next in neighbors[near] { reached.add(next) }
+      }
+    }
   }
 }
