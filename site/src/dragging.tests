@@ -40,6 +40,17 @@ test "a drag changes nothing if it ends on a taken plot, in the sky or where it 
   expect piece_on(tab, "E5") == "Right hedge" and tab.is_disabled("Undo")
 }
 
+test "a drag from a boulder or from open grass moves nothing, and plants nothing" {
+  tab = open_tab("/")
+  for from in ["A1", "D3"] {
+    carry(tab, from, "A2")
+    tab.pointer_up()
+    expect tab.is_visible("That was here before you, and it's staying.") == (from == "D3")
+  }
+
+  expect piece_on(tab, "D3") == "Boulder" and tab.is_disabled("Undo")
+}
+
 test "a drag is dropped if another tab changes the hill meanwhile" {
   tab = open_tab("/")
   carry(tab, "E5", "E6")

@@ -1,6 +1,6 @@
 // Plays each hill, and compares what the page prints with the model's account of the same orchard.
 import test_tabs { BrowserTab, css, open_tab }
-import ./helpers { finish_year, go_to }
+import ./helpers { finish_year }
 import ./rules/helpers as rule_helpers { planted, solution_to }
 import ./rules/hills { Hill, bare_plan }
 import ./rules/model { Pile, piles_of }
@@ -43,7 +43,9 @@ test "every hill's labels are true on pressing day, and still true in the cellar
   }
 
   tab.reload()
-  go_to(tab, "Hedger's Bank")
+  tab.click("Hill")
+  expect tab.count(css("[role=option] .won-gold")) == Hill.all.size
+  tab.click(css("[role=option]", text: "Hedger's Bank"))
   tab.click("Cellar")
   expect tab.count(css(".rack")) == Hill.all.size
   for i, hill in Hill.all.reversed() {

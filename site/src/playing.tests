@@ -1,6 +1,7 @@
 import test_tabs { css, open_tab }
-import ./helpers { click_plot, go_to, piece_on, plant }
+import ./helpers { click_plot, finish_year, go_to, piece_on, plant }
 import ./rules/hills { Hill }
+import ./wording { describe_progress }
 
 with test_tabs
 
@@ -19,6 +20,22 @@ test "the customers say how near their orders are" {
   expect tab.texts(css(".order.filled strong")) == ["A sweet blend of 12+ apples"]
   click_plot(tab, "F5")
   expect tab.is_visible("40 apples will fall, and 6 will stay in the grass.")
+}
+
+test "a customer who wants one taste counts the strays" {
+  tab = open_tab("/?hill=two_sisters&plan=D2:hive,F4:right,G5:right,H5:right")
+  expect tab.texts(css(".order small"))
+    == ["Rose: “No sweet blend yet?”", "Briar: “I taste 4 stray apples.”"]
+}
+
+expect describe_progress(:too_few_varieties(5), :sweet) == "I taste only 5 varieties."
+
+test "two orders of three win no ribbon, even with nothing in the grass" {
+  tab = open_tab("/")
+  plant(tab, "Frost Nip", "G1")
+  finish_year(tab)
+  expect tab.texts(css(".tally")) == ["48 apples fell: 48 pressed, and 0 left in the grass."]
+  expect tab.texts(css(".verdict")) == ["2 of 3 orders filled"] and tab.count(css(".rosette")) == 0
 }
 
 test "the first puzzle can be played to a blue ribbon, and then to a gold one" {
