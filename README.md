@@ -28,23 +28,31 @@ The first three are the brief's, in SPEC.md. The details and the rest were decid
 
 ## What's proved, and what's only tested
 
-These are proved for every orchard, in site/src/rules:
+The proofs cover every orchard. They're about the values that the rules work out, and none says what the page draws. Only a roll is proved to end without a panic, so the others say what's true when a call returns.
 
-- A tree has four apples for each week in which rule 1 is met, and no others. Planting more never costs a tree its pollen. How distance is measured is only tested, against a walk over the plots.
-- Every apple that grew is in the press that it rolled to or in the grass, exactly once, and no other apple is in either.
-- Every roll ends. Each step of it is one that the plot allows, and so is its stop. That a bounce splits apples evenly is only tested.
-- Each press that caught apples has one bottle. Its label's list has the true count for every variety and tree.
-- No taste in a blend has more apples than the one that names it, and a tie goes to the stronger. Adding up the apples of a taste is only tested.
-- A plan never uses more than its stock, or covers what was there first. Counting the pieces that it uses is only tested. A planting, a dig or a move that's refused changes nothing.
-- No two varieties of the same taste share a blossom week.
+| Rule | What's proved | Where the proof stops, and tests take over |
+|-|-|-|
+| 1 | A tree has four apples for each week in which the rule is met, and no others. A hive's range is a walk of two steps over the honeycomb. Planting more never costs a tree its pollen. A bare tree really lacks what it's said to. | Which weeks each variety blooms in, though it's proved that two of one taste never share a week. The tags, ranges, bees and notes. |
+| 2 | Every apple that grew is in the press that it rolled to or in the grass, exactly once, and no other apple is in either. Each has one tumble, which is its own roll, and the tumbles agree with the presses and the grass. | Making the tally, the tree book and the picture from the tumbles. |
+| 3 | Each press that caught apples has one bottle, and no other has any. Its list names each tree once, with the true count, and its sums by variety and by taste are true too. | Printing the label. Working out a cellar bottle again, on its own hill. |
+| 4 | Every roll ends. Each step is one that its plot allows, and so is the stop. The edge stops an apple only where there's no plot that way. Along every way down from a tree go just as many apples as the rule says, however many bounces it has. | The tracks and the animation. |
+| 5 | A blend is named for the taste with the most apples in its press, and a tie goes as the rule says. | Which taste each variety has. A label's name and tasting note. |
+| 6 | An order is filled just when one press has its taste, its count and its wish. There's a ribbon just when every order is filled, and it's gold just when the grass is clear too. | What a customer says of an unfilled order. That no two of a hill's orders could share a press. That the page judges the hill's own orders. |
+| 7 | A plan never uses more than its stock, and never covers or changes what was there first. A planting, a dig or a move succeeds just when it should. Like the turn of a hedge, it changes only its own plots, and nothing if it's refused. A list of pieces from a save, a link or the cellar is accepted just when a player could have planted it on the hill that it's read for, and gives exactly those pieces. | Writing that list as text, and reading it back. Each hill's layout. That the page's plan belongs to the hill on show, which is a `tested claim` that page tests check after every event. |
 
-The rest is only tested: what the page draws and says, including the printed labels; the animation; clicks, drags and keys; saves and links; orders and ribbons; and that every hill can be played for gold. The solutions are in site/src/rules/helpers.tests. Nobody has tried the page with a screen reader.
+It's also proved that recording a year puts its orchard first in the cellar, ahead of the nine latest others, and leaves each hill with the best ribbon that it has won. When a year is recorded, and keeping it in the browser, are only tested.
+
+The rest is only tested too: clicks, drags and keys; Undo; two tabs at once; and that every hill can be played for gold. The solutions are in site/src/rules/helpers.tests. Nobody has tried the page with a screen reader.
+
+A claim and its code could share a mistake, so site/src/rules/model.tests works out a whole year in another way. It's compared with the rules on scattered orchards, and with the page's labels, cellar, tally and tree book on every hill.
+
+The cellar keeps orchards and not labels, so a change to a hill's ground or to the rules would change old bottles. Tests pin the hills, the blossom weeks and the words of a save, so that such a change is noticed.
 
 ## The code
 
 | In site/src | What it has |
 |-|-|
-| rules/ | The rules and the hills, with no vars or views |
+| rules/ | The rules and the hills, with no vars or views. streams.stet is only for proofs, and words rule 4 as counts |
 | game, hands, almanac, cellar | The state: the plan, the tool and the pointer, the time of year, and past years |
 | scene/ | The picture of the hill |
 | panels/ | The shed, the orders, the bottles and the dialogs |
