@@ -26,6 +26,25 @@ test "the cellar keeps each orchard's bottles once, newest first, and can replan
   expect piece_on(tab, "C6") == "Open grass"
 }
 
+test "replanting asks before it replaces the player's work on a hill that's out of sight"
+    with test_tabs {
+  (answer, expected) = each(("Keep mine", "Hive"), ("Plant it", "Open grass"))
+  tab = open_tab("/")
+  bottle(tab)
+  click_plot(tab, "A1")
+  go_to(tab, "Boulder Brow")
+  saved = tab.stored(:local, "plans")
+  tab.click("Cellar")
+  tab.click("Replant this orchard")
+  expect tab.stored(:local, "plans") == saved
+  expect tab.is_visible("It will replace what you've planted on Home Farm.")
+  tab.click(answer)
+  expect tab.count(css(".rack")) == if answer == "Keep mine" { 1 } else { 0 }
+  tab.visit("/")
+  go_to(tab, "Home Farm")
+  expect piece_on(tab, "A1") == expected
+}
+
 test "a puzzle's bottle keeps the apples of its old tree, and is replanted on its own hill"
     with test_tabs {
   tab = open_tab("/?hill=lonely_tree&plan=G2:hive,H2:rusty_monk,F4:press")
