@@ -2,6 +2,8 @@ import widgets/dialog
 import widgets/toasts
 import widgets/tooltips
 import ./almanac
+import ./game
+import ./hands
 import ./keys
 import ./panels/field_note { FieldNote }
 import ./panels/order_book { OrderBook }
@@ -11,6 +13,14 @@ import ./panels/sky_controls { SkyControls }
 import ./panels/toolbar { Toolbar }
 import ./panels/tree_book { TreeBook }
 import ./scene/scene { Scene }
+
+// Another orchard never takes the place of a player's work unless they've said yes.
+claim before game.replant(hill, plan) {
+  dialog.confirm returned true or game.would_lose_work(hill, plan) returned false
+}
+
+// The only other changes are those that the player makes to the hill on show.
+claim never uses game.adopt except [game.replant, game.clear, hands.plant, hands.dig_up, hands.move]
 
 view Page() {
   <div class="app" on.keydown={keys.press(event)}>

@@ -47,6 +47,18 @@ pub fn adopt(changed: Plan) {
   save()
 }
 
+// Whether the player has planted something on that hill which this plan would replace.
+pub fn would_lose_work(target: Hill, replacement: Plan) -> Bool {
+  current = saved_plan(target)
+  current != first_plan(target) and current != replacement
+}
+
+// Goes to a hill, and puts a whole plan in place of the one that's there.
+pub fn replant(target: Hill, replacement: Plan) {
+  go_to(target)
+  adopt(replacement)
+}
+
 pub fn step_back() {
   if @history.undo(edit @plan) { save() }
 }

@@ -4,7 +4,7 @@ import router
 import widgets/dialog
 import widgets/toasts
 import ./game
-import ./rules/hills { Hill, first_plan, read_plan }
+import ./rules/hills { Hill, read_plan }
 import ./rules/orchard { write_orchard }
 import ./rules/plans { Plan }
 
@@ -36,9 +36,8 @@ task follow_link {
   }
 
   game.go_to(hill)
-  has_own_work = game.plan != first_plan(hill) and game.plan != plan
-  if has_own_work and not await may_replace(hill) { return }
-  game.adopt(plan)
+  if game.would_lose_work(hill, plan) and not await may_replace(hill) { return }
+  game.replant(hill, plan)
 }
 
 fn may_replace(hill: Hill) -> Bool {

@@ -43,8 +43,7 @@ view Rack(vintage: Vintage, on.replant) {
     <button
       class="ghost"
       on.click={
-        game.go_to(vintage.hill)
-        game.adopt(plan)
+        game.replant(vintage.hill, plan)
         on.replant()
       }
     >
