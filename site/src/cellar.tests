@@ -1,4 +1,4 @@
-import test_tabs { BrowserTab, css, open_tab }
+import test_tabs { BrowserTab, css, open_tab, wait }
 import ./helpers { click_plot, finish_year, go_to, piece_on, plant }
 
 fn bottle(tab: BrowserTab) {
@@ -21,6 +21,7 @@ test "the cellar keeps each orchard's bottles once, newest first, and can replan
     == ["14 apples, pressed at G7", "14 apples, pressed at C6", "26 apples, pressed at G7"]
   expect tab.texts(css(".origin")).all(origin => origin == "Home Farm")
   tab.click(css(".rack:last-of-type button"))
+  tab.click("Plant it")
   expect piece_on(tab, "C6") == "Press" and piece_on(tab, "I1") == "Honey Bell"
   tab.click("Undo")
   expect piece_on(tab, "C6") == "Open grass"
@@ -43,6 +44,25 @@ test "replanting asks before it replaces the player's work on a hill that's out 
   tab.visit("/")
   go_to(tab, "Home Farm")
   expect piece_on(tab, "A1") == expected
+}
+
+test "a year that ends while the question is open doesn't change what's replanted, or where"
+    with test_tabs {
+  tab = open_tab("/")
+  bottle(tab)
+  click_plot(tab, "A1")
+  tab.visit("/?hill=lonely_tree&plan=G2:hive,H2:rusty_monk,F4:press")
+  tab.set_frame_rate(4)
+  tab.click("Run the year")
+  tab.click("Cellar")
+  tab.click("Replant this orchard")
+  wait(20s)
+  tab.click("On to Hedger's Bank")
+  tab.click("Plant it")
+  expect piece_on(tab, "C2") == "Dawn Blush" and piece_on(tab, "A1") == "Open grass"
+  expect tab.count(css("dialog")) == 0
+  go_to(tab, "The Lonely Tree")
+  expect piece_on(tab, "F4") == "Press"
 }
 
 test "a puzzle's bottle keeps the apples of its old tree, and is replanted on its own hill"

@@ -1,9 +1,9 @@
 // Links that carry a whole orchard.
 import browser
 import router
-import widgets/dialog
 import widgets/toasts
 import ./game
+import ./replanting
 import ./rules/hills { Hill, read_plan }
 import ./rules/orchard { write_orchard }
 import ./rules/plans { Plan }
@@ -36,15 +36,5 @@ task follow_link {
   }
 
   game.go_to(hill)
-  if game.would_lose_work(hill, plan) and not await may_replace(hill) { return }
-  game.replant(hill, plan)
-}
-
-fn may_replace(hill: Hill) -> Bool {
-  await dialog.confirm(
-    "Plant the shared orchard?",
-    detail: "It will replace what you've planted on {hill.title}.",
-    accept: "Plant it",
-    decline: "Keep mine",
-  )
+  _ = await replanting.offer(hill, plan, "Plant the shared orchard?")
 }

@@ -2,7 +2,7 @@
 import icons { Icon }
 import widgets/dialog
 import ../cellar { Vintage, most_vintages }
-import ../game
+import ../replanting
 import ../rules/bottles { bottles_of }
 import ../rules/harvest { gather }
 import ../rules/hills { read_plan }
@@ -43,8 +43,7 @@ view Rack(vintage: Vintage, on.replant) {
     <button
       class="ghost"
       on.click={
-        game.replant(vintage.hill, plan)
-        on.replant()
+        if await replanting.offer(vintage.hill, plan, "Replant this orchard?") { await on.replant() }
       }
     >
       <Icon name={icons.sprout}/>"Replant this orchard"
