@@ -37,6 +37,21 @@ test "two tabs plant one hill, and neither can undo the other's work" {
   expect piece_on(second, "C2") == "Dawn Blush" and not second.is_disabled("Undo")
 }
 
+// Word of a save reaches other tabs a little late, and may never reach one that's frozen.
+test "a tab that hasn't heard of another's save doesn't plant over it" {
+  tab = open_tab("/")
+  tab.store(:local, "plans", `{"hills":{"home_farm":"E5:press"}}`, is_heard: false)
+  click_plot(tab, "A1")
+  expect tab.stored(:local, "plans") == `{"hills":{"home_farm":"A1:hive,E5:press"}}`
+}
+
+test "a piece stays on the hill though another hill's save is only noticed as it's planted" {
+  tab = open_tab("/")
+  tab.store(:local, "plans", `{"hills":{"boulder_brow":"A1:hive"}}`, is_heard: false)
+  click_plot(tab, "A1")
+  expect piece_on(tab, "A1") == "Hive" and not tab.is_disabled("Undo")
+}
+
 test "a damaged save gives the hill as it first was" {
   tab = open_blank_tab()
   tab.store(
