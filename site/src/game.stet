@@ -23,6 +23,9 @@ var history = undo.History<Plan>.new()
 // Whatever a save, a link, the cellar or Undo brings back, it has this hill's ground and shed.
 tested claim @plan.fixed == bare_plan(@hill).fixed and @plan.stock == bare_plan(@hill).stock
 
+// What's on show is what a reload, or another tab, would find.
+tested claim @plan == saved_plan(@hill)
+
 pub live orchard = @plan.orchard()
 pub live harvest = gather(@orchard)
 pub live routes = routes_of(@harvest.tumbles)

@@ -1,5 +1,5 @@
-import test_tabs { open_blank_tab, open_tab }
-import ./helpers { click_plot, go_to, piece_on }
+import test_tabs { BrowserTab, css, open_blank_tab, open_tab }
+import ./helpers { click_plot, finish_year, go_to, piece_on }
 
 with test_tabs
 
@@ -50,6 +50,55 @@ test "a piece stays on the hill though another hill's save is only noticed as it
   tab.store(:local, "plans", `{"hills":{"boulder_brow":"A1:hive"}}`, is_heard: false)
   click_plot(tab, "A1")
   expect piece_on(tab, "A1") == "Hive" and not tab.is_disabled("Undo")
+}
+
+type Change = plant | turn | dig | drag | undo | redo | clear | replant
+
+fn make(tab: BrowserTab, change: Change) {
+  match change {
+    :plant => click_plot(tab, "A3")
+    :turn => click_plot(tab, "E5")
+    :dig => tab.right_click(css("#plot-C2"))
+    :drag => tab.drag(css("#plot-C2"), css("#plot-B2"))
+    :undo => tab.press("ctrl+z")
+    :redo => tab.press("ctrl+shift+z")
+    :clear => {
+      tab.click("Clear the hill")
+      tab.click("Undo")
+    }
+    :replant => {
+      tab.click("Cellar")
+      tab.click("Replant this orchard")
+      if tab.count(css("button", text: "Keep mine")) == 1 { tab.click("Keep mine") }
+    }
+  }
+}
+
+test "every change comes out the same, whether or not word of another tab's save has arrived" {
+  set_time_limit(120s)
+  change = each(Change.all)
+  saved = each(
+    `{"hills":{"home_farm":"C2:dawn_blush,E5:right,K1:press"}}`,
+    `{"hills":{"boulder_brow":"A1:hive"}}`,
+  )
+  var outcomes = List<(Text?, Bool)>()
+  for is_heard in [true, false] {
+    tab = open_tab("/", browser: "heard {is_heard}")
+    if change == :replant {
+      finish_year(tab)
+      tab.click("Back to the hill")
+    } else {
+      // There's then a step to undo, and one to redo.
+      for name in ["A1", "A2"] { click_plot(tab, name) }
+      tab.click("Undo")
+    }
+
+    tab.store(:local, "plans", saved, is_heard: is_heard)
+    make(tab, change)
+    outcomes.push((tab.stored(:local, "plans"), tab.is_disabled("Undo")))
+  }
+
+  expect outcomes[0] == outcomes[1]
 }
 
 test "a damaged save gives the hill as it first was" {
