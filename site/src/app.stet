@@ -20,7 +20,13 @@ claim before game.replant(hill, plan) {
 }
 
 // The only other changes are those that the player makes to the hill on show.
-claim never uses game.adopt except [game.replant, game.clear, hands.plant, hands.dig_up, hands.move]
+claim never uses game.change except [
+  game.replant,
+  game.clear,
+  hands.plant,
+  hands.dig_up,
+  hands.move,
+]
 
 view Page() {
   <div class="app" on.keydown={keys.press(event)}>

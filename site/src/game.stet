@@ -36,14 +36,18 @@ pub live can_redo = @history.can_redo()
 
 pub fn go_to(chosen: Hill) {
   if chosen == @hill { return }
+  hear_other_tabs()
   @hill = chosen
   @plan = saved_plan(chosen)
   @history.clear()
   @saved_hill.set(chosen.name)
 }
 
-// Makes this the plan, as one step that can be undone.
-pub fn adopt(changed: Plan) {
+// Changes the newest plan, as one step that can be undone.
+pub fn change<E>(make_change: fn(edit Plan) fails E) fails E {
+  hear_other_tabs()
+  var changed = copy @plan
+  make_change(edit changed)
   if changed == @plan { return }
   @history.record(@plan)
   @plan = changed
@@ -52,6 +56,7 @@ pub fn adopt(changed: Plan) {
 
 // Whether the player has planted something on that hill which this plan would replace.
 pub fn would_lose_work(target: Hill, replacement: Plan) -> Bool {
+  hear_other_tabs()
   current = saved_plan(target)
   current != first_plan(target) and current != replacement
 }
@@ -59,18 +64,24 @@ pub fn would_lose_work(target: Hill, replacement: Plan) -> Bool {
 // Goes to a hill, and puts a whole plan in place of the one that's there.
 pub fn replant(target: Hill, replacement: Plan) {
   go_to(target)
-  adopt(replacement)
+  change(it => it = copy replacement)
 }
 
 pub fn step_back() {
+  hear_other_tabs()
   if @history.undo(edit @plan) { save() }
 }
 
 pub fn step_forward() {
+  hear_other_tabs()
   if @history.redo(edit @plan) { save() }
 }
 
-pub fn clear() { adopt(bare_plan(@hill)) }
+pub fn clear() { change(it => it = bare_plan(@hill)) }
+
+// Word of another tab's save can come late. If there's been one, this runs `catch_up` now, so that
+// a change never starts from a stale plan.
+fn hear_other_tabs() { @saved_plans.read_again() }
 
 fn save() {
   (name, text) = (@hill.name, write_orchard(@plan.planted))

@@ -69,20 +69,15 @@ pub fn use_tool(plot: Plot) {
 
 // A click on a plot that's taken only turns a hedge, so any other piece can be looked at safely.
 fn plant(plot: Plot, piece: Piece) {
-  var plan = copy game.plan
-  if game.orchard.has(plot) {
-    plan.turn_hedge(plot)
-  } else {
-    plan.place(plot, piece) catch refusal { return refuse(refusal) }
+  game.change(plan => {
+    if plan.at(plot) is none { plan.place(plot, piece) } else { plan.turn_hedge(plot) }
+  }) catch refusal {
+    refuse(refusal)
   }
-
-  game.adopt(plan)
 }
 
 pub fn dig_up(plot: Plot) {
-  var plan = copy game.plan
-  _ = plan.dig_up(plot) catch refusal { return refuse(refusal) }
-  game.adopt(plan)
+  game.change(plan => { _ = plan.dig_up(plot) }) catch refusal { refuse(refusal) }
 }
 
 pub fn grab(plot: Plot) {
@@ -111,9 +106,7 @@ task drop_stale_drag {
 
 fn move(from: Plot, to: Plot) {
   if not game.orchard.has(from) { return }
-  var plan = copy game.plan
-  plan.move(from, to) catch refusal { return refuse(refusal) }
-  game.adopt(plan)
+  game.change(plan => plan.move(from, to)) catch refusal { refuse(refusal) }
 }
 
 fn refuse(refusal: Refusal) { toasts.show(explain_refusal(refusal), duration: 3s) }

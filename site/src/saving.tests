@@ -69,36 +69,40 @@ fn make(tab: BrowserTab, change: Change) {
     :replant => {
       tab.click("Cellar")
       tab.click("Replant this orchard")
-      if tab.count(css("button", text: "Keep mine")) == 1 { tab.click("Keep mine") }
+      if tab.count(css("button", text: "Keep mine")) == 1 {
+        tab.click("Keep mine")
+        tab.click("Close")
+      }
     }
   }
 }
 
+// Returns what's saved afterward, and whether there's nothing to undo.
+fn outcome(tab: BrowserTab, change: Change, other_save: Str, is_heard: Bool) -> (Text?, Bool) {
+  // Another tab's changes clear the history, and leave Home Farm as it first was.
+  tab.store(:local, "plans", `{"hills":{"home_farm":""}}`)
+  tab.store(:local, "plans", none)
+  if change is :undo | :redo { click_plot(tab, "A1") }
+  if change == :redo { tab.press("ctrl+z") }
+
+  tab.store(:local, "plans", other_save, is_heard: is_heard)
+  make(tab, change)
+  (tab.stored(:local, "plans"), tab.is_disabled("Undo"))
+}
+
 test "every change comes out the same, whether or not word of another tab's save has arrived" {
   set_time_limit(120s)
-  change = each(Change.all)
-  saved = each(
+  other_save = each(
     `{"hills":{"home_farm":"C2:dawn_blush,E5:right,K1:press"}}`,
     `{"hills":{"boulder_brow":"A1:hive"}}`,
   )
-  var outcomes = List<(Text?, Bool)>()
-  for is_heard in [true, false] {
-    tab = open_tab("/", browser: "heard {is_heard}")
-    if change == :replant {
-      finish_year(tab)
-      tab.click("Back to the hill")
-    } else {
-      // There's then a step to undo, and one to redo.
-      for name in ["A1", "A2"] { click_plot(tab, name) }
-      tab.click("Undo")
-    }
-
-    tab.store(:local, "plans", saved, is_heard: is_heard)
-    make(tab, change)
-    outcomes.push((tab.stored(:local, "plans"), tab.is_disabled("Undo")))
+  tab = open_tab("/")
+  finish_year(tab)
+  tab.click("Back to the hill")
+  for change in Change.all {
+    expect (change, outcome(tab, change, other_save, false))
+      == (change, outcome(tab, change, other_save, true))
   }
-
-  expect outcomes[0] == outcomes[1]
 }
 
 test "a damaged save gives the hill as it first was" {
@@ -112,10 +116,16 @@ test "a damaged save gives the hill as it first was" {
   expect piece_on(tab, "C2") == "Dawn Blush" and piece_on(tab, "D3") == "Boulder"
 }
 
-test "the game goes on when the browser has no room to save it" {
+test "the game goes on when the browser has no room to save it, and is saved once it has" {
   tab = open_tab("/")
   tab.set_storage_full(true)
   click_plot(tab, "A1")
   click_plot(tab, "A2")
+  expect piece_on(tab, "A1") == "Hive" and piece_on(tab, "A2") == "Hive"
+  go_to(tab, "Boulder Brow")
+  tab.set_storage_full(false)
+  click_plot(tab, "A1")
+  tab.reload()
+  go_to(tab, "Home Farm")
   expect piece_on(tab, "A1") == "Hive" and piece_on(tab, "A2") == "Hive"
 }

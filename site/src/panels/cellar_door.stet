@@ -43,7 +43,9 @@ view Rack(vintage: Vintage, on.replant) {
     <button
       class="ghost"
       on.click={
-        if await replanting.offer(vintage.hill, plan, "Replant this orchard?") { await on.replant() }
+        if await replanting.offer(vintage.hill, plan, "Replant this orchard?") {
+          await on.replant()
+        }
       }
     >
       <Icon name={icons.sprout}/>"Replant this orchard"
