@@ -59,6 +59,16 @@ test "a drag is dropped if another tab changes the hill meanwhile" {
   expect piece_on(tab, "E5") == "Press" and piece_on(tab, "E6") == "Open grass"
 }
 
+test "Escape calls off a drag that hasn't left its plot yet, and the hedge isn't turned" {
+  tab = open_tab("/")
+  point_to(tab, "E5")
+  tab.pointer_down()
+  tab.press("escape")
+  point_to(tab, "E6")
+  tab.pointer_up()
+  expect piece_on(tab, "E5") == "Right hedge" and tab.is_disabled("Undo")
+}
+
 test "a finger can drag a piece, and then tap to plant" {
   tab = open_blank_tab()
   tab.add_touch_screen()
@@ -69,4 +79,14 @@ test "a finger can drag a piece, and then tap to plant" {
   tab.finger_up()
   tab.tap(css("#plot-A1"))
   expect ["J3", "J1", "A1"].map(name => piece_on(tab, name)) == ["Open grass", "Frost Nip", "Hive"]
+}
+
+// Voice control can click with no pointer, and a finger's drag ends with no click.
+test "a click that no pointer made still plants after a finger's drag" {
+  tab = open_tab("/")
+  tab.finger_down(css("#plot-J3"), 40.0, 32.0)
+  tab.finger_move(css("#plot-J1"), 40.0, 32.0)
+  tab.finger_up()
+  tab.fire_event(css("#plot-A1"), "click")
+  expect ["J1", "A1"].map(name => piece_on(tab, name)) == ["Frost Nip", "Hive"]
 }
