@@ -69,6 +69,34 @@ test "Escape calls off a drag that hasn't left its plot yet, and the hedge isn't
   expect piece_on(tab, "E5") == "Right hedge" and tab.is_disabled("Undo")
 }
 
+type Interruption = escape | undo | another_tab
+
+test "whenever a drag is called off, and wherever it's let go, it changes nothing" {
+  set_time_limit(120s)
+  (interruption, tool) = (each(Interruption.all), each("Hive", "Dig up"))
+  tab = open_tab("/")
+  tab.click(tool)
+  for (called_off_at, let_go_at) in [("E5", "E5"), ("E5", "E6"), ("E6", "E5"), ("E6", "E6")] {
+    tab.store(:local, "plans", `{"hills":{"home_farm":"A1:hive,E5:right"}}`)
+    tab.right_click(css("#plot-A1"))
+    carry(tab, "E5", called_off_at)
+    match interruption {
+      :escape => tab.press("escape")
+      :undo => tab.press("ctrl+z")
+      :another_tab => tab.store(:local, "plans", `{"hills":{"home_farm":"E5:left"}}`)
+    }
+
+    saved = tab.stored(:local, "plans")
+    point_to(tab, let_go_at)
+    tab.pointer_up()
+    expect tab.stored(:local, "plans") == saved
+
+    // The next click works as usual.
+    click_plot(tab, "E5")
+    expect tab.stored(:local, "plans") != saved
+  }
+}
+
 test "a finger can drag a piece, and then tap to plant" {
   tab = open_blank_tab()
   tab.add_touch_screen()
