@@ -12,12 +12,15 @@ pub type Tool = plant(Piece) | spade
 pub var tool = Tool.plant(:hive)
 pub var pointed: Plot? = none
 
-// `grabbed` is where the pointer went down, and `has_dragged` says that it has left there since.
-pub var grabbed: Plot? = none
-var has_dragged = false
+// A press becomes a drag when the pointer leaves its plot. It's spent once it has been dropped or
+// called off, and the click that the browser then sends to that plot mustn't use the tool.
+type Grip = free | pressing(Plot) | dragging(Plot) | spent(Plot)
 
+var grip = Grip.free
+
+pub live grabbed: Plot? = if @grip is :pressing(plot) | :dragging(plot) { plot } else { none }
 pub live is_holding_piece = @grabbed is some(plot) and game.plan.planted.has(plot)
-pub live dragged_from = if @has_dragged { @grabbed } else { none }
+pub live dragged_from: Plot? = if @grip is :dragging(plot) { plot } else { none }
 
 // What a click or a drop would put on the hill, and where.
 pub fn preview() -> (Plot, Piece)? {
@@ -53,10 +56,9 @@ task arrive_at_hill {
 
 pub fn point_at(plot: Plot?) { @pointed = plot }
 
-// A drag ends with a click on the plot where it began, which mustn't plant anything there.
 pub fn click(plot: Plot) {
-  if not @has_dragged { use_tool(plot) }
-  @has_dragged = false
+  if @grip != :spent(plot) { use_tool(plot) }
+  @grip = :free
 }
 
 pub fn use_tool(plot: Plot) {
@@ -80,22 +82,23 @@ pub fn dig_up(plot: Plot) {
   game.change(plan => { _ = plan.dig_up(plot) }) catch refusal { refuse(refusal) }
 }
 
-pub fn grab(plot: Plot) {
-  @grabbed = plot
-  @has_dragged = false
-}
+pub fn grab(plot: Plot) { @grip = :pressing(plot) }
 
 pub fn drag_over(plot: Plot?) {
   @pointed = plot
-  if plot != @grabbed { @has_dragged = true }
+  if @grip is :pressing(from) and plot != from { @grip = :dragging(from) }
 }
 
-pub fn let_go(from: Plot) {
-  if @dragged_from == from and @pointed is some(to) and to != from { move(from, to) }
-  @grabbed = none
+pub fn let_go() {
+  if @grip is :pressing(_) { @grip = :free }
+  from = @dragged_from else return
+  @grip = :spent(from)
+  if @pointed is some(to) and to != from { move(from, to) }
 }
 
-pub fn abandon_drag() { @grabbed = none }
+pub fn abandon_drag() {
+  if @grabbed is some(plot) { @grip = :spent(plot) }
+}
 
 // After an Undo or another tab's change, the piece that was picked up may no longer be there.
 task drop_stale_drag {

@@ -28,7 +28,7 @@ view Target(plot: Plot) {
     on.pointerenter={hands.point_at(plot)}
     on.pointerdown={if event.button == 0 { hands.grab(plot) }}
     on.pointermove={}
-    on.pointerup={hands.let_go(plot)}
+    on.pointerup={hands.let_go()}
     on.pointercancel={hands.abandon_drag()}
     on.click={hands.click(plot)}
     on.contextmenu.prevent={if not event.touch { hands.dig_up(plot) }}
