@@ -118,3 +118,13 @@ test "a click that no pointer made still plants after a finger's drag" {
   tab.fire_event(css("#plot-A1"), "click")
   expect ["J1", "A1"].map(name => piece_on(tab, name)) == ["Frost Nip", "Hive"]
 }
+
+test "a second finger's piece doesn't jump to where the first finger is" {
+  tab = open_tab("/")
+  tab.finger_down(css("#plot-J3"), 40.0, 32.0)
+  tab.finger_down(css("#plot-C2"), 40.0, 32.0, finger: 2)
+  tab.finger_move(css("#plot-J1"), 40.0, 32.0)
+  tab.finger_up(finger: 2)
+  tab.finger_up()
+  expect piece_on(tab, "C2") == "Dawn Blush"
+}
