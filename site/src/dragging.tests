@@ -128,3 +128,31 @@ test "a second finger's piece doesn't jump to where the first finger is" {
   tab.finger_up()
   expect piece_on(tab, "C2") == "Dawn Blush"
 }
+
+test "a pinch changes nothing, wherever its fingers land and whichever lifts first" {
+  set_time_limit(120s)
+  tab = open_tab("/")
+
+  // These are a tree, another tree, open grass and the sky, and where a finger on each slides to.
+  spots = [
+    (770.0, 380.0, 760.0, 230.0),
+    (285.0, 260.0, 190.0, 385.0),
+    (500.0, 445.0, 500.0, 600.0),
+    (440.0, 70.0, 500.0, 210.0),
+  ]
+  lifts = each([1, 2], [2, 1])
+  for first in spots {
+    for second in spots.filter(spot => spot != first) {
+      for i, (x, y, _, _) in [first, second] { tab.finger_down(css(".scene"), x, y, finger: i + 1) }
+      for i, (_, _, x, y) in [first, second] { tab.finger_move(css(".scene"), x, y, finger: i + 1) }
+      for finger in lifts { tab.finger_up(finger: finger) }
+      expect tab.is_disabled("Undo")
+    }
+  }
+
+  // One finger alone does move the tree.
+  tab.finger_down(css(".scene"), spots[0].0, spots[0].1)
+  tab.finger_move(css(".scene"), spots[0].2, spots[0].3)
+  tab.finger_up()
+  expect ["J3", "J1"].map(name => piece_on(tab, name)) == ["Open grass", "Frost Nip"]
+}
