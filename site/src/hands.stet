@@ -18,6 +18,9 @@ type Grip = free | pressing(Plot) | dragging(Plot) | spent(Plot)
 
 var grip = Grip.free
 
+// The mouse, pen or finger that made the press.
+var gripping_pointer = 0
+
 pub live grabbed: Plot? = if @grip is :pressing(plot) | :dragging(plot) { plot } else { none }
 pub live is_holding_piece = @grabbed is some(plot) and game.plan.planted.has(plot)
 pub live dragged_from: Plot? = if @grip is :dragging(plot) { plot } else { none }
@@ -82,14 +85,21 @@ pub fn dig_up(plot: Plot) {
   game.change(plan => { _ = plan.dig_up(plot) }) catch refusal { refuse(refusal) }
 }
 
-pub fn grab(plot: Plot) { @grip = :pressing(plot) }
+// Two fingers make a pinch, so a second one that lands or moves on the hill calls the drag off.
+pub fn grab(pointer: Int, plot: Plot) {
+  if @grabbed is not none and pointer != @gripping_pointer { return abandon_drag() }
+  @grip = :pressing(plot)
+  @gripping_pointer = pointer
+}
 
-pub fn drag_over(plot: Plot?) {
+pub fn drag_over(pointer: Int, plot: Plot?) {
+  if pointer != @gripping_pointer { return abandon_drag() }
   @pointed = plot
   if @grip is :pressing(from) and plot != from { @grip = :dragging(from) }
 }
 
-pub fn let_go() {
+pub fn let_go(pointer: Int) {
+  if pointer != @gripping_pointer { return }
   if @grip is :pressing(_) { @grip = :free }
   from = @dragged_from else return
   @grip = :spent(from)

@@ -23,7 +23,7 @@ pub view Scene() {
     role="group"
     aria-label="The hill"
     on.touchmove={if hands.is_holding_piece { event.prevent_default() }}
-    on.pointermove={if hands.grabbed is not none { hands.drag_over(plot_under(event)) }}
+    on.pointermove={if hands.grabbed is not none { hands.drag_over(event.id, plot_under(event)) }}
   >
     <g aria-hidden="true">
       <Backdrop/>

@@ -26,9 +26,9 @@ view Target(plot: Plot) {
     tabindex={if plot == @tab_stop { 0 } else { -1 }}
     aria-label="{plot.name()}: {title_of(game.orchard.get(plot))}"
     on.pointerenter={hands.point_at(plot)}
-    on.pointerdown={if event.button == 0 { hands.grab(plot) }}
+    on.pointerdown={if event.button == 0 { hands.grab(event.id, plot) }}
     on.pointermove={}
-    on.pointerup={hands.let_go()}
+    on.pointerup={hands.let_go(event.id)}
     on.pointercancel={hands.abandon_drag()}
     on.click={hands.click(plot)}
     on.contextmenu.prevent={if not event.touch { hands.dig_up(plot) }}
