@@ -46,3 +46,18 @@ fn ground_of(hill: Hill) -> Text {
   ground.retain((_, piece) => piece is not :boulder | :long_grass)
   "{write_orchard(ground)} | {scattered.join(" | ")}"
 }
+
+// A save, a link or a vintage that needs more than the shed has is dropped, so no shed may shrink.
+test "each hill has the shed that its saved orchards were planted from" {
+  pieces = Variety.all.map(variety => Piece.tree(variety)) + [Piece.hive, :hedge(:left), :press]
+  expect Hill.all.map(hill => pieces.map(piece => bare_plan(hill).remaining(piece))) == [
+    [5, 5, 5, 5, 5, 5, 6, 24, 4],
+    [1, 1, 0, 1, 0, 0, 1, 0, 2],
+    [0, 0, 0, 0, 0, 0, 1, 5, 0],
+    [0, 0, 0, 0, 0, 0, 1, 7, 0],
+    [0, 1, 2, 1, 0, 0, 1, 4, 0],
+    [1, 1, 1, 1, 1, 1, 0, 5, 3],
+    [0, 1, 1, 1, 1, 0, 2, 9, 0],
+    [2, 0, 2, 2, 0, 1, 2, 10, 1],
+  ]
+}
