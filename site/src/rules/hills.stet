@@ -3,6 +3,7 @@ import ./orchard { Orchard, Piece, read_orchard }
 import ./orders { Order }
 import ./plans { Plan, Stock }
 import ./plots { Plot }
+import ./rolling { Apple }
 import ./varieties { Variety }
 
 pub table Hill   | title: Str {
@@ -57,6 +58,11 @@ pub fn orders_of(hill: Hill) -> List<Order> {
       Order { customer: "Her aunt", taste: :sharp, apples: 12, wish: :unmixed },
     ]
   }
+}
+
+// A ribbon takes as many presses as there are orders, since no blend can be sold twice.
+pub proof fn no_press_fills_two_orders(hill: Hill, apples: [Apple]) {
+  claim orders_of(hill).count(order => order.is_met_by(apples)) <= 1
 }
 
 // `landmarks` is a written orchard, and `boulders` and `long_grass` list the names of plots.

@@ -25,7 +25,7 @@ pub type Progress =
   | filled
 
 // What the order's wording asks of the apples in one press.
-spec fn Order.is_met_by(self, apples: [Apple]) -> Bool {
+pub spec fn Order.is_met_by(self, apples: [Apple]) -> Bool {
   has_its_wish = match @wish {
     :any_blend => true
     :unmixed => apples_tasting(apples, @taste) == apples.size
