@@ -27,6 +27,15 @@ test "Y runs the year, and Escape stops it" {
   expect tab.is_visible("Run the year") and tab.count(css("dialog")) == 0
 }
 
+test "S turns the season, and the arrows stop at the edge of the hill" {
+  tab = open_tab("/")
+  tab.focus(css("#plot-J7"))
+  press_all(tab, "s right right down")
+  expect tab.count(css(".in-fall")) == 1 and tab.is_focused(css("#plot-K7"))
+  tab.press("s")
+  expect tab.count(css(".in-spring")) == 1
+}
+
 test "a key can't pick what the shed doesn't have" {
   tab = open_tab("/")
   go_to(tab, "Hedger's Bank")
