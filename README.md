@@ -8,11 +8,20 @@ It's a web page of HTML and SVG, written in Stet. Stet's pages are experimental,
     stet test           # runs the tests, some of them in Chromium
     stet prove          # proves the claims
 
+## Open questions
+
+The brief doesn't say what has to be kept. Each of these can lose something of a player's, and is the owner's to decide.
+
+- **Should Undo outlast a change of hill?** Today that clears it, as a reload does. So "Clear the hill", which doesn't ask, is final once the player has looked at another hill. Each hill could have its own history, or the button could ask.
+- **Should the cellar keep labels?** It keeps orchards, and works their labels out again, so a change to a hill or a rule would change old bottles. Keeping labels would freeze them, and needs a new form of save.
+- **Should a save that no longer fits its hill be kept?** Only an edit by hand or a changed hill makes one. Today the hill starts afresh without a word, and the next change writes over it. One unknown hill in the cellar hides all of its bottles and ribbons, though the browser keeps a copy of the text.
+- **Should saves outlast a crash?** A browser that's killed can lose its last minute, and if two tabs save within a few milliseconds, one change can be lost. `storage.records` outlasts a crash and could keep each hill apart, but old saves would have to be moved to it.
+
 ## How to play
 
 Pick a sapling, a hive, a hedge or a press from the shed, and click a plot. Drag a piece to move it, click a hedge to turn it, and right-click to dig something up. Point at a tree to see its partners, or why it's bare. Then **run the year**. "How to play" lists the keys.
 
-Home Farm is a sandbox, and the other seven hills are puzzles. Fill a hill's orders for a blue ribbon, and also leave no apple in the grass for a gold one. The browser keeps your orchards, your ribbons and the bottles of your last ten orchards. "Copy link" shares an orchard.
+Home Farm is a sandbox, and the other seven hills are puzzles. Fill a hill's orders for a blue ribbon, and also leave no apple in the grass for a gold one. The browser keeps your orchards, your ribbons and the bottles of your last ten orchards. "Copy link" shares an orchard. Following a link, or replanting from the cellar, asks before it replaces what you've planted. Escape or a second finger calls off a drag.
 
 ## The rules
 
@@ -37,16 +46,18 @@ The proofs cover every orchard. They're about the values that the rules work out
 | 3 | Each press that caught apples has one bottle, and no other has any. Its list names each tree once, with the true count, and its sums by variety and by taste are true too. | Printing the label. Working out a cellar bottle again, on its own hill. |
 | 4 | Every roll ends. Each step is one that its plot allows, and so is the stop. The edge stops an apple only where there's no plot that way. Along every way down from a tree go just as many apples as the rule says, however many bounces it has. | The tracks and the animation. |
 | 5 | A blend is named for the taste with the most apples in its press, and a tie goes as the rule says. | Which taste each variety has. A label's name and tasting note. |
-| 6 | An order is filled just when one press has its taste, its count and its wish. There's a ribbon just when every order is filled, and it's gold just when the grass is clear too. | What a customer says of an unfilled order. That no two of a hill's orders could share a press. That the page judges the hill's own orders. |
-| 7 | A plan never uses more than its stock, and never covers or changes what was there first. A planting, a dig or a move succeeds just when it should. Like the turn of a hedge, it changes only its own plots, and nothing if it's refused. A list of pieces from a save, a link or the cellar is accepted just when a player could have planted it on the hill that it's read for, and gives exactly those pieces. | Writing that list as text, and reading it back. Each hill's layout. That the page's plan belongs to the hill on show, which is a `tested claim` that page tests check after every event. |
+| 6 | An order is filled just when one press has its taste, its count and its wish, and no press can fill two of a hill's orders. There's a ribbon just when every order is filled, and it's gold just when the grass is clear too. | What a customer says of an unfilled order. That the page judges the hill's own orders. |
+| 7 | A plan never uses more than its stock, and never covers or changes what was there first. A planting, a dig or a move succeeds just when it should. Like the turn of a hedge, it changes only its own plots, and nothing if it's refused. A list of pieces from a save, a link or the cellar is accepted just when a player could have planted it on the hill that it's read for, and gives exactly those pieces. | Writing that list as text, and reading it back. Each hill's layout. That the page's plan belongs to the hill on show, and is the one that's saved. Those are `tested claim`s, which page tests check after every event. |
 
 It's also proved that recording a year puts its orchard first in the cellar, ahead of the nine latest others, and leaves each hill with the best ribbon that it has won. When a year is recorded, and keeping it in the browser, are only tested.
 
-The rest is only tested too: clicks, drags and keys; Undo; two tabs at once; and that every hill can be played for gold. The solutions are in site/src/rules/helpers.tests. Nobody has tried the page with a screen reader.
+And it's proved that a whole orchard is replanted only after the player has said yes, or the page has found no work to lose. Finding that work, and what the question says, are only tested. The compiler checks that no other code asks the game to change the plan, apart from planting, digging, moving, clearing, Undo and Redo.
+
+The rest is only tested too: clicks, drags, pinches and keys; Undo; two tabs at once, even when one hasn't heard of the other's save; and that every hill can be played for gold. The solutions are in site/src/rules/helpers.tests. Nobody has tried the page with a screen reader.
 
 A claim and its code could share a mistake, so site/src/rules/model.tests works out a whole year in another way. It's compared with the rules on scattered orchards, and with the page's labels, cellar, tally and tree book on every hill.
 
-The cellar keeps orchards and not labels, so a change to a hill's ground or to the rules would change old bottles. Tests pin the hills, the blossom weeks and the words of a save, so that such a change is noticed.
+Old saves and bottles depend on each hill's ground and shed, the blossom weeks, the tastes, the labels' names and the words of a save. Tests pin all of those, so that a change to one is noticed.
 
 ## The code
 
@@ -54,6 +65,7 @@ The cellar keeps orchards and not labels, so a change to a hill's ground or to t
 |-|-|
 | rules/ | The rules and the hills, with no vars or views. streams.stet is only for proofs, and words rule 4 as counts |
 | game, hands, almanac, cellar | The state: the plan, the tool and the pointer, the time of year, and past years |
+| sharing, replanting | Links, and bringing in a whole orchard from a link or the cellar |
 | scene/ | The picture of the hill |
 | panels/ | The shed, the orders, the bottles and the dialogs |
 
