@@ -51,7 +51,7 @@ The proofs cover every orchard. They're about the values that the rules work out
 
 It's also proved that recording a year puts its orchard first in the cellar, ahead of the nine latest others, and leaves each hill with the best ribbon that it has won. When a year is recorded, and keeping it in the browser, are only tested.
 
-And it's proved that a whole orchard is replanted only after the player has said yes, or the page has found no work to lose. Finding that work, and what the question says, are only tested. The compiler checks that no other code asks the game to change the plan, apart from planting, digging, moving, clearing, Undo and Redo.
+And it's proved that a whole orchard is replanted only after the player has said yes, or the page has found no work to lose. Finding that work, and what the question says, are only tested. The compiler checks that the only other callers of `game.change` are planting, digging, moving and clearing. Undo, Redo and another tab's save change the plan without it, and no proof covers them.
 
 The rest is only tested too: clicks, drags, pinches and keys; Undo; two tabs at once, even when one hasn't heard of the other's save; and that every hill can be played for gold. The solutions are in site/src/rules/helpers.tests. Nobody has tried the page with a screen reader.
 
