@@ -29,6 +29,27 @@ pub fn go_to(tab: BrowserTab, hill: Str) {
   tab.click(css("[role=option]", text: hill))
 }
 
+// The Two Sisters, planted for gold, with what the page says is on each of its seven plots.
+const sisters_orchard: List<(Text, Text)> = [
+  ("E3", "Hive"),
+  ("D6", "Left hedge"),
+  ("E6", "Left hedge"),
+  ("F5", "Left hedge"),
+  ("F2", "Right hedge"),
+  ("G6", "Right hedge"),
+  ("H6", "Right hedge"),
+]
+
+pub fn plant_sisters_orchard(tab: BrowserTab) {
+  go_to(tab, "The Two Sisters")
+  for (name, tool) in sisters_orchard { plant(tab, tool, name) }
+}
+
+// How many of its pieces are in their places.
+pub fn sisters_pieces(tab: BrowserTab) -> Int {
+  sisters_orchard.count(((name, piece)) => piece_on(tab, name) == piece)
+}
+
 // Reads the pairs of numbers in some path data or a style, and names the plot under each.
 pub fn plots_under(text: Str) -> List<Text> {
   digits = text.bytes.map(letter => if letter.is_digit() or letter == '.' { letter } else { ' ' })
