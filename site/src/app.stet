@@ -19,6 +19,9 @@ claim before game.replant(hill, plan) {
   dialog.confirm returned true or game.would_lose_work(hill, plan) returned false
 }
 
+// Nor is a hill ever cleared unless they've said yes.
+claim before game.clear() { dialog.confirm returned true }
+
 // The only other changes are those that the player makes to the hill on show.
 claim never uses game.change except [
   game.replant,
