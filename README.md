@@ -21,7 +21,7 @@ The brief doesn't say what has to be kept. Each of these can lose something of a
 
 Pick a sapling, a hive, a hedge or a press from the shed, and click a plot. Drag a piece to move it, click a hedge to turn it, and right-click to dig something up. Point at a tree to see its partners, or why it's bare. Then **run the year**. "How to play" lists the keys.
 
-Home Farm is a sandbox, and the other seven hills are puzzles. Fill a hill's orders for a blue ribbon, and also leave no apple in the grass for a gold one. The browser keeps your orchards, your ribbons and the bottles of your last ten orchards. "Copy link" shares an orchard. Following a link, or replanting from the cellar, asks before it replaces what you've planted. Escape or a second finger calls off a drag.
+Home Farm is a sandbox, and the other seven hills are puzzles. Fill a hill's orders for a blue ribbon, and also leave no apple in the grass for a gold one. The browser keeps your orchards, your ribbons and the bottles of your last ten orchards. "Copy link" shares an orchard. Following a link, or replanting from the cellar, asks before it replaces what you've planted, and "Clear the hill" always asks. Escape or a second finger calls off a drag.
 
 ## The rules
 
@@ -51,7 +51,7 @@ The proofs cover every orchard. They're about the values that the rules work out
 
 It's also proved that recording a year puts its orchard first in the cellar, ahead of the nine latest others, and leaves each hill with the best ribbon that it has won. When a year is recorded, and keeping it in the browser, are only tested.
 
-And it's proved that a whole orchard is replanted only after the player has said yes, or the page has found no work to lose. Finding that work, and what the question says, are only tested. The compiler checks that the only other callers of `game.change` are planting, digging, moving and clearing. Undo, Redo and another tab's save change the plan without it, and no proof covers them.
+And it's proved that a whole orchard is replanted only after the player has said yes, or the page has found no work to lose. Finding that work, and what the question says, are only tested. A hill is cleared only after a yes to a question that names it. The compiler checks that the only other callers of `game.change` are planting, digging, moving and clearing. Undo, Redo and another tab's save change the plan without it, and no proof covers them.
 
 The rest is only tested too: clicks, drags, pinches and keys; Undo; two tabs at once, even when one hasn't heard of the other's save; and that every hill can be played for gold. The solutions are in site/src/rules/helpers.tests. Nobody has tried the page with a screen reader.
 

@@ -12,6 +12,7 @@ import ./panels/shed { Shed }
 import ./panels/sky_controls { SkyControls }
 import ./panels/toolbar { Toolbar }
 import ./panels/tree_book { TreeBook }
+import ./rules/hills { Hill }
 import ./scene/scene { Scene }
 
 // Another orchard never takes the place of a player's work unless they've said yes.
@@ -19,8 +20,12 @@ claim before game.replant(hill, plan) {
   dialog.confirm returned true or game.would_lose_work(hill, plan) returned false
 }
 
-// Nor is a hill ever cleared unless they've said yes.
-claim before game.clear() { dialog.confirm returned true }
+// Nor is a hill ever cleared unless they've said yes to a question that names it.
+claim before game.clear(hill) {
+  any dialog.confirm(question) returned true { asks_to_clear(question, hill) }
+}
+
+spec fn asks_to_clear(question: Str, hill: Hill) -> Bool { question == "Clear {hill.title}?" }
 
 // The only other changes are those that the player makes to the hill on show.
 claim never uses game.change except [

@@ -1,5 +1,5 @@
 import test_tabs { BrowserTab, css, open_tab, wait }
-import ./helpers { click_plot, finish_year, go_to, piece_on, plant }
+import ./helpers { clear_hill, click_plot, finish_year, go_to, piece_on, plant }
 
 fn bottle(tab: BrowserTab) {
   finish_year(tab)
@@ -69,7 +69,7 @@ test "a puzzle's bottle keeps the apples of its old tree, and is replanted on it
     with test_tabs {
   tab = open_tab("/?hill=lonely_tree&plan=G2:hive,H2:rusty_monk,F4:press")
   bottle(tab)
-  tab.click("Clear the hill")
+  clear_hill(tab)
   go_to(tab, "Home Farm")
   tab.click("Cellar")
   expect tab.texts(css(".rack li")) == ["8 Dawn Blush from F2"]
@@ -108,7 +108,7 @@ test "a vintage that's damaged, or that cheats, is left off the shelves" with te
 
 test "a year with no cider leaves the cellar empty" with test_tabs {
   tab = open_tab("/")
-  tab.click("Clear the hill")
+  clear_hill(tab)
   bottle(tab)
   tab.click("Cellar")
   expect tab.has_text(css("dialog"), "Only cobwebs so far.")

@@ -77,7 +77,11 @@ pub fn step_forward() {
   if @history.redo(edit @plan) { save() }
 }
 
-pub fn clear() { change(it => it = bare_plan(@hill)) }
+// Goes to a hill, and digs up all that the player has planted there.
+pub fn clear(target: Hill) {
+  go_to(target)
+  change(it => it = bare_plan(target))
+}
 
 // Word of another tab's save can come late. If there's been one, this runs `catch_up` now, so that
 // a change never starts from a stale plan.

@@ -14,6 +14,11 @@ pub fn piece_on(tab: BrowserTab, name: Str) -> Text {
   label.strip_prefix("{name}: ") else panic("the plot's label has another form")
 }
 
+pub fn clear_hill(tab: BrowserTab) {
+  tab.click("Clear the hill")
+  tab.click("Clear it")
+}
+
 pub fn finish_year(tab: BrowserTab) {
   tab.click("Run the year")
   tab.click("Skip to the cider")

@@ -1,5 +1,5 @@
 import test_tabs { css, open_tab }
-import ./helpers { click_plot, finish_year, plant }
+import ./helpers { clear_hill, click_plot, finish_year, plant }
 
 with test_tabs
 
@@ -32,7 +32,7 @@ test "a year with no cider says what went wrong" {
   expect tab.has_text(css(".tally"), "40 apples fell, and all stayed in the grass.")
   expect tab.count(css(".flagon")) == 0
   tab.click("Back to the hill")
-  tab.click("Clear the hill")
+  clear_hill(tab)
   finish_year(tab)
   expect tab.has_text(css(".tally"), "No tree fruited.")
 }

@@ -1,5 +1,5 @@
 import test_tabs { css, open_tab }
-import ./helpers { click_plot, piece_on, plant }
+import ./helpers { clear_hill, click_plot, piece_on, plant }
 
 with test_tabs
 
@@ -37,7 +37,7 @@ test "clearing the hill can be undone and redone, and a click that did nothing i
   tab = open_tab("/")
   click_plot(tab, "C2")
   expect tab.is_disabled("Undo")
-  tab.click("Clear the hill")
+  clear_hill(tab)
   expect piece_on(tab, "C2") == "Open grass" and piece_on(tab, "D3") == "Boulder"
   tab.click("Undo")
   expect piece_on(tab, "C2") == "Dawn Blush"

@@ -1,11 +1,11 @@
 import test_tabs { BrowserTab, css, open_blank_tab, open_tab }
-import ./helpers { click_plot, finish_year, go_to, piece_on }
+import ./helpers { clear_hill, click_plot, finish_year, go_to, piece_on }
 
 with test_tabs
 
 test "each hill keeps its own plan through a reload, without what was undone" {
   tab = open_tab("/")
-  tab.click("Clear the hill")
+  clear_hill(tab)
   go_to(tab, "The Wedding Field")
   click_plot(tab, "A1")
   click_plot(tab, "A2")
@@ -63,7 +63,7 @@ fn make(tab: BrowserTab, change: Change) {
     :undo => tab.press("ctrl+z")
     :redo => tab.press("ctrl+shift+z")
     :clear => {
-      tab.click("Clear the hill")
+      clear_hill(tab)
       tab.click("Undo")
     }
     :replant => {

@@ -1,6 +1,8 @@
 // The buttons that act on the whole plan.
 import icons { Icon }
+import widgets/dialog
 import ../game
+import ../rules/hills { Hill }
 import ../sharing
 import ./cellar_door { CellarDoor }
 import ./help { Help }
@@ -30,7 +32,7 @@ pub view Toolbar() {
       aria-label="Clear the hill"
       data-tip="Clear the hill"
       disabled={game.plan.planted.is_empty()}
-      on.click={game.clear()}
+      on.click={await offer_to_clear(game.hill)}
     >
       <Icon name={icons.eraser}/>
     </button>
@@ -41,4 +43,16 @@ pub view Toolbar() {
     <CellarDoor/>
     <Help/>
   </div>
+}
+
+// A running year can lead on to the next hill while the question is open, so the hill is passed in.
+fn offer_to_clear(hill: Hill) {
+  is_wanted = await dialog.confirm(
+    "Clear {hill.title}?",
+    detail: "All that you've planted there goes back to the shed.",
+    accept: "Clear it",
+    decline: "Keep it",
+    is_destructive: true,
+  )
+  if is_wanted { game.clear(hill) }
 }
