@@ -12,7 +12,6 @@ It's a web page of HTML and SVG, written in Stet. Stet's pages are experimental,
 
 The brief doesn't say what has to be kept. Each of these can lose something of a player's, and is the owner's to decide.
 
-- **Should Undo outlast a change of hill?** Today that clears it, as a reload does. So "Clear the hill", which doesn't ask, is final once the player has looked at another hill. Each hill could have its own history, or the button could ask.
 - **Should the cellar keep labels?** It keeps orchards, and works their labels out again, so a change to a hill or a rule would change old bottles. Keeping labels would freeze them, and needs a new form of save.
 - **Should a save that no longer fits its hill be kept?** Only an edit by hand or a changed hill makes one. Today the hill starts afresh without a word, and the next change writes over it. One unknown hill in the cellar hides all of its bottles and ribbons, though the browser keeps a copy of the text.
 - **Should saves outlast a crash?** A browser that's killed can lose its last minute, and if two tabs save within a few milliseconds, one change can be lost. `storage.records` outlasts a crash and could keep each hill apart, but old saves would have to be moved to it.
@@ -21,7 +20,7 @@ The brief doesn't say what has to be kept. Each of these can lose something of a
 
 Pick a sapling, a hive, a hedge or a press from the shed, and click a plot. Drag a piece to move it, click a hedge to turn it, and right-click to dig something up. Point at a tree to see its partners, or why it's bare. Then **run the year**. "How to play" lists the keys.
 
-Home Farm is a sandbox, and the other seven hills are puzzles. Fill a hill's orders for a blue ribbon, and also leave no apple in the grass for a gold one. The browser keeps your orchards, your ribbons and the bottles of your last ten orchards. "Copy link" shares an orchard. Following a link, or replanting from the cellar, asks before it replaces what you've planted, and "Clear the hill" always asks. Escape or a second finger calls off a drag.
+Home Farm is a sandbox, and the other seven hills are puzzles. Fill a hill's orders for a blue ribbon, and also leave no apple in the grass for a gold one. The browser keeps your orchards, your ribbons and the bottles of your last ten orchards. "Copy link" shares an orchard. Following a link, or replanting from the cellar, asks before it replaces what you've planted, and "Clear the hill" always asks. Each hill has its own Undo and Redo until the page is reloaded, or until another tab changes that hill. Escape or a second finger calls off a drag.
 
 ## The rules
 

@@ -18,7 +18,10 @@ live saved_hill = storage.slot("hill", Text())
 
 pub var hill = Hill.from_name(@saved_hill.value) else :home_farm
 pub var plan = saved_plan(@hill)
-var history = undo.History<Plan>.new()
+var histories = Map<Hill, undo.History<Plan>>()
+
+// Each hill as this tab last saved it, which is where its history starts from.
+var last_saved = Map<Hill, Plan>()
 
 // Whatever a save, a link, the cellar or Undo brings back, it has this hill's ground and shed.
 tested claim @plan.fixed == bare_plan(@hill).fixed and @plan.stock == bare_plan(@hill).stock
@@ -31,15 +34,14 @@ pub live harvest = gather(@orchard)
 pub live routes = routes_of(@harvest.tumbles)
 pub live orders = orders_of(@hill)
 pub live ribbon = ribbon_for(@orders, @harvest)
-pub live can_undo = @history.can_undo()
-pub live can_redo = @history.can_redo()
+pub live can_undo = @histories.get(@hill) is some(history) and history.can_undo()
+pub live can_redo = @histories.get(@hill) is some(history) and history.can_redo()
 
 pub fn go_to(chosen: Hill) {
   if chosen == @hill { return }
   hear_other_tabs()
   @hill = chosen
   @plan = saved_plan(chosen)
-  @history.clear()
   @saved_hill.set(chosen.name)
 }
 
@@ -49,7 +51,7 @@ pub fn change<E>(make_change: fn(edit Plan) fails E) fails E {
   var changed = copy @plan
   make_change(edit changed)
   if changed == @plan { return }
-  @history.record(@plan)
+  @histories.get_or_insert(@hill, undo.History<Plan>.new()).record(@plan)
   @plan = changed
   save()
 }
@@ -69,12 +71,12 @@ pub fn replant(target: Hill, replacement: Plan) {
 
 pub fn step_back() {
   hear_other_tabs()
-  if @history.undo(edit @plan) { save() }
+  if edit @histories.get(@hill) is some(history) and history.undo(edit @plan) { save() }
 }
 
 pub fn step_forward() {
   hear_other_tabs()
-  if @history.redo(edit @plan) { save() }
+  if edit @histories.get(@hill) is some(history) and history.redo(edit @plan) { save() }
 }
 
 // Goes to a hill, and digs up all that the player has planted there.
@@ -88,6 +90,7 @@ pub fn clear(target: Hill) {
 fn hear_other_tabs() { @saved_plans.read_again() }
 
 fn save() {
+  @last_saved[@hill] = @plan
   (name, text) = (@hill.name, write_orchard(@plan.planted))
   @saved_plans.change(plans => plans.hills[name] = copy text)
 }
@@ -97,10 +100,9 @@ fn saved_plan(wanted: Hill) -> Plan {
   read_plan(wanted, text) else first_plan(wanted)
 }
 
-// If another tab has changed this hill, the history has to go, or Undo would erase that work.
+// If another tab has changed a hill, its history has to go, or Undo would erase that work.
 fn catch_up() {
+  @histories.retain((its_hill, _) => @last_saved.get(its_hill) == saved_plan(its_hill))
   latest = saved_plan(@hill)
-  if latest == @plan { return }
-  @plan = latest
-  @history.clear()
+  if latest != @plan { @plan = latest }
 }
