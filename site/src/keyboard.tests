@@ -1,5 +1,5 @@
 import test_tabs { BrowserTab, css, open_tab }
-import ./helpers { go_to, piece_on }
+import ./helpers { go_to, piece_on, plant_sisters_orchard }
 
 with test_tabs
 
@@ -51,4 +51,15 @@ test "the guide lists the keys, which do nothing while it's open" {
   tab.press("y")
   tab.click("Close")
   expect tab.is_visible("Run the year")
+}
+
+test "the focus comes back to its plot after a year that's finished, or stopped" {
+  tab = open_tab("/")
+  plant_sisters_orchard(tab)
+  tab.focus(css("#plot-E4"))
+  for keys in ["y y escape", "y escape"] {
+    press_all(tab, keys)
+    expect tab.is_visible("Run the year") and tab.count(css("dialog")) == 0
+    expect tab.is_focused(css("#plot-E4"))
+  }
 }
