@@ -1,5 +1,5 @@
-import test_tabs { BrowserTab, css, open_tab }
-import ./helpers { go_to, piece_on, plant_sisters_orchard }
+import test_tabs { BrowserTab, css, open_tab, wait }
+import ./helpers { clear_hill, click_plot, go_to, piece_on, plant_sisters_orchard }
 
 with test_tabs
 
@@ -61,5 +61,68 @@ test "the focus comes back to its plot after a year that's finished, or stopped"
     press_all(tab, keys)
     expect tab.is_visible("Run the year") and tab.count(css("dialog")) == 0
     expect tab.is_focused(css("#plot-E4"))
+  }
+}
+
+type Ending =
+  | runs_out
+  | skipped
+  | next_hill
+  | no_motion
+  | escape
+  | undo
+  | cleared
+  | other_hill
+  | other_tab
+
+fn play_year(tab: BrowserTab, ending: Ending) {
+  tab.set_reduced_motion(ending == :no_motion)
+  tab.press("y")
+  match ending {
+    :runs_out => {
+      wait(20s)
+      tab.click("Back to the hill")
+    }
+    :skipped => {
+      tab.click("Skip to the cider")
+      tab.press_in("Back to the hill", "enter")
+    }
+    :next_hill => {
+      tab.press("y")
+      tab.click("On to Hedger's Bank")
+    }
+    :no_motion | :escape => tab.press("escape")
+    :undo => tab.press("ctrl+z")
+    :cleared => clear_hill(tab)
+    :other_hill => go_to(tab, "Boulder Brow")
+    :other_tab => tab.store(:local, "plans", `{"hills":{"lonely_tree":"A1:hive"}}`)
+  }
+}
+
+test "however a year that began on a plot ends, the keys go on from that plot" {
+  set_time_limit(120s)
+  tab = open_tab("/")
+  for i, ending in Ending.all {
+    tab.store(:local, "plans", `{"hills":{"lonely_tree":"H2:rusty_monk,F4:press"}}`)
+    go_to(tab, "The Lonely Tree")
+    click_plot(tab, "G2")
+    tab.set_frame_rate(4)
+    column = "ABCDEFGHIJK"[i..i + 1]
+    tab.focus(css("#plot-{column}4"))
+    play_year(tab, ending)
+    expect (ending, tab.is_focused(css("#plot-{column}4"))) == (ending, true)
+    tab.press("down")
+    expect tab.is_focused(css("#plot-{column}5"))
+  }
+}
+
+test "a year that began on its button leaves the focus there, even after one that began on a plot" {
+  tab = open_tab("/")
+  tab.focus(css("#plot-E4"))
+  press_all(tab, "y escape")
+  tab.focus("Run the year")
+  for keys in ["enter escape", "y y escape"] {
+    press_all(tab, keys)
+    expect tab.is_focused("Run the year")
   }
 }
