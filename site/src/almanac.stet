@@ -5,6 +5,7 @@ import ./game
 import ./rules/plots { Plot }
 import ./rules/pollination { crop_by }
 import ./rules/varieties { Week, all_weeks, week_count }
+import ./scene/targets { plot_in_focus }
 
 const seconds_per_week = 1.0
 const fall_begins = F64(week_count) * seconds_per_week + 1.2
@@ -21,6 +22,9 @@ pub type Phase = planning | running | pressing_day
 pub var phase = Phase.planning
 var chosen_season = Season.spring
 var seconds = 0.0
+
+// The plot that had the focus as the latest year began.
+pub var begun_on: Plot? = none
 
 pub live is_running = @phase == :running
 pub live fall_seconds = @seconds - fall_begins
@@ -62,6 +66,7 @@ pub fn run_or_skip() {
 }
 
 fn run_year() {
+  @begun_on = plot_in_focus()
   @seconds = 0.0
   @phase = :running
   if Window.matches_media("(prefers-reduced-motion: reduce)") { end_year() }

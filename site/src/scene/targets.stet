@@ -1,4 +1,5 @@
 // The top layer of the picture, which is an invisible button for each plot.
+import ../almanac
 import ../game
 import ../hands
 import ../rules/plots { Plot, all_plots }
@@ -8,6 +9,7 @@ import ./perspective { outline }
 // The hill is one stop for the Tab key, which comes back to the plot that last had the focus.
 var tab_stop = Plot { column: 5, row: 0 }
 
+// These go while a year runs, so the plot that it began on takes the focus back afterward.
 pub view Targets() {
   <g on.pointerleave={hands.point_at(none)}>
     for i, plot in all_plots key i { <Target plot={plot}/> }
@@ -24,6 +26,7 @@ view Target(plot: Plot) {
     d={outline(plot)}
     role="button"
     tabindex={if plot == @tab_stop { 0 } else { -1 }}
+    autofocus={almanac.phase == :planning and almanac.begun_on == plot}
     aria-label="{plot.name()}: {title_of(game.orchard.get(plot))}"
     on.pointerenter={hands.point_at(plot)}
     on.pointerdown={if event.button == 0 { hands.grab(event.id, plot) }}
@@ -57,4 +60,9 @@ fn press_key(plot: Plot, event: KeyEvent) {
 
 fn focus_on(column: Int, row: Int) {
   if Plot.at(column, row) is some(plot) { Window.focus("plot-{plot.name()}") }
+}
+
+pub fn plot_in_focus() -> Plot? {
+  (id, _) = try Window.find(".target:focus", "id").first()
+  Plot.from_name(try id.strip_prefix("plot-"))
 }
