@@ -14,6 +14,9 @@ import ./panels/toolbar { Toolbar }
 import ./panels/tree_book { TreeBook }
 import ./rules/hills { Hill }
 import ./scene/scene { Scene }
+import ./sharing { BrowserCopier, Copier }
+
+with Copier = BrowserCopier {}
 
 // Another orchard never takes the place of a player's work unless they've said yes.
 claim before game.replant(hill, plan) {

@@ -8,11 +8,26 @@ import ./rules/hills { Hill, read_plan }
 import ./rules/orchard { write_orchard }
 import ./rules/plans { Plan }
 
+// A test can't make the browser refuse to copy, so it puts a refusal in this port's place.
+pub port Copier {
+  copy_text(text: Str) within forever -> copied | refused
+}
+
+pub data BrowserCopier {}
+
+pub BrowserCopier is Copier {
+  fn copy_text(self, text: Str) -> Copier.copy_text {
+    claim (result == :copied) == (Clipboard.write(text) returned true)
+
+    if await Clipboard.write(text) { :copied } else { :refused }
+  }
+}
+
 pub action copy_link() {
   skip if running
 
   link = "{window.location.origin}/?hill={game.hill.name}&plan={write_orchard(game.plan.planted)}"
-  if await Clipboard.write(link) {
+  if await Copier.copy_text(link) == :copied {
     toasts.show("Copied a link to this orchard.", kind: :success)
   } else {
     toasts.show("This browser wouldn't copy the link.", kind: :error)
