@@ -1,5 +1,5 @@
-import test_tabs { open_tab }
-import ./helpers { click_plot, go_to, piece_on }
+import test_tabs { css, open_tab, wait }
+import ./helpers { click_plot, go_to, piece_on, plant_sisters_orchard, sisters_pieces }
 
 with test_tabs
 
@@ -9,6 +9,7 @@ test "a friend who follows a link gets the orchard, and can go on from it" {
   click_plot(tab, "E1")
   tab.click("Copy link")
   address = "/?hill=wedding_field&plan=E1:hive"
+  expect tab.is_visible("Copied a link to this orchard.") and tab.count(css("dialog")) == 0
   expect tab.copied() is some(link) and link.starts_with("http") and link.ends_with(address)
 
   friend = open_tab(address, browser: "friend")
@@ -39,4 +40,30 @@ test "a link that's damaged, or that cheats, plants nothing" {
   )
   expect tab.is_visible("That link doesn't hold an orchard that fits its hill.")
   expect piece_on(tab, "C2") == "Dawn Blush"
+}
+
+type RefusingCopier {}
+
+RefusingCopier is Copier {
+  fn copy_text(self, _text: Str) -> Copier.copy_text { :refused }
+}
+
+test "a link that the browser won't copy is shown, selected, until the player closes it"
+    with Copier = RefusingCopier {} {
+  tab = open_tab("/")
+  plant_sisters_orchard(tab)
+  tab.click("Copy link")
+  expect not tab.has_text(css("body"), "Copied") and tab.copied() is none
+  wait(1m)
+  expect tab.is_visible("The link wasn't copied")
+  link = tab.value("Link to this orchard")
+
+  // The keys copy just what's selected.
+  tab.press("ctrl+c")
+  expect tab.copied() == link
+  tab.click("Close")
+  expect tab.count(css("dialog")) == 0
+
+  friend = open_tab(link, browser: "friend")
+  expect sisters_pieces(friend) == 7
 }
