@@ -1,4 +1,6 @@
 import test_tabs { BrowserTab, css }
+import ./rules/plots { all_plots }
+import ./rules/varieties { Variety }
 import ./scene/perspective { Point, plot_at }
 
 pub fn click_plot(tab: BrowserTab, name: Str) { tab.click(css("#plot-{name}")) }
@@ -53,6 +55,19 @@ pub fn plant_sisters_orchard(tab: BrowserTab) {
 // How many of its pieces are in their places.
 pub fn sisters_pieces(tab: BrowserTab) -> Int {
   sisters_orchard.count(((name, piece)) => piece_on(tab, name) == piece)
+}
+
+// Home Farm with all of its shed planted. The hedges funnel all thirty trees' apples into F7.
+pub fn full_farm() -> Text {
+  var text = "B2:hive,D2:hive,F2:hive,H2:hive,J2:hive,F4:hive,F7:press,A7:press,J7:press,K7:press"
+  for name in "B4 B5 C5 C6 C7 D5 D6 D7 E6 E7 A4 E5".split(' ') { text.add(",{name}:right") }
+  for name in "J4 J5 I5 I7 H5 H6 H7 G6 G7 K4 G5 J6".split(' ') { text.add(",{name}:left") }
+  open_plots = all_plots.filter(plot => not "{text},D3".contains(plot.name()))
+  for i, plot in open_plots.sorted_by(it => it.row)[..30] {
+    text.add(",{plot.name()}:{Variety.all[i % 6].name}")
+  }
+
+  text
 }
 
 // Reads the pairs of numbers in some path data or a style, and names the plot under each.

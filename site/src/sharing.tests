@@ -1,5 +1,6 @@
 import test_tabs { css, open_tab, wait }
-import ./helpers { click_plot, go_to, piece_on, plant_sisters_orchard, sisters_pieces }
+import ./helpers { click_plot, full_farm, go_to, piece_on, plant_sisters_orchard, sisters_pieces }
+import ./rules/helpers as rule_helpers { planted, solution_to }
 
 with test_tabs
 
@@ -66,4 +67,22 @@ test "a link that the browser won't copy is shown, selected, until the player cl
 
   friend = open_tab(link, browser: "friend")
   expect sisters_pieces(friend) == 7
+}
+
+test "on every hill, whatever keeps a link from being copied, the player is shown all of it"
+    with Copier = RefusingCopier {} {
+  set_time_limit(120s)
+  tab = open_tab("/")
+  tab.resize(390, 800)
+  for i, hill in Hill.all {
+    plan = if hill == :home_farm { full_farm() } else { solution_to(hill) }
+    address = "/?hill={hill.name}&plan={write_orchard(planted(plan))}"
+    tab.visit(address)
+    if i % 2 == 1 { Copier.copy_text.answer_next(:malformed) }
+    tab.click("Copy link")
+    expect not tab.has_text(css("body"), "Copied")
+    expect tab.value("Link to this orchard").ends_with(address)
+    field = tab.bounding_box("Link to this orchard")
+    expect field.x >= 0.0 and field.x + field.width <= 390.0 and field.y + field.height <= 800.0
+  }
 }
