@@ -23,6 +23,9 @@ pub BrowserCopier is Copier {
   }
 }
 
+// A link that the browser wouldn't copy is on show until the player puts it away.
+pub var uncopied_link: Text? = none
+
 pub action copy_link() {
   skip if running
 
@@ -30,9 +33,11 @@ pub action copy_link() {
   if await Copier.copy_text(link) == :copied {
     toasts.show("Copied a link to this orchard.", kind: :success)
   } else {
-    toasts.show("This browser wouldn't copy the link.", kind: :error)
+    @uncopied_link = link
   }
 }
+
+pub fn put_link_away() { @uncopied_link = none }
 
 fn linked_orchard() -> (Hill, Plan)? {
   hill = try Hill.from_name(try router.query("hill"))

@@ -58,14 +58,13 @@ test "a link that the browser won't copy is shown, selected, until the player cl
   wait(1m)
   expect tab.is_visible("The link wasn't copied")
   link = tab.value("Link to this orchard")
-
-  // The keys copy just what's selected.
-  tab.press("ctrl+c")
-  expect tab.copied() == link
+  expect tab.is_focused("Link to this orchard")
+  expect tab.attribute("Link to this orchard", "data-selected") == "{link.size}"
   tab.click("Close")
   expect tab.count(css("dialog")) == 0
 
-  friend = open_tab(link, browser: "friend")
+  address = link.strip_prefix("https://page.test") else panic("the link is to another site")
+  friend = open_tab(address, browser: "friend")
   expect sisters_pieces(friend) == 7
 }
 

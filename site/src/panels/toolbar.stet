@@ -3,9 +3,9 @@ import icons { Icon }
 import widgets/dialog
 import ../game
 import ../rules/hills { Hill }
-import ../sharing
 import ./cellar_door { CellarDoor }
 import ./help { Help }
+import ./link_button { LinkButton }
 
 pub view Toolbar() {
   <div class="toolbar">
@@ -36,10 +36,7 @@ pub view Toolbar() {
     >
       <Icon name={icons.eraser}/>
     </button>
-    <button class="ghost" aria-label="Copy link" on.click={sharing.copy_link()}>
-      <Icon name={icons.link}/>
-      <span class="wide-only">"Copy link"</span>
-    </button>
+    <LinkButton/>
     <CellarDoor/>
     <Help/>
   </div>
