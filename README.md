@@ -52,6 +52,8 @@ It's also proved that recording a year puts its orchard first in the cellar, ahe
 
 And it's proved that a whole orchard is replanted only after the player has said yes, or the page has found no work to lose. Finding that work, and what the question says, are only tested. A hill is cleared only after a yes to a question that names it. The compiler checks that the only other callers of `game.change` are planting, digging, moving and clearing. Undo, Redo and another tab's save change the plan without it, and no proof covers them.
 
+It's proved that no notice says "copied" unless the browser has just copied something. That it's the right link, and the field that shows it otherwise, are only tested.
+
 The rest is only tested too: clicks, drags, pinches and keys; Undo; two tabs at once, even when one hasn't heard of the other's save; and that every hill can be played for gold. The solutions are in site/src/rules/helpers.tests. Nobody has tried the page with a screen reader.
 
 A claim and its code could share a mistake, so site/src/rules/model.tests works out a whole year in another way. It's compared with the rules on scattered orchards, and with the page's labels, cellar, tally and tree book on every hill.

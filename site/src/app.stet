@@ -39,6 +39,13 @@ claim never uses game.change except [
   hands.move,
 ]
 
+// A notice says that something was copied only after the browser has copied it.
+claim before toasts.show(notice) { not tells_of_copy(notice) or Clipboard.write returned true }
+
+spec fn tells_of_copy(notice: Str) -> Bool {
+  notice.contains("Copied") or notice.contains("copied")
+}
+
 view Page() {
   <div class="app" on.keydown={keys.press(event)}>
     <header class="masthead">
