@@ -8,14 +8,6 @@ It's a web page of HTML and SVG, written in Stet. Stet's pages are experimental,
     stet test           # runs the tests, some of them in Chromium
     stet prove          # proves the claims
 
-## Open questions
-
-The brief doesn't say what has to be kept. Each of these can lose something of a player's, and is the owner's to decide.
-
-- **Should the cellar keep labels?** It keeps orchards, and works their labels out again, so a change to a hill or a rule would change old bottles. Keeping labels would freeze them, and needs a new form of save.
-- **Should a save that no longer fits its hill be kept?** Only an edit by hand or a changed hill makes one. Today the hill starts afresh without a word, and the next change writes over it. One unknown hill in the cellar hides all of its bottles and ribbons, though the browser keeps a copy of the text.
-- **Should saves outlast a crash?** A browser that's killed can lose its last minute, and if two tabs save within a few milliseconds, one change can be lost. `storage.records` outlasts a crash and could keep each hill apart, but old saves would have to be moved to it.
-
 ## How to play
 
 Pick a sapling, a hive, a hedge or a press from the shed, and click a plot. Drag a piece to move it, click a hedge to turn it, and right-click to dig something up. Point at a tree to see its partners, or why it's bare. Then **run the year**. "How to play" lists the keys.
@@ -33,6 +25,20 @@ The first three are the brief's, in SPEC.md. The details and the rest were decid
 5. The taste with the most apples names a blend. In a tie, bitter beats sharp, and both beat sweet.
 6. An order is filled from a single press.
 7. You can't plant more than the shed has, or disturb what was on the hill before you.
+
+And these hold for what the page keeps and shows.
+
+- Undo and Redo never change another hill, and never erase what another tab planted.
+- Each plot where apples stay in the grass has a tag with their number. Once the apples are down, the tags on the grass and on the presses add up to the apples that grew.
+- On pressing day, each filled order has one bottle marked for its customer. If several presses fill it, that's the one with the most apples, and in a tie the first by letter, then by number. Each unfilled order is listed with what its customer says.
+- Where a variety came from several trees, a label gives its total too.
+- Once a hill has its gold ribbon, its orders say so, with how many apples will fall and how many will be lost.
+- A bottle in the cellar always has the name and the apples that it had on its pressing day. The cellar keeps orchards and works their bottles out again, so no change to a hill or a rule may alter what an orchard gives.
+
+## Limits
+
+- **A save that doesn't fit its hill is dropped.** Only an edit by hand or a changed hill makes one. The hill starts afresh without a word, and the next change writes over it. One unknown hill in the cellar hides all of its bottles and ribbons, though the browser keeps a copy of the text.
+- **A browser that crashes can lose its last minute of saves.** And if two tabs save within a few milliseconds, one change can be lost.
 
 ## What's proved, and what's only tested
 
