@@ -35,9 +35,11 @@ fn expect_labels(tab: BrowserTab, shelf: Str, hill: Hill, piles: [Pile]) {
 test "every hill's labels are true on pressing day, and still true in the cellar" {
   set_time_limit(120s)
   tab = open_tab("/")
+  var pressed = Map<Hill, List<Text>>()
   for hill in Hill.all {
     tab.visit(link_to(hill, solution_to(hill)))
     finish_year(tab)
+    pressed[hill] = tab.texts(css(".label"))
     expect_labels(tab, ".pressing-day", hill, piles_on(hill, solution_to(hill)))
     expect tab.texts(css(".verdict")) == ["Every order filled. A gold ribbon!"]
   }
@@ -50,6 +52,7 @@ test "every hill's labels are true on pressing day, and still true in the cellar
   expect tab.count(css(".rack")) == Hill.all.size
   for i, hill in Hill.all.reversed() {
     expect_labels(tab, ".rack:nth-of-type({i + 1})", hill, piles_on(hill, solution_to(hill)))
+    expect tab.texts(css(".rack:nth-of-type({i + 1}) .label")) == pressed[hill]
   }
 }
 

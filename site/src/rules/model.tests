@@ -96,7 +96,7 @@ fn expect_the_same_year(orchard: Orchard) {
 
 // Generated lists are too sparse to fruit much, so this covers from a tenth of the hill to all of
 // it.
-fn scattered(seed: u32) -> Orchard {
+pub fn scattered(seed: u32) -> Orchard {
   pieces = Variety.all.map(variety => Piece.tree(variety))
     + [Piece.hive, :hive, :boulder, :boulder, :hedge(:left), :hedge(:right), :press, :long_grass]
   var dice = random.new(seed), orchard = Orchard()
