@@ -67,6 +67,7 @@ test "without its hedges, each solution's apples are all in the tally, the tree 
       (piles.sum(it => it.count), piles.sum(it => if it.is_pressed { 0 } else { it.count }))
     tab.visit(link_to(hill, plan))
     expect_tree_book(tab, piles)
+    expect_tags(tab, piles)
     finish_year(tab)
     expect_labels(tab, ".pressing-day", hill, piles)
     expect tab.count(css(".loose-apple")) == lost
@@ -77,6 +78,22 @@ test "without its hedges, each solution's apples are all in the tally, the tree 
         "{grown} apples fell: {grown - lost} pressed, and {lost} left in the grass."
       },
     ]
+  }
+}
+
+fn expect_tags(tab: BrowserTab, piles: [Pile]) {
+  var counts = Map<(Text, Bool), Int>()
+  for pile in piles {
+    counts.get_or_insert((pile.plot.name(), pile.is_pressed), 0) += pile.count
+  }
+
+  expect tab.count(css(".grass-tag, .press-tag")) == counts.size
+  for (name, is_pressed), count in counts {
+    if is_pressed {
+      expect tab.texts(css("#pressed-{name}")) is [tag] and tag.ends_with(" {count}")
+    } else {
+      expect tab.texts(css("#lost-{name}")) == ["{count} lost"]
+    }
   }
 }
 

@@ -1,5 +1,5 @@
 import test_tabs { css, open_tab }
-import ./helpers { click_plot, plant, plots_under }
+import ./helpers { click_plot, go_to, plant, plant_sisters_orchard, plots_under }
 
 with test_tabs
 
@@ -63,4 +63,31 @@ test "the tree book accounts for each tree's apples" {
   expect tab.texts(css(".tree-book td:nth-child(5)"))
     == ["8 in press C6", "6 in press C6, 6 in the grass", "12 in press G7", "8 in press G7", ""]
   expect tab.is_visible("Pollen from the Green Vixen at G2 in weeks 3 and 4.")
+}
+
+test "in spring and in fall, each plot where apples stay in the grass is tagged with their number" {
+  tab = open_tab("/")
+  go_to(tab, "Hedger's Bank")
+  click_plot(tab, "F1")
+  for season in ["Spring", "Fall"] {
+    tab.click(season)
+    expect ["D4", "G7", "I6"].flat_map(name => tab.texts(css("#lost-{name}")))
+      == ["8 lost", "4 lost", "4 lost"]
+    expect tab.count(css(".grass-tag")) == 3 and tab.count(css(".press-tag")) == 0
+  }
+
+  plant_sisters_orchard(tab)
+  expect tab.count(css(".grass-tag")) == 0 and tab.count(css(".press-tag")) == 2
+}
+
+test "apples that stay under their own tree don't hide its tag" {
+  tab = open_tab("/?hill=home_farm&plan=E7:dawn_blush,F7:rusty_monk,F6:hive")
+  for width in [1280, 390] {
+    tab.resize(width, 800)
+    for name in ["E7", "F7"] {
+      expect tab.texts(css("#crop-{name}, #lost-{name}")) == ["8", "8 lost"]
+      expect not tab.bounding_box(css("#crop-{name}"))
+        .overlaps(tab.bounding_box(css("#lost-{name}")))
+    }
+  }
 }

@@ -49,6 +49,25 @@ test "all through fall, each apple is either on the hill or counted in a press" 
   expect tab.is_visible("Pressing day") and count_in_presses(tab) == 34
 }
 
+test "a tag on the grass counts the apples as they arrive, and the tags end up with them all" {
+  tab = open_tab("/")
+  click_plot(tab, "F5")
+  expect tab.texts(css(".grass-tag")) == ["6 lost"]
+  start_year(tab)
+  var counts = List<Int>()
+  while not tab.is_visible("Pressing day") {
+    count = tab.texts(css(".grass-tag")).sum(leading_number)
+    if counts.last() != count { counts.push(count) }
+    wait(400ms)
+  }
+
+  expect counts.first() == 0
+    and counts.last() == 6
+    and counts.size > 3
+    and counts == counts.sorted()
+  expect tab.texts(css(".grass-tag")) == ["6 lost"] and count_in_presses(tab) == 34
+}
+
 test "a double click runs the year without skipping it" {
   tab = open_tab("/")
   tab.double_click("Run the year")
@@ -87,6 +106,7 @@ test "an orchard of all thirty trees accounts for every apple on its labels or i
   expect grown > 250 and labeled > 100
   expect labeled + tab.count(css(".loose-apple")) == grown
   expect tab.count(css(".emblem .apple")) == labeled
+  expect tab.texts(css(".grass-tag")).sum(leading_number) + count_in_presses(tab) == grown
 }
 
 fn leading_number(text: Text) -> Int { text.cut(' ').0.to_int() else panic("there's no number") }

@@ -9,7 +9,7 @@ import ./backdrop { Backdrop }
 import ./bees { Bees, Ranges, Threads }
 import ./perspective { Point, height, plot_at, standing_on, width }
 import ./sprites { Sprite }
-import ./tags { CropTags, PressTags }
+import ./tags { CropTags, GrassTags, PressTags }
 import ./targets { Targets }
 
 const back_to_front = all_plots.sorted_by(plot => plot.depth())
@@ -40,6 +40,7 @@ pub view Scene() {
       }
       <CropTags/>
       <PressTags/>
+      <GrassTags/>
       <Bees weeks={almanac.blossom_weeks}/>
     </g>
     if not almanac.is_running { <Targets/> }

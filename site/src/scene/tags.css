@@ -7,6 +7,9 @@ text { fill: var(--ink); font-size: 13px; font-weight: 700; text-anchor: middle;
 .press-tag rect { fill: var(--taste); stroke: #fffcf3; stroke-width: 1.5; }
 .press-tag text { fill: white; font-size: 12px; }
 
+.grass-tag rect { fill: #ffb03a; stroke: var(--ink); stroke-width: 1.5; }
+.grass-tag text { font-size: 12px; }
+
 /* The hill shrinks to fit a phone, but its numbers still have to be read. */
 @media (max-width: 40rem) {
   circle, rect, text { scale: 1.7; }

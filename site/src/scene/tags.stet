@@ -2,6 +2,7 @@
 import ../almanac
 import ../game
 import ../rules/blends { Blend }
+import ../rules/heaps { heaps_of }
 import ../rules/plots { Plot }
 import ../rules/rolling { Apple }
 import ./perspective { standing_on }
@@ -22,12 +23,14 @@ pub view CropTags() {
   }
 }
 
+// The apples that have come to rest, while the year runs.
+live arrived =
+  game.routes.filter(route => route.arrival() <= almanac.fall_seconds).map(route => route.tumble)
+
 fn pressed_so_far() -> Map<Plot, List<Apple>> {
   var pressed = Map<Plot, List<Apple>>()
-  for route in game.routes {
-    if route.tumble.fate is :pressed(press) and route.arrival() <= almanac.fall_seconds {
-      pressed.get_or_insert(press, []).push(route.tumble.apple)
-    }
+  for tumble in @arrived {
+    if tumble.fate is :pressed(press) { pressed.get_or_insert(press, []).push(tumble.apple) }
   }
 
   pressed
@@ -45,6 +48,23 @@ pub view PressTags() {
     >
       <rect x="-34" y="-10" width="68" height="20" rx="10"/>
       <text>"{taste.title} {apples.size}"</text>
+    </g>
+  }
+}
+
+pub view GrassTags() {
+  live heaps = heaps_of(if almanac.is_running { @arrived } else { game.harvest.tumbles })
+
+  for plot, count in @heaps {
+    // At the edge of the hill, apples can stop at a tree, which has its own tag at its foot.
+    down = if game.orchard.get(plot) is some(:tree(_)) { -24 } else { 29 }
+    <g
+      id="lost-{plot.name()}"
+      class="grass-tag"
+      transform="{standing_on(plot)} translate(0 {down})"
+    >
+      <rect x="-26" y="-9" width="52" height="18"/>
+      <text>"{count} lost"</text>
     </g>
   }
 }
