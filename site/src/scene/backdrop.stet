@@ -31,9 +31,9 @@ pub view Backdrop() {
     <path class="hillside" d={hillside}/>
     <Turf/>
     <path d={hillside} fill="url(#sunlight)"/>
-    <Markers/>
     <path class="fence" d="M0 {height - 7.0}H{width}"/>
     <path class="fence posts" d="M0 {height - 6.0}H{width}"/>
+    <Markers/>
   </g>
 }
 
@@ -60,11 +60,12 @@ view Turf() {
   }
 }
 
-// The letters of the columns and the numbers of the rows.
+// The letters of the columns and the numbers of the rows. The letters are in one line, below any
+// tag.
 view Markers() {
   for i, plot in all_plots key i {
     if plot.row == row_count - 1 {
-      <text class="marker" transform="translate({ground(plot, down: 1.32).svg()})">
+      <text class="marker letter" x={ground(plot, down: 1.32).x} y={height - 18.0}>
         {plot.name()[..1]}
       </text>
     }

@@ -23,3 +23,8 @@
 .preview { opacity: 0.6; }
 .lifted { opacity: 0.3; }
 .stone-ring { fill: rgb(110 85 50 / 0.45); stroke: #e9e6da; stroke-width: 6; stroke-linecap: round; stroke-dasharray: 1 7.6; }
+
+/* On a phone, the columns' letters hang below the picture. */
+@media (max-width: 40rem) {
+  .scene { margin-bottom: 4%; overflow: visible; }
+}
