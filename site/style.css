@@ -34,6 +34,7 @@ html, body { background: light-dark(#f6eedb, #1c1914); }
 main { display: grid; grid-template-columns: minmax(0, 1fr) 21.5rem; align-items: start; gap: 1rem; }
 .tree-book tr { --row-background: var(--paper); }
 .tree-book { display: grid; grid-column: 1 / -1; gap: 0.5rem; }
+.tree-book .entries { max-height: 80vh; }
 aside { display: grid; gap: 0.75rem; }
 
 .sheet { padding: 0.7rem 1rem; border: 1px solid var(--rule); border-radius: 14px; background: var(--paper); }
@@ -53,12 +54,15 @@ dialog.roomy { width: fit-content; max-width: min(64rem, 100vw - 1.5rem); }
   aside { grid-template-columns: repeat(auto-fit, minmax(min(20rem, 100%), 1fr)); align-items: start; }
 }
 
-/* On a phone the shed comes straight after the hill, since the hand goes back and forth between them. */
+/* On a phone the orders come first, so that the shed can be straight after the hill. The hand goes
+   back and forth between those two. */
 @media (max-width: 40rem) {
   .app { padding-inline: 0.4rem; }
   .masthead { flex-wrap: wrap; gap: 0; min-height: 3rem; }
   .masthead h1 { font-size: 1.15rem; }
-  .shed { order: -1; }
+  aside { display: contents; }
+  .order-book { order: -1; }
+  .tree-book .entries { max-height: none; }
 }
 
 @media (prefers-reduced-motion: reduce) {

@@ -1,4 +1,5 @@
 import test_tabs { css, open_tab }
+import ./helpers { click_plot, full_farm }
 
 with test_tabs
 
@@ -32,4 +33,25 @@ test "on a phone, the plots' letters and numbers are large enough to read, and a
   for marker in markers {
     expect marker.height >= 13.0 and marker.x >= stage.x and marker.y + marker.height <= note.y
   }
+}
+
+test "on a phone, the hill's name and orders come first, and then the hill and its shed" {
+  tab = open_tab("/?hill=lonely_tree&plan=H2:rusty_monk,F4:press")
+  tab.resize(390, 800)
+  parts = [".hill-picker", ".order", ".scene", ".shed", ".tree-book"]
+  tops = parts.map(part => tab.bounding_box(css(part)).y)
+  expect every i in 1..tops.size { tops[i - 1] < tops[i] }
+
+  // The orders have more to say now, and nothing has moved.
+  click_plot(tab, "G2")
+  expect tab.has_text(css(".outlook"), "blue ribbon")
+  expect parts.map(part => tab.bounding_box(css(part)).y) == tops
+}
+
+test "on a phone, the tree book has all thirty trees in the page's own scroll" {
+  tab = open_tab("/?hill=home_farm&plan={full_farm()}")
+  tab.resize(390, 800)
+  (book, plots) =
+    (tab.bounding_box(css(".tree-book")), tab.bounding_boxes(css(".tree-book .card-top")))
+  expect plots.size == 30 and plots.all(plot => plot.y + plot.height < book.y + book.height)
 }

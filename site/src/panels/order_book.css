@@ -10,3 +10,8 @@ ul { display: grid; gap: 0.5rem; margin: 0; padding: 0; list-style: none; }
 
 .outlook { padding: 0.4rem 0.6rem; border-radius: 8px; background: light-dark(#f6eedb, #383126); font-size: 0.8rem; }
 .ready { background: #fbdb6b; color: var(--ink); font-weight: 600; }
+
+/* On a phone this is above the hill, which mustn't move under a finger as the words change. */
+@media (max-width: 40rem) {
+  .outlook { box-sizing: content-box; min-height: 2lh; align-content: center; }
+}

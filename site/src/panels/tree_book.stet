@@ -29,7 +29,7 @@ pub view TreeBook() {
       table={@table}
       label="Trees"
       empty="Plant a tree, and its year will be written here."
-      style.max-height="80vh"
+      class="entries"
     >
       view cell(entry, field) {
         if field == "variety" {
