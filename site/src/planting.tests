@@ -19,7 +19,15 @@ test "a second click turns a hedge, and leaves any other piece alone" {
   click_plot(tab, "B2")
   click_plot(tab, "C2")
   expect piece_on(tab, "B2") == "Right hedge" and piece_on(tab, "C2") == "Dawn Blush"
-  expect tab.texts(css("#stock-left, #stock-right")) == ["×19", "×19"]
+  expect tab.texts(css("#stock-hedge")) == ["×19 shared"]
+}
+
+test "each hedge's button names its side, and the two draw on one count" {
+  tab = open_tab("/")
+  expect tab.texts(css(".hedges > *")) == ["Left hedge", "Right hedge", "×20 shared"]
+  plant(tab, "Left hedge", "B2")
+  plant(tab, "Right hedge", "B3")
+  expect tab.texts(css(".hedges .stock")) == ["×18 shared"]
 }
 
 test "the page says why it won't plant a fifth press, or dig up a boulder" {

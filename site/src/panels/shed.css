@@ -36,10 +36,17 @@ h2 { grid-column: span 2; }
 .week { height: 0.95rem; border-radius: 50%; background: var(--rule); scale: 0.35; }
 .blooms { background: radial-gradient(circle, white 20%, var(--petals) 26%); box-shadow: inset 0 0 0 1px var(--skin); scale: 1; }
 
-.fittings { display: grid; grid-template-columns: repeat(5, 1fr); margin-top: 0.4rem; padding-top: 0.4rem; border-top: 1px solid var(--rule); }
+.fittings { display: grid; grid-template-columns: 1fr 2.8fr 1fr 1fr; margin-top: 0.4rem; padding-top: 0.4rem; border-top: 1px solid var(--rule); }
 .fitting { display: grid; align-content: start; justify-items: center; gap: 0; padding: 0.3rem 0; font-size: 0.8rem; line-height: 1.25; }
 .fitting svg { --hedge-lift: 12px; width: 3rem; height: 2.5rem; }
 .fitting .spade { width: 3rem; height: 2.5rem; padding: 0.35rem; color: #a0703f; }
+
+/* A bracket joins the two hedges to their one count. */
+.hedges { display: grid; grid-template-columns: 1fr 1fr; }
+.hedges .fitting { padding-bottom: 0.1rem; }
+.hedges .stock { display: flex; grid-column: 1 / -1; gap: 0.3rem; padding: 0 1.2rem 0.2rem; line-height: 1.25; }
+.hedges .stock::before, .hedges .stock::after { flex: 1; height: 0.55em; border: solid var(--muted-foreground); border-width: 0 0 1px 1px; border-radius: 0 0 0 4px; content: ""; }
+.hedges .stock::after { scale: -1 1; }
 
 @media (pointer: coarse) {
   button.calendar-row { min-height: 2.1rem; }

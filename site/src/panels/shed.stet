@@ -8,8 +8,6 @@ import ../scene/fruit { AppleIcon }
 import ../scene/sprites { Sprite }
 import ../wording { title_of }
 
-const fittings: List<Piece> = [:hive, :hedge(:left), :hedge(:right), :press]
-
 pub view Shed() {
   // A variety that only grows as an old tree is listed too, since its weeks matter as much.
   live varieties = Variety.all.filter(
@@ -26,7 +24,9 @@ pub view Shed() {
     </header>
     for variety in @varieties key variety.name { <Sapling variety={variety}/> }
     <div class="fittings">
-      for piece in fittings key piece.word() { <Fitting piece={piece}/> }
+      <Fitting piece={:hive}/>
+      <Hedges/>
+      <Fitting piece={:press}/>
       <ToolButton tool={:spade} class="fitting" aria-label="Dig up">
         <Icon name={icons.shovel} class="spade"/>
         "Dig up"
@@ -61,18 +61,33 @@ view Fitting(piece: Piece) {
     tool={:plant(piece)}
     class="fitting"
     aria-label={title_of(piece)}
-    aria-describedby="stock-{piece.word()}"
+    aria-describedby="stock-{stock_name(piece)}"
   >
     <svg viewBox="-42 -36 84 72" aria-hidden="true"><Sprite piece={piece}/></svg>
-    if piece is :hedge(_) { "Hedge" } else { {title_of(piece)} }
-    <Remaining piece={piece}/>
+    {title_of(piece)}
+    if piece is not :hedge(_) { <Remaining piece={piece}/> }
   </ToolButton>
+}
+
+// A hedge can be planted either way round, so the two buttons have one count between them.
+view Hedges() {
+  <div class="hedges" role="group" aria-label="Hedges">
+    <Fitting piece={:hedge(:left)}/>
+    <Fitting piece={:hedge(:right)}/>
+    <Remaining piece={:hedge(:left)}/>
+  </div>
+}
+
+fn stock_name(piece: Piece) -> Str {
+  if piece is :hedge(_) { "hedge" } else { piece.word() }
 }
 
 view Remaining(piece: Piece) {
   live count = game.plan.remaining(piece)
 
-  <span id="stock-{piece.word()}" class="stock" class.used-up={@count == 0}>"×{@count}"</span>
+  <span id="stock-{stock_name(piece)}" class="stock" class.used-up={@count == 0}>
+    "×{@count}" if piece is :hedge(_) { " shared" }
+  </span>
 }
 
 view ToolButton(tool: Tool, children: view(), ...button) {
