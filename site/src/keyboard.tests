@@ -62,6 +62,8 @@ test "the focus comes back to its plot after a year that's finished, or stopped"
     expect tab.is_visible("Run the year") and tab.count(css("dialog")) == 0
     expect tab.is_focused(css("#plot-E4"))
   }
+
+  expect tab.is_visible("The gold is already won. 16 apples will fall, and none will be lost.")
 }
 
 type Ending =

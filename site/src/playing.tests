@@ -65,3 +65,27 @@ test "Undo doesn't reach back to another hill" {
   go_to(tab, "Boulder Brow")
   expect tab.is_disabled("Undo") and piece_on(tab, "A1") == "Open grass"
 }
+
+test "once a hill has its gold, its orders say so, whatever is planted there" {
+  set_time_limit(120s)
+  tab = open_tab("/?hill=lonely_tree&plan=G2:hive,H2:rusty_monk,F4:press")
+  finish_year(tab)
+  tab.click("Back to the hill")
+  plant(tab, "Press", "H4")
+  expect tab.texts(css(".outlook.ready"))
+    == ["Not an apple wasted. Run the year for a gold ribbon!"]
+  finish_year(tab)
+  tab.reload()
+  for (dug_up, forecast) in [
+    ("A1", "16 apples will fall, and none will be lost."),
+    ("H4", "16 apples will fall, and 8 will be lost."),
+    ("F4", "16 apples will fall, and 16 will be lost."),
+    ("G2", "0 apples will fall, and none will be lost."),
+  ] {
+    tab.right_click(css("#plot-{dug_up}"))
+    expect tab.texts(css(".outlook:not(.ready)")) == ["The gold is already won. {forecast}"]
+  }
+
+  go_to(tab, "Home Farm")
+  expect tab.texts(css(".outlook")) == ["40 apples will fall, and 0 will stay in the grass."]
+}

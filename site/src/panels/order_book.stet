@@ -1,5 +1,6 @@
 // The hill's story and its orders, with how the orchard would do as it stands.
 import icons { Icon }
+import ../cellar
 import ../game
 import ../rules/hills { story_of }
 import ../rules/orders { Order }
@@ -7,22 +8,33 @@ import ../wording { describe_progress }
 import ./hill_picker { HillPicker }
 
 pub view OrderBook() {
-  live lost = game.harvest.in_grass.size
-
   <section class="sheet order-book" aria-label="Orders">
     <HillPicker/>
     <p class="story">{story_of(game.hill)}</p>
     <ul>
       for order in game.orders { <OrderLine order={order}/> }
     </ul>
+    <Outlook/>
+  </section>
+}
+
+view Outlook() {
+  (grown, lost) = (game.harvest.tumbles.size, game.harvest.in_grass.size)
+
+  if cellar.ribbons.get(game.hill) is some(:gold) {
+    <p class="outlook">
+      "The gold is already won. {grown} apples will fall, and "
+      if lost == 0 { "none will be lost." } else { "{lost} will be lost." }
+    </p>
+  } else {
     <p class="outlook" class.ready={game.ribbon is not none}>
       match game.ribbon {
         some(:gold) => "Not an apple wasted. Run the year for a gold ribbon!"
-        some(:blue) => "Run the year for a blue ribbon. For gold, rescue the {@lost} in the grass."
-        none => "{game.harvest.tumbles.size} apples will fall, and {@lost} will stay in the grass."
+        some(:blue) => "Run the year for a blue ribbon. For gold, rescue the {lost} in the grass."
+        none => "{grown} apples will fall, and {lost} will stay in the grass."
       }
     </p>
-  </section>
+  }
 }
 
 view OrderLine(order: Order) {
