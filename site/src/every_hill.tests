@@ -2,7 +2,7 @@
 import test_tabs { BrowserTab, css, open_tab }
 import ./helpers { finish_year }
 import ./rules/helpers as rule_helpers { planted, solution_to }
-import ./rules/hills { Hill, bare_plan }
+import ./rules/hills { Hill, bare_plan, orders_of }
 import ./rules/model { Pile, piles_of }
 
 with test_tabs
@@ -42,6 +42,9 @@ test "every hill's labels are true on pressing day, and still true in the cellar
     pressed[hill] = tab.texts(css(".label"))
     expect_labels(tab, ".pressing-day", hill, piles_on(hill, solution_to(hill)))
     expect tab.texts(css(".verdict")) == ["Every order filled. A gold ribbon!"]
+    for order in orders_of(hill) {
+      expect tab.texts(css(".is-{order.taste.name} > .customer")) == ["Sold to {order.customer}"]
+    }
   }
 
   tab.reload()

@@ -36,3 +36,24 @@ test "a year with no cider says what went wrong" {
   finish_year(tab)
   expect tab.has_text(css(".tally"), "No tree fruited.")
 }
+
+test "pressing day marks each bottle that's sold, and lists the orders that aren't filled" {
+  tab = open_tab("/")
+  finish_year(tab)
+  expect tab.texts(css(".from-C6 .customer")) == ["Sold to The baker"]
+  expect tab.texts(css(".from-G7 .total")) == ["26 apples, pressed at G7"]
+  expect tab.count(css(".customer")) == 1
+  expect tab.texts(css(".unfilled strong"))
+    == ["A sharp blend of 32+ apples", "A bitter blend of 12+ apples"]
+  expect tab.texts(css(".unfilled small"))
+    == ["The ferryman: “I count only 26.”", "The sexton: “No bitter blend yet?”"]
+}
+
+test "of two equal bottles that would fill an order, only the first by letter is sold" {
+  tab = open_tab("/?hill=lonely_tree&plan=F4:press,D3:press,C2:rusty_monk,D2:dawn_blush,E3:hive")
+  finish_year(tab)
+  expect tab.texts(css(".is-sweet .total"))
+    == ["8 apples, pressed at D3", "8 apples, pressed at F4"]
+  expect tab.texts(css(".from-D3 .customer")) == ["Sold to Granny Tuck"]
+  expect tab.count(css(".customer")) == 1 and tab.count(css(".unfilled")) == 0
+}

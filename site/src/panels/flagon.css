@@ -1,12 +1,30 @@
 .shelf { display: flex; flex-wrap: wrap; align-items: end; justify-content: center; row-gap: 1.5rem; }
 
 /* Each flagon brings its own length of plank. */
-.flagon { box-sizing: content-box; width: 13.5rem; padding-inline: 0.7rem; border-bottom: 0.7rem solid #7a5235; }
+.flagon { position: relative; box-sizing: content-box; width: 13.5rem; padding-inline: 0.7rem; border-bottom: 0.7rem solid #7a5235; }
 .neck { display: block; width: 100%; height: auto; margin-bottom: -1px; }
 .glass { fill: var(--cider); }
 .handle { fill: none; stroke: color-mix(in oklab, var(--cider), black 12%); stroke-width: 10; }
 .seal { fill: var(--taste); }
 .glint { fill: none; stroke: white; stroke-width: 6; stroke-linecap: round; opacity: 0.35; }
+
+/* It hangs from the neck. */
+.customer {
+  position: absolute;
+  top: 3.1rem;
+  left: 50%;
+  margin: 0;
+  padding: 0.2rem 0.7rem;
+  border: 1px solid var(--ink);
+  border-radius: 0.3rem;
+  background: #fdeec4;
+  color: var(--ink);
+  font: 700 1rem/1.1 var(--font-heading);
+  white-space: nowrap;
+  translate: -50%;
+  rotate: -5deg;
+}
+.customer small { display: block; color: inherit; font-size: 0.75rem; font-weight: 400; }
 
 .belly {
   padding: 0.1rem 0.7rem 1.1rem;

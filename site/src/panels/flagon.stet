@@ -3,17 +3,21 @@ import ../rules/blends { Blend }
 import ../rules/bottles { Bottle }
 import ../rules/hills { Hill }
 import ../rules/naming { frame_of, name_of, tasting_note }
+import ../rules/plots { Plot }
 import ../rules/varieties { Taste }
 import ../scene/fruit { AppleIcon, AppleShape }
 import ../scene/shapes { seed_spot }
 
-pub view Shelf(hill: Hill, bottles: List<Bottle>) {
+// `customers` says whom each press's bottle is for, if anyone.
+pub view Shelf(hill: Hill, bottles: List<Bottle>, customers: Map<Plot, Text> = Map()) {
   <div class="shelf">
-    for bottle in bottles key bottle.press.name() { <Flagon hill={hill} bottle={bottle}/> }
+    for bottle in bottles key bottle.press.name() {
+      <Flagon hill={hill} bottle={bottle} customer={customers.get(bottle.press)}/>
+    }
   </div>
 }
 
-view Flagon(hill: Hill, bottle: Bottle) {
+view Flagon(hill: Hill, bottle: Bottle, customer: Text?) {
   // Sharp apples make a cider paler and greener, and bitter ones make it darker and redder.
   live paleness = share_of(bottle.blend, :sharp) - share_of(bottle.blend, :bitter)
 
@@ -28,6 +32,7 @@ view Flagon(hill: Hill, bottle: Bottle) {
       <rect class="seal" x="95" y="15" width="50" height="22" rx="6"/>
       <path class="glint" d="M22 118C36 94 92 92 106 66"/>
     </svg>
+    if customer is some(name) { <p class="customer"><small>"Sold to "</small> {name}</p> }
     <div class="belly"><Label hill={hill} press={bottle.press.name()} blend={bottle.blend}/></div>
   </article>
 }

@@ -4,17 +4,25 @@ import ../almanac
 import ../game
 import ../rules/bottles { bottles_of }
 import ../rules/hills { Hill }
-import ../wording { sum_up }
+import ../wording { describe_progress, sum_up }
 import ./flagon { Shelf }
 import ./rosette { Rosette }
 
 pub view PressingDay() {
+  live sales =
+    game.orders.filter_map(order => (try order.filled_from(game.harvest), order.customer))
+
   <dialog.Dialog class="roomy" aria-label="Pressing day" on.close={almanac.back_to_planning()}>
     <div class="pressing-day">
       <h2 tabindex="-1" autofocus>"Pressing day"</h2>
       <p class="tally">{sum_up(game.harvest)}</p>
-      <Shelf hill={game.hill} bottles={bottles_of(game.harvest)}/>
+      <Shelf
+        hill={game.hill}
+        bottles={bottles_of(game.harvest)}
+        customers={Map.of(@sales, sale => sale)}
+      />
       <div class="choices">
+        <Unfilled/>
         <Verdict/>
         <button on.click={almanac.back_to_planning()}>"Back to the hill"</button>
         if game.ribbon is not none and Hill.all.get(Int(game.hill) + 1) is some(next) {
@@ -23,6 +31,23 @@ pub view PressingDay() {
       </div>
     </div>
   </dialog.Dialog>
+}
+
+view Unfilled() {
+  live orders = game.orders.filter(order => order.progress(game.harvest) != :filled)
+
+  if not @orders.is_empty() {
+    <ul class="unfilled" aria-label="Unfilled orders">
+      for order in @orders {
+        <li class="is-{order.taste.name}">
+          <strong>{order.wording()}</strong>
+          <small>
+            "{order.customer}: “{describe_progress(order.progress(game.harvest), order.taste)}”"
+          </small>
+        </li>
+      }
+    </ul>
+  }
 }
 
 view Verdict() {

@@ -1,6 +1,7 @@
 // What the village wants from a hill.
 import ./blends { Blend, apples_tasting, is_named_for }
 import ./harvest { Harvest }
+import ./plots { Plot }
 import ./rolling { Apple }
 import ./varieties { Taste, Variety }
 
@@ -80,6 +81,32 @@ pub fn Order.progress(self, harvest: Harvest) -> Progress {
 
   verdicts = harvest.pressed.map((_, apples) => @judge_press(apples))
   verdicts.max_by(verdict => verdict.nearness()) else :no_such_blend
+}
+
+// The press whose bottle goes to the customer.
+pub fn Order.filled_from(self, harvest: Harvest) -> Plot? {
+  claim (result is not none) == @is_filled(harvest)
+  claim if result is some(chosen) {
+    harvest.pressed.get(chosen) is some(sold) and @is_met_by(sold)
+  }
+
+  // No press that would fill it has more apples, or has as many and comes before it.
+  claim every press, apples in harvest.pressed {
+    if @is_met_by(apples) and result is some(chosen) and harvest.pressed.get(chosen) is some(sold) {
+      apples.size < sold.size or (apples.size == sold.size and not is_named_before(press, chosen))
+    }
+  }
+
+  fitting = harvest.pressed
+    .map((press, apples) => (press, apples.size, @judge_press(apples)))
+    .filter(((_, _, verdict)) => verdict == :filled)
+  (chosen, _, _) = try fitting.min_by(((press, count, _)) => (-count, press.column, press.row))
+  chosen
+}
+
+// By letter, and then by number.
+spec fn is_named_before(one: Plot, other: Plot) -> Bool {
+  one.column < other.column or (one.column == other.column and one.row < other.row)
 }
 
 // Blue is for filling every order, and gold for also leaving no apple in the grass.

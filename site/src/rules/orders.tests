@@ -1,5 +1,5 @@
 import ./harvest { gather }
-import ./helpers { blend_of, planted }
+import ./helpers { at, blend_of, planted }
 import ./plots { all_plots }
 
 const plain = Order { customer: "Ann", taste: :sweet, apples: 12 }
@@ -50,18 +50,18 @@ test "a single apple in the grass costs the gold" {
   expect ribbon_for([plain], harvest) == Ribbon.blue
 }
 
+fn apples_of(batch: [(Variety, Size)]) -> List<Apple> {
+  batch.flat_map(((variety, count)) => List.filled_by(count, number => Apple {
+    tree: all_plots[Int(variety)],
+    variety,
+    number,
+  }))
+}
+
 // A harvest with one press for each list of apples.
 fn pressed(batches: [List<(Variety, Size)>]) -> Harvest {
   var harvest = Harvest {}
-  for i, batch in batches {
-    harvest.pressed[all_plots[i]] = batch.flat_map(
-      ((variety, count)) => List.filled_by(count, number => Apple {
-        tree: all_plots[Int(variety)],
-        variety,
-        number,
-      })
-    )
-  }
+  for i, batch in batches { harvest.pressed[all_plots[i]] = apples_of(batch) }
 
   harvest
 }
@@ -84,4 +84,27 @@ test "an order's wording says what it wishes for" {
   expect Order { ..plain, wish: :unmixed }.wording() == "A blend of 12+ apples, all sweet"
   expect Order { ..plain, wish: :varieties(3) }.wording()
     == "A sweet blend of 12+ apples, with 3 varieties in it"
+}
+
+test "an order goes to the fullest press that fills it, then by letter, then by number" {
+  // Each is a press, and how many Honey Bells and Crowhearts it has.
+  cases: List<(List<(Text, Size, Size)>, Text?)> = [
+    ([("A1", 12, 0), ("K7", 13, 0)], "K7"),
+    ([("A1", 14, 0), ("B1", 8, 7)], "B1"),
+    ([("A1", 20, 20), ("B1", 12, 0)], "B1"),
+    ([("C1", 12, 0), ("B7", 12, 0)], "B7"),
+    ([("B5", 12, 0), ("B2", 12, 0), ("A1", 11, 0)], "B2"),
+    ([("A1", 11, 0), ("B1", 11, 0)], none),
+    ([], none),
+  ]
+  for (presses, expected) in cases {
+    for listed in [presses, presses.reversed()] {
+      var harvest = Harvest {}
+      for (name, sweet, bitter) in listed {
+        harvest.pressed[at(name)] = apples_of([(:honey_bell, sweet), (:crowheart, bitter)])
+      }
+
+      expect plain.filled_from(harvest)?.name() == expected
+    }
+  }
 }
