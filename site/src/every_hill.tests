@@ -4,6 +4,7 @@ import ./helpers { finish_year }
 import ./rules/helpers as rule_helpers { planted, solution_to }
 import ./rules/hills { Hill, bare_plan, orders_of }
 import ./rules/model { Pile, piles_of }
+import ./rules/varieties { Variety }
 
 with test_tabs
 
@@ -16,6 +17,18 @@ fn piles_on(hill: Hill, plan: Str) -> List<Pile> {
   piles_of(orchard)
 }
 
+// A variety from several trees has its total, and then each tree's count.
+fn line_for(variety: Variety, piles: [Pile]) -> Text? {
+  match piles.filter(pile => pile.variety == variety) {
+    [] => none
+    [only] => "{only.count} {variety.title} from {only.tree.name()}"
+    several => {
+      trees = several.map(pile => "{pile.count} from {pile.tree.name()}")
+      "{several.sum(pile => pile.count)} {variety.title} {trees.join(" ")}"
+    }
+  }
+}
+
 fn expect_labels(tab: BrowserTab, shelf: Str, hill: Hill, piles: [Pile]) {
   var presses = Map<Text, List<Pile>>()
   for pile in piles.filter(it => it.is_pressed) {
@@ -26,7 +39,7 @@ fn expect_labels(tab: BrowserTab, shelf: Str, hill: Hill, piles: [Pile]) {
   for press, lots in presses {
     label = "{shelf} .from-{press}"
     expect tab.texts(css("{label} li"))
-      == lots.map(lot => "{lot.count} {lot.variety.title} from {lot.tree.name()}")
+      == Variety.all.filter_map(variety => line_for(variety, lots))
     expect tab.texts(css("{label} .total"))
       == ["{lots.sum(lot => lot.count)} apples, pressed at {press}"]
   }

@@ -57,3 +57,20 @@ test "of two equal bottles that would fill an order, only the first by letter is
   expect tab.texts(css(".from-D3 .customer")) == ["Sold to Granny Tuck"]
   expect tab.count(css(".customer")) == 1 and tab.count(css(".unfilled")) == 0
 }
+
+test "a variety from several trees has its total and each tree's count, in the cellar too" {
+  trees = "D2:honey_bell,D3:green_vixen,E5:green_vixen,F5:rusty_monk"
+  tab = open_tab("/?hill=boulder_brow&plan={trees},E4:hive,C5:right,D6:right,E7:right")
+  lines: List<Text> = [
+    "8 Rusty Monk from F5",
+    "24 Green Vixen 12 from D3 12 from E5",
+    "8 Honey Bell from D2",
+  ]
+  finish_year(tab)
+  expect tab.texts(css(".pressing-day .lots li")) == lines
+  expect tab.texts(css(".pressing-day .total")) == ["40 apples, pressed at F7"]
+  tab.click("Back to the hill")
+  tab.click("Cellar")
+  expect tab.texts(css(".rack .lots li")) == lines
+  expect tab.texts(css(".rack .total")) == ["40 apples, pressed at F7"]
+}

@@ -104,6 +104,7 @@ test "an orchard of all thirty trees accounts for every apple on its labels or i
   wait(18s)
   labeled = tab.texts(css(".lots li")).sum(leading_number)
   expect grown > 250 and labeled > 100
+  expect tab.texts(css(".trees small, .lots li:not(:has(.trees))")).sum(leading_number) == labeled
   expect labeled + tab.count(css(".loose-apple")) == grown
   expect tab.count(css(".emblem .apple")) == labeled
   expect tab.texts(css(".grass-tag")).sum(leading_number) + count_in_presses(tab) == grown

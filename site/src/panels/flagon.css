@@ -65,7 +65,8 @@
 .label .tasting-note { margin-block: 0.4rem; font-size: 0.85rem; font-style: italic; }
 
 .lots { margin: 0 0 0.4rem; padding: 0.3rem 0; border-block: 1px solid #d8c8a4; list-style: none; font-size: 0.85rem; }
-.lots li { display: flex; align-items: center; gap: 0.2rem; margin: 0; white-space: nowrap; }
+.lots li { display: flex; flex-wrap: wrap; align-items: center; gap: 0 0.2rem; margin: 0; white-space: nowrap; }
 .lots small { margin-inline-start: auto; color: #6d5a45; font-size: 0.75rem; }
+.trees { display: grid; grid-template-columns: 1fr 1fr; width: 100%; margin-bottom: 0.15rem; padding-inline-start: 1rem; }
 .total { font-size: 0.85rem; font-weight: 700; }
 .origin { font-size: 0.8rem; font-variant: small-caps; }

@@ -4,7 +4,7 @@ import ../rules/bottles { Bottle }
 import ../rules/hills { Hill }
 import ../rules/naming { frame_of, name_of, tasting_note }
 import ../rules/plots { Plot }
-import ../rules/varieties { Taste }
+import ../rules/varieties { Taste, Variety }
 import ../scene/fruit { AppleIcon, AppleShape }
 import ../scene/shapes { seed_spot }
 
@@ -48,17 +48,30 @@ view Label(hill: Hill, press: Str, blend: Blend) {
     <p class="taste">"{blend.taste().title} cider"</p>
     <p class="tasting-note">{tasting_note(blend)}</p>
     <ul class="lots">
-      for lot in blend.lots key lot.tree.name() {
-        <li>
-          <AppleIcon variety={lot.variety}/>
-          <span>"{lot.count} {lot.variety.title} "</span>
-          <small>"from {lot.tree.name()}"</small>
-        </li>
-      }
+      for variety in Variety.all key variety.name { <Lots blend={blend} variety={variety}/> }
     </ul>
     <p class="total">"{blend.size().with_noun("apple", "apples")}, pressed at {press}"</p>
     <p class="origin">{hill.title}</p>
   </div>
+}
+
+// One variety's total, and the trees that it came from.
+view Lots(blend: Blend, variety: Variety) {
+  lots = blend.lots.filter(lot => lot.variety == variety)
+
+  if lots.is_empty() { return }
+
+  <li>
+    <AppleIcon variety={variety}/>
+    <span>"{blend.count_of(variety)} {variety.title} "</span>
+    if lots is [only] {
+      <small>"from {only.tree.name()}"</small>
+    } else {
+      <span class="trees">
+        for lot in lots key lot.tree.name() { <small>"{lot.count} from {lot.tree.name()} "</small> }
+      </span>
+    }
+  </li>
 }
 
 // A wreath of the very apples that are in the bottle.
