@@ -6,6 +6,7 @@ import ../replanting
 import ../rules/bottles { bottles_of }
 import ../rules/harvest { gather }
 import ../rules/hills { read_plan }
+import ./dialog_foot { DialogFoot }
 import ./flagon { Shelf }
 
 pub view CellarDoor() {
@@ -31,6 +32,7 @@ pub view CellarDoor() {
       for i, vintage in cellar.vintages key i {
         <Rack vintage={vintage} on.replant={@is_open = false}/>
       }
+      <DialogFoot/>
     </dialog.Dialog>
   }
 }

@@ -1,7 +1,8 @@
-.shelf { display: flex; flex-wrap: wrap; align-items: end; justify-content: center; row-gap: 1.5rem; }
+/* Bottles side by side are equally tall, so a long label leaves a short one at the top, in sight. */
+.shelf { display: flex; flex-wrap: wrap; justify-content: center; row-gap: 1.5rem; }
 
 /* Each flagon brings its own length of plank. */
-.flagon { position: relative; box-sizing: content-box; width: 13.5rem; padding-inline: 0.7rem; border-bottom: 0.7rem solid #7a5235; }
+.flagon { position: relative; display: grid; grid-template: auto 1fr / 100%; box-sizing: content-box; width: 13.5rem; padding-inline: 0.7rem; border-bottom: 0.7rem solid #7a5235; }
 .neck { display: block; width: 100%; height: auto; margin-bottom: -1px; }
 .glass { fill: var(--cider); }
 .handle { fill: none; stroke: color-mix(in oklab, var(--cider), black 12%); stroke-width: 10; }

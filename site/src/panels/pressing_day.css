@@ -2,20 +2,9 @@
 h2 { margin: 0; outline: none; font-size: 1.8rem; }
 p { margin: 0; }
 
-/* The way on stays in view, however tall the bottles are. */
-.choices {
-  position: sticky;
-  bottom: 0;
-  display: flex;
-  flex-wrap: wrap;
-  justify-content: center;
-  gap: 0.4rem 0.5rem;
-  padding-top: 0.4rem;
-  background: var(--paper);
-  box-shadow: 0 2rem var(--paper);
-}
-.verdict { display: flex; width: 100%; align-items: center; justify-content: center; gap: 0.5rem; font: 700 1.25rem var(--font-heading); }
+.choices { display: flex; flex-wrap: wrap; justify-content: center; gap: 0.4rem 0.5rem; padding-top: 0.5rem; }
+.verdict { display: flex; align-items: center; gap: 0.5rem; padding-inline: 0.5rem; font: 700 1.25rem var(--font-heading); }
 
-.unfilled { display: flex; flex-wrap: wrap; justify-content: center; gap: 0.3rem; width: 100%; margin: 0; padding: 0; list-style: none; }
+.unfilled { display: flex; flex-wrap: wrap; justify-content: center; gap: 0.3rem; margin: 0; padding: 0.5rem 0 0; list-style: none; }
 .unfilled li { display: grid; margin: 0; padding: 0.2rem 0.6rem; border: 2px dashed color-mix(in oklab, var(--taste), white 20%); border-radius: 8px; font-size: 0.85rem; line-height: 1.25; }
 .unfilled small { font-size: 0.8rem; }

@@ -5,6 +5,7 @@ import ../game
 import ../rules/bottles { bottles_of }
 import ../rules/hills { Hill }
 import ../wording { describe_progress, sum_up }
+import ./dialog_foot { DialogFoot }
 import ./flagon { Shelf }
 import ./rosette { Rosette }
 
@@ -21,14 +22,16 @@ pub view PressingDay() {
         bottles={bottles_of(game.harvest)}
         customers={Map.of(@sales, sale => sale)}
       />
-      <div class="choices">
+      <DialogFoot>
         <Unfilled/>
-        <Verdict/>
-        <button on.click={almanac.back_to_planning()}>"Back to the hill"</button>
-        if game.ribbon is not none and Hill.all.get(Int(game.hill) + 1) is some(next) {
-          <button class="primary" on.click={game.go_to(next)}>"On to {next.title}"</button>
-        }
-      </div>
+        <div class="choices">
+          <Verdict/>
+          <button on.click={almanac.back_to_planning()}>"Back to the hill"</button>
+          if game.ribbon is not none and Hill.all.get(Int(game.hill) + 1) is some(next) {
+            <button class="primary" on.click={game.go_to(next)}>"On to {next.title}"</button>
+          }
+        </div>
+      </DialogFoot>
     </div>
   </dialog.Dialog>
 }
