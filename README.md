@@ -47,24 +47,24 @@ The proofs cover every orchard. They're about the values that the rules work out
 | Rule | What's proved | Where the proof stops, and tests take over |
 |-|-|-|
 | 1 | A tree has four apples for each week in which the rule is met, and no others. A hive's range is a walk of two steps over the honeycomb. Planting more never costs a tree its pollen. A bare tree really lacks what it's said to. | Which weeks each variety blooms in, though it's proved that two of one taste never share a week. The tags, ranges, bees and notes. |
-| 2 | Every apple that grew is in the press that it rolled to or in the grass, exactly once, and no other apple is in either. Each has one tumble, which is its own roll, and the tumbles agree with the presses and the grass. | Making the tally, the tree book and the picture from the tumbles. |
-| 3 | Each press that caught apples has one bottle, and no other has any. Its list names each tree once, with the true count, and its sums by variety and by taste are true too. | Printing the label. Working out a cellar bottle again, on its own hill. |
+| 2 | Every apple that grew is in the press that it rolled to or in the grass, exactly once, and no other apple is in either. Each has one tumble, which is its own roll, and the tumbles agree with the presses and the grass. The count of the apples in the grass on each plot is true, and with those in the presses, the counts add up to all the apples. | Making the tally, the tree book and the picture from the tumbles. Drawing the tags, and which apples have arrived while a year runs. |
+| 3 | Each press that caught apples has one bottle, and no other has any. Its list names each tree once, with the true count, and its sums by variety and by taste are true too. | Printing the label, and grouping its trees under their variety. Working out a cellar bottle again, on its own hill. |
 | 4 | Every roll ends. Each step is one that its plot allows, and so is the stop. The edge stops an apple only where there's no plot that way. Along every way down from a tree go just as many apples as the rule says, however many bounces it has. | The tracks and the animation. |
 | 5 | A blend is named for the taste with the most apples in its press, and a tie goes as the rule says. | Which taste each variety has. A label's name and tasting note. |
-| 6 | An order is filled just when one press has its taste, its count and its wish, and no press can fill two of a hill's orders. There's a ribbon just when every order is filled, and it's gold just when the grass is clear too. | What a customer says of an unfilled order. That the page judges the hill's own orders. |
+| 6 | An order is filled just when one press has its taste, its count and its wish, and no press can fill two of a hill's orders. The press that's chosen for a filled order does fill it, and is the one with the most apples, then the first by letter and number. There's a ribbon just when every order is filled, and it's gold just when the grass is clear too. | What a customer says of an unfilled order. Marking the chosen bottle. That the page judges the hill's own orders. |
 | 7 | A plan never uses more than its stock, and never covers or changes what was there first. A planting, a dig or a move succeeds just when it should. Like the turn of a hedge, it changes only its own plots, and nothing if it's refused. A list of pieces from a save, a link or the cellar is accepted just when a player could have planted it on the hill that it's read for, and gives exactly those pieces. | Writing that list as text, and reading it back. Each hill's layout. That the page's plan belongs to the hill on show, and is the one that's saved. Those are `tested claim`s, which page tests check after every event. |
 
 It's also proved that recording a year puts its orchard first in the cellar, ahead of the nine latest others, and leaves each hill with the best ribbon that it has won. When a year is recorded, and keeping it in the browser, are only tested.
 
 And it's proved that a whole orchard is replanted only after the player has said yes, or the page has found no work to lose. Finding that work, and what the question says, are only tested. A hill is cleared only after a yes to a question that names it. The compiler checks that the only other callers of `game.change` are planting, digging, moving and clearing. Undo, Redo and another tab's save change the plan without it, and no proof covers them.
 
-It's proved that no notice says "copied" unless the browser has just copied something. That it's the right link, and the field that shows it otherwise, are only tested.
+It's proved that no toast says "copied" unless the browser has just copied something. That it's the right link, and the field that shows it otherwise, are only tested.
 
-The rest is only tested too: clicks, drags, pinches and keys; Undo; two tabs at once, even when one hasn't heard of the other's save; and that every hill can be played for gold. The solutions are in site/src/rules/helpers.tests. Nobody has tried the page with a screen reader.
+The rest is only tested too: clicks, drags, pinches and keys; where the focus goes after a year; the layout on a phone; two tabs at once, even when one hasn't heard of the other's save; and that every hill can be played for gold. The solutions are in site/src/rules/helpers.tests. Undo and Redo are compared with a plain model, over random steps on three hills that another tab changes too. A test can't make Chromium refuse to copy, so the refusal comes from a fake. Nobody has tried the page with a screen reader.
 
-A claim and its code could share a mistake, so site/src/rules/model.tests works out a whole year in another way. It's compared with the rules on scattered orchards, and with the page's labels, cellar, tally and tree book on every hill.
+A claim and its code could share a mistake, so site/src/rules/model.tests works out a whole year in another way. It's compared with the rules on scattered orchards, and with the page's labels, cellar, tags, tally and tree book on every hill.
 
-Old saves and bottles depend on each hill's ground and shed, the blossom weeks, the tastes, the labels' names and the words of a save. Tests pin all of those, so that a change to one is noticed.
+Old saves and bottles depend on each hill's ground and shed, the blossom weeks, the tastes, the labels' names and the words of a save. Tests pin all of those, and the whole bottles of 108 orchards, so that a change is noticed. That an old bottle never changes rests on those tests, and isn't proved.
 
 ## The code
 
