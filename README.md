@@ -56,7 +56,7 @@ The proofs cover every orchard. They're about the values that the rules work out
 
 It's also proved that recording a year puts its orchard first in the cellar, ahead of the nine latest others, and leaves each hill with the best ribbon that it has won. When a year is recorded, and keeping it in the browser, are only tested.
 
-And it's proved that a whole orchard is replanted only after the player has said yes, or the page has found no work to lose. Finding that work, and what the question says, are only tested. A hill is cleared only after a yes to a question that names it. The compiler checks that the only other callers of `game.change` are planting, digging, moving and clearing. Undo, Redo and another tab's save change the plan without it, and no proof covers them.
+And it's proved that a whole orchard is replanted only after the player has said yes, or the page has found no work to lose. Finding that work, and what the question says, are only tested. It's also proved that "Clear the hill" acts only after a yes to a question that names the hill. That it then clears that hill, and no other, is only tested. The compiler checks that the only other callers of `game.change` are planting, digging, moving and clearing. Undo, Redo and another tab's save change the plan without it, and no proof covers them.
 
 It's proved that no toast says "copied" unless the browser has just copied something. That it's the right link, and the field that shows it otherwise, are only tested.
 
