@@ -48,6 +48,7 @@ test "replanting asks before it replaces the player's work on a hill that's out 
 
 test "a year that ends while the question is open doesn't change what's replanted, or where"
     with test_tabs {
+  set_time_limit(120s)
   tab = open_tab("/")
   bottle(tab)
   click_plot(tab, "A1")

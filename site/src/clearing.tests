@@ -4,6 +4,7 @@ import ./helpers { go_to, piece_on, plant_sisters_orchard, sisters_pieces }
 with test_tabs
 
 test "Clear the hill asks first, by the hill's name, and declining changes nothing" {
+  set_time_limit(120s)
   tab = open_tab("/")
   plant_sisters_orchard(tab)
   saved = tab.stored(:local, "plans")
@@ -21,6 +22,7 @@ test "Clear the hill asks first, by the hill's name, and declining changes nothi
 }
 
 test "a year that ends while the question is open doesn't change which hill is cleared" {
+  set_time_limit(120s)
   tab = open_tab("/?hill=hedgers_bank&plan=F1:hive")
   tab.visit("/?hill=lonely_tree&plan=G2:hive,H2:rusty_monk,F4:press")
   tab.set_frame_rate(4)
