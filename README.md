@@ -35,6 +35,39 @@ And these hold for what the page keeps and shows.
 - Once a hill has its gold ribbon, its orders say so, with how many apples will fall and how many will be lost.
 - A bottle in the cellar always has the name and the apples that it had on its pressing day. The cellar keeps orchards and works their bottles out again, so no change to a hill or a rule may alter what an orchard gives.
 
+## Hills of your own
+
+"Make a hill" starts from nothing, and "Copy this hill" from any hill's name, story, ground, shed and orders. Made hills, yours or a friend's, follow the original eight in the list, oldest first. They play by the same rules, each with its own planting, Undo, ribbon and bottles.
+
+These three must always hold.
+
+8. **Every hill that a link brings can be won for gold from its own shed.**
+9. **A hill's ribbon was won on the ground, shed and orders that it has now.**
+10. **Making, changing, deleting or receiving a hill never alters another hill, or a bottle in the cellar.**
+
+**Making.** The ground takes any piece on any plot, with planting's clicks, drags, keys and Undo. Nothing changes until Save, and leaving with unsaved changes asks first. Spaces around a text are dropped, and Save refuses anything outside these limits, saying why beside the field.
+
+| Part | Limits |
+|-|-|
+| Name and story | 1 to 40 characters, and up to 200 |
+| Shed | 0 to 9 of each sapling, of hives and of presses, and 0 to 30 hedges |
+| Orders | One to three, no two for one taste |
+| An order | A customer of 1 to 30 characters, a taste, 1 to 500 apples, and a wish: any blend, unmixed, or 2 to 6 varieties |
+
+**Changing and deleting.** Only a made hill can be changed or deleted, and deleting asks first, by its name.
+
+- A new name or story disturbs nothing else. A change to the ground, shed or orders takes away the hill's ribbon, its known gold and its Undo history.
+- The planting stays, except for pieces on plots that the ground now takes, and then, where the shed is too small, the last of that kind by letter, then by number. Save asks before it removes any, and names their plots.
+- Other tabs follow a change. A tab whose hill is deleted goes to Home Farm.
+- Old bottles keep their labels, with the hill's old name. Replanting one uses the hill as it was that day, and adds it without a ribbon unless a listed hill is the same in every part, name and story included.
+- A damaged hill in the browser's save hides nothing else.
+
+**Sharing.** A made hill's *known gold* is the orchard with the fewest pieces that has won gold on it, in a year run here or by whoever sent it. The orders give that number. The page never shows a sender's known gold, and no link spells it out in plain words.
+
+- "Share this hill" copies a link to the hill alone, and "Copy link" sends your planting too. On a made hill with no known gold, both are disabled.
+- Either link carries the known gold, and the receiving page checks it. A link that's damaged or outside the limits, or whose orchard doesn't fit the hill and win gold, is refused and changes nothing.
+- Any other link opens its hill, and adds it as the cellar does. One from "Share this hill" leaves the planting alone.
+
 ## Limits
 
 - **A save that doesn't fit its hill is dropped.** Only an edit by hand or a changed hill makes one. The hill starts afresh without a word, and the next change writes over it. One unknown hill in the cellar hides all of its bottles and ribbons, though the browser keeps a copy of the text.
