@@ -2,16 +2,16 @@
 import json { Json }
 import storage
 import ./game
-import ./rules/hills { Hill }
+import ./rules/hills { Original }
 import ./rules/orchard { write_orchard }
 import ./rules/orders { Ribbon }
 
 pub const most_vintages = 10
 
 // An orchard always gives the same bottles, so keeping the one keeps the others.
-pub data Vintage { hill: Hill, planted: Text }
+pub data Vintage { hill: Original, planted: Text }
 
-data Records { vintages: List<Vintage> = [], ribbons: Map<Hill, Ribbon> = Map() }
+data Records { vintages: List<Vintage> = [], ribbons: Map<Original, Ribbon> = Map() }
 Records is Json
 
 live records = storage.slot("cellar", Records {})
@@ -36,7 +36,7 @@ fn Records.add(edit self, vintage: Vintage, ribbon: Ribbon?) {
   spec held = (old @ribbons).get(vintage.hill)
   claim @ribbons.get(vintage.hill)
     == if held == Ribbon.gold or ribbon is none { held } else { ribbon }
-  claim every hill: Hill {
+  claim every hill: Original {
     hill == vintage.hill or @ribbons.get(hill) == (old @ribbons).get(hill)
   }
 

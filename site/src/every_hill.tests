@@ -2,15 +2,15 @@
 import test_tabs { BrowserTab, css, open_tab }
 import ./helpers { finish_year }
 import ./rules/helpers as rule_helpers { planted, solution_to }
-import ./rules/hills { Hill, bare_plan, orders_of }
+import ./rules/hills { Original, bare_plan, orders_of }
 import ./rules/model { Pile, piles_of }
 import ./rules/varieties { Variety }
 
 with test_tabs
 
-fn link_to(hill: Hill, plan: Str) -> Text { "/?hill={hill.name}&plan={plan.replace(" ", "")}" }
+fn link_to(hill: Original, plan: Str) -> Text { "/?hill={hill.name}&plan={plan.replace(" ", "")}" }
 
-fn piles_on(hill: Hill, plan: Str) -> List<Pile> {
+fn piles_on(hill: Original, plan: Str) -> List<Pile> {
   var orchard = planted(plan)
   for plot, piece in bare_plan(hill).fixed { orchard[plot] = piece }
 
@@ -29,7 +29,7 @@ fn line_for(variety: Variety, piles: [Pile]) -> Text? {
   }
 }
 
-fn expect_labels(tab: BrowserTab, shelf: Str, hill: Hill, piles: [Pile]) {
+fn expect_labels(tab: BrowserTab, shelf: Str, hill: Original, piles: [Pile]) {
   var presses = Map<Text, List<Pile>>()
   for pile in piles.filter(it => it.is_pressed) {
     presses.get_or_insert(pile.plot.name(), []).push(pile)
@@ -48,8 +48,8 @@ fn expect_labels(tab: BrowserTab, shelf: Str, hill: Hill, piles: [Pile]) {
 test "every hill's labels are true on pressing day, and still true in the cellar" {
   set_time_limit(120s)
   tab = open_tab("/")
-  var pressed = Map<Hill, List<Text>>()
-  for hill in Hill.all {
+  var pressed = Map<Original, List<Text>>()
+  for hill in Original.all {
     tab.visit(link_to(hill, solution_to(hill)))
     finish_year(tab)
     pressed[hill] = tab.texts(css(".label"))
@@ -62,11 +62,11 @@ test "every hill's labels are true on pressing day, and still true in the cellar
 
   tab.reload()
   tab.click("Hill")
-  expect tab.count(css("[role=option] .won-gold")) == Hill.all.size
+  expect tab.count(css("[role=option] .won-gold")) == Original.all.size
   tab.click(css("[role=option]", text: "Hedger's Bank"))
   tab.click("Cellar")
-  expect tab.count(css(".rack")) == Hill.all.size
-  for i, hill in Hill.all.reversed() {
+  expect tab.count(css(".rack")) == Original.all.size
+  for i, hill in Original.all.reversed() {
     expect_labels(tab, ".rack:nth-of-type({i + 1})", hill, piles_on(hill, solution_to(hill)))
     expect tab.texts(css(".rack:nth-of-type({i + 1}) .label")) == pressed[hill]
   }
@@ -75,7 +75,7 @@ test "every hill's labels are true on pressing day, and still true in the cellar
 test "without its hedges, each solution's apples are all in the tally, the tree book and the picture" {
   set_time_limit(120s)
   tab = open_tab("/")
-  for hill in Hill.all {
+  for hill in Original.all {
     entries = solution_to(hill).split(',').list().map(entry => "{entry}")
     plan = entries.filter(it => not it.ends_with(":left") and not it.ends_with(":right")).join(",")
     piles = piles_on(hill, plan)

@@ -3,7 +3,7 @@ import json { Json }
 import storage
 import extra/undo
 import ./rules/harvest { gather }
-import ./rules/hills { Hill, bare_plan, first_plan, orders_of, read_plan }
+import ./rules/hills { Original, bare_plan, first_plan, orders_of, read_plan }
 import ./rules/orchard { write_orchard }
 import ./rules/orders { ribbon_for }
 import ./rules/plans { Plan }
@@ -16,12 +16,12 @@ SavedPlans is Json
 live saved_plans = storage.slot("plans", SavedPlans {}, on.outside_change: catch_up())
 live saved_hill = storage.slot("hill", Text())
 
-pub var hill = Hill.from_name(@saved_hill.value) else :home_farm
+pub var hill = Original.from_name(@saved_hill.value) else :home_farm
 pub var plan = saved_plan(@hill)
-var histories = Map<Hill, undo.History<Plan>>()
+var histories = Map<Original, undo.History<Plan>>()
 
 // Each hill as this tab last saved it, which is where its history starts from.
-var last_saved = Map<Hill, Plan>()
+var last_saved = Map<Original, Plan>()
 
 // Whatever a save, a link, the cellar or Undo brings back, it has this hill's ground and shed.
 tested claim @plan.fixed == bare_plan(@hill).fixed and @plan.stock == bare_plan(@hill).stock
@@ -37,7 +37,7 @@ pub live ribbon = ribbon_for(@orders, @harvest)
 pub live can_undo = @histories.get(@hill) is some(history) and history.can_undo()
 pub live can_redo = @histories.get(@hill) is some(history) and history.can_redo()
 
-pub fn go_to(chosen: Hill) {
+pub fn go_to(chosen: Original) {
   if chosen == @hill { return }
   hear_other_tabs()
   @hill = chosen
@@ -57,14 +57,14 @@ pub fn change<E>(make_change: fn(edit Plan) fails E) fails E {
 }
 
 // Whether the player has planted something on that hill which this plan would replace.
-pub fn would_lose_work(target: Hill, replacement: Plan) -> Bool {
+pub fn would_lose_work(target: Original, replacement: Plan) -> Bool {
   hear_other_tabs()
   current = saved_plan(target)
   current != first_plan(target) and current != replacement
 }
 
 // Goes to a hill, and puts a whole plan in place of the one that's there.
-pub fn replant(target: Hill, replacement: Plan) {
+pub fn replant(target: Original, replacement: Plan) {
   go_to(target)
   change(it => it = copy replacement)
 }
@@ -80,7 +80,7 @@ pub fn step_forward() {
 }
 
 // Goes to a hill, and digs up all that the player has planted there.
-pub fn clear(target: Hill) {
+pub fn clear(target: Original) {
   go_to(target)
   change(it => it = bare_plan(target))
 }
@@ -95,7 +95,7 @@ fn save() {
   @saved_plans.change(plans => plans.hills[name] = copy text)
 }
 
-fn saved_plan(wanted: Hill) -> Plan {
+fn saved_plan(wanted: Original) -> Plan {
   text = @saved_plans.value.hills.get(wanted.name) else return first_plan(wanted)
   read_plan(wanted, text) else first_plan(wanted)
 }

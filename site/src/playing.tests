@@ -1,6 +1,6 @@
 import test_tabs { css, open_tab }
 import ./helpers { click_plot, finish_year, go_to, piece_on, plant }
-import ./rules/hills { Hill }
+import ./rules/hills { Original }
 import ./wording { describe_progress }
 
 with test_tabs
@@ -53,7 +53,7 @@ test "the first puzzle can be played to a blue ribbon, and then to a gold one" {
 test "every hill starts with a tool in hand that its shed has" {
   tab = open_tab("/")
   tab.click("Crowheart")
-  for hill in Hill.all {
+  for hill in Original.all {
     go_to(tab, hill.title)
     expect not tab.is_disabled(css(".tool[aria-pressed=true]"))
   }

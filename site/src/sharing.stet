@@ -4,7 +4,7 @@ import router
 import widgets/toasts
 import ./game
 import ./replanting
-import ./rules/hills { Hill, read_plan }
+import ./rules/hills { Original, read_plan }
 import ./rules/orchard { write_orchard }
 import ./rules/plans { Plan }
 
@@ -39,8 +39,8 @@ pub action copy_link() {
 
 pub fn put_link_away() { @uncopied_link = none }
 
-fn linked_orchard() -> (Hill, Plan)? {
-  hill = try Hill.from_name(try router.query("hill"))
+fn linked_orchard() -> (Original, Plan)? {
+  hill = try Original.from_name(try router.query("hill"))
   (hill, try read_plan(hill, try router.query("plan")))
 }
 

@@ -73,7 +73,7 @@ test "on every hill, whatever keeps a link from being copied, the player is show
   set_time_limit(120s)
   tab = open_tab("/")
   tab.resize(390, 800)
-  for i, hill in Hill.all {
+  for i, hill in Original.all {
     plan = if hill == :home_farm { full_farm() } else { solution_to(hill) }
     address = "/?hill={hill.name}&plan={write_orchard(planted(plan))}"
     tab.visit(address)

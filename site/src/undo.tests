@@ -3,7 +3,7 @@ import test_tabs { BrowserTab, open_tab }
 import ./helpers {
   clear_hill, click_plot, go_to, piece_on, plant, plant_sisters_orchard, sisters_pieces,
 }
-import ./rules/hills { Hill }
+import ./rules/hills { Original }
 
 with test_tabs
 
@@ -85,7 +85,7 @@ fn with_click(text: Str) -> Text {
   if text.is_empty() { "A1:left" } else { "A1:left,{text}" }
 }
 
-const three_hills: List<Hill> = [:hedgers_bank, :two_sisters, :boulder_brow]
+const three_hills: List<Original> = [:hedgers_bank, :two_sisters, :boulder_brow]
 
 fn save_of(model: [Versions]) -> Text {
   entries = List.filled_by(3, i => "\"{three_hills[i].name}\":\"{model[i].text()}\"")

@@ -1,7 +1,7 @@
 // A bottle of cider, with its label.
 import ../rules/blends { Blend }
 import ../rules/bottles { Bottle }
-import ../rules/hills { Hill }
+import ../rules/hills { Original }
 import ../rules/naming { frame_of, name_of, tasting_note }
 import ../rules/plots { Plot }
 import ../rules/varieties { Taste, Variety }
@@ -9,7 +9,7 @@ import ../scene/fruit { AppleIcon, AppleShape }
 import ../scene/shapes { seed_spot }
 
 // `customers` says whom each press's bottle is for, if anyone.
-pub view Shelf(hill: Hill, bottles: List<Bottle>, customers: Map<Plot, Text> = Map()) {
+pub view Shelf(hill: Original, bottles: List<Bottle>, customers: Map<Plot, Text> = Map()) {
   <div class="shelf">
     for bottle in bottles key bottle.press.name() {
       <Flagon hill={hill} bottle={bottle} customer={customers.get(bottle.press)}/>
@@ -17,7 +17,7 @@ pub view Shelf(hill: Hill, bottles: List<Bottle>, customers: Map<Plot, Text> = M
   </div>
 }
 
-view Flagon(hill: Hill, bottle: Bottle, customer: Text?) {
+view Flagon(hill: Original, bottle: Bottle, customer: Text?) {
   // Sharp apples make a cider paler and greener, and bitter ones make it darker and redder.
   live paleness = share_of(bottle.blend, :sharp) - share_of(bottle.blend, :bitter)
 
@@ -41,7 +41,7 @@ fn share_of(blend: Blend, taste: Taste) -> F64 {
   F64(blend.count_tasting(taste)) / F64(blend.size())
 }
 
-view Label(hill: Hill, press: Str, blend: Blend) {
+view Label(hill: Original, press: Str, blend: Blend) {
   <div class="label frame-{frame_of(blend).name}">
     <Emblem blend={blend}/>
     <h3>{name_of(blend)}</h3>

@@ -1,7 +1,7 @@
 import widgets/menus
 import ../cellar
 import ../game
-import ../rules/hills { Hill }
+import ../rules/hills { Original }
 import ./rosette { Rosette }
 
 pub view HillPicker() {
@@ -9,9 +9,9 @@ pub view HillPicker() {
     view label() {
       <span class="hill-title">{game.hill.title}</span>
       <Award hill={game.hill}/>
-      <small>"Hill {Int(game.hill) + 1} of {Hill.all.size}"</small>
+      <small>"Hill {Int(game.hill) + 1} of {Original.all.size}"</small>
     }
-    for hill in Hill.all key hill.name {
+    for hill in Original.all key hill.name {
       <menus.Option selected={hill == game.hill} on.click={game.go_to(hill)}>
         {hill.title}
         <Award hill={hill}/>
@@ -20,6 +20,6 @@ pub view HillPicker() {
   </menus.Select>
 }
 
-view Award(hill: Hill) {
+view Award(hill: Original) {
   if cellar.ribbons.get(hill) is some(ribbon) { <Rosette ribbon={ribbon}/> }
 }

@@ -3,7 +3,7 @@ import widgets/dialog
 import ../almanac
 import ../game
 import ../rules/bottles { bottles_of }
-import ../rules/hills { Hill }
+import ../rules/hills { Original }
 import ../wording { describe_progress, sum_up }
 import ./dialog_foot { DialogFoot }
 import ./flagon { Shelf }
@@ -27,7 +27,7 @@ pub view PressingDay() {
         <div class="choices">
           <Verdict/>
           <button on.click={almanac.back_to_planning()}>"Back to the hill"</button>
-          if game.ribbon is not none and Hill.all.get(Int(game.hill) + 1) is some(next) {
+          if game.ribbon is not none and Original.all.get(Int(game.hill) + 1) is some(next) {
             <button class="primary" on.click={game.go_to(next)}>"On to {next.title}"</button>
           }
         </div>

@@ -1,5 +1,5 @@
 import ./blends { Blend, Lot }
-import ./hills { Hill }
+import ./hills { Original }
 import ./orchard { Orchard, read_orchard }
 import ./plots { Plot, all_plots }
 import ./varieties { Variety }
@@ -16,7 +16,7 @@ pub fn blend_of(parts: [(Variety, Size)]) -> Blend {
 }
 
 // Spoilers. Each of these earns a gold ribbon.
-pub fn solution_to(hill: Hill) -> Text {
+pub fn solution_to(hill: Original) -> Text {
   match hill {
     :home_farm => "C1:dawn_blush, E1:dawn_blush, D1:hive, C2:right, E2:left, D2:press,"
       + "F1:rusty_monk, F2:press, G1:green_vixen, H1:green_vixen, I1:honey_bell, G3:hive,"

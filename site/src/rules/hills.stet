@@ -6,18 +6,18 @@ import ./plots { Plot }
 import ./rolling { Apple }
 import ./varieties { Variety }
 
-pub table Hill   | title: Str {
-  home_farm      | "Home Farm"
-  lonely_tree    | "The Lonely Tree"
-  hedgers_bank   | "Hedger's Bank"
-  two_sisters    | "The Two Sisters"
-  boulder_brow   | "Boulder Brow"
-  queens_knoll   | "Queen's Knoll"
-  early_and_late | "Early and Late"
-  wedding_field  | "The Wedding Field"
+pub table Original | title: Str {
+  home_farm        | "Home Farm"
+  lonely_tree      | "The Lonely Tree"
+  hedgers_bank     | "Hedger's Bank"
+  two_sisters      | "The Two Sisters"
+  boulder_brow     | "Boulder Brow"
+  queens_knoll     | "Queen's Knoll"
+  early_and_late   | "Early and Late"
+  wedding_field    | "The Wedding Field"
 }
 
-pub table story_of(hill: Hill) -> Str {
+pub table story_of(hill: Original) -> Str {
   :home_farm      => "Run a year to see this half-planted slope at work. Then make it your own."
   :lonely_tree    => "The old Dawn Blush has never fruited. Only one sapling in the shed can help."
   :hedgers_bank   => "Two good trees, one far-off press, and a lot of long grass in between."
@@ -28,7 +28,7 @@ pub table story_of(hill: Hill) -> Str {
   :wedding_field  => "The whole village is coming, and the bride wants a taste of every variety."
 }
 
-pub fn orders_of(hill: Hill) -> List<Order> {
+pub fn orders_of(hill: Original) -> List<Order> {
   match hill {
     :home_farm => [
       Order { customer: "The baker", taste: :sweet, apples: 12 },
@@ -61,7 +61,7 @@ pub fn orders_of(hill: Hill) -> List<Order> {
 }
 
 // A ribbon takes as many presses as there are orders, since no blend can be sold twice.
-pub proof fn no_press_fills_two_orders(hill: Hill, apples: [Apple]) {
+pub proof fn no_press_fills_two_orders(hill: Original, apples: [Apple]) {
   claim orders_of(hill).count(order => order.is_met_by(apples)) <= 1
 }
 
@@ -76,7 +76,7 @@ data Layout {
   presses: Size = 0,
 }
 
-fn layout_of(hill: Hill) -> Layout {
+fn layout_of(hill: Original) -> Layout {
   match hill {
     :home_farm => Layout {
       boulders: "D3 I6",
@@ -145,7 +145,7 @@ fn layout_of(hill: Hill) -> Layout {
 }
 
 // The hill with nothing of the player's on it.
-pub fn bare_plan(hill: Hill) -> Plan {
+pub fn bare_plan(hill: Original) -> Plan {
   layout = layout_of(hill)
   var fixed = read_orchard(layout.landmarks) else panic("a hill's landmarks can't be read")
   scatter(edit fixed, :boulder, layout.boulders)
@@ -171,13 +171,13 @@ const home_farm_start = "C2:dawn_blush, D1:rusty_monk, G2:green_vixen, I1:honey_
   + "E2:hive, H1:hive, E5:right, F5:right, I3:left, H4:left, C6:press, G7:press"
 
 // The hill as a player first finds it.
-pub fn first_plan(hill: Hill) -> Plan {
+pub fn first_plan(hill: Original) -> Plan {
   if hill != :home_farm { return bare_plan(hill) }
   read_plan(hill, home_farm_start) else panic("Home Farm's start doesn't fit it")
 }
 
 // Returns none unless the text is something that a player could have planted on this hill.
-pub fn read_plan(hill: Hill, text: Str) -> Plan? {
+pub fn read_plan(hill: Original, text: Str) -> Plan? {
   claim (result is not none)
     == (read_orchard(text) is some(pieces) and bare_plan(hill).has_room_for(pieces))
   claim if result is some(plan) {

@@ -4,7 +4,7 @@ import ./orchard { write_orchard }
 import ./orders { Ribbon, ribbon_for }
 
 test "every hill can be played for a gold ribbon, and none starts with a ribbon" {
-  for hill in Hill.all {
+  for hill in Original.all {
     solved = read_plan(hill, solution_to(hill)) else panic("the solution doesn't fit the hill")
     expect (hill, ribbon_for(orders_of(hill), gather(solved.orchard())))
       == (hill, some(Ribbon.gold))
@@ -13,7 +13,7 @@ test "every hill can be played for a gold ribbon, and none starts with a ribbon"
 }
 
 test "no hill has two orders that one blend could fill" {
-  for hill in Hill.all {
+  for hill in Original.all {
     tastes = orders_of(hill).map(order => order.taste)
     expect Set.of(tastes).size == tastes.size
   }
@@ -21,7 +21,7 @@ test "no hill has two orders that one blend could fill" {
 
 // The cellar works an old bottle's label out again, so a change to a hill would falsify it.
 test "each hill has the name and the ground that its bottles were pressed on" {
-  expect Hill.all.map(hill => "{hill.name} {ground_of(hill)}") == [
+  expect Original.all.map(hill => "{hill.name} {ground_of(hill)}") == [
     "home_farm  | D3 I6 | A5 A6 B6 K5",
     "lonely_tree F2:dawn_blush | B3 J5 | E6 F5 F6 G6",
     "hedgers_bank D1:honey_bell,F7:press,H1:crowheart | B5 H3 | A2 D4 F4 I6 J6",
@@ -34,7 +34,7 @@ test "each hill has the name and the ground that its bottles were pressed on" {
 }
 
 // Lists the landmarks, the boulders and the long grass.
-fn ground_of(hill: Hill) -> Text {
+fn ground_of(hill: Original) -> Text {
   var ground = bare_plan(hill).fixed
   scattered = [Piece.boulder, :long_grass].map(
     kind => ground.keys()
@@ -50,7 +50,7 @@ fn ground_of(hill: Hill) -> Text {
 // A save, a link or a vintage that needs more than the shed has is dropped, so no shed may shrink.
 test "each hill has the shed that its saved orchards were planted from" {
   pieces = Variety.all.map(variety => Piece.tree(variety)) + [Piece.hive, :hedge(:left), :press]
-  expect Hill.all.map(hill => pieces.map(piece => bare_plan(hill).remaining(piece))) == [
+  expect Original.all.map(hill => pieces.map(piece => bare_plan(hill).remaining(piece))) == [
     [5, 5, 5, 5, 5, 5, 6, 24, 4],
     [1, 1, 0, 1, 0, 0, 1, 0, 2],
     [0, 0, 0, 0, 0, 0, 1, 5, 0],

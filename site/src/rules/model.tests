@@ -5,7 +5,7 @@ import random
 import ./bottles { bottles_of }
 import ./harvest { gather }
 import ./helpers { solution_to }
-import ./hills { Hill, read_plan }
+import ./hills { Original, read_plan }
 import ./orchard { Orchard, Piece }
 import ./plots { Plot, all_plots }
 import ./varieties { Variety }
@@ -111,7 +111,7 @@ pub fn scattered(seed: u32) -> Orchard {
 test "the model agrees on scattered orchards" (seed: u32) { expect_the_same_year(scattered(seed)) }
 
 test "the model agrees on every hill's solution" {
-  for hill in Hill.all {
+  for hill in Original.all {
     plan = read_plan(hill, solution_to(hill)) else panic("the solution doesn't fit the hill")
     expect_the_same_year(plan.orchard())
   }
