@@ -12,7 +12,7 @@ import ./panels/shed { Shed }
 import ./panels/sky_controls { SkyControls }
 import ./panels/toolbar { Toolbar }
 import ./panels/tree_book { TreeBook }
-import ./rules/hills { Original }
+import ./rules/hills { Hill }
 import ./scene/scene { Scene }
 import ./sharing { BrowserCopier, Copier }
 
@@ -28,7 +28,9 @@ claim before game.clear(hill) {
   any dialog.confirm(question) returned true { asks_to_clear(question, hill) }
 }
 
-spec fn asks_to_clear(question: Str, hill: Original) -> Bool { question == "Clear {hill.title}?" }
+spec fn asks_to_clear(question: Str, hill: Hill) -> Bool {
+  question == "Clear {hill.design.title}?"
+}
 
 // The only other changes are those that the player makes to the hill on show.
 claim never uses game.change except [

@@ -2,7 +2,7 @@
 import json { Json }
 import storage
 import ./game
-import ./rules/hills { Original }
+import ./rules/hills { HillId, Original }
 import ./rules/orchard { write_orchard }
 import ./rules/orders { Ribbon }
 
@@ -18,11 +18,16 @@ live records = storage.slot("cellar", Records {})
 
 // The newest is first.
 pub live vintages = @records.value.vintages
-pub live ribbons = @records.value.ribbons
+
+pub fn ribbon_of(hill: HillId) -> Ribbon? {
+  :original(original) = hill else return none
+  @records.value.ribbons.get(original)
+}
 
 pub fn record_year() {
   if game.harvest.pressed.is_empty() { return }
-  vintage = Vintage { hill: game.hill, planted: write_orchard(game.plan.planted) }
+  :original(hill) = game.hill.id else return
+  vintage = Vintage { hill, planted: write_orchard(game.plan.planted) }
   ribbon = game.ribbon
   @records.change(it => it.add(vintage, ribbon))
 }

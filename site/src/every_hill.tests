@@ -2,7 +2,7 @@
 import test_tabs { BrowserTab, css, open_tab }
 import ./helpers { finish_year }
 import ./rules/helpers as rule_helpers { planted, solution_to }
-import ./rules/hills { Original, bare_plan, orders_of }
+import ./rules/hills { Original, orders_of }
 import ./rules/model { Pile, piles_of }
 import ./rules/varieties { Variety }
 
@@ -12,7 +12,7 @@ fn link_to(hill: Original, plan: Str) -> Text { "/?hill={hill.name}&plan={plan.r
 
 fn piles_on(hill: Original, plan: Str) -> List<Pile> {
   var orchard = planted(plan)
-  for plot, piece in bare_plan(hill).fixed { orchard[plot] = piece }
+  for plot, piece in hill.puzzle().ground { orchard[plot] = piece }
 
   piles_of(orchard)
 }

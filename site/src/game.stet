@@ -2,8 +2,9 @@
 import json { Json }
 import storage
 import extra/undo
+import ./estate
 import ./rules/harvest { gather }
-import ./rules/hills { Original, bare_plan, first_plan, orders_of, read_plan }
+import ./rules/hills { Hill, HillId }
 import ./rules/orchard { write_orchard }
 import ./rules/orders { ribbon_for }
 import ./rules/plans { Plan }
@@ -16,15 +17,15 @@ SavedPlans is Json
 live saved_plans = storage.slot("plans", SavedPlans {}, on.outside_change: catch_up())
 live saved_hill = storage.slot("hill", Text())
 
-pub var hill = Original.from_name(@saved_hill.value) else :home_farm
+pub var hill = estate.named(@saved_hill.value)
 pub var plan = saved_plan(@hill)
-var histories = Map<Original, undo.History<Plan>>()
+var histories = Map<HillId, undo.History<Plan>>()
 
 // Each hill as this tab last saved it, which is where its history starts from.
-var last_saved = Map<Original, Plan>()
+var last_saved = Map<HillId, Plan>()
 
 // Whatever a save, a link, the cellar or Undo brings back, it has this hill's ground and shed.
-tested claim @plan.fixed == bare_plan(@hill).fixed and @plan.stock == bare_plan(@hill).stock
+tested claim @plan.fixed == @hill.design.puzzle.ground and @plan.stock == @hill.design.puzzle.stock
 
 // What's on show is what a reload, or another tab, would find.
 tested claim @plan == saved_plan(@hill)
@@ -32,17 +33,17 @@ tested claim @plan == saved_plan(@hill)
 pub live orchard = @plan.orchard()
 pub live harvest = gather(@orchard)
 pub live routes = routes_of(@harvest.tumbles)
-pub live orders = orders_of(@hill)
+pub live orders = @hill.design.puzzle.orders
 pub live ribbon = ribbon_for(@orders, @harvest)
-pub live can_undo = @histories.get(@hill) is some(history) and history.can_undo()
-pub live can_redo = @histories.get(@hill) is some(history) and history.can_redo()
+pub live can_undo = @histories.get(@hill.id) is some(history) and history.can_undo()
+pub live can_redo = @histories.get(@hill.id) is some(history) and history.can_redo()
 
-pub fn go_to(chosen: Original) {
-  if chosen == @hill { return }
+pub fn go_to(chosen: HillId) {
+  if chosen == @hill.id { return }
   hear_other_tabs()
-  @hill = chosen
-  @plan = saved_plan(chosen)
-  @saved_hill.set(chosen.name)
+  @hill = estate.find(chosen) else return
+  @plan = saved_plan(@hill)
+  @saved_hill.set(chosen.name())
 }
 
 // Changes the newest plan, as one step that can be undone.
@@ -51,38 +52,38 @@ pub fn change<E>(make_change: fn(edit Plan) fails E) fails E {
   var changed = copy @plan
   make_change(edit changed)
   if changed == @plan { return }
-  @histories.get_or_insert(@hill, undo.History<Plan>.new()).record(@plan)
+  @histories.get_or_insert(@hill.id, undo.History<Plan>.new()).record(@plan)
   @plan = changed
   save()
 }
 
 // Whether the player has planted something on that hill which this plan would replace.
-pub fn would_lose_work(target: Original, replacement: Plan) -> Bool {
+pub fn would_lose_work(target: Hill, replacement: Plan) -> Bool {
   hear_other_tabs()
   current = saved_plan(target)
-  current != first_plan(target) and current != replacement
+  current != target.first_plan() and current != replacement
 }
 
 // Goes to a hill, and puts a whole plan in place of the one that's there.
-pub fn replant(target: Original, replacement: Plan) {
-  go_to(target)
+pub fn replant(target: Hill, replacement: Plan) {
+  go_to(target.id)
   change(it => it = copy replacement)
 }
 
 pub fn step_back() {
   hear_other_tabs()
-  if edit @histories.get(@hill) is some(history) and history.undo(edit @plan) { save() }
+  if edit @histories.get(@hill.id) is some(history) and history.undo(edit @plan) { save() }
 }
 
 pub fn step_forward() {
   hear_other_tabs()
-  if edit @histories.get(@hill) is some(history) and history.redo(edit @plan) { save() }
+  if edit @histories.get(@hill.id) is some(history) and history.redo(edit @plan) { save() }
 }
 
 // Goes to a hill, and digs up all that the player has planted there.
-pub fn clear(target: Original) {
-  go_to(target)
-  change(it => it = bare_plan(target))
+pub fn clear(target: Hill) {
+  go_to(target.id)
+  change(it => it = Plan(it.fixed, it.stock))
 }
 
 // Word of another tab's save can come late. If there's been one, this runs `catch_up` now, so that
@@ -90,19 +91,19 @@ pub fn clear(target: Original) {
 fn hear_other_tabs() { @saved_plans.read_again() }
 
 fn save() {
-  @last_saved[@hill] = @plan
-  (name, text) = (@hill.name, write_orchard(@plan.planted))
+  @last_saved[@hill.id] = @plan
+  (name, text) = (@hill.id.name(), write_orchard(@plan.planted))
   @saved_plans.change(plans => plans.hills[name] = copy text)
 }
 
-fn saved_plan(wanted: Original) -> Plan {
-  text = @saved_plans.value.hills.get(wanted.name) else return first_plan(wanted)
-  read_plan(wanted, text) else first_plan(wanted)
+fn saved_plan(wanted: Hill) -> Plan {
+  text = @saved_plans.value.hills.get(wanted.id.name()) else return wanted.first_plan()
+  wanted.design.puzzle.read_plan(text) else wanted.first_plan()
 }
 
 // If another tab has changed a hill, its history has to go, or Undo would erase that work.
 fn catch_up() {
-  @histories.retain((its_hill, _) => @last_saved.get(its_hill) == saved_plan(its_hill))
+  @histories.retain((id, _) => @last_saved.get(id) == estate.find(id).map(it => saved_plan(it)))
   latest = saved_plan(@hill)
   if latest != @plan { @plan = latest }
 }

@@ -51,7 +51,7 @@ pub fn pick(picked: Tool) {
 
 // The next hill's shed may not have the tool that was in hand.
 task arrive_at_hill {
-  restart on game.hill
+  restart on game.hill.id
 
   pick(:plant(if game.plan.offers(:hive) { :hive } else { :tree(:dawn_blush) }))
   @pointed = none

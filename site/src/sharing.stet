@@ -4,7 +4,7 @@ import router
 import widgets/toasts
 import ./game
 import ./replanting
-import ./rules/hills { Original, read_plan }
+import ./rules/hills { Hill, Original }
 import ./rules/orchard { write_orchard }
 import ./rules/plans { Plan }
 
@@ -29,7 +29,8 @@ pub var uncopied_link: Text? = none
 pub action copy_link() {
   skip if running
 
-  link = "{window.location.origin}/?hill={game.hill.name}&plan={write_orchard(game.plan.planted)}"
+  link =
+    "{window.location.origin}/?hill={game.hill.id.name()}&plan={write_orchard(game.plan.planted)}"
   if await Copier.copy_text(link) == :copied {
     toasts.show("Copied a link to this orchard.", kind: :success)
   } else {
@@ -39,9 +40,9 @@ pub action copy_link() {
 
 pub fn put_link_away() { @uncopied_link = none }
 
-fn linked_orchard() -> (Original, Plan)? {
-  hill = try Original.from_name(try router.query("hill"))
-  (hill, try read_plan(hill, try router.query("plan")))
+fn linked_orchard() -> (Hill, Plan)? {
+  hill = (try Original.from_name(try router.query("hill"))).hill()
+  (hill, try hill.design.puzzle.read_plan(try router.query("plan")))
 }
 
 task follow_link {
@@ -55,6 +56,6 @@ task follow_link {
     return
   }
 
-  game.go_to(hill)
+  game.go_to(hill.id)
   _ = await replanting.offer(hill, plan, "Plant the shared orchard?")
 }

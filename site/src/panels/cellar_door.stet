@@ -5,7 +5,6 @@ import ../cellar { Vintage, most_vintages }
 import ../replanting
 import ../rules/bottles { bottles_of }
 import ../rules/harvest { gather }
-import ../rules/hills { read_plan }
 import ./dialog_foot { DialogFoot }
 import ./flagon { Shelf }
 
@@ -38,16 +37,15 @@ pub view CellarDoor() {
 }
 
 view Rack(vintage: Vintage, on.replant) {
-  plan = read_plan(vintage.hill, vintage.planted) else return
+  hill = vintage.hill.hill()
+  plan = hill.design.puzzle.read_plan(vintage.planted) else return
 
   <section class="rack">
-    <Shelf hill={vintage.hill} bottles={bottles_of(gather(plan.orchard()))}/>
+    <Shelf origin={hill.design.title} bottles={bottles_of(gather(plan.orchard()))}/>
     <button
       class="ghost"
       on.click={
-        if await replanting.offer(vintage.hill, plan, "Replant this orchard?") {
-          await on.replant()
-        }
+        if await replanting.offer(hill, plan, "Replant this orchard?") { await on.replant() }
       }
     >
       <Icon name={icons.sprout}/>"Replant this orchard"

@@ -1,7 +1,6 @@
 // A bottle of cider, with its label.
 import ../rules/blends { Blend }
 import ../rules/bottles { Bottle }
-import ../rules/hills { Original }
 import ../rules/naming { frame_of, name_of, tasting_note }
 import ../rules/plots { Plot }
 import ../rules/varieties { Taste, Variety }
@@ -9,15 +8,15 @@ import ../scene/fruit { AppleIcon, AppleShape }
 import ../scene/shapes { seed_spot }
 
 // `customers` says whom each press's bottle is for, if anyone.
-pub view Shelf(hill: Original, bottles: List<Bottle>, customers: Map<Plot, Text> = Map()) {
+pub view Shelf(origin: Str, bottles: List<Bottle>, customers: Map<Plot, Text> = Map()) {
   <div class="shelf">
     for bottle in bottles key bottle.press.name() {
-      <Flagon hill={hill} bottle={bottle} customer={customers.get(bottle.press)}/>
+      <Flagon origin={origin} bottle={bottle} customer={customers.get(bottle.press)}/>
     }
   </div>
 }
 
-view Flagon(hill: Original, bottle: Bottle, customer: Text?) {
+view Flagon(origin: Str, bottle: Bottle, customer: Text?) {
   // Sharp apples make a cider paler and greener, and bitter ones make it darker and redder.
   live paleness = share_of(bottle.blend, :sharp) - share_of(bottle.blend, :bitter)
 
@@ -33,7 +32,9 @@ view Flagon(hill: Original, bottle: Bottle, customer: Text?) {
       <path class="glint" d="M22 118C36 94 92 92 106 66"/>
     </svg>
     if customer is some(name) { <p class="customer"><small>"Sold to "</small> {name}</p> }
-    <div class="belly"><Label hill={hill} press={bottle.press.name()} blend={bottle.blend}/></div>
+    <div class="belly">
+      <Label origin={origin} press={bottle.press.name()} blend={bottle.blend}/>
+    </div>
   </article>
 }
 
@@ -41,7 +42,7 @@ fn share_of(blend: Blend, taste: Taste) -> F64 {
   F64(blend.count_tasting(taste)) / F64(blend.size())
 }
 
-view Label(hill: Original, press: Str, blend: Blend) {
+view Label(origin: Str, press: Str, blend: Blend) {
   <div class="label frame-{frame_of(blend).name}">
     <Emblem blend={blend}/>
     <h3>{name_of(blend)}</h3>
@@ -51,7 +52,7 @@ view Label(hill: Original, press: Str, blend: Blend) {
       for variety in Variety.all key variety.name { <Lots blend={blend} variety={variety}/> }
     </ul>
     <p class="total">"{blend.size().with_noun("apple", "apples")}, pressed at {press}"</p>
-    <p class="origin">{hill.title}</p>
+    <p class="origin">{origin}</p>
   </div>
 }
 

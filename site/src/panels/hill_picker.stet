@@ -1,25 +1,28 @@
 import widgets/menus
 import ../cellar
+import ../estate
 import ../game
-import ../rules/hills { Original }
+import ../rules/hills { HillId }
 import ./rosette { Rosette }
 
 pub view HillPicker() {
   <menus.Select class="hill-picker" aria-label="Hill">
     view label() {
-      <span class="hill-title">{game.hill.title}</span>
-      <Award hill={game.hill}/>
-      <small>"Hill {Int(game.hill) + 1} of {Original.all.size}"</small>
+      <span class="hill-title">{game.hill.design.title}</span>
+      <Award hill={game.hill.id}/>
+      if estate.place_of(game.hill.id) is some(place) {
+        <small>"Hill {place + 1} of {estate.hills.size}"</small>
+      }
     }
-    for hill in Original.all key hill.name {
-      <menus.Option selected={hill == game.hill} on.click={game.go_to(hill)}>
-        {hill.title}
-        <Award hill={hill}/>
+    for hill in estate.hills key hill.id.name() {
+      <menus.Option selected={hill.id == game.hill.id} on.click={game.go_to(hill.id)}>
+        {hill.design.title}
+        <Award hill={hill.id}/>
       </menus.Option>
     }
   </menus.Select>
 }
 
-view Award(hill: Original) {
-  if cellar.ribbons.get(hill) is some(ribbon) { <Rosette ribbon={ribbon}/> }
+view Award(hill: HillId) {
+  if cellar.ribbon_of(hill) is some(ribbon) { <Rosette ribbon={ribbon}/> }
 }

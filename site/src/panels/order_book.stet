@@ -2,7 +2,6 @@
 import icons { Icon }
 import ../cellar
 import ../game
-import ../rules/hills { story_of }
 import ../rules/orders { Order }
 import ../wording { describe_progress }
 import ./hill_picker { HillPicker }
@@ -10,7 +9,7 @@ import ./hill_picker { HillPicker }
 pub view OrderBook() {
   <section class="sheet order-book" aria-label="Orders">
     <HillPicker/>
-    <p class="story">{story_of(game.hill)}</p>
+    <p class="story">{game.hill.design.story}</p>
     <ul>
       for order in game.orders { <OrderLine order={order}/> }
     </ul>
@@ -21,7 +20,7 @@ pub view OrderBook() {
 view Outlook() {
   (grown, lost) = (game.harvest.tumbles.size, game.harvest.in_grass.size)
 
-  if cellar.ribbons.get(game.hill) is some(:gold) {
+  if cellar.ribbon_of(game.hill.id) is some(:gold) {
     <p class="outlook">
       "The gold is already won. {grown} apples will fall, and "
       if lost == 0 { "none will be lost." } else { "{lost} will be lost." }

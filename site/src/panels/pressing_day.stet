@@ -1,9 +1,9 @@
 // The end of the year, when the bottles are set out.
 import widgets/dialog
 import ../almanac
+import ../estate
 import ../game
 import ../rules/bottles { bottles_of }
-import ../rules/hills { Original }
 import ../wording { describe_progress, sum_up }
 import ./dialog_foot { DialogFoot }
 import ./flagon { Shelf }
@@ -18,7 +18,7 @@ pub view PressingDay() {
       <h2 tabindex="-1" autofocus>"Pressing day"</h2>
       <p class="tally">{sum_up(game.harvest)}</p>
       <Shelf
-        hill={game.hill}
+        origin={game.hill.design.title}
         bottles={bottles_of(game.harvest)}
         customers={Map.of(@sales, sale => sale)}
       />
@@ -27,8 +27,10 @@ pub view PressingDay() {
         <div class="choices">
           <Verdict/>
           <button on.click={almanac.back_to_planning()}>"Back to the hill"</button>
-          if game.ribbon is not none and Original.all.get(Int(game.hill) + 1) is some(next) {
-            <button class="primary" on.click={game.go_to(next)}>"On to {next.title}"</button>
+          if game.ribbon is not none and estate.after(game.hill.id) is some(next) {
+            <button class="primary" on.click={game.go_to(next.id)}>
+              "On to {next.design.title}"
+            </button>
           }
         </div>
       </DialogFoot>

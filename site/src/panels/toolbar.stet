@@ -2,7 +2,7 @@
 import icons { Icon }
 import widgets/dialog
 import ../game
-import ../rules/hills { Original }
+import ../rules/hills { Hill }
 import ./cellar_door { CellarDoor }
 import ./help { Help }
 import ./link_button { LinkButton }
@@ -43,9 +43,9 @@ pub view Toolbar() {
 }
 
 // A running year can lead on to the next hill while the question is open, so the hill is passed in.
-fn offer_to_clear(hill: Original) {
+fn offer_to_clear(hill: Hill) {
   is_wanted = await dialog.confirm(
-    "Clear {hill.title}?",
+    "Clear {hill.design.title}?",
     detail: "All that you've planted there goes back to the shed.",
     accept: "Clear it",
     decline: "Keep it",

@@ -2,7 +2,7 @@ import codec
 import sha256
 import ./harvest { gather }
 import ./helpers { solution_to }
-import ./hills { Original, read_plan }
+import ./hills { Original }
 import ./model { scattered }
 import ./naming { frame_of, name_of, tasting_note }
 import ./orchard { Orchard, read_orchard, write_orchard }
@@ -19,7 +19,7 @@ fn labels_of(orchard: Orchard) -> List<Text> {
 
 // The cellar works an old bottle out again each time. If this fails, old bottles have changed.
 test "an orchard gives the bottles that it always has" {
-  solved = Original.all.filter_map(hill => read_plan(hill, solution_to(hill))?.orchard())
+  solved = Original.all.filter_map(hill => hill.puzzle().read_plan(solution_to(hill))?.orchard())
   labels = (solved + List.filled_by(100, seed => scattered(u32(seed)))).flat_map(labels_of)
   expect labels[0]
     == "D2 The Barefoot Baker, sweet, ticket: Nothing but strawberry jam. 8 Dawn Blush C1, 8 Dawn Blush E1"

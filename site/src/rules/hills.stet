@@ -1,10 +1,24 @@
-// The hills that there are to play. The first is a sandbox, and the rest are puzzles.
+// The hills that there are to play. The first original is a sandbox, and the rest are puzzles.
+import ./designs { Design, Puzzle }
 import ./orchard { Orchard, Piece, read_orchard }
 import ./orders { Order }
 import ./plans { Plan, Stock }
 import ./plots { Plot }
 import ./rolling { Apple }
 import ./varieties { Variety }
+
+// A hill keeps its id, however it's changed.
+pub type HillId = original(Original) | made(Text)
+
+pub data Hill { id: HillId, design: Design }
+
+// What a save calls the hill.
+pub fn HillId.name(self) -> Text {
+  match self {
+    :original(original) => original.name
+    :made(key) => "made/{key}"
+  }
+}
 
 pub table Original | title: Str {
   home_farm        | "Home Farm"
@@ -17,7 +31,7 @@ pub table Original | title: Str {
   wedding_field    | "The Wedding Field"
 }
 
-pub table story_of(hill: Original) -> Str {
+table story_of(hill: Original) -> Str {
   :home_farm      => "Run a year to see this half-planted slope at work. Then make it your own."
   :lonely_tree    => "The old Dawn Blush has never fruited. Only one sapling in the shed can help."
   :hedgers_bank   => "Two good trees, one far-off press, and a lot of long grass in between."
@@ -144,12 +158,16 @@ fn layout_of(hill: Original) -> Layout {
   }
 }
 
-// The hill with nothing of the player's on it.
-pub fn bare_plan(hill: Original) -> Plan {
-  layout = layout_of(hill)
-  var fixed = read_orchard(layout.landmarks) else panic("a hill's landmarks can't be read")
-  scatter(edit fixed, :boulder, layout.boulders)
-  scatter(edit fixed, :long_grass, layout.long_grass)
+pub fn Original.hill(self) -> Hill {
+  design = Design { title: @title, story: story_of(self), puzzle: @puzzle() }
+  Hill { id: :original(self), design }
+}
+
+pub fn Original.puzzle(self) -> Puzzle {
+  layout = layout_of(self)
+  var ground = read_orchard(layout.landmarks) else panic("a hill's landmarks can't be read")
+  scatter(edit ground, :boulder, layout.boulders)
+  scatter(edit ground, :long_grass, layout.long_grass)
 
   var stock = Stock()
   for (variety, count) in layout.saplings { stock[:sapling(variety)] = count }
@@ -157,7 +175,7 @@ pub fn bare_plan(hill: Original) -> Plan {
   stock[:hedge] = layout.hedges
   stock[:press] = layout.presses
   stock.retain((_, count) => count > 0)
-  Plan(fixed, stock)
+  Puzzle { ground, stock, orders: orders_of(self) }
 }
 
 fn scatter(edit orchard: Orchard, piece: Piece, names: Str) {
@@ -171,20 +189,7 @@ const home_farm_start = "C2:dawn_blush, D1:rusty_monk, G2:green_vixen, I1:honey_
   + "E2:hive, H1:hive, E5:right, F5:right, I3:left, H4:left, C6:press, G7:press"
 
 // The hill as a player first finds it.
-pub fn first_plan(hill: Original) -> Plan {
-  if hill != :home_farm { return bare_plan(hill) }
-  read_plan(hill, home_farm_start) else panic("Home Farm's start doesn't fit it")
-}
-
-// Returns none unless the text is something that a player could have planted on this hill.
-pub fn read_plan(hill: Original, text: Str) -> Plan? {
-  claim (result is not none)
-    == (read_orchard(text) is some(pieces) and bare_plan(hill).has_room_for(pieces))
-  claim if result is some(plan) {
-    read_orchard(text) == plan.planted
-      and plan.fixed == bare_plan(hill).fixed
-      and plan.stock == bare_plan(hill).stock
-  }
-
-  bare_plan(hill).replanted(try read_orchard(text))
+pub fn Hill.first_plan(self) -> Plan {
+  if @id != :original(:home_farm) { return @design.puzzle.bare_plan() }
+  @design.puzzle.read_plan(home_farm_start) else panic("Home Farm's start doesn't fit it")
 }

@@ -5,10 +5,11 @@ import ./orders { Ribbon, ribbon_for }
 
 test "every hill can be played for a gold ribbon, and none starts with a ribbon" {
   for hill in Original.all {
-    solved = read_plan(hill, solution_to(hill)) else panic("the solution doesn't fit the hill")
+    solved =
+      hill.puzzle().read_plan(solution_to(hill)) else panic("the solution doesn't fit the hill")
     expect (hill, ribbon_for(orders_of(hill), gather(solved.orchard())))
       == (hill, some(Ribbon.gold))
-    expect ribbon_for(orders_of(hill), gather(first_plan(hill).orchard())) is none
+    expect ribbon_for(orders_of(hill), gather(hill.hill().first_plan().orchard())) is none
   }
 }
 
@@ -35,7 +36,7 @@ test "each hill has the name and the ground that its bottles were pressed on" {
 
 // Lists the landmarks, the boulders and the long grass.
 fn ground_of(hill: Original) -> Text {
-  var ground = bare_plan(hill).fixed
+  var ground = hill.puzzle().ground
   scattered = [Piece.boulder, :long_grass].map(
     kind => ground.keys()
       .filter(it => ground.get(it) == kind)
@@ -50,14 +51,15 @@ fn ground_of(hill: Original) -> Text {
 // A save, a link or a vintage that needs more than the shed has is dropped, so no shed may shrink.
 test "each hill has the shed that its saved orchards were planted from" {
   pieces = Variety.all.map(variety => Piece.tree(variety)) + [Piece.hive, :hedge(:left), :press]
-  expect Original.all.map(hill => pieces.map(piece => bare_plan(hill).remaining(piece))) == [
-    [5, 5, 5, 5, 5, 5, 6, 24, 4],
-    [1, 1, 0, 1, 0, 0, 1, 0, 2],
-    [0, 0, 0, 0, 0, 0, 1, 5, 0],
-    [0, 0, 0, 0, 0, 0, 1, 7, 0],
-    [0, 1, 2, 1, 0, 0, 1, 4, 0],
-    [1, 1, 1, 1, 1, 1, 0, 5, 3],
-    [0, 1, 1, 1, 1, 0, 2, 9, 0],
-    [2, 0, 2, 2, 0, 1, 2, 10, 1],
-  ]
+  expect Original.all.map(hill => pieces.map(piece => hill.puzzle().bare_plan().remaining(piece)))
+    == [
+      [5, 5, 5, 5, 5, 5, 6, 24, 4],
+      [1, 1, 0, 1, 0, 0, 1, 0, 2],
+      [0, 0, 0, 0, 0, 0, 1, 5, 0],
+      [0, 0, 0, 0, 0, 0, 1, 7, 0],
+      [0, 1, 2, 1, 0, 0, 1, 4, 0],
+      [1, 1, 1, 1, 1, 1, 0, 5, 3],
+      [0, 1, 1, 1, 1, 0, 2, 9, 0],
+      [2, 0, 2, 2, 0, 1, 2, 10, 1],
+    ]
 }

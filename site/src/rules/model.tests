@@ -5,7 +5,7 @@ import random
 import ./bottles { bottles_of }
 import ./harvest { gather }
 import ./helpers { solution_to }
-import ./hills { Original, read_plan }
+import ./hills { Original }
 import ./orchard { Orchard, Piece }
 import ./plots { Plot, all_plots }
 import ./varieties { Variety }
@@ -112,7 +112,8 @@ test "the model agrees on scattered orchards" (seed: u32) { expect_the_same_year
 
 test "the model agrees on every hill's solution" {
   for hill in Original.all {
-    plan = read_plan(hill, solution_to(hill)) else panic("the solution doesn't fit the hill")
+    plan =
+      hill.puzzle().read_plan(solution_to(hill)) else panic("the solution doesn't fit the hill")
     expect_the_same_year(plan.orchard())
   }
 }

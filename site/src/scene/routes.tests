@@ -1,10 +1,10 @@
 import ../rules/harvest { gather }
 import ../rules/helpers { at }
-import ../rules/hills { first_plan }
+import ../rules/hills { Original }
 import ./perspective { plot_at }
 
 test "once it has dropped, an apple is seen to cross just the plots of its path" {
-  var plan = first_plan(:home_farm)
+  var plan = Original.home_farm.hill().first_plan()
 
   // With this hedge turned, some of the apples end in the grass.
   if each(false, true) { plan.turn_hedge(at("F5")) }
