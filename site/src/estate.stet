@@ -1,7 +1,5 @@
 // The list of hills.
-import ./rules/hills { Hill, HillId, Original }
-
-const originals: List<Hill> = Original.all.map(original => original.hill())
+import ./rules/hills { Hill, HillId, Original, originals }
 
 pub live hills = originals
 

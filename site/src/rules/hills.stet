@@ -158,6 +158,14 @@ fn layout_of(hill: Original) -> Layout {
   }
 }
 
+pub const originals: List<Hill> = Original.all.map(original => original.hill())
+
+// No player can plant a boulder or long grass.
+claim originals.all(
+  hill => not hill.design.puzzle.stock.has(:boulder)
+    and not hill.design.puzzle.stock.has(:long_grass)
+)
+
 pub fn Original.hill(self) -> Hill {
   design = Design { title: @title, story: story_of(self), puzzle: @puzzle() }
   Hill { id: :original(self), design }

@@ -1,13 +1,19 @@
 // What a player has planted on one hill, and what they may do next.
 import ./orchard { Orchard, Piece }
-import ./plots { Plot }
+import ./plots { Plot, all_plots }
 import ./varieties { Variety }
 
-// A hedge is the same supply whichever way it points.
-pub type Supply = sapling(Variety) | hive | hedge | press
+// A hedge is the same supply whichever way it points. Boulders and long grass are only in
+// stock for someone who's making a hill.
+pub type Supply = sapling(Variety) | hive | hedge | press | boulder | long_grass
 pub type Stock = Map<Supply, Size>
 
-pub fn supply_for(piece: Piece) -> Supply? {
+pub const shed_supplies: List<Supply> =
+  Variety.all.map(variety => Supply.sapling(variety)) + [Supply.hive, :hedge, :press]
+
+const all_supplies: List<Supply> = shed_supplies + [Supply.boulder, :long_grass]
+
+pub fn supply_for(piece: Piece) -> Supply {
   claim every supply: Supply { (result == supply) == draws_on(piece, supply) }
 
   match piece {
@@ -15,7 +21,8 @@ pub fn supply_for(piece: Piece) -> Supply? {
     :hive => :hive
     :hedge(_) => :hedge
     :press => :press
-    :boulder | :long_grass => none
+    :boulder => :boulder
+    :long_grass => :long_grass
   }
 }
 
@@ -27,7 +34,7 @@ pub type Plan {
   pub readonly stock: Stock,
   pub readonly planted: Orchard,
 }
-  claim every plot, piece in @planted { not @fixed.has(plot) and supply_for(piece) is not none }
+  claim every plot, _ in @planted { not @fixed.has(plot) }
   claim every supply: Supply { used(@planted, supply) <= (@stock.get(supply) else 0) }
   // No method can disturb the hill, or add to the shed.
   claim every method {
@@ -40,6 +47,8 @@ spec fn draws_on(piece: Piece, supply: Supply) -> Bool {
     :hive => piece == :hive
     :hedge => piece is :hedge(_)
     :press => piece == :press
+    :boulder => piece == :boulder
+    :long_grass => piece == :long_grass
   }
 }
 
@@ -49,7 +58,7 @@ spec fn drawn(pieces: Orchard, supply: Supply) -> Int {
 
 // Rule 7. Whether a player could have planted all of these pieces on the bare hill.
 pub spec fn Plan.has_room_for(self, pieces: Orchard) -> Bool {
-  (every plot, piece in pieces { not @fixed.has(plot) and piece is not :boulder | :long_grass })
+  (every plot, _ in pieces { not @fixed.has(plot) })
     and every supply: Supply { drawn(pieces, supply) <= (@stock.get(supply) else 0) }
 }
 
@@ -64,6 +73,12 @@ pub fn Plan.new(take fixed: Orchard, take stock: Stock) -> Plan {
   claim result.planted.is_empty()
 
   Plan { fixed, stock, planted: Map() }
+}
+
+// The ground of a hill that's being made. Nothing on it is fixed, and its stock can't run out.
+pub fn Plan.of_ground(ground: Orchard) -> Plan {
+  plenty: Stock = Map.of(all_supplies, supply => (supply, all_plots.size + 1))
+  Plan(Orchard(), plenty).replanted(ground) else panic("a hill has more pieces than plots")
 }
 
 pub fn Plan.at(self, plot: Plot) -> Piece? {
@@ -84,18 +99,14 @@ pub fn Plan.orchard(self) -> Orchard {
 }
 
 // Whether this hill's shed has the piece at all, even if they've all been planted.
-pub fn Plan.offers(self, piece: Piece) -> Bool {
-  supply_for(piece) is some(supply) and @stock.has(supply)
-}
+pub fn Plan.offers(self, piece: Piece) -> Bool { @stock.has(supply_for(piece)) }
 
 pub fn Plan.remaining(self, piece: Piece) -> Int {
   claim every kind: Supply {
     if draws_on(piece, kind) { result + drawn(@planted, kind) == (@stock.get(kind) else 0) }
   }
 
-  claim if piece is :boulder | :long_grass { result == 0 }
-
-  supply = supply_for(piece) else return 0
+  supply = supply_for(piece)
   (@stock.get(supply) else 0) - used(@planted, supply)
 }
 

@@ -32,3 +32,12 @@ test "the last hedge can still be moved and turned" {
 expect small_plan()
     .replanted(planted(each("A1:left, A2:left, A3:left", "C3:left", "A1:hive", "A1:boulder")))
   is none
+
+test "a hill's ground takes any piece on every plot" {
+  piece = each(Piece.tree(:crowheart), :hive, :hedge(:left), :press, :boulder, :long_grass)
+  var ground = Plan.of_ground(Orchard())
+  for plot in all_plots { ground.place(plot, piece) }
+
+  expect ground.remaining(piece) > 0 and Plan.of_ground(ground.orchard()) == ground
+  expect ground.dig_up(at("D3")) == piece
+}
