@@ -21,3 +21,35 @@ pub fn Puzzle.read_plan(self, text: Str) -> Plan? {
 
   @bare_plan().replanted(try read_orchard(text))
 }
+
+// The limits on a made hill. They share no constant with the code that checks them.
+pub spec fn Design.is_within_limits(self) -> Bool {
+  1 <= @title.char_count() <= 40
+    and @story.char_count() <= 200
+    and shed_is_within_limits(@puzzle.stock)
+    and orders_are_within_limits(@puzzle.orders)
+}
+
+pub spec fn shed_is_within_limits(stock: Stock) -> Bool {
+  every supply, count in stock {
+    match supply {
+      :sapling(_) | :hive | :press => count <= 9
+      :hedge => count <= 30
+      :boulder | :long_grass => false
+    }
+  }
+}
+
+pub spec fn orders_are_within_limits(orders: [Order]) -> Bool {
+  1 <= orders.size <= 3
+    and (every order in orders { order_is_within_limits(order) })
+    and every later in 0..orders.size {
+      every earlier in 0..later { orders[earlier].taste != orders[later].taste }
+    }
+}
+
+pub spec fn order_is_within_limits(order: Order) -> Bool {
+  1 <= order.customer.char_count() <= 30
+    and 1 <= order.apples <= 500
+    and (if order.wish is :varieties(count) { 2 <= count <= 6 })
+}

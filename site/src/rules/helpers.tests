@@ -1,4 +1,6 @@
 import ./blends { Blend, Lot }
+import ./designs { Design }
+import ./drafts { Draft, DraftOrder }
 import ./hills { Original }
 import ./orchard { Orchard, read_orchard }
 import ./plots { Plot, all_plots }
@@ -37,3 +39,21 @@ pub fn solution_to(hill: Original) -> Text {
       + "C4:right, D4:right, E5:right, I3:left, H4:left, G6:left"
   }
 }
+
+pub fn mill_draft() -> Draft {
+  var draft = Draft {
+    ..Draft.blank(),
+    title: "Mill Bank",
+    ground: "C1:dawn_blush,C6:long_grass,D5:press,E1:rusty_monk",
+    orders: [DraftOrder { customer: "The miller", taste: :bitter, apples: "8", wish: :any_blend }],
+  }
+  draft.shed[:hive] = "1"
+  draft.shed[:hedge] = "3"
+  draft
+}
+
+pub fn design_of(draft: Draft) -> Design { draft.design() else panic("it's outside the limits") }
+
+// The first of these wins gold on Mill Bank, and the second wins blue.
+pub const mills_orchard = "C3:right,D1:hive,E3:left"
+pub const blue_orchard = "D1:hive,E3:left"

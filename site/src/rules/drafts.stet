@@ -1,0 +1,130 @@
+// A hill as someone has written it down, which may be outside the limits. The maker's form, a save
+// and a link all hold one, so every made hill comes in through `Draft.design`.
+import unicode
+import ./designs { Design, Puzzle }
+import ./orchard { read_orchard, write_orchard }
+import ./orders { Order, Wish }
+import ./plans { Stock, Supply, shed_supplies }
+import ./varieties { Taste }
+
+pub const longest_title = 40
+pub const longest_story = 200
+pub const longest_customer = 30
+pub const most_orders = 3
+pub const most_apples = 500
+
+pub fn most_in_shed(supply: Supply) -> Int {
+  if supply == :hedge { 30 } else { 9 }
+}
+
+pub const all_wishes: List<Wish> = [
+  :any_blend, :unmixed, :varieties(2), :varieties(3), :varieties(4), :varieties(5), :varieties(6),
+]
+
+// Numbers are kept as they were typed, and the ground is a written orchard.
+pub data Draft {
+  title: Text,
+  story: Text,
+  ground: Text,
+  shed: Map<Supply, Text>,
+  orders: List<DraftOrder>,
+}
+
+pub data DraftOrder { customer: Text, taste: Taste, apples: Text, wish: Wish }
+
+pub fn Draft.of(design: Design) -> Draft {
+  puzzle = design.puzzle
+  Draft {
+    title: design.title,
+    story: design.story,
+    ground: write_orchard(puzzle.ground),
+    shed: Map.of(shed_supplies, supply => (supply, "{puzzle.stock.get(supply) else 0}")),
+    orders: puzzle.orders.map(order => DraftOrder {
+      customer: order.customer,
+      taste: order.taste,
+      apples: "{order.apples}",
+      wish: order.wish,
+    }),
+  }
+}
+
+pub fn Draft.blank() -> Draft {
+  Draft {
+    title: "",
+    story: "",
+    ground: "",
+    shed: Map.of(shed_supplies, supply => (supply, "0")),
+    orders: [DraftOrder.blank(:sweet)],
+  }
+}
+
+pub fn DraftOrder.blank(taste: Taste) -> DraftOrder {
+  DraftOrder { customer: "", taste, apples: "", wish: :any_blend }
+}
+
+// Each of these returns none if its part is outside the limits.
+pub fn Draft.checked_title(self) -> Text? { text_within(@title, 1, longest_title) }
+
+pub fn Draft.checked_story(self) -> Text? { text_within(@story, 0, longest_story) }
+
+pub fn Draft.checked_count(self, supply: Supply) -> Int? {
+  number_within(try @shed.get(supply), 0, most_in_shed(supply))
+}
+
+pub fn DraftOrder.checked_customer(self) -> Text? { text_within(@customer, 1, longest_customer) }
+
+pub fn DraftOrder.checked_apples(self) -> Int? { number_within(@apples, 1, most_apples) }
+
+pub fn Draft.has_enough_orders(self) -> Bool { 1 <= @orders.size <= most_orders }
+
+// Whether an earlier order is for the same taste as this one.
+pub fn Draft.repeats_taste(self, at: Int) -> Bool {
+  @orders[..at].any(earlier => earlier.taste == @orders[at].taste)
+}
+
+fn text_within(typed: Str, shortest: Int, longest: Int) -> Text? {
+  text = unicode.trim(typed)
+  if shortest <= text.char_count() <= longest { text } else { none }
+}
+
+fn number_within(typed: Str, least: Int, most: Int) -> Int? {
+  number = try unicode.trim(typed).to_int()
+  if least <= number <= most { number } else { none }
+}
+
+// Returns none if any part is outside the limits.
+pub fn Draft.design(self) -> Design? {
+  claim if result is some(design) { design.is_within_limits() }
+
+  puzzle = Puzzle {
+    ground: try read_orchard(@ground),
+    stock: try @checked_stock(),
+    orders: try @checked_orders(),
+  }
+
+  Design { title: try @checked_title(), story: try @checked_story(), puzzle }
+}
+
+// A shed doesn't list what it has none of.
+fn Draft.checked_stock(self) -> Stock? {
+  var stock = Stock()
+  for supply in shed_supplies {
+    count = try @checked_count(supply)
+    if count > 0 { stock[supply] = count }
+  }
+
+  stock
+}
+
+fn Draft.checked_orders(self) -> List<Order>? {
+  if not @has_enough_orders() { return none }
+
+  var orders = List<Order>()
+  for at, order in @orders {
+    if @repeats_taste(at) or not all_wishes.has(order.wish) { return none }
+    (customer, apples) = (try order.checked_customer(), try order.checked_apples())
+    orders.push(Order { customer, taste: order.taste, apples, wish: order.wish })
+  }
+
+  orders
+}
