@@ -1,6 +1,7 @@
 // What a hill is made of, whoever made it.
+import ./harvest { gather }
 import ./orchard { Orchard, read_orchard }
-import ./orders { Order }
+import ./orders { Order, Ribbon, ribbon_for }
 import ./plans { Plan, Stock }
 
 // The parts of a hill that a ribbon is won on.
@@ -20,6 +21,21 @@ pub fn Puzzle.read_plan(self, text: Str) -> Plan? {
   }
 
   @bare_plan().replanted(try read_orchard(text))
+}
+
+// Whether these pieces can be planted from the hill's own shed, and then win just this ribbon.
+pub spec fn Puzzle.is_won_by(self, planted: Orchard, ribbon: Ribbon) -> Bool {
+  @bare_plan().has_room_for(planted)
+    and @bare_plan().replanted(planted) is some(plan)
+    and ribbon_for(@orders, gather(plan.orchard())) == ribbon
+}
+
+// The ribbon that a year would win with these pieces. It's none if they don't fit the hill.
+pub fn Puzzle.award(self, planted: Orchard) -> Ribbon? {
+  claim every ribbon: Ribbon { (result == ribbon) == @is_won_by(planted, ribbon) }
+
+  plan = try @bare_plan().replanted(planted)
+  ribbon_for(@orders, gather(plan.orchard()))
 }
 
 // The limits on a made hill. They share no constant with the code that checks them.
