@@ -1,6 +1,7 @@
 // What's kept of the years that have been run: the latest bottles, and each hill's best ribbon.
 import json { Json }
 import storage
+import ./estate
 import ./game
 import ./rules/hills { HillId, Original }
 import ./rules/orchard { write_orchard }
@@ -20,13 +21,13 @@ live records = storage.slot("cellar", Records {})
 pub live vintages = @records.value.vintages
 
 pub fn ribbon_of(hill: HillId) -> Ribbon? {
-  :original(original) = hill else return none
+  :original(original) = hill else return estate.find_made(hill)?.ribbon()
   @records.value.ribbons.get(original)
 }
 
 pub fn record_year() {
   if game.harvest.pressed.is_empty() { return }
-  :original(hill) = game.hill.id else return
+  :original(hill) = game.hill.id else return estate.record_year(game.hill, game.plan.planted)
   vintage = Vintage { hill, planted: write_orchard(game.plan.planted) }
   ribbon = game.ribbon
   @records.change(it => it.add(vintage, ribbon))

@@ -1,10 +1,5 @@
-import test_tabs { BrowserTab, css, open_tab, wait }
-import ./helpers { clear_hill, click_plot, finish_year, go_to, piece_on, plant }
-
-fn bottle(tab: BrowserTab) {
-  finish_year(tab)
-  tab.click("Back to the hill")
-}
+import test_tabs { css, open_tab, wait }
+import ./helpers { bottle, clear_hill, click_plot, finish_year, go_to, piece_on, plant }
 
 test "the cellar keeps each orchard's bottles once, newest first, and can replant it"
     with test_tabs {

@@ -1,9 +1,43 @@
-// The list of hills.
+// The list of hills, which has the originals and then the made ones, oldest first.
+import storage
 import ./rules/hills { Hill, HillId, Original, originals }
+import ./rules/made { MadeHill }
+import ./rules/orchard { Orchard }
 
-pub live hills = originals
+// Each made hill is saved on a line of its own, after its key, so that damage to one can't spread.
+// A line that can't be read is passed over, and is kept.
+type Lines = Map<Text, Text>
+
+fn read_lines(text: Str) -> Lines? {
+  var lines = Lines()
+  for line in text.lines() {
+    (key, rest) = line.cut(' ')
+    lines[key] = rest else ""
+  }
+
+  lines
+}
+
+fn write_lines(lines: Lines) -> Text { lines.map((key, rest) => "{key} {rest}").join("\n") }
+
+live saved_hills = storage.slot("made", Lines(), from_text: read_lines, to_text: write_lines)
+
+live made: Map<HillId, MadeHill> = readable(@saved_hills.value)
+
+pub live hills = originals + @made.map((id, hill) => Hill { id, design: hill.design })
+
+fn readable(lines: Lines) -> Map<HillId, MadeHill> {
+  var found = Map<HillId, MadeHill>()
+  for key, text in lines {
+    if MadeHill.read(text) is some(hill) { found[:made(key)] = hill }
+  }
+
+  found
+}
 
 pub fn find(id: HillId) -> Hill? { @hills.first_where(hill => hill.id == id) }
+
+pub fn find_made(id: HillId) -> MadeHill? { @made.get(id) }
 
 // Returns Home Farm if no hill has that name.
 pub fn named(name: Str) -> Hill {
@@ -13,3 +47,25 @@ pub fn named(name: Str) -> Hill {
 pub fn place_of(id: HillId) -> Int? { @hills.find_where(hill => hill.id == id) }
 
 pub fn after(id: HillId) -> Hill? { @hills.get((try place_of(id)) + 1) }
+
+pub fn hear_other_tabs() { @saved_hills.read_again() }
+
+// The year wins nothing if another tab has changed its hill since it began.
+pub fn record_year(played: Hill, planted: Orchard) {
+  change(played.id, hill => if hill.design.puzzle == played.design.puzzle {
+    hill.record_year(planted)
+  })
+}
+
+// Does nothing to an original, or to a hill that has gone.
+fn change(id: HillId, make_change: fn(edit MadeHill)) {
+  hear_other_tabs()
+  var hill = find_made(id) else return
+  make_change(edit hill)
+  if id is :made(key) { put(key, hill) }
+}
+
+fn put(key: Text, hill: MadeHill) {
+  text = hill.write()
+  @saved_hills.change(lines => lines[key] = copy text)
+}

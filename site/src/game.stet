@@ -3,6 +3,7 @@ import json { Json }
 import storage
 import extra/undo
 import ./estate
+import ./rules/designs { Puzzle }
 import ./rules/harvest { gather }
 import ./rules/hills { Hill, HillId }
 import ./rules/orchard { write_orchard }
@@ -22,13 +23,13 @@ pub var plan = saved_plan(@hill)
 var histories = Map<HillId, undo.History<Plan>>()
 
 // Each hill as this tab last saved it, which is where its history starts from.
-var last_saved = Map<HillId, Plan>()
+var last_saved = Map<HillId, (Puzzle, Plan)>()
 
 // Whatever a save, a link, the cellar or Undo brings back, it has this hill's ground and shed.
 tested claim @plan.fixed == @hill.design.puzzle.ground and @plan.stock == @hill.design.puzzle.stock
 
 // What's on show is what a reload, or another tab, would find.
-tested claim @plan == saved_plan(@hill)
+tested claim @hill == estate.find(@hill.id) and @plan == saved_plan(@hill)
 
 pub live orchard = @plan.orchard()
 pub live harvest = gather(@orchard)
@@ -48,7 +49,7 @@ pub fn go_to(chosen: HillId) {
 
 // Changes the newest plan, as one step that can be undone.
 pub fn change<E>(make_change: fn(edit Plan) fails E) fails E {
-  hear_other_tabs()
+  if not is_still_on(@hill.id) { return }
   var changed = copy @plan
   make_change(edit changed)
   if changed == @plan { return }
@@ -71,27 +72,37 @@ pub fn replant(target: Hill, replacement: Plan) {
 }
 
 pub fn step_back() {
-  hear_other_tabs()
+  if not is_still_on(@hill.id) { return }
   if edit @histories.get(@hill.id) is some(history) and history.undo(edit @plan) { save() }
 }
 
 pub fn step_forward() {
-  hear_other_tabs()
+  if not is_still_on(@hill.id) { return }
   if edit @histories.get(@hill.id) is some(history) and history.redo(edit @plan) { save() }
 }
 
 // Goes to a hill, and digs up all that the player has planted there.
 pub fn clear(target: Hill) {
   go_to(target.id)
-  change(it => it = Plan(it.fixed, it.stock))
+  if @hill.id == target.id { change(it => it = Plan(it.fixed, it.stock)) }
 }
 
-// Word of another tab's save can come late. If there's been one, this runs `catch_up` now, so that
-// a change never starts from a stale plan.
-fn hear_other_tabs() { @saved_plans.read_again() }
+// Word of another tab's save can come late. This looks for one now, so that a change never starts
+// from a stale plan.
+pub fn hear_other_tabs() {
+  @saved_plans.read_again()
+  estate.hear_other_tabs()
+  catch_up()
+}
+
+// If another tab has deleted the hill, what was meant for it mustn't be done to Home Farm.
+fn is_still_on(take shown: HillId) -> Bool {
+  hear_other_tabs()
+  @hill.id == shown
+}
 
 fn save() {
-  @last_saved[@hill.id] = @plan
+  @last_saved[@hill.id] = (@hill.design.puzzle, @plan)
   (name, text) = (@hill.id.name(), write_orchard(@plan.planted))
   @saved_plans.change(plans => plans.hills[name] = copy text)
 }
@@ -103,7 +114,17 @@ fn saved_plan(wanted: Hill) -> Plan {
 
 // If another tab has changed a hill, its history has to go, or Undo would erase that work.
 fn catch_up() {
-  @histories.retain((id, _) => @last_saved.get(id) == estate.find(id).map(it => saved_plan(it)))
+  @histories.retain(
+    (id, _) => @last_saved.get(id) == estate.find(id).map(it => (it.design.puzzle, saved_plan(it)))
+  )
+  listed = estate.named(@hill.id.name())
+  if listed != @hill { @hill = listed }
   latest = saved_plan(@hill)
   if latest != @plan { @plan = latest }
+}
+
+task follow_hills {
+  restart on estate.hills
+
+  catch_up()
 }

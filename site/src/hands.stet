@@ -5,6 +5,7 @@ import ./game
 import ./rules/orchard { Piece }
 import ./rules/plans { Refusal }
 import ./rules/plots { Plot }
+import ./rules/varieties { Variety }
 import ./wording { explain_refusal }
 
 pub type Tool = plant(Piece) | spade
@@ -51,9 +52,10 @@ pub fn pick(picked: Tool) {
 
 // The next hill's shed may not have the tool that was in hand.
 task arrive_at_hill {
-  restart on game.hill.id
+  restart on game.hill.id, game.plan.stock
 
-  pick(:plant(if game.plan.offers(:hive) { :hive } else { :tree(:dawn_blush) }))
+  first_choices = [Piece.hive] + Variety.all.map(variety => Piece.tree(variety)) + [Piece.hedge(:left), :press]
+  pick(if first_choices.first_where(piece => game.plan.offers(piece)) is some(piece) { :plant(piece) } else { :spade })
   @pointed = none
 }
 
@@ -112,7 +114,7 @@ pub fn abandon_drag() {
 
 // After an Undo or another tab's change, the piece that was picked up may no longer be there.
 task drop_stale_drag {
-  restart on game.plan, almanac.phase
+  restart on game.hill.id, game.plan, almanac.phase
 
   abandon_drag()
 }

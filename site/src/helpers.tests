@@ -1,4 +1,7 @@
 import test_tabs { BrowserTab, css }
+import ./rules/drafts { Draft }
+import ./rules/helpers as rule_helpers { planted }
+import ./rules/made { MadeHill }
 import ./rules/plots { all_plots }
 import ./rules/varieties { Variety }
 import ./scene/perspective { Point, plot_at }
@@ -76,3 +79,31 @@ pub fn plots_under(text: Str) -> List<Text> {
   numbers = digits.words().list().filter_map(word => word.utf8()?.to_float())
   numbers.chunks(2).map(pair => plot_at(Point { x: pair[0], y: pair[1] })?.name() else "sky")
 }
+
+// A made hill as the browser saves it, after a year with this orchard if there is one.
+pub fn line_for(key: Str, draft: Draft, won_with: Str? = none) -> Text {
+  var hill = MadeHill.of(draft) else panic("it's outside the limits")
+  if won_with is some(orchard) { hill.record_year(planted(orchard)) }
+  "{key} {hill.write()}"
+}
+
+pub fn bottle(tab: BrowserTab) {
+  finish_year(tab)
+  tab.click("Back to the hill")
+}
+
+pub fn plant_mills_orchard(tab: BrowserTab) {
+  for (tool, name) in [("Hive", "D1"), ("Right hedge", "C3"), ("Left hedge", "E3")] {
+    plant(tab, tool, name)
+  }
+}
+
+// The name of the hill on show, its place in the list, and its ribbon.
+pub fn heading(tab: BrowserTab) -> Text {
+  ribbons = ["blue", "gold"].filter(it => tab.count(css(".hill-picker .won-{it}")) > 0)
+  (tab.texts(css(".hill-title, .hill-picker small")) + ribbons.map(it => "{it}")).join(", ")
+}
+
+pub fn known_gold(tab: BrowserTab) -> Text { tab.texts(css(".known-gold")).join("") }
+
+pub const no_known_gold = "This hill can't be shared until you've won gold on it."

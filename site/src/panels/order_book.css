@@ -9,6 +9,7 @@ ul { display: grid; gap: 0.5rem; margin: 0; padding: 0; list-style: none; }
 .filled .tick { border: none; background: var(--taste); }
 
 .outlook { padding: 0.4rem 0.6rem; border-radius: 8px; background: light-dark(#f6eedb, #383126); font-size: 0.8rem; }
+.known-gold { color: var(--muted-foreground); font-size: 0.8rem; }
 .ready { background: #fbdb6b; color: var(--ink); font-weight: 600; }
 
 /* On a phone this is above the hill, which mustn't move under a finger as the words change. */

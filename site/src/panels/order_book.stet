@@ -1,7 +1,9 @@
 // The hill's story and its orders, with how the orchard would do as it stands.
 import icons { Icon }
 import ../cellar
+import ../estate
 import ../game
+import ../rules/made { MadeHill }
 import ../rules/orders { Order }
 import ../wording { describe_progress }
 import ./hill_picker { HillPicker }
@@ -14,7 +16,18 @@ pub view OrderBook() {
       for order in game.orders { <OrderLine order={order}/> }
     </ul>
     <Outlook/>
+    if estate.find_made(game.hill.id) is some(made) { <KnownGold made={made}/> }
   </section>
+}
+
+view KnownGold(made: MadeHill) {
+  <p id="known-gold" class="known-gold">
+    if made.known_gold is some(planted) {
+      "Gold can be won with {planted.size.with_noun("piece", "pieces")}."
+    } else {
+      "This hill can't be shared until you've won gold on it."
+    }
+  </p>
 }
 
 view Outlook() {

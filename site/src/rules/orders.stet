@@ -7,7 +7,7 @@ import ./varieties { Taste, Variety }
 
 pub type Wish = any_blend | unmixed | varieties(Int)
 
-pub data Order { key customer: Text, taste: Taste, apples: Int, wish: Wish = :any_blend }
+pub data Order { customer: Text, key taste: Taste, apples: Int, wish: Wish = :any_blend }
 
 pub fn Order.wording(self) -> Text {
   match @wish {

@@ -1,0 +1,99 @@
+import test_tabs { BrowserTab, css, open_tab }
+import ./helpers {
+  bottle, click_plot, finish_year, go_to, heading, known_gold, line_for, no_known_gold, piece_on,
+  plant, plant_mills_orchard,
+}
+import ./rules/drafts { Draft }
+import ./rules/helpers as rule_helpers { mill_draft, mills_orchard }
+
+with test_tabs
+
+fn open_with(lines: [Text]) -> BrowserTab {
+  tab = open_tab("/")
+  tab.store(:local, "made", lines.join("\n"))
+  tab
+}
+
+fn named_line(key: Str, title: Str) -> Text { line_for(key, Draft { ..mill_draft(), title }) }
+
+test "made hills follow the originals, and each has its own planting, Undo and ribbon" {
+  set_time_limit(120s)
+  tab = open_with([named_line("z", "Mill Bank"), named_line("a", "Its Twin")])
+  go_to(tab, "Its Twin")
+  plant_mills_orchard(tab)
+  go_to(tab, "Mill Bank")
+  expect heading(tab) == "Mill Bank, Hill 9 of 10" and piece_on(tab, "D1") == "Open grass"
+  expect tab.is_disabled("Undo")
+  plant_mills_orchard(tab)
+  finish_year(tab)
+  tab.click("On to Its Twin")
+  expect tab.count(css("dialog")) == 0 and tab.is_enabled("Undo")
+  tab.reload()
+  expect heading(tab) == "Its Twin, Hill 10 of 10" and piece_on(tab, "D1") == "Hive"
+  expect known_gold(tab) == no_known_gold
+  go_to(tab, "Mill Bank")
+  expect heading(tab) == "Mill Bank, Hill 9 of 10, gold"
+  expect known_gold(tab) == "Gold can be won with 3 pieces."
+}
+
+test "a damaged hill hides no other, and isn't written over" {
+  set_time_limit(120s)
+  whole = named_line("b", "Broken")
+  damaged: List<Text> = [
+    whole[..whole.size / 2],
+    whole.replace("b ", "c ").replace(`"8"`, `"501"`),
+    whole.replace("b ", "d ").replace("press,", "pear,"),
+    "e 42",
+  ]
+  tab = open_with([named_line("a", "First")] + damaged + [named_line("f", "Last")])
+  go_to(tab, "Last")
+  plant_mills_orchard(tab)
+  bottle(tab)
+  tab.reload()
+  expect heading(tab) == "Last, Hill 10 of 10, gold"
+  expect tab.stored(:local, "made") is some(text) and text.contains(damaged.join("\n"))
+}
+
+test "what's meant for a hill that another tab has deleted is never done to Home Farm" {
+  set_time_limit(120s)
+  tab = open_tab("/")
+  click_plot(tab, "A1")
+  click_plot(tab, "A2")
+  tab.click("Undo")
+  for deed in ["plant", "undo", "redo", "clear"] {
+    tab.store(:local, "made", named_line(deed, "Mill Bank"))
+    go_to(tab, "Mill Bank")
+    click_plot(tab, "B1")
+    if deed == "clear" { tab.click("Clear the hill") }
+    saved = tab.stored(:local, "plans")
+    tab.store(:local, "made", "", is_heard: false)
+    match deed {
+      "plant" => click_plot(tab, "A3")
+      "undo" => tab.press("ctrl+z")
+      "redo" => tab.press("ctrl+shift+z")
+      else => tab.click("Clear it")
+    }
+
+    expect heading(tab) == "Home Farm, Hill 1 of 8" and tab.stored(:local, "plans") == saved
+  }
+}
+
+test "a year wins nothing on a hill whose orders another tab has changed meanwhile" {
+  is_heard = each(true, false)
+  tab = open_with([named_line("a", "Mill Bank")])
+  go_to(tab, "Mill Bank")
+  plant_mills_orchard(tab)
+  tab.click("Run the year")
+  var easier = mill_draft()
+  easier.orders[0].apples = "7"
+  tab.store(:local, "made", line_for("a", easier), is_heard: is_heard)
+  if not is_heard { tab.click("Skip to the cider") }
+  expect tab.is_visible("Run the year") and tab.is_visible("A bitter blend of 7+ apples")
+  expect heading(tab) == "Mill Bank, Hill 9 of 9" and tab.is_disabled("Undo")
+}
+
+test "a hill with a bare shed starts with the spade in hand" {
+  tab = open_with([line_for("a", Draft { ..mill_draft(), shed: Draft.blank().shed })])
+  go_to(tab, "Mill Bank")
+  expect tab.texts(css(".tool[aria-pressed=true]")) == ["Dig up"]
+}
