@@ -96,7 +96,8 @@ task keep_time {
   end_year()
 }
 
-// A year belongs to one orchard, so any change to the plan, or to what it's played for, calls it off.
+// A year belongs to one orchard, so any change to the plan, or to what it's played for, calls it
+// off.
 task watch_plan {
   restart on game.hill.id, game.plan, game.orders
 

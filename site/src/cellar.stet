@@ -3,15 +3,44 @@ import json { Json }
 import storage
 import ./estate
 import ./game
-import ./rules/hills { HillId, Original }
-import ./rules/orchard { write_orchard }
+import ./rules/drafts { read_design, write_design }
+import ./rules/hills { Hill, HillId, Original }
+import ./rules/orchard { Orchard, write_orchard }
 import ./rules/orders { Ribbon }
 
 pub const most_vintages = 10
 
 // An orchard always gives the same bottles, so keeping the one keeps the others.
-pub data Vintage { hill: Original, planted: Text }
+// It's from an original `hill` or else from a `made` one.
+pub data Vintage { hill: Original?, made: Keepsake? = none, planted: Text }
 
+// A made hill may change or go, so its design is written out as it was that day.
+pub data Keepsake { key: Text, design: Text }
+
+fn Vintage.of(hill: Hill, orchard: Orchard) -> Vintage {
+  planted = write_orchard(orchard)
+  match hill.id {
+    :original(original) => Vintage { hill: original, planted }
+    :made(key) => Vintage {
+      hill: none,
+      made: Keepsake { key, design: write_design(hill.design) },
+      planted,
+    }
+  }
+}
+
+// Returns none if it's damaged.
+pub fn Vintage.hill_that_day(self) -> Hill? {
+  made = @made else return @hill?.hill()
+  Hill { id: :made(made.key), design: try read_design(made.design) }
+}
+
+// A made hill that's deleted and brought back has a new key, but gives the same bottles.
+fn Vintage.has_bottles_of(self, other: Vintage) -> Bool {
+  @planted == other.planted and @hill == other.hill and @made?.design == other.made?.design
+}
+
+// These are the originals' ribbons. A made hill keeps its own.
 data Records { vintages: List<Vintage> = [], ribbons: Map<Original, Ribbon> = Map() }
 Records is Json
 
@@ -27,29 +56,26 @@ pub fn ribbon_of(hill: HillId) -> Ribbon? {
 
 pub fn record_year() {
   if game.harvest.pressed.is_empty() { return }
-  :original(hill) = game.hill.id else return estate.record_year(game.hill, game.plan.planted)
-  vintage = Vintage { hill, planted: write_orchard(game.plan.planted) }
-  ribbon = game.ribbon
+  (vintage, ribbon) = (Vintage.of(game.hill, game.plan.planted), game.ribbon)
   @records.change(it => it.add(vintage, ribbon))
+  estate.record_year(game.hill, game.plan.planted)
 }
 
 fn Records.add(edit self, vintage: Vintage, ribbon: Ribbon?) {
   // The new vintage comes first, and the nine latest of the others follow it in their order.
-  spec others = (old @vintages).filter(other => other != vintage)
+  spec others = (old @vintages).filter(other => not other.has_bottles_of(vintage))
   claim @vintages == [vintage] + others[..min(others.size, 9)]
 
   // A hill keeps the best ribbon that it has won, and wins none for another hill's year.
-  spec held = (old @ribbons).get(vintage.hill)
-  claim @ribbons.get(vintage.hill)
-    == if held == Ribbon.gold or ribbon is none { held } else { ribbon }
   claim every hill: Original {
-    hill == vintage.hill or @ribbons.get(hill) == (old @ribbons).get(hill)
+    held = (old @ribbons).get(hill)
+    @ribbons.get(hill)
+      == if vintage.hill != hill or held == Ribbon.gold or ribbon is none { held } else { ribbon }
   }
 
-  @vintages.retain(other => other != vintage)
+  @vintages.retain(other => not other.has_bottles_of(vintage))
   @vintages.insert(0, vintage)
   @vintages.truncate(most_vintages)
-  if ribbon is some(won) and @ribbons.get(vintage.hill) != Ribbon.gold {
-    @ribbons[vintage.hill] = won
-  }
+  original = vintage.hill else return
+  if ribbon is some(won) and @ribbons.get(original) != Ribbon.gold { @ribbons[original] = won }
 }

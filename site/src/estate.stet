@@ -1,5 +1,7 @@
 // The list of hills, which has the originals and then the made ones, oldest first.
+import page
 import storage
+import ./rules/drafts { Draft }
 import ./rules/hills { Hill, HillId, Original, originals }
 import ./rules/made { MadeHill }
 import ./rules/orchard { Orchard }
@@ -49,6 +51,26 @@ pub fn place_of(id: HillId) -> Int? { @hills.find_where(hill => hill.id == id) }
 pub fn after(id: HillId) -> Hill? { @hills.get((try place_of(id)) + 1) }
 
 pub fn hear_other_tabs() { @saved_hills.read_again() }
+
+// Returns the id of the new hill, which is last in the list.
+pub fn add(hill: MadeHill) -> HillId {
+  key = page.uuid()
+  put(key, hill)
+  :made(key)
+}
+
+// Finds a listed hill that's the same as this one in every part, or else adds one. If there are
+// several, it prefers the one with the same id, and then the oldest made one.
+pub fn find_or_add(wanted: Hill) -> Hill {
+  hear_other_tabs()
+  twins = @hills.filter(hill => hill.design == wanted.design)
+  if twins.min_by(hill => (hill.id != wanted.id, hill.id is :original(_))) is some(twin) {
+    return twin
+  }
+
+  hill = MadeHill.of(Draft.of(wanted.design)) else panic("a hill is outside the limits")
+  Hill { id: add(hill), design: hill.design }
+}
 
 // The year wins nothing if another tab has changed its hill since it began.
 pub fn record_year(played: Hill, planted: Orchard) {

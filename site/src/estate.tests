@@ -1,20 +1,12 @@
-import test_tabs { BrowserTab, css, open_tab }
+import test_tabs { css, open_tab }
 import ./helpers {
-  bottle, click_plot, finish_year, go_to, heading, known_gold, line_for, no_known_gold, piece_on,
-  plant, plant_mills_orchard,
+  bottle, click_plot, finish_year, go_to, heading, known_gold, line_for, named_line, no_known_gold,
+  open_with, piece_on, plant, plant_mills_orchard,
 }
 import ./rules/drafts { Draft }
-import ./rules/helpers as rule_helpers { mill_draft, mills_orchard }
+import ./rules/helpers as rule_helpers { mill_draft }
 
 with test_tabs
-
-fn open_with(lines: [Text]) -> BrowserTab {
-  tab = open_tab("/")
-  tab.store(:local, "made", lines.join("\n"))
-  tab
-}
-
-fn named_line(key: Str, title: Str) -> Text { line_for(key, Draft { ..mill_draft(), title }) }
 
 test "made hills follow the originals, and each has its own planting, Undo and ribbon" {
   set_time_limit(120s)

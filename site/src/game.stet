@@ -65,10 +65,14 @@ pub fn would_lose_work(target: Hill, replacement: Plan) -> Bool {
   current != target.first_plan() and current != replacement
 }
 
-// Goes to a hill, and puts a whole plan in place of the one that's there.
-pub fn replant(target: Hill, replacement: Plan) {
+// Goes to a hill, and puts a whole plan in place of the one that's there. Returns false, and does
+// nothing, if the hill is no longer as it was.
+pub fn replant(target: Hill, replacement: Plan) -> Bool {
+  hear_other_tabs()
+  if estate.find(target.id) != target { return false }
   go_to(target.id)
   change(it => it = copy replacement)
+  true
 }
 
 pub fn step_back() {

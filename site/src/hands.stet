@@ -54,8 +54,15 @@ pub fn pick(picked: Tool) {
 task arrive_at_hill {
   restart on game.hill.id, game.plan.stock
 
-  first_choices = [Piece.hive] + Variety.all.map(variety => Piece.tree(variety)) + [Piece.hedge(:left), :press]
-  pick(if first_choices.first_where(piece => game.plan.offers(piece)) is some(piece) { :plant(piece) } else { :spade })
+  first_choices =
+    [Piece.hive] + Variety.all.map(variety => Piece.tree(variety)) + [Piece.hedge(:left), :press]
+  pick(
+    if first_choices.first_where(piece => game.plan.offers(piece)) is some(piece) {
+      :plant(piece)
+    } else {
+      :spade
+    }
+  )
   @pointed = none
 }
 

@@ -1,6 +1,6 @@
-import test_tabs { BrowserTab, css }
+import test_tabs { BrowserTab, css, open_tab }
 import ./rules/drafts { Draft }
-import ./rules/helpers as rule_helpers { planted }
+import ./rules/helpers as rule_helpers { mill_draft, planted }
 import ./rules/made { MadeHill }
 import ./rules/plots { all_plots }
 import ./rules/varieties { Variety }
@@ -107,3 +107,11 @@ pub fn heading(tab: BrowserTab) -> Text {
 pub fn known_gold(tab: BrowserTab) -> Text { tab.texts(css(".known-gold")).join("") }
 
 pub const no_known_gold = "This hill can't be shared until you've won gold on it."
+
+pub fn open_with(lines: [Text]) -> BrowserTab {
+  tab = open_tab("/")
+  tab.store(:local, "made", lines.join("\n"))
+  tab
+}
+
+pub fn named_line(key: Str, title: Str) -> Text { line_for(key, Draft { ..mill_draft(), title }) }

@@ -1,14 +1,19 @@
 // Brings in a whole orchard, from a link or from the cellar.
 import widgets/dialog
+import ./estate
 import ./game
 import ./rules/hills { Hill }
 import ./rules/plans { Plan }
 
 // Asks the question if the player has work to lose on that hill. Returns false if they keep it.
-pub fn offer(hill: Hill, take plan: Plan, question: Str) -> Bool {
-  if game.would_lose_work(hill, plan) and not await may_replace(hill, question) { return false }
-  game.replant(hill, plan)
-  true
+pub fn offer(take wanted: Hill, take plan: Plan, question: Str) -> Bool {
+  loop {
+    hill = estate.find_or_add(wanted)
+    if game.would_lose_work(hill, plan) and not await may_replace(hill, question) { return false }
+
+    // Another tab may have changed the hill while the question was open.
+    if game.replant(hill, plan) { return true }
+  }
 }
 
 fn may_replace(hill: Hill, question: Str) -> Bool {

@@ -37,7 +37,7 @@ pub view CellarDoor() {
 }
 
 view Rack(vintage: Vintage, on.replant) {
-  hill = vintage.hill.hill()
+  hill = vintage.hill_that_day() else return
   plan = hill.design.puzzle.read_plan(vintage.planted) else return
 
   <section class="rack">

@@ -1,5 +1,6 @@
 // A hill as someone has written it down, which may be outside the limits. The maker's form, a save
 // and a link all hold one, so every made hill comes in through `Draft.design`.
+import json { Json }
 import unicode
 import ./designs { Design, Puzzle }
 import ./orchard { read_orchard, write_orchard }
@@ -31,6 +32,12 @@ pub data Draft {
 }
 
 pub data DraftOrder { customer: Text, taste: Taste, apples: Text, wish: Wish }
+
+Draft is Json { is_saved = true }
+
+pub fn write_design(design: Design) -> Text { json.encode(Draft.of(design)) }
+
+pub fn read_design(text: Str) -> Design? { json.try_decode<Draft>(text)?.design() }
 
 pub fn Draft.of(design: Design) -> Draft {
   puzzle = design.puzzle

@@ -47,6 +47,7 @@ pub fn mill_draft() -> Draft {
     ground: "C1:dawn_blush,C6:long_grass,D5:press,E1:rusty_monk",
     orders: [DraftOrder { customer: "The miller", taste: :bitter, apples: "8", wish: :any_blend }],
   }
+
   draft.shed[:hive] = "1"
   draft.shed[:hedge] = "3"
   draft

@@ -1,0 +1,98 @@
+import test_tabs { BrowserTab, css }
+import ./helpers {
+  bottle, click_plot, go_to, heading, line_for, named_line, open_with, piece_on,
+  plant_mills_orchard, plant_sisters_orchard, plant,
+}
+import ./rules/drafts { Draft }
+import ./rules/helpers as rule_helpers { mill_draft }
+import ./rules/hills { Original }
+
+with test_tabs
+
+fn win_mill(tab: BrowserTab) {
+  go_to(tab, "Mill Bank")
+  plant_mills_orchard(tab)
+  bottle(tab)
+}
+
+fn replant(tab: BrowserTab) {
+  tab.click("Cellar")
+  tab.click("Replant this orchard")
+}
+
+test "a bottle brings its hill back if the listed one differs in any part, even its story" {
+  set_time_limit(120s)
+  tab = open_with([named_line("a", "Mill Bank")])
+  win_mill(tab)
+  retold = line_for("a", Draft { ..mill_draft(), story: "Below the weir." })
+  tab.store(:local, "made", retold)
+  replant(tab)
+  expect heading(tab) == "Mill Bank, Hill 10 of 10" and piece_on(tab, "D1") == "Hive"
+  expect tab.stored(:local, "made") is some(text) and text.starts_with("{retold}\n")
+
+  // It gives the same bottles as before, which are kept once.
+  bottle(tab)
+  tab.click("Cellar")
+  expect tab.count(css(".rack")) == 1
+}
+
+test "a bottle goes back to its own hill, though an earlier one is the same in every part" {
+  set_time_limit(120s)
+  twin = Draft.of(Original.two_sisters.hill().design)
+  tab = open_with([line_for("a", twin), line_for("b", twin)])
+  tab.store(:local, "hill", `"made/b"`)
+  tab.reload()
+  for (tool, name) in [
+    ("Hive", "E3"), ("Right hedge", "F4"), ("Right hedge", "G5"), ("Right hedge", "H5"),
+  ] {
+    plant(tab, tool, name)
+  }
+
+  bottle(tab)
+  go_to(tab, "Home Farm")
+  replant(tab)
+  expect heading(tab) == "The Two Sisters, Hill 10 of 10"
+}
+
+test "a hill that another tab changes while the question is open isn't replanted" {
+  set_time_limit(120s)
+  tab = open_with([named_line("a", "Mill Bank")])
+  win_mill(tab)
+  click_plot(tab, "K1")
+  replant(tab)
+  changed = Draft { ..mill_draft(), title: "Weir Bank", ground: "A1:boulder" }
+  tab.store(:local, "made", line_for("a", changed), is_heard: false)
+  tab.click("Plant it")
+  expect heading(tab) == "Mill Bank, Hill 10 of 10" and piece_on(tab, "K1") == "Open grass"
+  go_to(tab, "Weir Bank")
+  expect piece_on(tab, "K1") == "Left hedge"
+}
+
+test "a damaged hill in the cellar hides no other bottle, and no ribbon" {
+  set_time_limit(120s)
+  tab = open_with([named_line("a", "Mill Bank")])
+  plant_sisters_orchard(tab)
+  bottle(tab)
+  win_mill(tab)
+  whole = tab.stored(:local, "cellar") else panic("the cellar wasn't saved")
+  go_to(tab, "The Two Sisters")
+  tab.click("Cellar")
+  expect tab.count(css(".rack")) == 2
+  for (part, damaged) in [("long_grass", "long"), ("orders", "odors"), (`"made"`, `"mad"`)] {
+    tab.store(:local, "cellar", whole.replace(part, damaged))
+    expect tab.texts(css(".origin")) == ["The Two Sisters", "The Two Sisters"]
+    expect heading(tab) == "The Two Sisters, Hill 4 of 9, gold"
+  }
+}
+
+test "a cellar that was saved before hills could be made still opens" {
+  tab = open_with([])
+  tab.store(
+    :local,
+    "cellar",
+    `{"vintages":[{"hill":"lonely_tree","planted":"F4:press,G2:hive,H2:rusty_monk"}],`
+      + `"ribbons":[["lonely_tree","blue"]]}`,
+  )
+  replant(tab)
+  expect heading(tab) == "The Lonely Tree, Hill 2 of 8, blue" and piece_on(tab, "F4") == "Press"
+}
