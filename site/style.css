@@ -5,12 +5,13 @@
 :root {
   --font-heading: "Iowan Old Style", "Palatino Linotype", Palatino, Georgia, "Liberation Serif", serif;
   --radius: 10px;
+  --page: light-dark(#f6eedb, #1c1914);
   --paper: light-dark(#fffcf3, #2a251e);
   --rule: light-dark(#e3d6b8, #463d30);
   --ink: #3b2a1c;
 }
 
-html, body { background: light-dark(#f6eedb, #1c1914); }
+html, body { background: var(--page); }
 
 /* Whatever shows a variety or a taste takes its colors from these. */
 .is-dawn_blush { --skin: #e2434f; --petals: #f79ab0; }
@@ -37,10 +38,21 @@ main { display: grid; grid-template-columns: minmax(0, 1fr) 21.5rem; align-items
 .tree-book .entries { max-height: 80vh; }
 aside { display: grid; gap: 0.75rem; }
 
+/* Names, stories and customers are a player's own, and may be one long word. */
+.order-book, .hill-list, dialog { overflow-wrap: anywhere; }
+
 .sheet { padding: 0.7rem 1rem; border: 1px solid var(--rule); border-radius: 14px; background: var(--paper); }
 .sheet h2 { margin: 0; font: 700 1.25rem/1.4 var(--font-heading); }
 
 .stage { position: relative; overflow: hidden; border: 1px solid var(--rule); border-radius: 16px; background: var(--paper); }
+
+/* While a hill is being made, Save stays in view, and so does the hill if the form is beside it. */
+.making .masthead { position: sticky; top: 0; z-index: 1; background: var(--page); }
+html:has(.making) { scroll-padding-block: 6rem 3rem; }
+
+@media (width > 60rem) {
+  .making .stage { position: sticky; top: 3.5rem; }
+}
 
 dialog { background: var(--paper); }
 dialog h2, dialog h3 { font-family: var(--font-heading); }
@@ -60,6 +72,7 @@ dialog.roomy { width: fit-content; max-width: min(64rem, 100vw - 1.5rem); }
   .app { padding-inline: 0.4rem; }
   .masthead { flex-wrap: wrap; gap: 0; min-height: 3rem; }
   .masthead h1 { font-size: 1.15rem; }
+  .making .masthead h1 { flex: 1 1 0; overflow: hidden; text-overflow: ellipsis; }
   aside { display: contents; }
   .order-book { order: -1; }
   .tree-book .entries { max-height: none; }

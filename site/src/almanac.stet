@@ -1,7 +1,9 @@
 // The time of year that the picture shows. The player chooses it while planning, and a clock sets
 // it while the year runs.
+import ./board
 import ./cellar
 import ./game
+import ./making
 import ./rules/plots { Plot }
 import ./rules/pollination { crop_by }
 import ./rules/varieties { Week, all_weeks, week_count }
@@ -57,7 +59,7 @@ pub live blossom_weeks: List<Week> = if @week is some(week) {
 
 pub live apples_are_falling = @is_running and @season == :fall
 
-pub fn crop_so_far(tree: Plot) -> Int { crop_by(game.orchard, tree, @week else week_count) }
+pub fn crop_so_far(tree: Plot) -> Int { crop_by(board.orchard, tree, @week else week_count) }
 
 pub fn look_at(chosen: Season) { @chosen_season = chosen }
 
@@ -66,6 +68,7 @@ pub fn run_or_skip() {
 }
 
 fn run_year() {
+  if making.is_open { return }
   @begun_on = plot_in_focus()
   @seconds = 0.0
   @phase = :running
@@ -83,7 +86,7 @@ pub fn back_to_planning() { @phase = :planning }
 task keep_time {
   run while @is_running
 
-  last_arrival = game.routes.map(route => route.arrival()).max() else 0.0
+  last_arrival = board.routes.map(route => route.arrival()).max() else 0.0
   var last_frame = await Window.next_frame()
   while @fall_seconds < last_arrival + pause_before_bottling {
     now = await Window.next_frame()
@@ -99,7 +102,7 @@ task keep_time {
 // A year belongs to one orchard, so any change to the plan, or to what it's played for, calls it
 // off.
 task watch_plan {
-  restart on game.hill.id, game.plan, game.orders
+  restart on game.hill.id, board.plan, game.orders
 
   back_to_planning()
 }

@@ -5,13 +5,16 @@ import ./almanac
 import ./game
 import ./hands
 import ./keys
+import ./making
 import ./panels/field_note { FieldNote }
+import ./panels/maker { Maker }
 import ./panels/order_book { OrderBook }
 import ./panels/pressing_day { PressingDay }
 import ./panels/shed { Shed }
 import ./panels/sky_controls { SkyControls }
 import ./panels/toolbar { Toolbar }
 import ./panels/tree_book { TreeBook }
+import ./panels/workshop { Workshop }
 import ./rules/hills { Hill }
 import ./scene/scene { Scene }
 import ./sharing { BrowserCopier, Copier }
@@ -49,7 +52,7 @@ spec fn tells_of_copy(notice: Str) -> Bool {
 }
 
 view Page() {
-  <div class="app" on.keydown={keys.press(event)}>
+  <div class="app" class.making={making.is_open} on.keydown={keys.press(event)}>
     <header class="masthead">
       <h1>"The Cider Hill"</h1>
       <p class="tagline">"Match the blossoms in spring. Steer the apples in fall."</p>
@@ -57,8 +60,10 @@ view Page() {
     </header>
     <main>
       <div class="stage"><SkyControls/><Scene/><FieldNote/></div>
-      <aside><OrderBook/><Shed/></aside>
-      <TreeBook/>
+      <aside>
+        if making.is_open { <Maker/> } else { <OrderBook/><Shed/><Workshop/> }
+      </aside>
+      if not making.is_open { <TreeBook/> }
     </main>
     if almanac.phase == :pressing_day { <PressingDay/> }
     <dialog.ConfirmDialog/>

@@ -9,7 +9,6 @@ import ./rules/hills { Hill, HillId }
 import ./rules/orchard { write_orchard }
 import ./rules/orders { ribbon_for }
 import ./rules/plans { Plan }
-import ./scene/routes { routes_of }
 
 // This has what's planted on each hill, written out under the hill's name.
 data SavedPlans { hills: Map<Text, Text> = Map() }
@@ -33,7 +32,6 @@ tested claim @hill == estate.find(@hill.id) and @plan == saved_plan(@hill)
 
 pub live orchard = @plan.orchard()
 pub live harvest = gather(@orchard)
-pub live routes = routes_of(@harvest.tumbles)
 pub live orders = @hill.design.puzzle.orders
 pub live ribbon = ribbon_for(@orders, @harvest)
 pub live can_undo = @histories.get(@hill.id) is some(history) and history.can_undo()

@@ -1,6 +1,7 @@
 // What the player is holding and pointing at, and what a click or a drag on the hill does.
 import widgets/toasts
 import ./almanac
+import ./board
 import ./game
 import ./rules/orchard { Piece }
 import ./rules/plans { Refusal }
@@ -23,23 +24,23 @@ var grip = Grip.free
 var gripping_pointer = 0
 
 pub live grabbed: Plot? = if @grip is :pressing(plot) | :dragging(plot) { plot } else { none }
-pub live is_holding_piece = @grabbed is some(plot) and game.plan.planted.has(plot)
+pub live is_holding_piece = @grabbed is some(plot) and board.plan.planted.has(plot)
 pub live dragged_from: Plot? = if @grip is :dragging(plot) { plot } else { none }
 
 // What a click or a drop would put on the hill, and where.
 pub fn preview() -> (Plot, Piece)? {
   if almanac.is_running { return none }
   plot = try @pointed
-  if game.orchard.has(plot) { return none }
-  if @dragged_from is some(from) { return (plot, try game.plan.planted.get(from)) }
+  if board.orchard.has(plot) { return none }
+  if @dragged_from is some(from) { return (plot, try board.plan.planted.get(from)) }
 
   :plant(piece) = @tool else return none
-  if game.plan.remaining(piece) == 0 { none } else { (plot, piece) }
+  if board.plan.remaining(piece) == 0 { none } else { (plot, piece) }
 }
 
 pub fn can_pick(wanted: Tool) -> Bool {
   :plant(piece) = wanted else return true
-  game.plan.offers(piece)
+  board.plan.offers(piece)
 }
 
 // The hill turns to the season in which the new tool matters.
@@ -52,12 +53,12 @@ pub fn pick(picked: Tool) {
 
 // The next hill's shed may not have the tool that was in hand.
 task arrive_at_hill {
-  restart on game.hill.id, game.plan.stock
+  restart on game.hill.id, board.plan.stock
 
   first_choices =
     [Piece.hive] + Variety.all.map(variety => Piece.tree(variety)) + [Piece.hedge(:left), :press]
   pick(
-    if first_choices.first_where(piece => game.plan.offers(piece)) is some(piece) {
+    if first_choices.first_where(piece => board.plan.offers(piece)) is some(piece) {
       :plant(piece)
     } else {
       :spade
@@ -83,7 +84,7 @@ pub fn use_tool(plot: Plot) {
 
 // A click on a plot that's taken only turns a hedge, so any other piece can be looked at safely.
 fn plant(plot: Plot, piece: Piece) {
-  game.change(plan => {
+  board.change(plan => {
     if plan.at(plot) is none { plan.place(plot, piece) } else { plan.turn_hedge(plot) }
   }) catch refusal {
     refuse(refusal)
@@ -91,7 +92,7 @@ fn plant(plot: Plot, piece: Piece) {
 }
 
 pub fn dig_up(plot: Plot) {
-  game.change(plan => { _ = plan.dig_up(plot) }) catch refusal { refuse(refusal) }
+  board.change(plan => { _ = plan.dig_up(plot) }) catch refusal { refuse(refusal) }
 }
 
 // Two fingers make a pinch, so a second one that lands or moves on the hill calls the drag off.
@@ -121,14 +122,14 @@ pub fn abandon_drag() {
 
 // After an Undo or another tab's change, the piece that was picked up may no longer be there.
 task drop_stale_drag {
-  restart on game.hill.id, game.plan, almanac.phase
+  restart on game.hill.id, board.plan, almanac.phase
 
   abandon_drag()
 }
 
 fn move(from: Plot, to: Plot) {
-  if not game.orchard.has(from) { return }
-  game.change(plan => plan.move(from, to)) catch refusal { refuse(refusal) }
+  if not board.orchard.has(from) { return }
+  board.change(plan => plan.move(from, to)) catch refusal { refuse(refusal) }
 }
 
 fn refuse(refusal: Refusal) { toasts.show(explain_refusal(refusal), duration: 3s) }

@@ -115,3 +115,26 @@ pub fn open_with(lines: [Text]) -> BrowserTab {
 }
 
 pub fn named_line(key: Str, title: Str) -> Text { line_for(key, Draft { ..mill_draft(), title }) }
+
+pub fn type_all(tab: BrowserTab, entries: [(Str, Str)]) {
+  for (field, text) in entries { tab.type(field, text) }
+}
+
+// The ticket's eighth case, in which every plot is taken.
+pub fn crowded_ground() -> Text {
+  pieces = all_plots.map(plot => {
+    word = if plot.row == 6 {
+      "press"
+    } else if "B2 E2 H2 K2 B5 E5 H5 K5".contains(plot.name()) {
+      "hive"
+    } else if plot.row % 2 == 0 {
+      "green_vixen"
+    } else {
+      "rusty_monk"
+    }
+
+    "{plot.name()}:{word}"
+  })
+
+  pieces.join(",")
+}

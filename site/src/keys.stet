@@ -1,7 +1,7 @@
 // The keyboard's shortcuts. The help sheet is drawn from the same list.
 import widgets/shortcuts { Command }
 import ./almanac
-import ./game
+import ./board
 import ./hands { Tool }
 import ./rules/orchard { Piece }
 import ./wording { title_of }
@@ -23,6 +23,8 @@ pub const commands: List<Command<Action>> = [
   picking(:hedge(:left), "l"),
   picking(:hedge(:right), "r"),
   picking(:press, "p"),
+  picking(:boulder, "b"),
+  picking(:long_grass, "g"),
   Command { id: Action.pick(:spade), label: "Spade", keys: "d" },
   Command { id: Action.turn_season, label: "Spring or fall", keys: "s" },
   Command { id: Action.run_year, label: "Run or skip the year", keys: "y" },
@@ -43,7 +45,7 @@ pub fn press(event: KeyEvent) {
       hands.abandon_drag()
       almanac.back_to_planning()
     }
-    :undo => game.step_back()
-    :redo => game.step_forward()
+    :undo => board.step_back()
+    :redo => board.step_forward()
   }
 }

@@ -2,8 +2,8 @@
 import ./rules/blends { Blend }
 import ./rules/harvest { Harvest }
 import ./rules/orchard { Orchard, Piece }
-import ./rules/orders { Progress }
-import ./rules/plans { Refusal }
+import ./rules/orders { Progress, Wish }
+import ./rules/plans { Refusal, Supply }
 import ./rules/plots { Plot }
 import ./rules/pollination {
   Lack, apples_per_week, crop, hive_range, is_pollinated, lack_of, partners_during,
@@ -20,6 +20,25 @@ pub fn title_of(piece: Piece?) -> Str {
     some(:press) => "Press"
     some(:boulder) => "Boulder"
     some(:long_grass) => "Long grass"
+  }
+}
+
+pub fn title_of_supply(supply: Supply) -> Str {
+  match supply {
+    :sapling(variety) => variety.title
+    :hive => "Hives"
+    :hedge => "Hedges"
+    :press => "Presses"
+    :boulder => "Boulders"
+    :long_grass => "Long grass"
+  }
+}
+
+pub fn title_of_wish(wish: Wish) -> Text {
+  match wish {
+    :any_blend => "Any blend"
+    :unmixed => "Unmixed"
+    :varieties(count) => "{count} varieties"
   }
 }
 

@@ -1,7 +1,8 @@
 // The line under the hill, which explains the piece that's pointed at, or else the tool in hand.
 import ../almanac { Season }
-import ../game
+import ../board
 import ../hands
+import ../making
 import ../rules/orchard { Piece }
 import ../rules/plots { Plot }
 import ../wording { describe_arrivals, describe_piece, describe_tree, title_of }
@@ -10,19 +11,23 @@ pub view FieldNote() {
   <p class="field-note" role="status">
     if almanac.is_running {
       {commentary(almanac.season)}
-    } else if hands.pointed is some(plot) and game.orchard.get(plot) is some(piece) {
+    } else if hands.pointed is some(plot) and board.orchard.get(plot) is some(piece) {
       <AboutPiece plot={plot} piece={piece}/>
     } else if hands.tool is :plant(piece) {
       <AboutTool piece={piece}/>
     } else {
       <strong>"Spade in hand. "</strong>
-      "Choose something that you planted, and it goes back to the shed."
+      if making.is_open {
+        "Choose something to take off the ground."
+      } else {
+        "Choose something that you planted, and it goes back to the shed."
+      }
     }
   </p>
 }
 
 view AboutTool(piece: Piece) {
-  if game.plan.remaining(piece) > 0 {
+  if board.plan.remaining(piece) > 0 {
     <strong>"{title_of(piece)} in hand. Choose a plot. "</strong>
     {describe_piece(piece)}
   } else {
@@ -33,13 +38,13 @@ view AboutTool(piece: Piece) {
 
 view AboutPiece(plot: Plot, piece: Piece) {
   <strong>
-    "{title_of(piece)} at {plot.name()}" if game.plan.fixed.has(plot) { ", here to stay" } ". "
+    "{title_of(piece)} at {plot.name()}" if board.plan.fixed.has(plot) { ", here to stay" } ". "
   </strong>
   match piece {
-    :tree(variety) => "{describe_tree(game.orchard, plot, variety)}"
+    :tree(variety) => "{describe_tree(board.orchard, plot, variety)}"
     else => "{describe_piece(piece)}"
   }
-  if describe_arrivals(game.harvest, plot) is some(arrivals) { " {arrivals}" }
+  if describe_arrivals(board.harvest, plot) is some(arrivals) { " {arrivals}" }
 }
 
 table commentary(season: Season) -> Str {

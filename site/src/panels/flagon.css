@@ -21,7 +21,8 @@
   background: #fdeec4;
   color: var(--ink);
   font: 700 1rem/1.1 var(--font-heading);
-  white-space: nowrap;
+  width: max-content;
+  max-width: 12rem;
   translate: -50%;
   rotate: -5deg;
 }

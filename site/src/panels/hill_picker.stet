@@ -6,7 +6,7 @@ import ../rules/hills { HillId }
 import ./rosette { Rosette }
 
 pub view HillPicker() {
-  <menus.Select class="hill-picker" aria-label="Hill">
+  <menus.Select class="hill-picker" popup_class="hill-list" aria-label="Hill">
     view label() {
       <span class="hill-title">{game.hill.design.title}</span>
       <Award hill={game.hill.id}/>
@@ -16,7 +16,7 @@ pub view HillPicker() {
     }
     for hill in estate.hills key hill.id.name() {
       <menus.Option selected={hill.id == game.hill.id} on.click={game.go_to(hill.id)}>
-        {hill.design.title}
+        <span class="hill-name">{hill.design.title}</span>
         <Award hill={hill.id}/>
       </menus.Option>
     }

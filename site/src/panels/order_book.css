@@ -1,4 +1,4 @@
-.order-book { display: grid; gap: 0.5rem; }
+.order-book { display: grid; gap: 0.5rem; outline: none; }
 p { margin: 0; }
 .story { color: var(--muted-foreground); font: italic 1rem/1.25 var(--font-heading); }
 

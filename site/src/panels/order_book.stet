@@ -9,7 +9,7 @@ import ../wording { describe_progress }
 import ./hill_picker { HillPicker }
 
 pub view OrderBook() {
-  <section class="sheet order-book" aria-label="Orders">
+  <section id="order-book" tabindex="-1" class="sheet order-book" aria-label="Orders">
     <HillPicker/>
     <p class="story">{game.hill.design.story}</p>
     <ul>

@@ -38,8 +38,11 @@ h2 { grid-column: span 2; }
 
 .fittings { display: grid; grid-template-columns: 1fr 2.8fr 1fr 1fr; margin-top: 0.4rem; padding-top: 0.4rem; border-top: 1px solid var(--rule); }
 .fitting { display: grid; align-content: start; justify-items: center; gap: 0; padding: 0.3rem 0; font-size: 0.8rem; line-height: 1.25; }
-.fitting svg { --hedge-lift: 12px; width: 3rem; height: 2.5rem; }
+.fitting svg { --hedge-lift: 12px; --long-grass: #4a853c; width: 3rem; height: 2.5rem; }
 .fitting .spade { width: 3rem; height: 2.5rem; padding: 0.35rem; color: #a0703f; }
+
+.for-ground .fittings { grid-template-columns: repeat(4, 1fr); }
+.for-ground .hedges { grid-column: span 2; }
 
 /* A bracket joins the two hedges to their one count. */
 .hedges { display: grid; grid-template-columns: 1fr 1fr; }

@@ -1,7 +1,9 @@
 // The things to plant. The saplings' buttons line up into a calendar of their blossom weeks.
+// While a hill is being made, these are for its ground, and there's no end to them.
 import icons { Icon }
-import ../game
+import ../board
 import ../hands { Tool }
+import ../making
 import ../rules/orchard { Piece }
 import ../rules/varieties { Variety, all_weeks }
 import ../scene/fruit { AppleIcon }
@@ -11,12 +13,13 @@ import ../wording { title_of }
 pub view Shed() {
   // A variety that only grows as an old tree is listed too, since its weeks matter as much.
   live varieties = Variety.all.filter(
-    variety => game.plan.offers(:tree(variety)) or game.plan.fixed.values().has(:tree(variety))
+    variety => board.plan.offers(:tree(variety)) or board.plan.fixed.values().has(:tree(variety))
   )
+  live title = if making.is_open { "The ground" } else { "The shed" }
 
-  <section class="sheet shed" aria-label="The shed">
+  <section class="sheet shed" class.for-ground={making.is_open} aria-label={@title}>
     <header class="calendar-row">
-      <h2>"The shed"</h2>
+      <h2>{@title}</h2>
       <span class="weeks" aria-hidden="true">
         <span class="weeks-title">"Blossom week"</span>
         for week in all_weeks { <span>{week}</span> }
@@ -27,6 +30,10 @@ pub view Shed() {
       <Fitting piece={:hive}/>
       <Hedges/>
       <Fitting piece={:press}/>
+      if making.is_open {
+        <Fitting piece={:boulder}/>
+        <Fitting piece={:long_grass}/>
+      }
       <ToolButton tool={:spade} class="fitting" aria-label="Dig up">
         <Icon name={icons.shovel} class="spade"/>
         "Dig up"
@@ -83,7 +90,9 @@ fn stock_name(piece: Piece) -> Str {
 }
 
 view Remaining(piece: Piece) {
-  live count = game.plan.remaining(piece)
+  live count = board.plan.remaining(piece)
+
+  if making.is_open { return }
 
   <span id="stock-{stock_name(piece)}" class="stock" class.used-up={@count == 0}>
     "×{@count}" if piece is :hedge(_) { " shared" }

@@ -1,6 +1,7 @@
 // The controls that float over the hill.
 import icons { Icon }
 import ../almanac { Season }
+import ../making
 import ../rules/varieties { Variety }
 import ../scene/fruit { AppleIcon }
 
@@ -14,15 +15,19 @@ pub view SkyControls() {
         <SeasonButton season={:fall}><Icon name={icons.apple}/></SeasonButton>
       </div>
     }
-    // The second half of a double click would skip the year that the first half began.
-    <button class="primary run" on.click={if event.click_count < 2 { almanac.run_or_skip() }}>
-      if almanac.is_running {
-        <Icon name={icons.fast_forward}/> "Skip to the cider"
-      } else {
-        <Icon name={icons.play}/> "Run the year"
-      }
-    </button>
+    if not making.is_open { <RunButton/> }
   </div>
+}
+
+view RunButton() {
+  // The second half of a double click would skip the year that the first half began.
+  <button class="primary run" on.click={if event.click_count < 2 { almanac.run_or_skip() }}>
+    if almanac.is_running {
+      <Icon name={icons.fast_forward}/> "Skip to the cider"
+    } else {
+      <Icon name={icons.play}/> "Run the year"
+    }
+  </button>
 }
 
 view SeasonButton(season: Season, children: view()) {

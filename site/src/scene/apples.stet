@@ -1,5 +1,5 @@
 // Fall's part of the picture: the ways that the apples will roll, and where they'll lie.
-import ../game
+import ../board
 import ../hands
 import ../rules/plots { Plot }
 import ../rules/varieties { Variety }
@@ -9,7 +9,7 @@ import ./routes { Route }
 
 pub view Tracks() {
   // Many apples take each path, and one line does for them all.
-  live distinct = Map.of(game.routes, route => (route.tumble.path, route)).values()
+  live distinct = Map.of(board.routes, route => (route.tumble.path, route)).values()
 
   <path class="worn-grass" d={@distinct.map(route => line_through(route.track)).join("")}/>
   for route in @distinct key name_path(route.tumble.path) { <Track route={route}/> }
@@ -27,7 +27,7 @@ view Track(route: Route) {
 }
 
 pub view Windfalls() {
-  for i, route in game.routes key i {
+  for i, route in board.routes key i {
     if route.tumble.fate == :grass {
       <LooseApple variety={route.tumble.apple.variety} place={route.rest}/>
     }
@@ -36,7 +36,7 @@ pub view Windfalls() {
 
 // Every apple, so many seconds into fall. One that has gone into a press is no longer drawn.
 pub view Tumbling(seconds: F64) {
-  for i, route in game.routes key i {
+  for i, route in board.routes key i {
     if route.tumble.fate == :grass or seconds < route.arrival() {
       <LooseApple variety={route.tumble.apple.variety} place={route.place_at(seconds)}/>
     }

@@ -1,5 +1,5 @@
 // Spring's part of the picture: the hives' ranges, the partners' threads, and the bees.
-import ../game
+import ../board
 import ../hands
 import ../rules/orchard { Orchard, Piece }
 import ../rules/plots { Plot, all_plots }
@@ -8,7 +8,7 @@ import ../rules/varieties { Week }
 import ./perspective { Point, corners, ground, line_through, outline }
 
 pub view Ranges() {
-  for plot, piece in game.orchard {
+  for plot, piece in board.orchard {
     if piece == :hive { <Range hive={plot}/> }
   }
   if hands.preview() is some((plot, :hive)) { <Range hive={plot}/> }
@@ -50,7 +50,7 @@ fn arc_between(partner: Plot, tree: Plot) -> Text {
 pub view Threads(weeks: List<Week>) {
   tree = hands.pointed else return
 
-  for partner in partners_during(game.orchard, tree, weeks) key partner.name() {
+  for partner in partners_during(board.orchard, tree, weeks) key partner.name() {
     <path id="thread-{partner.name()}" class="thread" d={arc_between(partner, tree)}/>
   }
 }
@@ -58,8 +58,8 @@ pub view Threads(weeks: List<Week>) {
 // There's one bee for each tree that gets pollen in these weeks.
 pub view Bees(weeks: List<Week>) {
   for i, tree in all_plots key i {
-    partner = partners_during(game.orchard, tree, weeks).first() else continue
-    hive = hives_near(game.orchard, tree).first_where(it => is_in_range(it, partner)) else continue
+    partner = partners_during(board.orchard, tree, weeks).first() else continue
+    hive = hives_near(board.orchard, tree).first_where(it => is_in_range(it, partner)) else continue
     <Bee
       id="bee-{tree.name()}"
       hive={treetop(hive)}

@@ -1,6 +1,6 @@
 // The picture of the hill, in layers from the back to the front.
 import ../almanac
-import ../game
+import ../board
 import ../hands
 import ../rules/orchard { Piece }
 import ../rules/plots { Plot, all_plots }
@@ -54,7 +54,7 @@ fn plot_under(event: PointerEvent) -> Plot? {
 
 view Pieces() {
   for plot in back_to_front key plot.name() {
-    if game.orchard.get(plot) is some(piece) { <Standing plot={plot} piece={piece}/> }
+    if board.orchard.get(plot) is some(piece) { <Standing plot={plot} piece={piece}/> }
   }
   if hands.preview() is some((plot, piece)) {
     <g class="preview" transform={standing_on(plot)}><Sprite piece={piece}/></g>
@@ -72,7 +72,7 @@ view Standing(plot: Plot, piece: Piece) {
     almanac.crop_so_far(plot)
   }
 
-  live is_old = game.plan.fixed.has(plot)
+  live is_old = board.plan.fixed.has(plot)
 
   <g
     id="piece-{plot.name()}"

@@ -1,6 +1,6 @@
 // The small numbers that are pinned to things on the hill.
 import ../almanac
-import ../game
+import ../board
 import ../rules/blends { Blend }
 import ../rules/heaps { heaps_of }
 import ../rules/plots { Plot }
@@ -8,7 +8,7 @@ import ../rules/rolling { Apple }
 import ./perspective { standing_on }
 
 pub view CropTags() {
-  for plot, piece in game.orchard {
+  for plot, piece in board.orchard {
     :tree(variety) = piece else continue
     apples = almanac.crop_so_far(plot)
     <g
@@ -25,7 +25,7 @@ pub view CropTags() {
 
 // The apples that have come to rest, while the year runs.
 live arrived =
-  game.routes.filter(route => route.arrival() <= almanac.fall_seconds).map(route => route.tumble)
+  board.routes.filter(route => route.arrival() <= almanac.fall_seconds).map(route => route.tumble)
 
 fn pressed_so_far() -> Map<Plot, List<Apple>> {
   var pressed = Map<Plot, List<Apple>>()
@@ -37,7 +37,7 @@ fn pressed_so_far() -> Map<Plot, List<Apple>> {
 }
 
 pub view PressTags() {
-  live pressed = if almanac.is_running { pressed_so_far() } else { game.harvest.pressed }
+  live pressed = if almanac.is_running { pressed_so_far() } else { board.harvest.pressed }
 
   for press, apples in @pressed {
     taste = Blend.of(apples).taste()
@@ -53,11 +53,11 @@ pub view PressTags() {
 }
 
 pub view GrassTags() {
-  live heaps = heaps_of(if almanac.is_running { @arrived } else { game.harvest.tumbles })
+  live heaps = heaps_of(if almanac.is_running { @arrived } else { board.harvest.tumbles })
 
   for plot, count in @heaps {
     // At the edge of the hill, apples can stop at a tree, which has its own tag at its foot.
-    down = if game.orchard.get(plot) is some(:tree(_)) { -24 } else { 29 }
+    down = if board.orchard.get(plot) is some(:tree(_)) { -24 } else { 29 }
     <g
       id="lost-{plot.name()}"
       class="grass-tag"

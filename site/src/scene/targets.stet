@@ -1,6 +1,6 @@
 // The top layer of the picture, which is an invisible button for each plot.
 import ../almanac
-import ../game
+import ../board
 import ../hands
 import ../rules/plots { Plot, all_plots }
 import ../wording { title_of }
@@ -22,12 +22,12 @@ view Target(plot: Plot) {
     id="plot-{plot.name()}"
     class="target"
     class.pointed={hands.pointed == plot}
-    class.movable={game.plan.planted.has(plot)}
+    class.movable={board.plan.planted.has(plot)}
     d={outline(plot)}
     role="button"
     tabindex={if plot == @tab_stop { 0 } else { -1 }}
     autofocus={almanac.phase == :planning and almanac.begun_on == plot}
-    aria-label="{plot.name()}: {title_of(game.orchard.get(plot))}"
+    aria-label="{plot.name()}: {title_of(board.orchard.get(plot))}"
     on.pointerenter={hands.point_at(plot)}
     on.pointerdown={if event.button == 0 { hands.grab(event.id, plot) }}
     on.pointermove={}
