@@ -72,6 +72,13 @@ pub fn find_or_add(wanted: Hill) -> Hill {
   Hill { id: add(hill), design: hill.design }
 }
 
+pub fn revise(id: HillId, drafted: MadeHill) { change(id, hill => hill.revise(drafted)) }
+
+pub fn remove(id: HillId) {
+  :made(key) = id else return
+  @saved_hills.change(lines => lines.retain((other, _) => other != key))
+}
+
 // The year wins nothing if another tab has changed its hill since it began.
 pub fn record_year(played: Hill, planted: Orchard) {
   change(played.id, hill => if hill.design.puzzle == played.design.puzzle {

@@ -6,9 +6,11 @@ import ./estate
 import ./rules/designs { Puzzle }
 import ./rules/harvest { gather }
 import ./rules/hills { Hill, HillId }
+import ./rules/made { MadeHill }
 import ./rules/orchard { write_orchard }
 import ./rules/orders { ribbon_for }
 import ./rules/plans { Plan }
+import ./rules/plots { Plot, all_plots }
 
 // This has what's planted on each hill, written out under the hill's name.
 data SavedPlans { hills: Map<Text, Text> = Map() }
@@ -89,6 +91,29 @@ pub fn clear(target: Hill) {
   if @hill.id == target.id { change(it => it = Plan(it.fixed, it.stock)) }
 }
 
+// The plots whose pieces would have to go, if a hill were changed to this.
+pub fn displaced(target: Hill, puzzle: Puzzle) -> List<Plot> {
+  planted = saved_plan(target).planted
+  kept = puzzle.bare_plan().salvaged(planted).planted
+  all_plots.filter(plot => planted.has(plot) and not kept.has(plot))
+}
+
+// The planting is saved first. What's left of it fits the hill both before and after, so neither
+// another tab nor a save that fails can find the two at odds.
+pub fn revise(target: Hill, drafted: MadeHill) {
+  write_plan(target.id, drafted.design.puzzle.bare_plan().salvaged(saved_plan(target).planted))
+  estate.revise(target.id, drafted)
+  catch_up()
+}
+
+pub fn delete(target: Hill) {
+  if target.id is :original(_) { return }
+  estate.remove(target.id)
+  name = target.id.name()
+  @saved_plans.change(plans => plans.hills.retain((other, _) => other != name))
+  catch_up()
+}
+
 // Word of another tab's save can come late. This looks for one now, so that a change never starts
 // from a stale plan.
 pub fn hear_other_tabs() {
@@ -105,7 +130,11 @@ fn is_still_on(take shown: HillId) -> Bool {
 
 fn save() {
   @last_saved[@hill.id] = (@hill.design.puzzle, @plan)
-  (name, text) = (@hill.id.name(), write_orchard(@plan.planted))
+  write_plan(@hill.id, @plan)
+}
+
+fn write_plan(id: HillId, written: Plan) {
+  (name, text) = (id.name(), write_orchard(written.planted))
   @saved_plans.change(plans => plans.hills[name] = copy text)
 }
 
@@ -114,7 +143,8 @@ fn saved_plan(wanted: Hill) -> Plan {
   wanted.design.puzzle.read_plan(text) else wanted.first_plan()
 }
 
-// If another tab has changed a hill, its history has to go, or Undo would erase that work.
+// If another tab has planted a hill, its history has to go, or Undo would erase that work. So it
+// does if the hill's puzzle has changed. A hill that's deleted gives way to Home Farm.
 fn catch_up() {
   @histories.retain(
     (id, _) => @last_saved.get(id) == estate.find(id).map(it => (it.design.puzzle, saved_plan(it)))

@@ -138,3 +138,14 @@ pub fn crowded_ground() -> Text {
 
   pieces.join(",")
 }
+
+pub fn win_mill(tab: BrowserTab) {
+  go_to(tab, "Mill Bank")
+  plant_mills_orchard(tab)
+  bottle(tab)
+}
+
+pub fn replant(tab: BrowserTab) {
+  tab.click("Cellar")
+  tab.click("Replant this orchard")
+}

@@ -1,24 +1,13 @@
-import test_tabs { BrowserTab, css }
+import test_tabs { css }
 import ./helpers {
   bottle, click_plot, go_to, heading, line_for, named_line, open_with, piece_on,
-  plant_mills_orchard, plant_sisters_orchard, plant,
+  plant_sisters_orchard, replant, win_mill, plant,
 }
 import ./rules/drafts { Draft }
 import ./rules/helpers as rule_helpers { mill_draft }
 import ./rules/hills { Original }
 
 with test_tabs
-
-fn win_mill(tab: BrowserTab) {
-  go_to(tab, "Mill Bank")
-  plant_mills_orchard(tab)
-  bottle(tab)
-}
-
-fn replant(tab: BrowserTab) {
-  tab.click("Cellar")
-  tab.click("Replant this orchard")
-}
 
 test "a bottle brings its hill back if the listed one differs in any part, even its story" {
   set_time_limit(120s)

@@ -1,17 +1,24 @@
-// The hill that's being made. Nothing else changes until it's saved.
+// The hill that's being made or changed. Nothing else changes until it's saved.
 import router
 import extra/undo
 import widgets/dialog
+import widgets/toasts
 import ./estate
 import ./game
 import ./rules/drafts { Draft }
+import ./rules/hills { Hill }
 import ./rules/made { MadeHill }
 import ./rules/orchard { read_orchard, write_orchard }
 import ./rules/plans { Plan }
+import ./rules/plots { Plot }
+import ./wording { in_a_list }
 
 pub var is_open = false
 pub var draft = Draft.blank()
 var starting_point = Draft.blank()
+
+// It's none if Save will add a new hill.
+pub var changing: Hill? = none
 
 // A field says what's wrong with it only once Save has been refused.
 pub var shows_faults = false
@@ -29,7 +36,13 @@ pub live can_undo = @history.can_undo()
 pub live can_redo = @history.can_redo()
 live has_changes = @is_open and @draft != @starting_point
 
+pub fn begin_changing(hill: Hill) {
+  begin(Draft.of(hill.design))
+  @changing = hill
+}
+
 pub fn begin(start: Draft) {
+  @changing = none
   @draft = start
   @starting_point = start
   @shows_faults = false
@@ -49,16 +62,68 @@ pub fn step_back() { @history.undo(edit @draft.ground) }
 
 pub fn step_forward() { @history.redo(edit @draft.ground) }
 
-// Returns false if the draft is outside the limits.
+// Returns false if the draft is outside the limits. Another tab may act while the question is open,
+// so after a yes it starts again, and asks again if there's more to lose.
 pub fn save() -> Bool {
-  drafted = MadeHill.of(@draft) else {
-    @shows_faults = true
-    return false
+  var agreed = List<Plot>()
+  loop {
+    game.hear_other_tabs()
+    follow_other_tabs()
+    if not @is_open { return true }
+    drafted = MadeHill.of(@draft) else {
+      @shows_faults = true
+      return false
+    }
+
+    if @changing is some(hill) {
+      displaced = game.displaced(hill, drafted.design.puzzle)
+      if displaced.any(plot => not agreed.has(plot)) {
+        if not await may_dig_up(displaced) { return true }
+        agreed = displaced
+        continue
+      }
+
+      game.revise(hill, drafted)
+    } else {
+      game.go_to(estate.add(drafted))
+    }
+
+    close()
+    return true
+  }
+}
+
+fn may_dig_up(plots: [Plot]) -> Bool {
+  await dialog.confirm(
+    "Dig up {in_a_list(plots.map(plot => plot.name()))}?",
+    detail: "The changed hill has no room for what you've planted there.",
+    accept: "Dig up and save",
+    decline: "Keep working",
+    is_destructive: true,
+  )
+}
+
+// Otherwise Save would put back what another tab has changed.
+fn follow_other_tabs() {
+  before = copy @changing else return
+  @changing = estate.find(before.id)
+  after = @changing else {
+    if not @has_changes { return close() }
+    toasts.show("Another tab has deleted this hill. Save will add it again.", kind: :warning)
+    return
   }
 
-  game.go_to(estate.add(drafted))
-  close()
-  true
+  own_ground = copy @draft.ground
+  @draft.follow(@starting_point, Draft.of(after.design))
+  @starting_point = Draft.of(after.design)
+  if @draft.ground != own_ground { @history.clear() }
+}
+
+task watch_hills {
+  run while @is_open
+  restart on estate.hills
+
+  follow_other_tabs()
 }
 
 const leaving_question = "Leave without saving?"

@@ -126,7 +126,7 @@ fn name_weeks(weeks: [Week]) -> Text {
 }
 
 // Gives "a", "a and b" or "a, b and c".
-fn in_a_list(items: [Text]) -> Text {
+pub fn in_a_list(items: [Text]) -> Text {
   if items.size < 2 { return items.join("") }
   "{items[..items.size - 1].join(", ")} and {items[items.size - 1]}"
 }

@@ -25,7 +25,7 @@ pub view Maker() {
 
 pub view MakerButtons() {
   <button class="ghost" on.click={await making.leave()}>"Cancel"</button>
-  <button class="primary" on.click={if not making.save() { await focus_first_fault() }}>
+  <button class="primary" on.click={if not await making.save() { await focus_first_fault() }}>
     "Save"
   </button>
 }
@@ -41,7 +41,9 @@ view Naming() {
   live is_bad_story = making.shows_faults and making.draft.checked_story() is none
 
   <section class="sheet form naming" aria-label="Name and story">
-    <h2 tabindex="-1" autofocus>"Making a hill"</h2>
+    <h2 tabindex="-1" autofocus>
+      if making.changing is none { "Making a hill" } else { "Changing a hill" }
+    </h2>
     <div>
       <label>
         "Name"

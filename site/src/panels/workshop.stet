@@ -1,8 +1,10 @@
 // The buttons that act on the hill itself.
 import icons { Icon }
+import widgets/dialog
 import ../game
 import ../making
 import ../rules/drafts { Draft }
+import ../rules/hills { Hill }
 
 pub view Workshop() {
   <section class="sheet workshop" aria-label="Hills of your own">
@@ -12,5 +14,24 @@ pub view Workshop() {
     <button class="ghost" on.click={making.begin(Draft.of(game.hill.design))}>
       <Icon name={icons.copy_plus}/>"Copy this hill"
     </button>
+    if game.hill.id is :made(_) {
+      <button class="ghost" on.click={making.begin_changing(game.hill)}>
+        <Icon name={icons.pencil}/>"Change this hill"
+      </button>
+      <button class="ghost" on.click={await offer_to_delete(game.hill)}>
+        <Icon name={icons.trash_2}/>"Delete this hill"
+      </button>
+    }
   </section>
+}
+
+fn offer_to_delete(hill: Hill) {
+  is_wanted = await dialog.confirm(
+    "Delete {hill.design.title}?",
+    detail: "Its planting and its ribbon go with it. Its bottles stay in the cellar.",
+    accept: "Delete it",
+    decline: "Keep it",
+    is_destructive: true,
+  )
+  if is_wanted { game.delete(hill) }
 }

@@ -69,6 +69,16 @@ pub fn DraftOrder.blank(taste: Taste) -> DraftOrder {
   DraftOrder { customer: "", taste, apples: "", wish: :any_blend }
 }
 
+// Someone else has changed the hill from `before` to `after`. Each part that's still as it was here
+// follows that.
+pub fn Draft.follow(edit self, before: Draft, after: Draft) {
+  if @title == before.title { @title = after.title }
+  if @story == before.story { @story = after.story }
+  if @ground == before.ground { @ground = after.ground }
+  if @shed == before.shed { @shed = after.shed }
+  if @orders == before.orders { @orders = after.orders }
+}
+
 // Each of these returns none if its part is outside the limits.
 pub fn Draft.checked_title(self) -> Text? { text_within(@title, 1, longest_title) }
 

@@ -192,3 +192,38 @@ pub fn Plan.replanted(self, pieces: Orchard) -> Plan? {
 
   plan
 }
+
+// The same hill with those of the pieces that it has room for. Where the shed is too small, the
+// first by letter, and then by number, are the ones that stay.
+pub fn Plan.salvaged(self, pieces: Orchard) -> Plan {
+  claim identical(result.fixed, @fixed) and identical(result.stock, @stock)
+  claim every i, plot in all_plots {
+    result.planted.get(plot) == if @spares(pieces, i) { pieces.get(plot) } else { none }
+  }
+
+  var plan = Plan(@fixed, @stock)
+  for plot in all_plots {
+    piece = pieces.get(plot) else continue
+    if plan.at(plot) is none and plan.remaining(piece) > 0 {
+      plan.place(plot, piece) catch _ { panic("a piece that has room was refused") }
+    }
+  }
+
+  plan
+}
+
+// Whether the piece on the plot at this place in `all_plots` stays.
+spec fn Plan.spares(self, pieces: Orchard, place: Int) -> Bool {
+  plot = all_plots.get(place) else return false
+  piece = pieces.get(plot) else return false
+  supply = supply_for(piece)
+  not @fixed.has(plot)
+    and @uncovered(pieces, all_plots[..place], supply) < (@stock.get(supply) else 0)
+}
+
+// How many pieces of one kind stand on those of the plots that the ground doesn't take.
+spec fn Plan.uncovered(self, pieces: Orchard, plots: [Plot], supply: Supply) -> Int {
+  plots.count(
+    plot => not @fixed.has(plot) and pieces.get(plot) is some(piece) and draws_on(piece, supply)
+  )
+}

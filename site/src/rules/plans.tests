@@ -41,3 +41,10 @@ test "a hill's ground takes any piece on every plot" {
   expect ground.remaining(piece) > 0 and Plan.of_ground(ground.orchard()) == ground
   expect ground.dig_up(at("D3")) == piece
 }
+
+test "a piece that the ground covers goes first, and then the last by letter and number" {
+  pieces = planted("K1:left, C3:right, B7:right, D1:left, B2:left, A1:hive")
+  expect small_plan().salvaged(pieces).planted == planted("B2:left, B7:right")
+  expect small_plan().salvaged(planted("C3:left, D1:left, K1:right")).planted
+    == planted("D1:left, K1:right")
+}

@@ -1,0 +1,167 @@
+import test_tabs { BrowserTab, css, open_tab }
+import ./helpers {
+  bottle, click_plot, go_to, heading, known_gold, line_for, named_line, no_known_gold, open_with,
+  piece_on, plant, plant_mills_orchard, replant, win_mill,
+}
+import ./rules/drafts { Draft }
+import ./rules/helpers as rule_helpers { mill_draft }
+
+with test_tabs
+
+fn open_mill() -> BrowserTab {
+  tab = open_with([named_line("a", "Mill Bank")])
+  go_to(tab, "Mill Bank")
+  tab
+}
+
+fn mills_pieces(tab: BrowserTab) -> List<Text> { ["C3", "D1", "E3"].map(it => piece_on(tab, it)) }
+
+test "a new name disturbs nothing, and a new ground takes the ribbon, the known gold and Undo" {
+  set_time_limit(120s)
+  name = "Ann & Bo's #1, 100% <b>Äpfel</b> 🍎"
+  tab = open_mill()
+  win_mill(tab)
+  tab.click("Change this hill")
+  tab.type("Name", name)
+  tab.click("Save")
+  expect heading(tab) == "{name}, Hill 9 of 9, gold" and tab.is_enabled("Undo")
+  expect known_gold(tab) == "Gold can be won with 3 pieces."
+  expect mills_pieces(tab) == ["Right hedge", "Hive", "Left hedge"]
+
+  tab.click("Change this hill")
+  plant(tab, "Boulder", "K7")
+  tab.click("Save")
+  expect tab.count(css("dialog")) == 0
+    and mills_pieces(tab) == ["Right hedge", "Hive", "Left hedge"]
+  expect heading(tab) == "{name}, Hill 9 of 9" and known_gold(tab) == no_known_gold
+  expect tab.is_disabled("Undo")
+  bottle(tab)
+  expect heading(tab) == "{name}, Hill 9 of 9, gold"
+}
+
+test "Save asks before it digs anything up, and another tab follows" {
+  set_time_limit(120s)
+  tab = open_mill()
+  plant_mills_orchard(tab)
+  click_plot(tab, "K1")
+  other = open_tab("/")
+  tab.click("Change this hill")
+  plant(tab, "Boulder", "C3")
+  tab.type("Hedges in the shed", "1")
+  before = ["made", "plans"].map(key => tab.stored(:local, key))
+  tab.click("Save")
+  expect tab.is_visible("Dig up C3 and K1?")
+  tab.click("Keep working")
+  expect ["made", "plans"].map(key => tab.stored(:local, key)) == before
+
+  tab.click("Save")
+  tab.click("Dig up and save")
+  for each_tab in [tab, other] {
+    expect mills_pieces(each_tab) == ["Boulder", "Hive", "Left hedge"]
+      and piece_on(each_tab, "K1") == "Open grass"
+    expect each_tab.texts(css(".press-tag")) == ["Bitter 12"]
+    expect each_tab.texts(css(".grass-tag")) == ["4 lost"] and each_tab.count(css("#lost-B7")) == 1
+  }
+}
+
+test "Save asks again if another tab plants more to lose while its question is open" {
+  set_time_limit(120s)
+  tab = open_mill()
+  plant(tab, "Left hedge", "K1")
+  tab.click("Change this hill")
+  tab.type("Hedges in the shed", "0")
+  tab.click("Save")
+  expect tab.is_visible("Dig up K1?")
+  tab.store(:local, "plans", `{"hills":{"made/a":"A1:hive,B1:left,K1:left"}}`, is_heard: false)
+  tab.click("Dig up and save")
+  expect tab.is_visible("Dig up B1 and K1?")
+  tab.click("Dig up and save")
+  expect tab.stored(:local, "plans") == `{"hills":{"made/a":"A1:hive"}}`
+}
+
+test "a bottle outlasts a change to its hill and its deletion, and brings it back once" {
+  set_time_limit(180s)
+  tab = open_mill()
+  win_mill(tab)
+  label = label_in_cellar(tab)
+  expect label.contains("Bitter cider") and label.ends_with("Mill Bank")
+  expect label.contains("8 Dawn Blush from C1") and label.contains("8 Rusty Monk from E1")
+
+  tab.click("Change this hill")
+  tab.type("Name", "Weir Bank")
+  tab.right_click(css("#plot-E1"))
+  plant(tab, "Green Vixen", "E1")
+  tab.click("Save")
+  expect tab.texts(css(".press-tag")) == ["Sharp 8"] and label_in_cellar(tab) == label
+
+  other = open_tab("/")
+  for answer in ["Keep it", "Delete it"] {
+    expect heading(other) == "Weir Bank, Hill 9 of 9"
+    tab.click("Delete this hill")
+    expect tab.is_visible("Delete Weir Bank?")
+    tab.click(answer)
+  }
+
+  expect heading(tab) == "Home Farm, Hill 1 of 8" and heading(other) == "Home Farm, Hill 1 of 8"
+  expect tab.count(css("button", text: "Change this hill")) == 0
+  expect tab.count(css("button", text: "Delete this hill")) == 0
+  expect label_in_cellar(tab) == label
+  tab.reload()
+  expect label_in_cellar(tab) == label
+  for _ in 0..2 {
+    replant(tab)
+    expect heading(tab) == "Mill Bank, Hill 9 of 9" and piece_on(tab, "E1") == "Rusty Monk"
+    expect mills_pieces(tab) == ["Right hedge", "Hive", "Left hedge"]
+  }
+}
+
+fn label_in_cellar(tab: BrowserTab) -> Text {
+  tab.click("Cellar")
+  labels = tab.texts(css(".label"))
+  tab.click("Close")
+  labels.join(" | ")
+}
+
+test "a change to the orders alone takes Undo away, even in a tab that's on another hill" {
+  set_time_limit(120s)
+  tab = open_mill()
+  click_plot(tab, "A1")
+  other = open_tab("/")
+  go_to(tab, "Home Farm")
+  click_plot(tab, "A1")
+  other.click("Change this hill")
+  other.type("Wish of order 1", "2 varieties")
+  other.click("Save")
+  expect tab.is_enabled("Undo")
+  go_to(tab, "Mill Bank")
+  expect tab.is_visible("A bitter blend of 8+ apples, with 2 varieties in it")
+  expect tab.is_disabled("Undo") and piece_on(tab, "A1") == "Hive"
+}
+
+test "two tabs that change different parts of one hill both have their way" {
+  set_time_limit(120s)
+  is_heard = each(true, false)
+  tab = open_mill()
+  tab.click("Change this hill")
+  tab.type("Name", "Weir Bank")
+  theirs = Draft { ..mill_draft(), title: "Their Bank", ground: "K7:boulder" }
+  tab.store(:local, "made", line_for("a", theirs), is_heard: is_heard)
+  if is_heard { expect piece_on(tab, "K7") == "Boulder" }
+  tab.click("Save")
+  expect tab.stored(:local, "made") == line_for("a", Draft { ..theirs, title: "Weir Bank" })
+}
+
+test "if another tab deletes the hill that's being changed, only unsaved work keeps the form open" {
+  set_time_limit(120s)
+  has_work = each(true, false)
+  tab = open_mill()
+  tab.click("Change this hill")
+  if has_work { tab.type("Name", "Weir Bank") }
+  tab.store(:local, "made", "")
+  if has_work {
+    expect tab.is_visible("Another tab has deleted this hill. Save will add it again.")
+    tab.click("Save")
+  }
+
+  expect heading(tab) == if has_work { "Weir Bank, Hill 9 of 9" } else { "Home Farm, Hill 1 of 8" }
+}
