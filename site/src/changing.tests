@@ -1,7 +1,7 @@
 import test_tabs { BrowserTab, css, open_tab }
 import ./helpers {
-  bottle, click_plot, go_to, heading, known_gold, line_for, named_line, no_known_gold, open_with,
-  piece_on, plant, plant_mills_orchard, replant, win_mill,
+  bottle, can_share, click_plot, go_to, heading, known_gold, line_for, link_from, named_line,
+  no_known_gold, open_with, piece_on, plant, plant_mills_orchard, replant, win_mill,
 }
 import ./rules/drafts { Draft }
 import ./rules/helpers as rule_helpers { mill_draft }
@@ -27,6 +27,8 @@ test "a new name disturbs nothing, and a new ground takes the ribbon, the known 
   expect heading(tab) == "{name}, Hill 9 of 9, gold" and tab.is_enabled("Undo")
   expect known_gold(tab) == "Gold can be won with 3 pieces."
   expect mills_pieces(tab) == ["Right hedge", "Hive", "Left hedge"]
+  friend = open_tab(link_from(tab, "Share this hill"), browser: "friend")
+  expect heading(friend) == "{name}, Hill 9 of 9" and friend.count(css(".hill-title b")) == 0
 
   tab.click("Change this hill")
   plant(tab, "Boulder", "K7")
@@ -34,6 +36,7 @@ test "a new name disturbs nothing, and a new ground takes the ribbon, the known 
   expect tab.count(css("dialog")) == 0
     and mills_pieces(tab) == ["Right hedge", "Hive", "Left hedge"]
   expect heading(tab) == "{name}, Hill 9 of 9" and known_gold(tab) == no_known_gold
+  expect not can_share(tab)
   expect tab.is_disabled("Undo")
   bottle(tab)
   expect heading(tab) == "{name}, Hill 9 of 9, gold"

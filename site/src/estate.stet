@@ -74,6 +74,8 @@ pub fn find_or_add(wanted: Hill) -> Hill {
 
 pub fn revise(id: HillId, drafted: MadeHill) { change(id, hill => hill.revise(drafted)) }
 
+pub fn hear_of_gold(id: HillId, planted: Orchard) { change(id, hill => hill.hear_of_gold(planted)) }
+
 pub fn remove(id: HillId) {
   :made(key) = id else return
   @saved_hills.change(lines => lines.retain((other, _) => other != key))

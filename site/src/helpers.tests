@@ -106,6 +106,19 @@ pub fn heading(tab: BrowserTab) -> Text {
 
 pub fn known_gold(tab: BrowserTab) -> Text { tab.texts(css(".known-gold")).join("") }
 
+// Whether the two kinds of link can be copied, which they must agree on.
+pub fn can_share(tab: BrowserTab) -> Bool {
+  expect tab.is_enabled("Copy link") == tab.is_enabled("Share this hill")
+  tab.is_enabled("Copy link")
+}
+
+// Clicks a button that copies a link, and returns the address in it.
+pub fn link_from(tab: BrowserTab, button: Str) -> Text {
+  tab.click(button)
+  link = tab.copied() else panic("nothing was copied")
+  link[link.find_last('/') else panic("that isn't a link")..]
+}
+
 pub const no_known_gold = "This hill can't be shared until you've won gold on it."
 
 pub fn open_with(lines: [Text]) -> BrowserTab {

@@ -47,7 +47,7 @@ test "a key can't pick what the shed doesn't have" {
 test "the guide lists the keys, which do nothing while it's open" {
   tab = open_tab("/")
   tab.click("How to play")
-  expect tab.is_visible("Run or skip the year")
+  expect tab.is_visible("Run or skip the year") and tab.is_visible("Hills of your own")
   tab.press("y")
   tab.click("Close")
   expect tab.is_visible("Run the year")

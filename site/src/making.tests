@@ -1,7 +1,7 @@
 import test_tabs { BrowserTab, css, open_blank_tab, open_tab }
 import ./helpers {
-  bottle, click_plot, crowded_ground, type_all, finish_year, go_to, heading, known_gold, line_for,
-  no_known_gold, open_with, piece_on, plant, plant_sisters_orchard, sisters_pieces,
+  bottle, can_share, click_plot, crowded_ground, type_all, finish_year, go_to, heading, known_gold,
+  line_for, no_known_gold, open_with, piece_on, plant, plant_sisters_orchard, sisters_pieces,
 }
 import ./rules/drafts { DraftOrder }
 import ./rules/hills { Original }
@@ -33,6 +33,7 @@ test "Mill Bank is made, and its known gold is the fewest pieces that have won i
   make_mill_bank(tab)
   tab.reload()
   expect heading(tab) == "Mill Bank, Hill 9 of 9" and known_gold(tab) == no_known_gold
+  expect not can_share(tab)
   plant(tab, "Dig up", "C1")
   expect piece_on(tab, "C1") == "Dawn Blush"
 
@@ -42,15 +43,17 @@ test "Mill Bank is made, and its known gold is the fewest pieces that have won i
   expect tab.texts(css(".tally")) == ["16 apples fell: 8 pressed, and 8 left in the grass."]
   tab.click("Back to the hill")
   expect tab.texts(css("#lost-C6")) == ["8 lost"] and heading(tab) == "Mill Bank, Hill 9 of 9, blue"
+  expect not can_share(tab)
 
   click_plot(tab, "K1")
   plant(tab, "Right hedge", "C3")
   expect known_gold(tab) == no_known_gold
+  expect not can_share(tab)
   finish_year(tab)
   expect tab.texts(css(".customer, .total")) == ["Sold to The miller", "16 apples, pressed at D5"]
   tab.click("Back to the hill")
   expect heading(tab) == "Mill Bank, Hill 9 of 9, gold"
-  expect known_gold(tab) == "Gold can be won with 4 pieces."
+  expect known_gold(tab) == "Gold can be won with 4 pieces." and can_share(tab)
 
   plant(tab, "Dig up", "K1")
   bottle(tab)
@@ -233,4 +236,5 @@ test "a hill with every plot taken gives its 464 apples" {
   expect tab.texts(css(".flagon:has(.customer) .total")) == ["63 apples, pressed at E7"]
   tab.click("Back to the hill")
   expect heading(tab) == "Thicket, Hill 9 of 9, blue" and known_gold(tab) == no_known_gold
+  expect not can_share(tab)
 }

@@ -49,4 +49,16 @@ view Guide() {
     "it up. From the keyboard, Tab to the hill, and use the arrows, Enter and Delete."
   </p>
   <shortcuts.Sheet class="key-list" commands={keys.commands}/>
+  <h3>"Hills of your own"</h3>
+  <p>
+    "“Make a hill” starts from nothing, and “Copy this hill” from the one on show. Lay out its ground, "
+    "boulders and long grass too, then stock its shed, write its orders and save it. You can change "
+    "or delete it later. A new ground, shed or orders cost it its ribbon and its known gold, but its "
+    "old bottles stay in the cellar."
+  </p>
+  <p>
+    "Once gold has been won on a made hill, “Share this hill” sends it bare, and “Copy link” sends "
+    "your planting too. Either link carries the smallest orchard that's known to win, which your "
+    "friend's page checks and keeps to itself. The orders say only how many pieces it has."
+  </p>
 }

@@ -5,7 +5,13 @@ import widgets/dialog
 import ../sharing
 
 pub view LinkButton() {
-  <button class="ghost" aria-label="Copy link" on.click={sharing.copy_link()}>
+  <button
+    class="ghost"
+    aria-label="Copy link"
+    aria-describedby="known-gold"
+    disabled={not sharing.can_share}
+    on.click={sharing.copy_link(true)}
+  >
     <Icon name={icons.link}/>
     <span class="wide-only">"Copy link"</span>
   </button>

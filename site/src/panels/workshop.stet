@@ -5,6 +5,7 @@ import ../game
 import ../making
 import ../rules/drafts { Draft }
 import ../rules/hills { Hill }
+import ../sharing
 
 pub view Workshop() {
   <section class="sheet workshop" aria-label="Hills of your own">
@@ -22,6 +23,14 @@ pub view Workshop() {
         <Icon name={icons.trash_2}/>"Delete this hill"
       </button>
     }
+    <button
+      class="ghost"
+      aria-describedby="known-gold"
+      disabled={not sharing.can_share}
+      on.click={sharing.copy_link(false)}
+    >
+      <Icon name={icons.share_2}/>"Share this hill"
+    </button>
   </section>
 }
 

@@ -1,0 +1,90 @@
+import test_tabs { BrowserTab, css, open_tab }
+import ./helpers {
+  can_share, clear_hill, click_plot, go_to, heading, known_gold, line_for, link_from, named_line,
+  open_with, piece_on, plant, win_mill,
+}
+import ./rules/helpers as rule_helpers { mill_draft, mills_orchard }
+import ./rules/parcels { cheating_words }
+
+with test_tabs
+
+fn open_won_mill(orchard: Str) -> BrowserTab {
+  tab = open_with([line_for("a", mill_draft(), won_with: orchard)])
+  go_to(tab, "Mill Bank")
+  tab
+}
+
+test "a friend gets the hill bare and can share it on, and then is asked about a planting" {
+  set_time_limit(180s)
+  tab = open_with([named_line("a", "Mill Bank")])
+  win_mill(tab)
+  clear_hill(tab)
+  bare = link_from(tab, "Share this hill")
+  expect tab.is_visible("Copied a link to this hill.")
+
+  friend = open_tab(bare, browser: "friend")
+  expect heading(friend) == "Mill Bank, Hill 9 of 9" and friend.address() == "/"
+  expect friend.is_disabled("Clear the hill") and friend.count(css(".sprouting")) == 4
+  expect known_gold(friend) == "Gold can be won with 3 pieces."
+  expect can_share(friend) and link_from(friend, "Share this hill") == bare
+  friend.click("Cellar")
+  expect friend.has_text(css("dialog"), "Only cobwebs so far.")
+  friend.click("Close")
+
+  click_plot(friend, "A1")
+  friend.visit(bare)
+  expect heading(friend) == "Mill Bank, Hill 9 of 9" and piece_on(friend, "A1") == "Hive"
+
+  plant(tab, "Hive", "D1")
+  friend.visit(link_from(tab, "Copy link"))
+  expect friend.is_visible("Plant the shared orchard?") and piece_on(friend, "A1") == "Hive"
+  friend.click("Plant it")
+  expect ["A1", "D1", "C3"].map(it => piece_on(friend, it)) == ["Open grass", "Hive", "Open grass"]
+  expect heading(friend) == "Mill Bank, Hill 9 of 9"
+}
+
+test "neither link spells out the gold, even while it's planted, and only one plants it" {
+  set_time_limit(120s)
+  tab = open_with([named_line("a", "Mill Bank")])
+  win_mill(tab)
+  for (button, expected) in [("Share this hill", "Open grass"), ("Copy link", "Hive")] {
+    link = link_from(tab, button)
+    expect ["hive", "left", "right", "D1:"].all(word => not link.contains(word))
+    expect piece_on(open_tab(link, browser: expected.replace(" ", "")), "D1") == expected
+  }
+}
+
+test "a link that's cut off, or that cheats, is refused and changes nothing" {
+  set_time_limit(120s)
+  whole = link_from(open_won_mill(mills_orchard), "Share this hill")
+  links: List<Text> = [whole[..whole.size / 2], "/?made=", "/?visit=moon"]
+  friend = open_tab("/", browser: "friend")
+  for link in links + cheating_words().map(word => "/?made={word}") {
+    friend.visit(link)
+    expect friend.is_visible("That link is damaged, or doesn't show that its hill can be won.")
+    expect heading(friend) == "Home Farm, Hill 1 of 8" and friend.stored_keys(:local).is_empty()
+  }
+}
+
+test "a link improves the known gold of a hill that's listed, and never its ribbon" {
+  set_time_limit(120s)
+  tab = open_won_mill(mills_orchard)
+  of_three = link_from(tab, "Share this hill")
+  tab.store(:local, "made", line_for("a", mill_draft(), won_with: "{mills_orchard},K1:left"))
+  of_four = link_from(tab, "Share this hill")
+  friend = open_tab("/", browser: "friend")
+  for (link, pieces) in [(of_four, 4), (of_three, 3), (of_four, 3)] {
+    friend.visit(link)
+    expect known_gold(friend) == "Gold can be won with {pieces} pieces."
+    expect heading(friend) == "Mill Bank, Hill 9 of 9"
+  }
+}
+
+test "an original can be shared bare too, which leaves the planting alone" {
+  tab = open_tab("/?hill=two_sisters&plan=A1:hive")
+  link = link_from(tab, "Share this hill")
+  go_to(tab, "Home Farm")
+  tab.visit(link)
+  expect heading(tab) == "The Two Sisters, Hill 4 of 8" and piece_on(tab, "A1") == "Hive"
+  expect piece_on(open_tab(link, browser: "friend"), "A1") == "Open grass"
+}
