@@ -230,6 +230,8 @@ test "a hill with every plot taken gives its 464 apples" {
   crowded = Draft { ..Draft.blank(), title: "Thicket", ground: crowded_ground(), orders: [order] }
   tab = open_with([line_for("a", crowded)])
   go_to(tab, "Thicket")
+  tags = tab.bounding_boxes(css(".grass-tag"))
+  expect tags.size == 10 and tags.all(tag => tags.count(other => other.overlaps(tag)) == 1)
   finish_year(tab)
   expect tab.texts(css(".tally")) == ["464 apples fell: 339 pressed, and 125 left in the grass."]
   expect tab.count(css(".flagon")) == 11

@@ -56,8 +56,7 @@ pub view GrassTags() {
   live heaps = heaps_of(if almanac.is_running { @arrived } else { board.harvest.tumbles })
 
   for plot, count in @heaps {
-    // At the edge of the hill, apples can stop at a tree, which has its own tag at its foot.
-    down = if board.orchard.get(plot) is some(:tree(_)) { -24 } else { 29 }
+    down = if is_raised(plot, @heaps) { -24 } else { 29 }
     <g
       id="lost-{plot.name()}"
       class="grass-tag"
@@ -67,4 +66,11 @@ pub view GrassTags() {
       <text>"{count} lost"</text>
     </g>
   }
+}
+
+// At the edge of the hill, apples can stop at a tree, which has its own tag at its foot. So their
+// tag is raised, and any that's just above it has to make way in turn.
+fn is_raised(plot: Plot, heaps: Map<Plot, Int>) -> Bool {
+  board.orchard.get(plot) is some(:tree(_))
+    or (plot.toward(:down) is some(below) and heaps.has(below) and is_raised(below, heaps))
 }
