@@ -1,0 +1,94 @@
+// Rule 10, over random steps. A step may alter only the hill that it's about.
+import json
+import random
+import test_tabs { BrowserTab, css }
+import ./helpers { bottle, click_plot, line_for, link_from, open_with, plant, plant_mills_orchard }
+import ./rules/helpers as rule_helpers { mill_draft, mills_orchard }
+
+with test_tabs
+
+type Deed = copy_it | rename | reshape | delete | receive
+
+// All that's saved of each hill, under the name that the save gives it.
+fn holdings(tab: BrowserTab) -> Map<Text, Text> {
+  var found = Map<Text, Text>()
+  for line in (tab.stored(:local, "made") else "").lines() {
+    found["made/{line.cut(' ').0}"] = line
+  }
+
+  plans = json.decode<Map<Text, Map<Text, Text>>>(tab.stored(:local, "plans") else "") catch _ {
+    panic("the plans can't be read")
+  }
+
+  for name, planted in plans["hills"] { found.get_or_insert(name, "") += " planted {planted}" }
+
+  found
+}
+
+fn carry_out(tab: BrowserTab, deed: Deed, step: Int, link: Str) {
+  match deed {
+    :copy_it => {
+      tab.click("Copy this hill")
+      tab.click("Save")
+      click_plot(tab, "K1")
+    }
+    :rename => {
+      tab.click("Change this hill")
+      tab.type("Name", "Bank {step}")
+      tab.click("Save")
+    }
+    :reshape => {
+      tab.click("Change this hill")
+      plant(tab, "Boulder", "K1")
+      tab.type("Hedges in the shed", "{step % 2}")
+      tab.click("Save")
+      if tab.count(css("dialog")) > 0 { tab.click("Dig up and save") }
+    }
+    :delete => {
+      tab.click("Delete this hill")
+      tab.click("Delete it")
+    }
+    :receive => tab.visit(link)
+  }
+}
+
+test "making, changing, deleting or receiving a hill alters no other, and no bottle" {
+  set_time_limit(300s)
+  var dice = random.new(1), done = Set<Deed>()
+
+  // These are twins, which is when one hill is likeliest to be taken for another.
+  tab = open_with(["a", "b", "c"].map(key => line_for(key, mill_draft(), won_with: mills_orchard)))
+  bottle(tab)
+  go_to_place(tab, 10)
+  link = link_from(tab, "Share this hill")
+  plant_mills_orchard(tab)
+  bottle(tab)
+  cellar = tab.stored(:local, "cellar")
+  for step in 0..20 {
+    before = holdings(tab)
+    made = before.keys().filter(name => name.starts_with("made/"))
+    chosen = dice.below(made.size)
+    go_to_place(tab, 9 + chosen)
+    deed = Deed.all[dice.below(Deed.all.size)]
+    if deed == :delete and made.size == 1 { continue }
+    carry_out(tab, deed, step, link)
+    done.add(deed)
+
+    after = holdings(tab)
+    for name, held in before {
+      is_its_own = name == made[chosen] and deed is :rename | :reshape | :delete
+      if not is_its_own {
+        expect (step, name, after.get(name)) == (step, name, some(held))
+      }
+    }
+
+    expect after.has(made[chosen]) == (deed != :delete) and tab.stored(:local, "cellar") == cellar
+  }
+
+  expect done.size == Deed.all.size
+}
+
+fn go_to_place(tab: BrowserTab, place: Int) {
+  tab.click("Hill")
+  tab.click(css("[role=option]:nth-of-type({place})"))
+}
