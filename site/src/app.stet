@@ -2,6 +2,8 @@ import widgets/dialog
 import widgets/toasts
 import widgets/tooltips
 import ./almanac
+import ./cellar
+import ./estate
 import ./game
 import ./hands
 import ./keys
@@ -34,6 +36,26 @@ claim before game.clear(hill) {
 spec fn asks_to_clear(question: Str, hill: Hill) -> Bool {
   question == "Clear {hill.design.title}?"
 }
+
+// Nor is one deleted.
+claim before game.delete(hill) {
+  any dialog.confirm(question) returned true { asks_to_delete(question, hill) }
+}
+
+spec fn asks_to_delete(question: Str, hill: Hill) -> Bool {
+  question == "Delete {hill.design.title}?"
+}
+
+// A hill is changed only after a yes, or once the page has found that no piece will be dug up.
+claim before game.revise(hill, _) {
+  dialog.confirm returned true
+    or any game.displaced(looked_at, _) returned plots { looked_at == hill and plots.is_empty() }
+}
+
+// Nothing goes around those two, and only the end of a year can alter the cellar.
+claim never uses estate.remove except [game.delete]
+claim never uses estate.revise except [game.revise]
+claim never uses cellar.record_year except [almanac.end_year]
 
 // The only other changes are those that the player makes to the hill on show.
 claim never uses game.change except [

@@ -2,7 +2,7 @@
 // and a link all hold one, so every made hill comes in through `Draft.design`.
 import json { Json }
 import unicode
-import ./designs { Design, Puzzle }
+import ./designs { Design, Puzzle, orders_are_within_limits, shed_is_within_limits }
 import ./orchard { read_orchard, write_orchard }
 import ./orders { Order, Wish }
 import ./plans { Stock, Supply, shed_supplies }
@@ -112,6 +112,12 @@ fn number_within(typed: Str, least: Int, most: Int) -> Int? {
 // Returns none if any part is outside the limits.
 pub fn Draft.design(self) -> Design? {
   claim if result is some(design) { design.is_within_limits() }
+  claim (result is not none)
+    == (read_orchard(@ground) is not none
+      and has_length(@title, 1, 40)
+      and has_length(@story, 0, 200)
+      and @has_fair_shed()
+      and @has_fair_orders())
 
   puzzle = Puzzle {
     ground: try read_orchard(@ground),
@@ -122,8 +128,34 @@ pub fn Draft.design(self) -> Design? {
   Design { title: try @checked_title(), story: try @checked_story(), puzzle }
 }
 
+spec fn has_length(typed: Str, shortest: Int, longest: Int) -> Bool {
+  shortest <= unicode.trim(typed).char_count() <= longest
+}
+
+spec fn is_number(typed: Str, least: Int, most: Int) -> Bool {
+  unicode.trim(typed).to_int() is some(number) and least <= number <= most
+}
+
+spec fn Draft.has_fair_shed(self) -> Bool {
+  every supply in shed_supplies {
+    @shed.get(supply) is some(typed) and is_number(typed, 0, if supply == :hedge { 30 } else { 9 })
+  }
+}
+
+spec fn Draft.has_fair_orders(self) -> Bool {
+  1 <= @orders.size <= 3 and every at, order in @orders {
+    has_length(order.customer, 1, 30)
+      and is_number(order.apples, 1, 500)
+      and (if order.wish is :varieties(count) { 2 <= count <= 6 })
+      and every earlier in 0..at { @orders[earlier].taste != order.taste }
+  }
+}
+
 // A shed doesn't list what it has none of.
 fn Draft.checked_stock(self) -> Stock? {
+  claim (result is not none) == @has_fair_shed()
+  claim if result is some(stock) { shed_is_within_limits(stock) }
+
   var stock = Stock()
   for supply in shed_supplies {
     count = try @checked_count(supply)
@@ -134,6 +166,9 @@ fn Draft.checked_stock(self) -> Stock? {
 }
 
 fn Draft.checked_orders(self) -> List<Order>? {
+  claim (result is not none) == @has_fair_orders()
+  claim if result is some(orders) { orders_are_within_limits(orders) }
+
   if not @has_enough_orders() { return none }
 
   var orders = List<Order>()

@@ -1,6 +1,6 @@
 // What a player has planted on one hill, and what they may do next.
 import ./orchard { Orchard, Piece }
-import ./plots { Plot, all_plots }
+import ./plots { Plot, all_plots, row_count }
 import ./varieties { Variety }
 
 // A hedge is the same supply whichever way it points. Boulders and long grass are only in
@@ -197,33 +197,59 @@ pub fn Plan.replanted(self, pieces: Orchard) -> Plan? {
 // first by letter, and then by number, are the ones that stay.
 pub fn Plan.salvaged(self, pieces: Orchard) -> Plan {
   claim identical(result.fixed, @fixed) and identical(result.stock, @stock)
-  claim every i, plot in all_plots {
-    result.planted.get(plot) == if @spares(pieces, i) { pieces.get(plot) } else { none }
+  claim every plot: Plot {
+    result.planted.get(plot) == if @spares(pieces, plot) { pieces.get(plot) } else { none }
   }
 
   var plan = Plan(@fixed, @stock)
-  for plot in all_plots {
+  for at, plot in all_plots {
+    invariant identical(plan.fixed, @fixed) and identical(plan.stock, @stock)
+    invariant every other: Plot {
+      plan.planted.get(other)
+        == if place_of(other) < at and @spares(pieces, other) { pieces.get(other) } else { none }
+    }
+
+    invariant every supply: Supply {
+      drawn(plan.planted, supply) == min(@uncovered(pieces, at, supply), @stock.get(supply) else 0)
+    }
+
+    prove every other: Plot { (place_of(other) == at) == (other == plot) }
+    prove every supply: Supply {
+      @uncovered(pieces, at + 1, supply)
+        == @uncovered(pieces, at, supply) + if @needs(pieces, plot, supply) { 1 } else { 0 }
+    }
+
     piece = pieces.get(plot) else continue
+    prove @spares(pieces, plot) == (plan.at(plot) is none and plan.remaining(piece) > 0)
     if plan.at(plot) is none and plan.remaining(piece) > 0 {
+      spec before = plan.planted
       plan.place(plot, piece) catch _ { panic("a piece that has room was refused") }
+      prove every supply: Supply {
+        drawn(plan.planted, supply)
+          == drawn(before, supply) + if draws_on(piece, supply) { 1 } else { 0 }
+      }
     }
   }
 
   plan
 }
 
-// Whether the piece on the plot at this place in `all_plots` stays.
-spec fn Plan.spares(self, pieces: Orchard, place: Int) -> Bool {
-  plot = all_plots.get(place) else return false
+// Where a plot comes, by letter and then by number.
+spec fn place_of(plot: Plot) -> Int { plot.column * row_count + plot.row }
+
+// A piece stays if its plot is free, and those of its kind that come before it leave one in the
+// shed.
+spec fn Plan.spares(self, pieces: Orchard, plot: Plot) -> Bool {
   piece = pieces.get(plot) else return false
   supply = supply_for(piece)
-  not @fixed.has(plot)
-    and @uncovered(pieces, all_plots[..place], supply) < (@stock.get(supply) else 0)
+  not @fixed.has(plot) and @uncovered(pieces, place_of(plot), supply) < (@stock.get(supply) else 0)
 }
 
-// How many pieces of one kind stand on those of the plots that the ground doesn't take.
-spec fn Plan.uncovered(self, pieces: Orchard, plots: [Plot], supply: Supply) -> Int {
-  plots.count(
-    plot => not @fixed.has(plot) and pieces.get(plot) is some(piece) and draws_on(piece, supply)
-  )
+// How many of the first so many plots need that supply.
+spec fn Plan.uncovered(self, pieces: Orchard, plots: Int, supply: Supply) -> Int {
+  all_plots[..plots].count(plot => @needs(pieces, plot, supply))
+}
+
+spec fn Plan.needs(self, pieces: Orchard, plot: Plot, supply: Supply) -> Bool {
+  not @fixed.has(plot) and pieces.get(plot) is some(piece) and draws_on(piece, supply)
 }
