@@ -63,7 +63,7 @@ pub fn step_back() { @history.undo(edit @draft.ground) }
 pub fn step_forward() { @history.redo(edit @draft.ground) }
 
 // Returns false if the draft is outside the limits. Another tab may act while the question is open,
-// so after a yes it starts again, and asks again if there's more to lose.
+// so after a yes it starts again, and asks again if other pieces would go.
 pub fn save() -> Bool {
   var agreed = List<Plot>()
   loop {
@@ -77,7 +77,7 @@ pub fn save() -> Bool {
 
     if @changing is some(hill) {
       displaced = game.displaced(hill, drafted.design.puzzle)
-      if displaced.any(plot => not agreed.has(plot)) {
+      if not displaced.is_empty() and displaced != agreed {
         if not await may_dig_up(displaced) { return true }
         agreed = displaced
         continue
