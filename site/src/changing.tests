@@ -168,3 +168,12 @@ test "if another tab deletes the hill that's being changed, only unsaved work ke
 
   expect heading(tab) == if has_work { "Weir Bank, Hill 9 of 9" } else { "Home Farm, Hill 1 of 8" }
 }
+
+test "clicking about at random in the maker breaks nothing" {
+  set_time_limit(180s)
+  tab = open_mill()
+  plant_mills_orchard(tab)
+  tab.set_frame_rate(4)
+  tab.click("Change this hill")
+  tab.run_random_steps(60)
+}

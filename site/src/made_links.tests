@@ -3,8 +3,12 @@ import ./helpers {
   can_share, clear_hill, click_plot, go_to, heading, known_gold, line_for, link_from, named_line,
   open_with, piece_on, plant, win_mill,
 }
+import ./rules/drafts { Draft }
 import ./rules/helpers as rule_helpers { mill_draft, mills_orchard }
 import ./rules/parcels { cheating_words }
+import ./rules/plans { shed_supplies }
+import ./rules/plots { all_plots }
+import ./rules/varieties { Variety }
 
 with test_tabs
 
@@ -87,4 +91,27 @@ test "an original can be shared bare too, which leaves the planting alone" {
   tab.visit(link)
   expect heading(tab) == "The Two Sisters, Hill 4 of 8" and piece_on(tab, "A1") == "Hive"
   expect piece_on(open_tab(link, browser: "friend"), "A1") == "Open grass"
+}
+
+test "a link with the longest texts and a piece on almost every plot arrives whole" {
+  set_time_limit(120s)
+  var draft = Draft { ..mill_draft(), title: "🍎".repeat(40), story: "🍏".repeat(200) }
+  draft.orders[0].customer = "🍐".repeat(30)
+  for supply in shed_supplies { draft.shed[supply] = "9" }
+
+  // None of these trees is near the hive, or in an apple's way.
+  spare = all_plots.filter(plot => plot.column > 5 or plot.column == 0 or plot.row == 6)
+  trees = List.filled_by(spare.size, i => "{spare[i].name()}:{Variety.all[i % 6].name}")
+  orchard = "{mills_orchard},{trees.join(",")}"
+  tab = open_with([line_for("a", draft, won_with: orchard)])
+  tab.store(:local, "plans", `{"hills":{"made/a":"` + orchard + `"}}`)
+  go_to(tab, draft.title)
+  link = link_from(tab, "Copy link")
+
+  // Many servers refuse an address that's longer.
+  expect link.size < 8000
+  friend = open_tab(link, browser: "friend")
+  expect friend.texts(css(".hill-title, .story")) == [draft.title, draft.story]
+  expect known_gold(friend) == "Gold can be won with 50 pieces."
+    and friend.count(css(".movable")) == 50
 }
