@@ -1,5 +1,5 @@
 import test_tabs { BrowserTab, becomes_true, css, open_tab }
-import ./helpers { click_plot, finish_year, full_farm }
+import ./helpers { click_plot, finish_year, full_farm, named_line, open_with, win_mill }
 
 with test_tabs
 
@@ -90,4 +90,14 @@ test "bottles that fit don't ask to be scrolled, until the window is too small f
   tab.resize(390, 800)
   expect becomes_true(1s, () => tab.is_visible("Scroll for more"))
   expect bottom_of(tab, ".choices") <= 800.0
+}
+
+test "on a phone, pressing day has room for the next hill's name, however long" {
+  set_time_limit(120s)
+  tab = open_with([named_line("a", "Mill Bank"), named_line("b", "W".repeat(40))])
+  win_mill(tab)
+  tab.resize(390, 800)
+  finish_year(tab)
+  button = tab.bounding_box("On to {"W".repeat(40)}")
+  expect button.x >= 0.0 and button.x + button.width <= 390.0
 }

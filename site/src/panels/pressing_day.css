@@ -3,7 +3,7 @@ h2 { margin: 0; outline: none; font-size: 1.8rem; }
 p { margin: 0; }
 
 .choices { display: flex; flex-wrap: wrap; justify-content: center; gap: 0.4rem 0.5rem; padding-top: 0.5rem; }
-.choices button { height: auto; white-space: normal; }
+.choices button { max-width: 100%; height: auto; white-space: normal; }
 .verdict { display: flex; align-items: center; gap: 0.5rem; padding-inline: 0.5rem; font: 700 1.25rem var(--font-heading); }
 
 .unfilled { display: flex; flex-wrap: wrap; justify-content: center; gap: 0.3rem; margin: 0; padding: 0.5rem 0 0; list-style: none; }
