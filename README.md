@@ -12,7 +12,7 @@ It's a web page of HTML and SVG, written in Stet. Stet's pages are experimental,
 
 Pick a sapling, a hive, a hedge or a press from the shed, and click a plot. Drag a piece to move it, click a hedge to turn it, and right-click to dig something up. Point at a tree to see its partners, or why it's bare. Then **run the year**. "How to play" lists the keys.
 
-Home Farm is a sandbox, and the other seven hills are puzzles. Fill a hill's orders for a blue ribbon, and also leave no apple in the grass for a gold one. The browser keeps your orchards, your ribbons and the bottles of your last ten orchards. "Copy link" shares an orchard, and shows the link in a field if the browser won't copy it. Following a link, or replanting from the cellar, asks before it replaces what you've planted, and "Clear the hill" always asks. Each hill has its own Undo and Redo until the page is reloaded, or until another tab changes that hill. Escape or a second finger calls off a drag. After a year that began with the focus on a plot, the focus goes back there.
+Home Farm is a sandbox, and the other seven original hills are puzzles. You can make more, and send them to friends. Fill a hill's orders for a blue ribbon, and also leave no apple in the grass for a gold one. The browser keeps your orchards, your ribbons and the bottles of your last ten orchards. "Copy link" shares an orchard, and shows the link in a field if the browser won't copy it. Following a link, or replanting from the cellar, asks before it replaces what you've planted, and "Clear the hill" always asks. Each hill has its own Undo and Redo until the page is reloaded, or until another tab changes that hill. Escape or a second finger calls off a drag. After a year that began with the focus on a plot, the focus goes back there.
 
 ## The rules
 
@@ -68,9 +68,20 @@ These three must always hold.
 - Either link carries the known gold, and the receiving page checks it. A link that's damaged or outside the limits, or whose orchard doesn't fit the hill and win gold, is refused and changes nothing.
 - Any other link opens its hill, and adds it as the cellar does. One from "Share this hill" leaves the planting alone.
 
+These were decided here.
+
+- A character is a Unicode code point, so 🍎 is one, and a flag is two.
+- A new customer's name, or the same orders in another sequence, is a change to the orders.
+- A hill that a bottle brings back has no known gold until a year wins one.
+- The originals count as listed hills, so a link to an unaltered copy of one opens the original in a fresh browser. Of several hills that are the same in every part, a bottle goes to its own, a link to the one on show, and otherwise either goes to the oldest made one. Such hills share one rack in the cellar for the same orchard, unless one is an original.
+- "Share this hill" works on an original too.
+- While a hill is being made, the year can't be run, and Undo is for the ground alone. B picks a boulder, and G long grass.
+- If another tab changes the hill that you're changing, each part that you haven't touched follows it. If it deletes the hill, any unsaved work stays, and Save adds it as a new hill.
+
 ## Limits
 
-- **A save that doesn't fit its hill is dropped.** Only an edit by hand or a changed hill makes one. The hill starts afresh without a word, and the next change writes over it. One unknown hill in the cellar hides all of its bottles and ribbons, though the browser keeps a copy of the text.
+- **A save that doesn't fit its hill is dropped.** Only an edit by hand or a change to an original makes one. The hill starts afresh without a word, and the next change writes over it. One unknown original in the cellar, or damage to the cellar's JSON, hides all of its bottles and the originals' ribbons, though the browser keeps a copy of the text. A version of the page from before made hills can't read a cellar that has one's bottles.
+- **A link hides its known gold from a glance, and not from a programmer.** It's base64, since the receiving page has to read it.
 - **A browser that crashes can lose its last minute of saves.** And if two tabs save within a few milliseconds, one change can be lost.
 
 ## What's proved, and what's only tested
@@ -85,28 +96,34 @@ The proofs cover every orchard. They're about the values that the rules work out
 | 4 | Every roll ends. Each step is one that its plot allows, and so is the stop. The edge stops an apple only where there's no plot that way. Along every way down from a tree go just as many apples as the rule says, however many bounces it has. | The tracks and the animation. |
 | 5 | A blend is named for the taste with the most apples in its press, and a tie goes as the rule says. | Which taste each variety has. A label's name and tasting note. |
 | 6 | An order is filled just when one press has its taste, its count and its wish, and no press can fill two of a hill's orders. The press that's chosen for a filled order does fill it, and is the one with the most apples, then the first by letter and number. There's a ribbon just when every order is filled, and it's gold just when the grass is clear too. | What a customer says of an unfilled order. Marking the chosen bottle. That the page judges the hill's own orders. |
-| 7 | A plan never uses more than its stock, and never covers or changes what was there first. A planting, a dig or a move succeeds just when it should. Like the turn of a hedge, it changes only its own plots, and nothing if it's refused. A list of pieces from a save, a link or the cellar is accepted just when a player could have planted it on the hill that it's read for, and gives exactly those pieces. | Writing that list as text, and reading it back. Each hill's layout. That the page's plan belongs to the hill on show, and is the one that's saved. Those are `tested claim`s, which page tests check after every event. |
+| 7 | A plan never uses more than its stock, no hill's shed has a boulder or long grass, and a plan never covers or changes what was there first. A planting, a dig or a move succeeds just when it should. Like the turn of a hedge, it changes only its own plots, and nothing if it's refused. A list of pieces from a save, a link or the cellar is accepted just when a player could have planted it on the hill that it's read for, and gives exactly those pieces. | Writing that list as text, and reading it back. Each hill's layout. That the page's plan belongs to the hill on show, and is the one that's saved. Those are `tested claim`s, which page tests check after every event. |
+| 8 | A link's made hill is unpacked only if it's within the limits, and its orchard can be planted from its shed and wins gold. A hill's known gold always does. | That a good link is accepted, and arrives as it was sent. That the page adds the hill that it unpacked, and keeps the gold out of sight. Noticing damage. |
+| 9 | A made hill's ribbon is always one that an orchard from its shed wins on its present ground and orders. A change keeps the ribbon and the known gold if only the name or story is new, and otherwise takes both. A year leaves the best ribbon, and the gold with the fewest pieces. A sender's gold wins no ribbon. | That it was a year run here which won it. Saving it, reading it back and showing it. Taking Undo away. |
+| 10 | Nothing but the end of a year records anything in the cellar, which the compiler checks. | All the rest. Random steps on twin hills are checked against the browser's saves. |
 
-It's also proved that recording a year puts its orchard first in the cellar, ahead of the nine latest others, and leaves each hill with the best ribbon that it has won. When a year is recorded, and keeping it in the browser, are only tested.
+It's proved that a draft from Save, a save or a link is accepted just when it's within the limits, and that no made hill is outside them. That the hill is the one that was typed, and what each field says, are only tested. Which pieces stay after a change is proved too, and that the page saves those is only tested.
 
-And it's proved that a whole orchard is replanted only after the player has said yes, or the page has found no work to lose. Finding that work, and what the question says, are only tested. It's also proved that "Clear the hill" acts only after a yes to a question that names the hill. That it then clears that hill, and no other, is only tested. The compiler checks that the only other callers of `game.change` are planting, digging, moving and clearing. Undo, Redo and another tab's save change the plan without it, and no proof covers them.
+It's also proved that recording a year puts its orchard first in the cellar, ahead of the nine latest others, and leaves each original with the best ribbon that it has won. When a year is recorded, and keeping it in the browser, are only tested.
+
+And it's proved that a whole orchard is replanted only after the player has said yes, or the page has found no work to lose. Finding that work, and what the question says, are only tested. It's also proved that "Clear the hill" acts only after a yes to a question that names the hill. The same goes for deleting one. That it then clears or deletes that hill, and no other, is only tested. A hill is changed only after a yes, or once the page has found no piece to dig up. Finding them, and naming them in the question, are only tested. The compiler checks that the only other callers of `game.change` are planting, digging, moving and clearing. Undo, Redo, a change to the hill and another tab's save alter the plan without it, and no such claim covers them.
 
 It's proved that no toast says "copied" unless the browser has just copied something. That it's the right link, and the field that shows it otherwise, are only tested.
 
-The rest is only tested too: clicks, drags, pinches and keys; where the focus goes after a year; the layout on a phone; two tabs at once, even when one hasn't heard of the other's save; and that every hill can be played for gold. The solutions are in site/src/rules/helpers.tests. Undo and Redo are compared with a plain model, over random steps on three hills that another tab changes too. A test can't make Chromium refuse to copy, so the refusal comes from a fake. Nobody has tried the page with a screen reader.
+The rest is only tested too: clicks, drags, pinches and keys; where the focus goes after a year; the layout on a phone; two tabs at once, even when one hasn't heard of the other's save; asking before unsaved changes are left; and that every original can be played for gold. The solutions are in site/src/rules/helpers.tests. Undo and Redo are compared with a plain model, over random steps on three hills that another tab changes too. A test can't make Chromium refuse to copy, so the refusal comes from a fake. Nobody has tried the page with a screen reader.
 
-A claim and its code could share a mistake, so site/src/rules/model.tests works out a whole year in another way. It's compared with the rules on scattered orchards, and with the page's labels, cellar, tags, tally and tree book on every hill.
+A claim and its code could share a mistake, so site/src/rules/model.tests works out a whole year in another way. It's compared with the rules on scattered orchards, and with the page's labels, cellar, tags, tally and tree book on every original.
 
-Old saves and bottles depend on each hill's ground and shed, the blossom weeks, the tastes, the labels' names and the words of a save. Tests pin all of those, and the whole bottles of 108 orchards, so that a change is noticed. That an old bottle never changes rests on those tests, and isn't proved.
+Old saves, links and bottles depend on each original's ground and shed, the blossom weeks, the tastes, the labels' names and the words of a save or a link. Tests pin all of those, and the whole bottles of 108 orchards, so that a change is noticed. That an old bottle never changes rests on those tests, and isn't proved.
 
 ## The code
 
 | In site/src | What it has |
 |-|-|
 | rules/ | The rules and the hills, with no vars or views. streams.stet is only for proofs, and words rule 4 as counts |
-| game, hands, almanac, cellar | The state: the plan, the tool and the pointer, the time of year, and past years |
+| estate, game, hands, almanac, cellar | The state: the list of hills, the plan, the tool and the pointer, the time of year, and past years |
+| making, board | The hill that's being made, and whether the picture shows that or the game |
 | sharing, replanting | Links, and bringing in a whole orchard from a link or the cellar |
 | scene/ | The picture of the hill |
-| panels/ | The shed, the orders, the bottles and the dialogs |
+| panels/ | The shed, the orders, the bottles, the maker's form and the dialogs |
 
 It uses Stet's look, icons, dialog, menus, toasts, tooltips, shortcuts, extra/data_table and extra/undo. It leaves two parts that might have fitted. extra/zoomable takes drags, double clicks and the arrow keys, which the hill needs for planting. And Spring and Fall aren't widgets/tabs, since they recolor one picture and have no panels of their own.
