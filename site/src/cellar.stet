@@ -37,6 +37,12 @@ pub fn Vintage.hill_that_day(self) -> Hill? {
 
 // A made hill that's deleted and brought back has a new key, but gives the same bottles.
 fn Vintage.has_bottles_of(self, other: Vintage) -> Bool {
+  claim match (@made, other.made) {
+    (some(one), some(two)) =>
+      result == (Vintage { ..self, made: two } == other and one.design == two.design)
+    else => result == (self == other)
+  }
+
   @planted == other.planted and @hill == other.hill and @made?.design == other.made?.design
 }
 
