@@ -39,11 +39,13 @@ And these hold for what the page keeps and shows.
 
 "Make a hill" starts from nothing, and "Copy this hill" from any hill's name, story, ground, shed and orders. Made hills, yours or a friend's, follow the original eight in the list, oldest first. They play by the same rules, each with its own planting, Undo, ribbon and bottles.
 
-These three must always hold.
+These five must always hold.
 
 8. **Every hill that a link brings can be won for gold from its own shed.**
-9. **A hill's ribbon was won on the ground, shed and orders that it has now.**
+9. **A hill's ribbon was won on the ground, shed and orders that it has now.** One that came through a flip counts, since its orchard still wins it in the mirror.
 10. **Making, changing, deleting or receiving a hill never alters another hill, or a bottle in the cellar.**
+11. **Flipping twice gives back the same ground and planting.**
+12. **A flip never alters another hill, or a bottle in the cellar.**
 
 **Making.** The ground takes any piece on any plot, with planting's clicks, drags, keys and Undo. Nothing changes until Save, and leaving with unsaved changes asks first. Spaces around a text are dropped, and Save refuses anything outside these limits, saying why beside the field.
 
@@ -61,6 +63,13 @@ These three must always hold.
 - Other tabs follow a change. A tab whose hill is deleted goes to Home Farm.
 - Old bottles keep their labels, with the hill's old name. Replanting one uses the hill as it was that day, and adds it without a ribbon unless a listed hill is the same in every part, name and story included.
 - A damaged hill in the browser's save hides nothing else.
+
+**Flipping.** "Flip this hill" mirrors a made hill from left to right and saves it, with no question. Columns A and K change places, as do B and J and so on, and left hedges become right ones.
+
+- The ground and the planting flip together, so nothing is dug up. The name, story, shed, orders and place in the list stay, and the ribbon and the known gold come along.
+- A flip empties that hill's Undo and Redo, in every tab. Old bottles and old links still mean the hill as it was.
+- **A mirror image isn't always the same puzzle,** since an odd apple goes left on both (rule 4). That takes three bounces or more. If the orchard that won the ribbon wouldn't win the same one in the mirror, or the known gold wouldn't win gold, the flip is refused. The page says why and changes nothing, which keeps rules 8 and 9 and costs nobody a ribbon.
+- A hill with no ribbon and no known gold, such as a new copy, can always be flipped, though its odd apples may end up elsewhere.
 
 **Sharing.** A made hill's *known gold* is the orchard with the fewest pieces that has won gold on it, in a year run here or by whoever sent it. The orders give that number. The page never shows a sender's known gold, and no link spells it out in plain words.
 
