@@ -104,7 +104,7 @@ The proofs cover every orchard. They're about the values that the rules work out
 | 3 | Each press that caught apples has one bottle, and no other has any. Its list names each tree once, with the true count, and its sums by variety and by taste are true too. | Printing the label, and grouping its trees under their variety. Working out a cellar bottle again, on its own hill. |
 | 4 | Every roll ends. Each step is one that its plot allows, and so is the stop. The edge stops an apple only where there's no plot that way. Along every way down from a tree go just as many apples as the rule says, however many bounces it has. | The tracks and the animation. |
 | 5 | A blend is named for the taste with the most apples in its press, and a tie goes as the rule says. | Which taste each variety has. A label's name and tasting note. |
-| 6 | An order is filled just when one press has its taste, its count and its wish, and no press can fill two of a hill's orders. The press that's chosen for a filled order does fill it, and is the one with the most apples, then the first by letter and number. There's a ribbon just when every order is filled, and it's gold just when the grass is clear too. | What a customer says of an unfilled order. Marking the chosen bottle. That the page judges the hill's own orders. |
+| 6 | An order is filled just when one press has its taste, its count and its wish, and no press can fill two of a hill's orders, whether it's an original or a made one. The press that's chosen for a filled order does fill it, and is the one with the most apples, then the first by letter and number. There's a ribbon just when every order is filled, and it's gold just when the grass is clear too. | What a customer says of an unfilled order. Marking the chosen bottle. That the page judges the hill's own orders. |
 | 7 | A plan never uses more than its stock, no hill's shed has a boulder or long grass, and a plan never covers or changes what was there first. A planting, a dig or a move succeeds just when it should. Like the turn of a hedge, it changes only its own plots, and nothing if it's refused. A list of pieces from a save, a link or the cellar is accepted just when a player could have planted it on the hill that it's read for, and gives exactly those pieces. | Writing that list as text, and reading it back. Each hill's layout. That the page's plan belongs to the hill on show, and is the one that's saved. Those are `tested claim`s, which page tests check after every event. |
 | 8 | A link's made hill is unpacked only if it's within the limits, and its orchard can be planted from its shed and wins gold. A hill's known gold always does. | That a good link is accepted, and arrives as it was sent. That the page adds the hill that it unpacked, and keeps the gold out of sight. Noticing damage. |
 | 9 | A made hill's ribbon is always one that an orchard from its shed wins on its present ground and orders. A change keeps the ribbon and the known gold if only the name or story is new, and otherwise takes both. A year leaves the best ribbon, and the gold with the fewest pieces. A sender's gold wins no ribbon. | That it was a year run here which won it. Saving it, reading it back and showing it. Taking Undo away. |

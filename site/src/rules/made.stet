@@ -4,6 +4,7 @@ import ./designs { Design }
 import ./drafts { Draft }
 import ./orchard { Orchard, read_orchard, write_orchard }
 import ./orders { Ribbon }
+import ./rolling { Apple }
 
 // A ribbon is kept with the orchard that won it.
 data Prize { ribbon: Ribbon, planted: Orchard }
@@ -23,6 +24,11 @@ pub fn MadeHill.of(draft: Draft) -> MadeHill? {
 }
 
 pub fn MadeHill.ribbon(self) -> Ribbon? { @prize?.ribbon }
+
+// As on an original, no blend can be sold twice.
+pub proof fn no_press_fills_two_made_orders(hill: MadeHill, apples: [Apple]) {
+  claim hill.design.puzzle.orders.count(order => order.is_met_by(apples)) <= 1
+}
 
 // Takes on the design of a hill that has just been drafted.
 pub fn MadeHill.revise(edit self, drafted: MadeHill) {
