@@ -1,5 +1,6 @@
 // What a hill is made of, whoever made it.
 import ./harvest { gather }
+import ./mirror { mirrored }
 import ./orchard { Orchard, read_orchard }
 import ./orders { Order, Ribbon, ribbon_for }
 import ./plans { Plan, Stock }
@@ -36,6 +37,15 @@ pub fn Puzzle.award(self, planted: Orchard) -> Ribbon? {
 
   plan = try @bare_plan().replanted(planted)
   ribbon_for(@orders, gather(plan.orchard()))
+}
+
+pub fn Puzzle.flipped(self) -> Puzzle { Puzzle { ..self, ground: mirrored(@ground) } }
+
+// A flip digs nothing up.
+pub proof fn planting_fits_in_the_mirror(puzzle: Puzzle, planted: Orchard) {
+  claim if puzzle.bare_plan().has_room_for(planted) {
+    puzzle.flipped().bare_plan().has_room_for(mirrored(planted))
+  }
 }
 
 // The limits on a made hill. They share no constant with the code that checks them.

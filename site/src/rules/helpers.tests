@@ -58,3 +58,25 @@ pub fn design_of(draft: Draft) -> Design { draft.design() else panic("it's outsi
 // The first of these wins gold on Mill Bank, and the second wins blue.
 pub const mills_orchard = "C3:right,D1:hive,E3:left"
 pub const blue_orchard = "D1:hive,E3:left"
+
+// Two boulders send one Dawn Blush to D3 by itself, so whatever splits it there sends it left.
+pub fn odd_draft() -> Draft {
+  var draft = Draft {
+    ..Draft.blank(),
+    title: "Odd Bank",
+    ground: "E3:boulder,F1:dawn_blush,F2:boulder,F3:press,G3:press,H1:green_vixen,H2:press",
+    orders: [DraftOrder { customer: "The cooper", taste: :sharp, apples: "4", wish: :any_blend }],
+  }
+
+  draft.shed[:hive] = "2"
+  draft.shed[:hedge] = "2"
+  draft.shed[:press] = "1"
+  draft
+}
+
+// On Odd Bank, these win gold and blue, and in a mirror it's the other way round.
+pub const lopsided_gold = "C4:press,D3:hive,G1:hive"
+pub const lopsided_blue = "D3:hive,E4:press,G1:hive"
+
+// This wins gold on it either way.
+pub const even_gold = "D3:press,G1:hive"

@@ -1,7 +1,8 @@
 // A hill that a player has made, with what has been won on it.
 import json { Json }
-import ./designs { Design }
+import ./designs { Design, Puzzle }
 import ./drafts { Draft }
+import ./mirror { is_mirror_image, mirrored }
 import ./orchard { Orchard, read_orchard, write_orchard }
 import ./orders { Ribbon }
 import ./rolling { Apple }
@@ -45,6 +46,45 @@ pub fn MadeHill.revise(edit self, drafted: MadeHill) {
   } else {
     self = MadeHill { design: drafted.design, prize: none, known_gold: none }
   }
+}
+
+// What a flip would cost the hill.
+pub type LostInMirror = ribbon | known_gold
+
+// An odd apple goes left in the mirror too, so what has been won may not hold there.
+pub fn MadeHill.flip(edit self) {
+  spec before = old self
+  claim succeeds == before.wins_hold_on(before.design.puzzle.flipped())
+  claim if fails { identical(self, before) }
+  claim if succeeds {
+    is_mirror_image(@design.puzzle.ground, before.design.puzzle.ground)
+  }
+
+  claim @design.title == before.design.title and @design.story == before.design.story
+  claim @design.puzzle.stock == before.design.puzzle.stock
+    and @design.puzzle.orders == before.design.puzzle.orders
+
+  // Nobody has to win it again, and nobody is given a win.
+  claim @ribbon() == before.ribbon()
+  claim if succeeds {
+    match (@known_gold, before.known_gold) {
+      (some(image), some(gold)) => is_mirror_image(image, gold) and image.size == gold.size
+      (none, none) => true
+      else => false
+    }
+  }
+
+  puzzle = @design.puzzle.flipped()
+  prize = @prize.map(it => Prize { ..it, planted: mirrored(it.planted) })
+  known_gold = @known_gold.map(it => mirrored(it))
+  if prize is some(won) and puzzle.award(won.planted) != won.ribbon { fail LostInMirror.ribbon }
+  if known_gold is some(gold) and puzzle.award(gold) != Ribbon.gold { fail LostInMirror.known_gold }
+  self = MadeHill { design: Design { ..@design, puzzle }, prize, known_gold }
+}
+
+spec fn MadeHill.wins_hold_on(self, image: Puzzle) -> Bool {
+  (if @prize is some(prize) { image.is_won_by(mirrored(prize.planted), prize.ribbon) })
+    and (if @known_gold is some(gold) { image.is_won_by(mirrored(gold), :gold) })
 }
 
 // A year has been run here with these pieces planted.

@@ -1,4 +1,10 @@
-import ./helpers { blue_orchard, mill_draft, mills_orchard, planted }
+import ./bottles { bottles_of }
+import ./harvest { gather }
+import ./helpers {
+  blue_orchard, even_gold, lopsided_blue, lopsided_gold, mill_draft, mills_orchard, odd_draft,
+  planted,
+}
+import ./model { scattered }
 
 fn made(draft: Draft) -> MadeHill { MadeHill.of(draft) else panic("it's outside the limits") }
 
@@ -79,4 +85,61 @@ test "a hill that was saved in today's words can be read" {
     + `"orders":[{"customer":"The miller","taste":"bitter","apples":"8","wish":"any_blend"}]},`
     + `"prize":"C3:right,D1:hive,E3:left","gold":"C3:right,D1:hive,E3:left"}`
   expect MadeHill.read(saved) == won_mill()
+}
+
+test "a flip takes the ribbon and the known gold along, and a second one brings them back" {
+  var hill = won_mill()
+  hill.flip()
+  expect hill.design.puzzle.ground == planted("I1:dawn_blush,G1:rusty_monk,H5:press,I6:long_grass")
+  expect hill.ribbon() == Ribbon.gold and hill.known_gold == planted("H1:hive,I3:left,G3:right")
+  expect MadeHill.read(hill.write()) == hill
+  hill.flip()
+  expect hill == won_mill()
+}
+
+test "a flip is refused if an odd apple would make the ribbon worse, or better" {
+  var hill = made(odd_draft())
+  hill.record_year(planted(each(lopsided_gold, lopsided_blue)))
+  before = copy hill
+  expect hill.flip() fails LostInMirror.ribbon
+  expect hill == before
+}
+
+test "a flip is refused if a sender's gold wouldn't win, though the player's own would" {
+  var hill = made(odd_draft())
+  if each(true, false) { hill.record_year(planted("{even_gold},A1:left,A2:left")) }
+  hill.hear_of_gold(planted(lopsided_gold))
+  expect hill.flip() fails LostInMirror.known_gold
+}
+
+test "an odd apple doesn't stop a flip if no win depends on it" {
+  years: List<(Text, Ribbon?)> = [("", none), ("D3:hive,G1:hive", :blue), (even_gold, :gold)]
+  (orchard, ribbon) = years[each(0..3)]
+  var hill = made(odd_draft())
+  hill.record_year(planted(orchard))
+  hill.flip()
+  expect hill.ribbon() == ribbon
+}
+
+test "a hill that has been flipped and saved can always be flipped back" (seed: u32) {
+  var draft = Draft { ..mill_draft(), ground: write_orchard(scattered(seed)) }
+
+  // The order is only just filled, so that one odd apple can matter.
+  if bottles_of(gather(scattered(seed))).max_by(it => it.blend.size()) is some(largest) {
+    draft.orders[0].taste = largest.blend.taste()
+    draft.orders[0].apples = "{largest.blend.size()}"
+  }
+
+  var hill = made(draft)
+  hill.record_year(Orchard())
+  before = copy hill
+  hill.flip() catch _ {
+    expect hill == before and hill.ribbon() is not none
+    return
+  }
+
+  var saved = MadeHill.read(hill.write()) else panic("the save can't be read")
+  expect standing(saved) == standing(before)
+  saved.flip()
+  expect saved == before
 }

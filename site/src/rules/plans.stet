@@ -52,7 +52,7 @@ spec fn draws_on(piece: Piece, supply: Supply) -> Bool {
   }
 }
 
-spec fn drawn(pieces: Orchard, supply: Supply) -> Int {
+pub spec fn drawn(pieces: Orchard, supply: Supply) -> Int {
   pieces.values().count(piece => draws_on(piece, supply))
 }
 
