@@ -28,6 +28,9 @@ live made: Map<HillId, MadeHill> = readable(@saved_hills.value)
 
 pub live hills = originals + @made.map((id, hill) => Hill { id, design: hill.design })
 
+// A hill that's the same in a mirror shows no other sign of a flip.
+pub live flips = @made.map((id, hill) => (id, hill.flips))
+
 fn readable(lines: Lines) -> Map<HillId, MadeHill> {
   var found = Map<HillId, MadeHill>()
   for key, text in lines {
@@ -40,6 +43,8 @@ fn readable(lines: Lines) -> Map<HillId, MadeHill> {
 pub fn find(id: HillId) -> Hill? { @hills.first_where(hill => hill.id == id) }
 
 pub fn find_made(id: HillId) -> MadeHill? { @made.get(id) }
+
+pub fn flips_of(id: HillId) -> Int { find_made(id)?.flips else 0 }
 
 // Returns Home Farm if no hill has that name.
 pub fn named(name: Str) -> Hill {
@@ -74,6 +79,8 @@ pub fn find_or_add(wanted: Hill) -> Hill {
 
 pub fn revise(id: HillId, drafted: MadeHill) { change(id, hill => hill.revise(drafted)) }
 
+pub fn flip(id: HillId) { change(id, hill => hill.flip()) }
+
 pub fn hear_of_gold(id: HillId, planted: Orchard) { change(id, hill => hill.hear_of_gold(planted)) }
 
 pub fn remove(id: HillId) {
@@ -89,7 +96,7 @@ pub fn record_year(played: Hill, planted: Orchard) {
 }
 
 // Does nothing to an original, or to a hill that has gone.
-fn change(id: HillId, make_change: fn(edit MadeHill)) {
+fn change<E>(id: HillId, make_change: fn(edit MadeHill) fails E) fails E {
   hear_other_tabs()
   var hill = find_made(id) else return
   make_change(edit hill)

@@ -7,7 +7,8 @@ import ./rules/designs { Puzzle }
 import ./rules/harvest { gather }
 import ./rules/hills { Hill, HillId }
 import ./rules/made { MadeHill }
-import ./rules/orchard { write_orchard }
+import ./rules/mirror { mirrored }
+import ./rules/orchard { Orchard, read_orchard, write_orchard }
 import ./rules/orders { ribbon_for }
 import ./rules/plans { Plan }
 import ./rules/plots { Plot, all_plots }
@@ -24,7 +25,9 @@ pub var plan = saved_plan(@hill)
 var histories = Map<HillId, undo.History<Plan>>()
 
 // Each hill as this tab last saved it, which is where its history starts from.
-var last_saved = Map<HillId, (Puzzle, Plan)>()
+data Standing { puzzle: Puzzle, plan: Plan, flips: Int }
+
+var last_saved = Map<HillId, Standing>()
 
 // Whatever a save, a link, the cellar or Undo brings back, it has this hill's ground and shed.
 tested claim @plan.fixed == @hill.design.puzzle.ground and @plan.stock == @hill.design.puzzle.stock
@@ -106,6 +109,14 @@ pub fn revise(target: Hill, drafted: MadeHill) {
   catch_up()
 }
 
+// Returns false if another tab has deleted the hill on show.
+pub fn flip() -> Bool {
+  if not is_still_on(@hill.id) { return false }
+  estate.flip(@hill.id)
+  catch_up()
+  true
+}
+
 pub fn delete(target: Hill) {
   if target.id is :original(_) { return }
   estate.remove(target.id)
@@ -129,25 +140,37 @@ fn is_still_on(take shown: HillId) -> Bool {
 }
 
 fn save() {
-  @last_saved[@hill.id] = (@hill.design.puzzle, @plan)
+  @last_saved[@hill.id] = standing(@hill, @plan)
   write_plan(@hill.id, @plan)
 }
 
+fn standing(of: Hill, its_plan: Plan) -> Standing {
+  Standing { puzzle: of.design.puzzle, plan: its_plan, flips: estate.flips_of(of.id) }
+}
+
+// A planting is saved the way round that its hill was before any flip. So a flip is a single save,
+// and neither another tab nor a save that fails can find the ground and the planting at odds.
+fn mirrored_if_flipped(id: HillId, planted: Orchard) -> Orchard {
+  if estate.flips_of(id) % 2 == 0 { planted } else { mirrored(planted) }
+}
+
 fn write_plan(id: HillId, written: Plan) {
-  (name, text) = (id.name(), write_orchard(written.planted))
+  (name, text) = (id.name(), write_orchard(mirrored_if_flipped(id, written.planted)))
   @saved_plans.change(plans => plans.hills[name] = copy text)
 }
 
 fn saved_plan(wanted: Hill) -> Plan {
   text = @saved_plans.value.hills.get(wanted.id.name()) else return wanted.first_plan()
-  wanted.design.puzzle.read_plan(text) else wanted.first_plan()
+  planted = mirrored_if_flipped(wanted.id, read_orchard(text) else return wanted.first_plan())
+  wanted.design.puzzle.bare_plan().replanted(planted) else wanted.first_plan()
 }
 
 // If another tab has planted a hill, its history has to go, or Undo would erase that work. So it
-// does if the hill's puzzle has changed. A hill that's deleted gives way to Home Farm.
+// does if the hill's puzzle has changed, or it has been flipped. A hill that's deleted gives way
+// to Home Farm.
 fn catch_up() {
   @histories.retain(
-    (id, _) => @last_saved.get(id) == estate.find(id).map(it => (it.design.puzzle, saved_plan(it)))
+    (id, _) => @last_saved.get(id) == estate.find(id).map(it => standing(it, saved_plan(it)))
   )
   listed = estate.named(@hill.id.name())
   if listed != @hill { @hill = listed }
@@ -156,7 +179,7 @@ fn catch_up() {
 }
 
 task follow_hills {
-  restart on estate.hills
+  restart on estate.hills, estate.flips
 
   catch_up()
 }

@@ -1,6 +1,7 @@
 // The words that the page uses for what the rules work out.
 import ./rules/blends { Blend }
 import ./rules/harvest { Harvest }
+import ./rules/made { LostInMirror }
 import ./rules/orchard { Orchard, Piece }
 import ./rules/orders { Progress, Wish }
 import ./rules/plans { Refusal, Supply }
@@ -108,6 +109,15 @@ pub fn describe_progress(progress: Progress, taste: Taste) -> Text {
     :strays(count) => "I taste {count.with_noun("stray apple", "stray apples")}."
     :filled => "Just the thing!"
   }
+}
+
+pub fn explain_no_flip(lost: LostInMirror) -> Text {
+  why = match lost {
+    :ribbon => "the orchard that won its ribbon wouldn't win the same one"
+    :known_gold => "its known gold wouldn't win gold"
+  }
+
+  "This hill can't be flipped. An odd apple always bounces left, so in a mirror {why}."
 }
 
 table explain_lack(lack: Lack, variety: Variety) -> Text {

@@ -54,7 +54,8 @@ view Guide() {
     "“Make a hill” starts from nothing, and “Copy this hill” from the one on show. Lay out its ground, "
     "boulders and long grass too, then stock its shed, write its orders and save it. You can change "
     "or delete it later. A new ground, shed or orders cost it its ribbon and its known gold, but its "
-    "old bottles stay in the cellar."
+    "old bottles stay in the cellar. “Flip this hill” mirrors a made hill and your planting from "
+    "left to right, and keeps its ribbon."
   </p>
   <p>
     "Once gold has been won on a made hill, “Share this hill” sends it bare, and “Copy link” sends "

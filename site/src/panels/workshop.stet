@@ -1,11 +1,13 @@
 // The buttons that act on the hill itself.
 import icons { Icon }
 import widgets/dialog
+import widgets/toasts
 import ../game
 import ../making
 import ../rules/drafts { Draft }
 import ../rules/hills { Hill }
 import ../sharing
+import ../wording { explain_no_flip }
 
 pub view Workshop() {
   <section class="sheet workshop" aria-label="Hills of your own">
@@ -18,6 +20,9 @@ pub view Workshop() {
     if game.hill.id is :made(_) {
       <button class="ghost" on.click={making.begin_changing(game.hill)}>
         <Icon name={icons.pencil}/>"Change this hill"
+      </button>
+      <button class="ghost" on.click={flip()}>
+        <Icon name={icons.flip_horizontal_2}/>"Flip this hill"
       </button>
       <button class="ghost" on.click={await offer_to_delete(game.hill)}>
         <Icon name={icons.trash_2}/>"Delete this hill"
@@ -32,6 +37,14 @@ pub view Workshop() {
       <Icon name={icons.share_2}/>"Share this hill"
     </button>
   </section>
+}
+
+fn flip() {
+  was_there = game.flip() catch lost {
+    return toasts.show(explain_no_flip(lost), kind: :warning, duration: 10s)
+  }
+
+  if not was_there { toasts.show("Another tab has deleted that hill.", kind: :warning) }
 }
 
 fn offer_to_delete(hill: Hill) {

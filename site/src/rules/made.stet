@@ -10,7 +10,12 @@ import ./rolling { Apple }
 // A ribbon is kept with the orchard that won it.
 data Prize { ribbon: Ribbon, planted: Orchard }
 
-pub type MadeHill { pub readonly design: Design, prize: Prize?, pub readonly known_gold: Orchard? }
+pub type MadeHill {
+  pub readonly design: Design,
+  prize: Prize?,
+  pub readonly known_gold: Orchard?,
+  pub readonly flips: Int = 0,
+}
   claim @design.is_within_limits()
   // Rule 9.
   claim if @prize is some(prize) { @design.puzzle.is_won_by(prize.planted, prize.ribbon) }
@@ -33,7 +38,7 @@ pub proof fn no_press_fills_two_made_orders(hill: MadeHill, apples: [Apple]) {
 
 // Takes on the design of a hill that has just been drafted.
 pub fn MadeHill.revise(edit self, drafted: MadeHill) {
-  claim @design == drafted.design
+  claim @design == drafted.design and @flips == old @flips
   claim if drafted.design.puzzle == old @design.puzzle {
     @ribbon() == old @ribbon() and @known_gold == old @known_gold
   } else {
@@ -44,7 +49,7 @@ pub fn MadeHill.revise(edit self, drafted: MadeHill) {
     @design.title = drafted.design.title
     @design.story = drafted.design.story
   } else {
-    self = MadeHill { design: drafted.design, prize: none, known_gold: none }
+    self = MadeHill { design: drafted.design, prize: none, known_gold: none, flips: @flips }
   }
 }
 
@@ -55,7 +60,7 @@ pub type LostInMirror = ribbon | known_gold
 pub fn MadeHill.flip(edit self) {
   spec before = old self
   claim succeeds == before.wins_hold_on(before.design.puzzle.flipped())
-  claim if fails { identical(self, before) }
+  claim if fails { identical(self, before) } else { @flips == before.flips + 1 }
   claim if succeeds {
     is_mirror_image(@design.puzzle.ground, before.design.puzzle.ground)
   }
@@ -79,7 +84,7 @@ pub fn MadeHill.flip(edit self) {
   known_gold = @known_gold.map(it => mirrored(it))
   if prize is some(won) and puzzle.award(won.planted) != won.ribbon { fail LostInMirror.ribbon }
   if known_gold is some(gold) and puzzle.award(gold) != Ribbon.gold { fail LostInMirror.known_gold }
-  self = MadeHill { design: Design { ..@design, puzzle }, prize, known_gold }
+  self = MadeHill { design: Design { ..@design, puzzle }, prize, known_gold, flips: @flips + 1 }
 }
 
 spec fn MadeHill.wins_hold_on(self, image: Puzzle) -> Bool {
@@ -124,7 +129,7 @@ fn MadeHill.would_be_fewest(self, planted: Orchard) -> Bool {
   planted.size < known.size
 }
 
-data SavedHill { draft: Draft, prize: Text? = none, gold: Text? = none }
+data SavedHill { draft: Draft, prize: Text? = none, gold: Text? = none, flips: Int = 0 }
 SavedHill is Json { is_saved = true }
 
 // It's one line of text.
@@ -133,6 +138,7 @@ pub fn MadeHill.write(self) -> Text {
     draft: Draft.of(@design),
     prize: @prize.map(prize => write_orchard(prize.planted)),
     gold: @known_gold.map(planted => write_orchard(planted)),
+    flips: @flips,
   })
 }
 
@@ -140,6 +146,7 @@ pub fn MadeHill.write(self) -> Text {
 pub fn MadeHill.read(text: Str) -> MadeHill? {
   saved = try json.try_decode<SavedHill>(text)
   var hill = try MadeHill.of(saved.draft)
+  hill.flips = saved.flips
   if saved.prize is some(prize) and read_orchard(prize) is some(planted) {
     hill.record_year(planted)
   }

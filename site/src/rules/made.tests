@@ -94,7 +94,7 @@ test "a flip takes the ribbon and the known gold along, and a second one brings 
   expect hill.ribbon() == Ribbon.gold and hill.known_gold == planted("H1:hive,I3:left,G3:right")
   expect MadeHill.read(hill.write()) == hill
   hill.flip()
-  expect hill == won_mill()
+  expect hill == MadeHill { ..won_mill(), flips: 2 }
 }
 
 test "a flip is refused if an odd apple would make the ribbon worse, or better" {
@@ -141,5 +141,5 @@ test "a hill that has been flipped and saved can always be flipped back" (seed: 
   var saved = MadeHill.read(hill.write()) else panic("the save can't be read")
   expect standing(saved) == standing(before)
   saved.flip()
-  expect saved == before
+  expect saved == MadeHill { ..before, flips: 2 }
 }

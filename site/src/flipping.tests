@@ -1,0 +1,134 @@
+import test_tabs { BrowserTab, css, open_tab }
+import ./helpers {
+  bottle, can_share, click_plot, finish_year, go_to, heading, known_gold, link_from, named_line,
+  open_with, piece_on, plant, replant, win_mill,
+}
+
+with test_tabs
+
+// Every piece on the hill, by letter and then by number.
+fn pieces(tab: BrowserTab) -> Text {
+  plots =
+    "ABCDEFGHIJK".bytes.flat_map(letter => List.filled_by(7, row => "{Char(letter)}{row + 1}"))
+  taken = plots.map(plot => (plot, piece_on(tab, plot))).filter(it => it.1 != "Open grass")
+  taken.map(((plot, piece)) => "{plot} {piece}").join(", ")
+}
+
+const mill = "C1 Dawn Blush, C3 Right hedge, C6 Long grass, D1 Hive, D5 Press, E1 Rusty Monk, "
+  + "E3 Left hedge"
+
+const flipped_mill = "G1 Rusty Monk, G3 Right hedge, H1 Hive, H5 Press, I1 Dawn Blush, "
+  + "I3 Left hedge, I6 Long grass"
+
+fn open_won_mill() -> BrowserTab {
+  tab = open_with([named_line("a", "Mill Bank")])
+  win_mill(tab)
+  tab
+}
+
+test "a won hill is flipped with its planting and its gold, in every tab, and flipped back" {
+  set_time_limit(180s)
+  tab = open_won_mill()
+  other = open_tab("/")
+  tab.click("Flip this hill")
+  expect tab.count(css("dialog")) == 0
+  for (each_tab, reloads) in [(tab, false), (other, false), (tab, true)] {
+    if reloads { each_tab.reload() }
+    expect pieces(each_tab) == flipped_mill and each_tab.texts(css(".press-tag")) == ["Bitter 16"]
+    expect heading(each_tab) == "Mill Bank, Hill 9 of 9, gold"
+    expect known_gold(each_tab) == "Gold can be won with 3 pieces." and can_share(each_tab)
+    expect each_tab.is_disabled("Undo")
+  }
+
+  expect pieces(open_tab(link_from(tab, "Copy link"), browser: "friend")) == flipped_mill
+  tab.click("Flip this hill")
+  for each_tab in [tab, other] {
+    expect pieces(each_tab) == mill and heading(each_tab) == "Mill Bank, Hill 9 of 9, gold"
+  }
+}
+
+test "a blue ribbon stays blue, and its hill still can't be shared" {
+  set_time_limit(120s)
+  tab = open_with([named_line("a", "Mill Bank")])
+  go_to(tab, "Mill Bank")
+  plant(tab, "Hive", "D1")
+  plant(tab, "Left hedge", "E3")
+  bottle(tab)
+  tab.click("Flip this hill")
+  expect piece_on(tab, "H1") == "Hive" and piece_on(tab, "G3") == "Right hedge"
+  expect tab.texts(css(".press-tag")) == ["Bitter 8"]
+  expect tab.texts(css(".grass-tag")) == ["8 lost"] and tab.count(css("#lost-I6")) == 1
+  expect heading(tab) == "Mill Bank, Hill 9 of 9, blue" and not can_share(tab)
+}
+
+fn labels_in_cellar(tab: BrowserTab) -> List<Text> {
+  tab.click("Cellar")
+  expect tab.count(css(".from-D5")) == 1
+  labels = tab.texts(css(".label"))
+  tab.click("Close")
+  labels
+}
+
+test "an old bottle still means the hill as it was" {
+  set_time_limit(120s)
+  tab = open_won_mill()
+  [label] = labels_in_cellar(tab) else panic("there isn't just one bottle")
+  expect label.contains("8 Dawn Blush from C1") and label.contains("8 Rusty Monk from E1")
+  tab.click("Flip this hill")
+  expect labels_in_cellar(tab) == [label]
+  replant(tab)
+  expect heading(tab) == "Mill Bank, Hill 10 of 10" and pieces(tab) == mill
+  tab.click("Hill")
+  tab.click(css("[role=option]:nth-of-type(9)"))
+  expect heading(tab) == "Mill Bank, Hill 9 of 10, gold" and pieces(tab) == flipped_mill
+}
+
+test "a friend's hill is flipped and shared on, and the old link still means it as it was" {
+  set_time_limit(180s)
+  first_link = link_from(open_won_mill(), "Share this hill")
+  friend = open_tab(first_link, browser: "friend")
+  friend.click("Flip this hill")
+  bare = "G1 Rusty Monk, H5 Press, I1 Dawn Blush, I6 Long grass"
+  third = open_tab(link_from(friend, "Share this hill"), browser: "third")
+  for tab in [friend, third] {
+    expect pieces(tab) == bare and heading(tab) == "Mill Bank, Hill 9 of 9"
+    expect known_gold(tab) == "Gold can be won with 3 pieces."
+  }
+
+  friend.visit(first_link)
+  expect heading(friend) == "Mill Bank, Hill 10 of 10" and piece_on(friend, "D5") == "Press"
+}
+
+test "an original offers no flip, and its copy flips without it" {
+  set_time_limit(180s)
+  tab = open_tab("/?visit=two_sisters")
+  expect tab.count(css("button", text: "Flip this hill")) == 0
+  tab.click("Copy this hill")
+  tab.click("Save")
+  for (tool, names) in [("Hive", "E3"), ("Left hedge", "D6 E6 F5"), ("Right hedge", "F2 G6 H6")] {
+    tab.click(tool)
+    for name in names.split(' ') { click_plot(tab, name) }
+  }
+
+  finish_year(tab)
+  expect tab.texts(css(".from-I7 .customer")) == ["Sold to Rose"]
+  tab.click("Back to the hill")
+  tab.click("Flip this hill")
+  expect pieces(tab)
+    == "B3 Boulder, C7 Press, D6 Left hedge, E6 Left hedge, E7 Long grass, F1 Dawn Blush, "
+      + "F2 Left hedge, F3 Rusty Monk, F5 Right hedge, F6 Long grass, F7 Long grass, G3 Hive, "
+      + "G6 Right hedge, G7 Long grass, H6 Right hedge, I7 Press, J2 Boulder"
+  finish_year(tab)
+  expect tab.texts(css(".verdict")) == ["Every order filled. A gold ribbon!"]
+  expect tab.texts(css(".from-C7 .customer")) == ["Sold to Rose"]
+  expect tab.texts(css(".from-I7 .customer")) == ["Sold to Briar"]
+  tab.visit("/?visit=two_sisters")
+  expect heading(tab) == "The Two Sisters, Hill 4 of 9"
+  expect ["B2", "J3", "B3"].map(it => piece_on(tab, it)) == ["Boulder", "Boulder", "Open grass"]
+}
+
+test "the guide mentions a flip" {
+  tab = open_tab("/")
+  tab.click("How to play")
+  expect tab.has_text(css("dialog"), "“Flip this hill” mirrors a made hill")
+}
