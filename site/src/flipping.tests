@@ -1,8 +1,10 @@
 import test_tabs { BrowserTab, css, open_tab }
 import ./helpers {
-  bottle, can_share, click_plot, finish_year, go_to, heading, known_gold, link_from, named_line,
-  open_with, piece_on, plant, replant, win_mill,
+  bottle, can_share, click_plot, finish_year, go_to, heading, known_gold, line_for, link_from,
+  named_line, open_with, piece_on, plant, replant, win_mill,
 }
+import ./rules/drafts { Draft }
+import ./rules/helpers as rule_helpers { lopsided_gold, mill_draft, odd_draft }
 
 with test_tabs
 
@@ -131,4 +133,104 @@ test "the guide mentions a flip" {
   tab = open_tab("/")
   tab.click("How to play")
   expect tab.has_text(css("dialog"), "“Flip this hill” mirrors a made hill")
+}
+
+fn saves(tab: BrowserTab) -> List<Text?> {
+  ["made", "plans", "cellar"].map(key => tab.stored(:local, key))
+}
+
+test "a flip that would cost a win says why, and changes nothing" {
+  set_time_limit(120s)
+  tab = open_with([line_for("a", odd_draft(), won_with: lopsided_gold)])
+  go_to(tab, "Odd Bank")
+  click_plot(tab, "A1")
+  friend = open_tab(link_from(tab, "Share this hill"), browser: "friend")
+  click_plot(friend, "A1")
+  for (each_tab, why) in [
+    (tab, "the orchard that won its ribbon wouldn't win the same one"),
+    (friend, "its known gold wouldn't win gold"),
+  ] {
+    before = (saves(each_tab), pieces(each_tab), heading(each_tab))
+    each_tab.click("Flip this hill")
+    expect each_tab.is_visible(
+      "This hill can't be flipped. An odd apple always bounces left, so in a mirror {why}."
+    )
+    expect (saves(each_tab), pieces(each_tab), heading(each_tab)) == before
+    expect each_tab.is_enabled("Undo") and can_share(each_tab)
+  }
+}
+
+test "a flip empties only its own hill's Undo and Redo, even if nothing moves" {
+  set_time_limit(120s)
+  (plot, is_by_other_tab) = (each("F2", "A2"), each(true, false))
+  tab = open_with([line_for("a", Draft { ..mill_draft(), ground: "F5:press" })])
+  click_plot(tab, "A1")
+  go_to(tab, "Mill Bank")
+  click_plot(tab, plot)
+  plant(tab, "Left hedge", "B1")
+  tab.click("Undo")
+  expect tab.is_enabled("Undo") and tab.is_enabled("Redo")
+  if is_by_other_tab { open_tab("/").click("Flip this hill") } else { tab.click("Flip this hill") }
+  expect tab.is_disabled("Undo") and tab.is_disabled("Redo")
+  expect piece_on(tab, plot.replace("A", "K")) == "Hive"
+  go_to(tab, "Home Farm")
+  expect tab.is_enabled("Undo")
+}
+
+test "a flipped hill is planted, undone and changed as it's shown" {
+  set_time_limit(120s)
+  tab = open_won_mill()
+  tab.click("Flip this hill")
+  plant(tab, "Left hedge", "A1")
+  tab.click("Undo")
+  expect pieces(tab) == flipped_mill
+  tab.click("Redo")
+  tab.click("Change this hill")
+  plant(tab, "Boulder", "I3")
+  tab.click("Save")
+  expect tab.is_visible("Dig up I3?")
+  tab.click("Dig up and save")
+  tab.reload()
+  expect pieces(tab) == "A1 Left hedge, {flipped_mill.replace("I3 Left hedge", "I3 Boulder")}"
+}
+
+test "a flip that the browser has no room to save never parts the planting from its ground" {
+  set_time_limit(120s)
+  tab = open_won_mill()
+  tab.set_storage_full(true)
+  tab.click("Flip this hill")
+  expect pieces(tab) == flipped_mill
+  tab.set_storage_full(false)
+  plant(tab, "Left hedge", "A1")
+  tab.reload()
+  expect pieces(tab) == "{mill}, K1 Right hedge"
+}
+
+test "a flip starts from what another tab has saved, though word of it hasn't come" {
+  set_time_limit(120s)
+  tab = open_won_mill()
+  tab.store(:local, "made", named_line("a", "Weir Bank"), is_heard: false)
+  tab.store(:local, "plans", `{"hills":{"made/a":"A1:left"}}`, is_heard: false)
+  tab.click("Flip this hill")
+  expect heading(tab) == "Weir Bank, Hill 9 of 9"
+  expect pieces(tab) == "G1 Rusty Monk, H5 Press, I1 Dawn Blush, I6 Long grass, K1 Right hedge"
+
+  tab.store(:local, "made", "", is_heard: false)
+  before = saves(tab)
+  tab.click("Flip this hill")
+  expect tab.is_visible("Another tab has deleted that hill.") and saves(tab) == before
+  expect heading(tab) == "Home Farm, Hill 1 of 8" and piece_on(tab, "C2") == "Dawn Blush"
+}
+
+test "a flip calls off a year in one tab, and shows in the maker of another" {
+  set_time_limit(120s)
+  tab = open_won_mill()
+  (playing, making) = (open_tab("/"), open_tab("/"))
+  making.click("Change this hill")
+  making.type("Name", "Weir Bank")
+  playing.click("Run the year")
+  tab.click("Flip this hill")
+  expect playing.is_visible("Run the year") and piece_on(making, "H5") == "Press"
+  making.click("Save")
+  expect heading(tab) == "Weir Bank, Hill 9 of 9, gold" and pieces(tab) == flipped_mill
 }

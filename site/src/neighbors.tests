@@ -1,4 +1,4 @@
-// Rule 10, over random steps. A step may alter only the hill that it's about.
+// Rules 10 and 12, over random steps. A step may alter only the hill that it's about.
 import json
 import random
 import test_tabs { BrowserTab, css }
@@ -7,7 +7,7 @@ import ./rules/helpers as rule_helpers { mill_draft, mills_orchard }
 
 with test_tabs
 
-type Deed = copy_it | rename | reshape | delete | receive
+type Deed = copy_it | rename | reshape | flip | delete | receive
 
 // All that's saved of each hill, under the name that the save gives it.
 fn holdings(tab: BrowserTab) -> Map<Text, Text> {
@@ -44,6 +44,7 @@ fn carry_out(tab: BrowserTab, deed: Deed, step: Int, link: Str) {
       tab.click("Save")
       if tab.count(css("dialog")) > 0 { tab.click("Dig up and save") }
     }
+    :flip => tab.click("Flip this hill")
     :delete => {
       tab.click("Delete this hill")
       tab.click("Delete it")
@@ -52,7 +53,7 @@ fn carry_out(tab: BrowserTab, deed: Deed, step: Int, link: Str) {
   }
 }
 
-test "making, changing, deleting or receiving a hill alters no other, and no bottle" {
+test "making, changing, flipping, deleting or receiving a hill alters no other, and no bottle" {
   set_time_limit(300s)
   var dice = random.new(1), done = Set<Deed>()
 
@@ -64,7 +65,7 @@ test "making, changing, deleting or receiving a hill alters no other, and no bot
   plant_mills_orchard(tab)
   bottle(tab)
   cellar = tab.stored(:local, "cellar")
-  for step in 0..20 {
+  for step in 0..24 {
     before = holdings(tab)
     made = before.keys().filter(name => name.starts_with("made/"))
     chosen = dice.below(made.size)
@@ -76,9 +77,11 @@ test "making, changing, deleting or receiving a hill alters no other, and no bot
 
     after = holdings(tab)
     for name, held in before {
-      is_its_own = name == made[chosen] and deed is :rename | :reshape | :delete
+      is_its_own = name == made[chosen] and deed is :rename | :reshape | :flip | :delete
+      is_received = deed == :receive and tab.stored(:local, "hill") == json.encode(name)
+      expected = if is_received { with_known_gold(held) } else { held }
       if not is_its_own {
-        expect (step, name, after.get(name)) == (step, name, some(held))
+        expect (step, name, after.get(name)) == (step, name, some(expected))
       }
     }
 
@@ -86,6 +89,12 @@ test "making, changing, deleting or receiving a hill alters no other, and no bot
   }
 
   expect done.size == Deed.all.size
+}
+
+// A link may open a copy that has no known gold yet, and gives it the sender's.
+fn with_known_gold(held: Str) -> Text {
+  if held.contains(`"gold"`) { return held }
+  held.replace(`"flips"`, `"gold":"` + mills_orchard + `","flips"`)
 }
 
 fn go_to_place(tab: BrowserTab, place: Int) {
