@@ -101,8 +101,11 @@ pub fn MadeHill.record_year(edit self, planted: Orchard) {
     == if won == Ribbon.gold { fewest(old @known_gold, planted) } else { old @known_gold }
 
   ribbon = @design.puzzle.award(planted) else return
-  if @ribbon() != Ribbon.gold { @prize = Prize { ribbon, planted } }
-  if ribbon == :gold and @would_be_fewest(planted) { @known_gold = planted }
+  is_best = ribbon == :gold and @would_be_fewest(planted)
+  if is_best { @known_gold = planted }
+
+  // An orchard that the player has since bettered mustn't stand in the way of a flip.
+  if is_best or @ribbon() != Ribbon.gold { @prize = Prize { ribbon, planted } }
 }
 
 // Someone says that these pieces have won gold, which isn't taken on trust, and wins no ribbon.

@@ -112,6 +112,14 @@ test "a flip is refused if a sender's gold wouldn't win, though the player's own
   expect hill.flip() fails LostInMirror.known_gold
 }
 
+test "a lopsided gold no longer stops a flip once the player has won with fewer pieces" {
+  var hill = made(odd_draft())
+  hill.record_year(planted(lopsided_gold))
+  hill.record_year(planted(even_gold))
+  hill.flip()
+  expect standing(hill) == (some(Ribbon.gold), some(2))
+}
+
 test "an odd apple doesn't stop a flip if no win depends on it" {
   years: List<(Text, Ribbon?)> = [("", none), ("D3:hive,G1:hive", :blue), (even_gold, :gold)]
   (orchard, ribbon) = years[each(0..3)]
