@@ -12,7 +12,7 @@ It's a web page of HTML and SVG, written in Stet. Stet's pages are experimental,
 
 Pick a sapling, a hive, a hedge or a press from the shed, and click a plot. Drag a piece to move it, click a hedge to turn it, and right-click to dig something up. Point at a tree to see its partners, or why it's bare. Then **run the year**. "How to play" lists the keys.
 
-Home Farm is a sandbox, and the other seven original hills are puzzles. You can make more, and send them to friends. Fill a hill's orders for a blue ribbon, and also leave no apple in the grass for a gold one. The browser keeps your orchards, your ribbons and the bottles of your last ten orchards. "Copy link" shares an orchard, and shows the link in a field if the browser won't copy it. Following a link, or replanting from the cellar, asks before it replaces what you've planted, and "Clear the hill" always asks. Each hill has its own Undo and Redo until the page is reloaded, or until another tab changes that hill. Escape or a second finger calls off a drag. After a year that began with the focus on a plot, the focus goes back there.
+Home Farm is a sandbox, and the other seven original hills are puzzles. You can make more, and send them to friends. Fill a hill's orders for a blue ribbon, and also leave no apple in the grass for a gold one. The browser keeps your orchards, your ribbons and the bottles of your last ten orchards. "Copy link" shares an orchard, and shows the link in a field if the browser won't copy it. Following a link, or replanting from the cellar, asks before it replaces what you've planted, and "Clear the hill" always asks. Each hill has its own Undo and Redo until the page is reloaded, the hill is flipped, or another tab changes it. Escape or a second finger calls off a drag. After a year that began with the focus on a plot, the focus goes back there.
 
 ## The rules
 
@@ -86,10 +86,13 @@ These were decided here.
 - "Share this hill" works on an original too.
 - While a hill is being made, the year can't be run, and Undo is for the ground alone. B picks a boulder, and G long grass.
 - If another tab changes the hill that you're changing, each part that you haven't touched follows it. If it deletes the hill, any unsaved work stays, and Save adds it as a new hill.
+- A flip is refused even where the mirror would turn a blue ribbon to gold, since no year won that, and it couldn't be flipped back.
+- A ribbon is kept with the first orchard that won it gold, or a later one of yours that became the known gold. A blue one is kept with the latest. That's the orchard that a flip tries in the mirror, whatever is planted now. So a win on a flipped hill can stop it from being flipped back.
 
 ## Limits
 
 - **A save that doesn't fit its hill is dropped.** Only an edit by hand or a change to an original makes one. The hill starts afresh without a word, and the next change writes over it. One unknown original in the cellar, or damage to the cellar's JSON, hides all of its bottles and the originals' ribbons, though the browser keeps a copy of the text. A version of the page from before made hills can't read a cellar that has one's bottles.
+- **A version of the page from before flips misreads a flipped hill's planting.** The save counts a hill's flips, and keeps its planting the way round that it was before any. That makes a flip a single save, which can't half fail.
 - **A link hides its known gold from a glance, and not from a programmer.** It's base64, since the receiving page has to read it.
 - **A browser that crashes can lose its last minute of saves.** And if two tabs save within a few milliseconds, one change can be lost.
 
@@ -107,14 +110,16 @@ The proofs cover every orchard. They're about the values that the rules work out
 | 6 | An order is filled just when one press has its taste, its count and its wish, and no press can fill two of a hill's orders, whether it's an original or a made one. The press that's chosen for a filled order does fill it, and is the one with the most apples, then the first by letter and number. There's a ribbon just when every order is filled, and it's gold just when the grass is clear too. | What a customer says of an unfilled order. Marking the chosen bottle. That the page judges the hill's own orders. |
 | 7 | A plan never uses more than its stock, no hill's shed has a boulder or long grass, and a plan never covers or changes what was there first. A planting, a dig or a move succeeds just when it should. Like the turn of a hedge, it changes only its own plots, and nothing if it's refused. A list of pieces from a save, a link or the cellar is accepted just when a player could have planted it on the hill that it's read for, and gives exactly those pieces. | Writing that list as text, and reading it back. Each hill's layout. That the page's plan belongs to the hill on show, and is the one that's saved. Those are `tested claim`s, which page tests check after every event. |
 | 8 | A link's made hill is unpacked only if it's within the limits, and its orchard can be planted from its shed and wins gold. A hill's known gold always does. | That a good link is accepted, and arrives as it was sent. That the page adds the hill that it unpacked, and keeps the gold out of sight. Noticing damage. |
-| 9 | A made hill's ribbon is always one that an orchard from its shed wins on its present ground and orders. A change keeps the ribbon and the known gold if only the name or story is new, and otherwise takes both. A year leaves the best ribbon, and the gold with the fewest pieces. A sender's gold wins no ribbon. | That it was a year run here which won it. Saving it, reading it back and showing it. Taking Undo away. |
+| 9 | A made hill's ribbon is always one that an orchard from its shed wins on its present ground and orders. A change keeps the ribbon and the known gold if only the name or story is new, and otherwise takes both. A year leaves the best ribbon, and the gold with the fewest pieces. A sender's gold wins no ribbon. A flip keeps the ribbon and mirrors the known gold. It's refused just when either wouldn't hold in the mirror, and then leaves the hill as it was. | That it was a year run here which won it. Saving it, reading it back and showing it. Taking Undo away. |
 | 10 | Nothing but the end of a year records anything in the cellar, which the compiler checks. | All the rest. Random steps on twin hills are checked against the browser's saves. |
+| 11 | Mirroring any ground or planting twice gives it back. A flip mirrors the ground exactly, and keeps the name, story, shed and orders. A planting that fitted the hill still fits once both are mirrored. | That the page mirrors the planting, saves the flip and empties Undo. That a flip straight back is never refused. |
+| 12 | A flip records nothing in the cellar and writes over no saved planting, which the compiler checks. | That it alters no other hill, which is among rule 10's random steps. |
 
 It's proved that a draft from Save, a save or a link is accepted just when it's within the limits, and that no made hill is outside them. That the hill is the one that was typed, and what each field says, are only tested. Which pieces stay after a change is proved too, and that the page saves those is only tested.
 
 It's also proved that recording a year puts its orchard first in the cellar, ahead of the nine latest others, and leaves each original with the best ribbon that it has won. When a year is recorded, and keeping it in the browser, are only tested.
 
-And it's proved that a whole orchard is replanted only after the player has said yes, or the page has found no work to lose. Finding that work, and what the question says, are only tested. It's also proved that "Clear the hill" acts only after a yes to a question that names the hill. The same goes for deleting one. That it then clears or deletes that hill, and no other, is only tested. A hill is changed only after a yes, or once the page has found no piece to dig up. Finding them, and naming them in the question, are only tested. The compiler checks that the only other callers of `game.change` are planting, digging, moving and clearing. Undo, Redo, a change to the hill and another tab's save alter the plan without it, and no such claim covers them.
+And it's proved that a whole orchard is replanted only after the player has said yes, or the page has found no work to lose. Finding that work, and what the question says, are only tested. It's also proved that "Clear the hill" acts only after a yes to a question that names the hill. The same goes for deleting one. That it then clears or deletes that hill, and no other, is only tested. The maker's Save changes a hill only after a yes, or once the page has found no piece to dig up. Finding them, and naming them in the question, are only tested. The compiler checks that the only other callers of `game.change` are planting, digging, moving and clearing. Undo, Redo, a flip, a change to the hill and another tab's save alter the plan without it, and no such claim covers them.
 
 It's proved that no toast says "copied" unless the browser has just copied something. That it's the right link, and the field that shows it otherwise, are only tested.
 

@@ -111,6 +111,9 @@ pub fn revise(target: Hill, drafted: MadeHill) {
 
 // Returns false if another tab has deleted the hill on show.
 pub fn flip() -> Bool {
+  // Rule 12. It writes over no hill's planting.
+  claim never uses write_plan
+
   if not is_still_on(@hill.id) { return false }
   estate.flip(@hill.id)
   catch_up()

@@ -44,7 +44,9 @@ fn flip() {
     return toasts.show(explain_no_flip(lost), kind: :warning, duration: 10s)
   }
 
-  if not was_there { toasts.show("Another tab has deleted that hill.", kind: :warning) }
+  if not was_there {
+    toasts.show("Another tab has deleted that hill.", kind: :warning)
+  }
 }
 
 fn offer_to_delete(hill: Hill) {
