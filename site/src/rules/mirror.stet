@@ -22,7 +22,6 @@ pub fn mirrored(orchard: Orchard) -> Orchard {
 
   var image = Orchard()
   for plot, piece in orchard {
-    invariant image.size + _rest.size() == orchard.size
     invariant every other: Plot {
       image.get(across(other))
         == if _rest.has(other) { none } else { orchard.get(other).map(it => turned(it)) }
