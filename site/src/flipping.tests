@@ -1,7 +1,7 @@
 import test_tabs { BrowserTab, css, open_tab }
 import ./helpers {
-  bottle, can_share, click_plot, finish_year, go_to, heading, known_gold, line_for, link_from,
-  named_line, open_with, piece_on, plant, replant, win_mill,
+  bottle, can_share, click_plot, crowded_ground, finish_year, go_to, heading, known_gold, line_for,
+  link_from, named_line, open_with, piece_on, plant, replant, win_mill,
 }
 import ./rules/drafts { Draft }
 import ./rules/helpers as rule_helpers { lopsided_gold, mill_draft, odd_draft }
@@ -233,4 +233,16 @@ test "a flip calls off a year in one tab, and shows in the maker of another" {
   expect playing.is_visible("Run the year") and piece_on(making, "H5") == "Press"
   making.click("Save")
   expect heading(tab) == "Weir Bank, Hill 9 of 9, gold" and pieces(tab) == flipped_mill
+}
+
+test "a hill with every plot taken is flipped, and flipped back" {
+  set_time_limit(120s)
+  tab = open_with([line_for("a", Draft { ..mill_draft(), ground: crowded_ground() })])
+  go_to(tab, "Mill Bank")
+  before = (pieces(tab), tab.texts(css(".press-tag")))
+  tab.click("Flip this hill")
+  expect ["A2", "B2", "J2", "K2"].map(it => piece_on(tab, it))
+    == ["Hive", "Rusty Monk", "Hive", "Rusty Monk"]
+  tab.click("Flip this hill")
+  expect (pieces(tab), tab.texts(css(".press-tag"))) == before
 }
