@@ -22,7 +22,7 @@ pub view Workshop() {
         <Icon name={icons.pencil}/>"Change this hill"
       </button>
       <button class="ghost" on.click={flip()}>
-        <Icon name={icons.flip_horizontal_2}/>"Flip this hill"
+        <Icon name={icons.arrow_left_right}/>"Flip this hill"
       </button>
       <button class="ghost" on.click={await offer_to_delete(game.hill)}>
         <Icon name={icons.trash_2}/>"Delete this hill"
