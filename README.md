@@ -98,32 +98,37 @@ These were decided here.
 
 ## What's proved, and what's only tested
 
-The proofs cover every orchard. They're about the values that the rules work out, and none says what the page draws. Only a roll is proved to end without a panic, so the others say what's true when a call returns.
+The proofs cover every orchard, and are about the answers that the rules work out. **What the page draws, what it saves in the browser, and what it writes in a link are only tested,** for every rule. It's also only tested that a save or a link gives back what was put in, and that the page hands the rules the right hill and planting. An apple's roll is proved to end without a crash. The other proofs say that an answer is right if one is given.
 
-| Rule | What's proved | Where the proof stops, and tests take over |
+| Rule | What's proved | What else is only tested |
 |-|-|-|
-| 1 | A tree has four apples for each week in which the rule is met, and no others. A hive's range is a walk of two steps over the honeycomb. Planting more never costs a tree its pollen. A bare tree really lacks what it's said to. | Which weeks each variety blooms in, though it's proved that two of one taste never share a week. The tags, ranges, bees and notes. |
-| 2 | Every apple that grew is in the press that it rolled to or in the grass, exactly once, and no other apple is in either. Each has one tumble, which is its own roll, and the tumbles agree with the presses and the grass. The count of the apples in the grass on each plot is true, and with those in the presses, the counts add up to all the apples. | Making the tally, the tree book and the picture from the tumbles. Drawing the tags, and which apples have arrived while a year runs. |
-| 3 | Each press that caught apples has one bottle, and no other has any. Its list names each tree once, with the true count, and its sums by variety and by taste are true too. | Printing the label, and grouping its trees under their variety. Working out a cellar bottle again, on its own hill. |
-| 4 | Every roll ends. Each step is one that its plot allows, and so is the stop. The edge stops an apple only where there's no plot that way. Along every way down from a tree go just as many apples as the rule says, however many bounces it has. | The tracks and the animation. |
-| 5 | A blend is named for the taste with the most apples in its press, and a tie goes as the rule says. | Which taste each variety has. A label's name and tasting note. |
-| 6 | An order is filled just when one press has its taste, its count and its wish, and no press can fill two of a hill's orders, whether it's an original or a made one. The press that's chosen for a filled order does fill it, and is the one with the most apples, then the first by letter and number. There's a ribbon just when every order is filled, and it's gold just when the grass is clear too. | What a customer says of an unfilled order. Marking the chosen bottle. That the page judges the hill's own orders. |
-| 7 | A plan never uses more than its stock, no hill's shed has a boulder or long grass, and a plan never covers or changes what was there first. A planting, a dig or a move succeeds just when it should. Like the turn of a hedge, it changes only its own plots, and nothing if it's refused. A list of pieces from a save, a link or the cellar is accepted just when a player could have planted it on the hill that it's read for, and gives exactly those pieces. | Writing that list as text, and reading it back. Each hill's layout. That the page's plan belongs to the hill on show, and is the one that's saved. Those are `tested claim`s, which page tests check after every event. |
-| 8 | A link's made hill is unpacked only if it's within the limits, and its orchard can be planted from its shed and wins gold. A hill's known gold always does. | That a good link is accepted, and arrives as it was sent. That the page adds the hill that it unpacked, and keeps the gold out of sight. Noticing damage. |
-| 9 | A made hill's ribbon is always one that an orchard from its shed wins on its present ground and orders. A change keeps the ribbon and the known gold if only the name or story is new, and otherwise takes both. A year leaves the best ribbon, and the gold with the fewest pieces. A sender's gold wins no ribbon. A flip keeps the ribbon and mirrors the known gold. It's refused just when either wouldn't hold in the mirror, and then leaves the hill as it was. | That it was a year run here which won it. Saving it, reading it back and showing it. Taking Undo away. |
-| 10 | Nothing but the end of a year records anything in the cellar, which the compiler checks. | All the rest. Random steps on twin hills are checked against the browser's saves. |
-| 11 | Mirroring any ground or planting twice gives it back. A flip mirrors the ground exactly, and keeps the name, story, shed and orders. A planting that fitted the hill still fits once both are mirrored. | That the page mirrors the planting, saves the flip and empties Undo. That a flip straight back is never refused. |
-| 12 | A flip records nothing in the cellar and writes over no saved planting, which the compiler checks. | That it alters no other hill, which is among rule 10's random steps. |
+| 1. Fruit | A tree has four apples for each week in which the rule is met, and no others. A hive reaches two steps. Planting more never costs a tree its pollen. A bare tree really lacks what it's said to. Two varieties of one taste never bloom together. | Which weeks each variety blooms in. |
+| 2. Every apple | Each apple that grew is counted exactly once, in the press that it rolled to or in the grass, and no other apple is. The count in the grass on each plot is true. Those and the presses' counts add up to all the apples. | The tally and the tree book. Which apples have arrived while a year runs. |
+| 3. Labels | Each press that caught apples has one bottle, and no other has any. A bottle lists each of its trees once, with the true count. Its totals by variety and by taste are true too. | Grouping a label's trees under their variety. |
+| 4. Rolling | Each step and each stop is one that the rule allows. As many apples go each way as the rule says, however many times they bounce. | |
+| 5. Taste | A blend is named for the taste with the most apples, and a tie goes as the rule says. | Which taste each variety has. A label's name and tasting note. |
+| 6. Orders | An order is filled just when one press has its taste, enough apples and its wish. No press can fill two orders, on an original or a made hill. Of the presses that fill an order, the one chosen has the most apples, and then comes first by letter and number. A year wins a ribbon just when every order is filled, and gold just when the grass is clear too. | What a customer says of an unfilled order. |
+| 7. Planting | A planting never uses more than the shed has, or disturbs the ground. No shed has a boulder or long grass. Planting, digging up or moving a piece succeeds just when it should. Like turning a hedge, it changes only its own plots, and nothing if it's refused. A whole list of pieces is accepted just when a player could have planted it on that hill, and gives exactly those pieces. | Each original's layout. |
+| 8. Links | A link's made hill is accepted only if it's within the limits, and comes with an orchard that wins gold from its shed. Any hill's known gold wins gold from its shed. | That a good link is accepted, and a damaged one noticed. Keeping the sender's gold out of sight. |
+| 9. Ribbons | A made hill's ribbon can always be won on its present ground, shed and orders. A change keeps the ribbon and the known gold if only the name or story is new, and otherwise takes both. A year leaves the best ribbon, and the gold with the fewest pieces. A sender's gold wins no ribbon. | That it was a year run here which won the ribbon. That a change empties Undo. |
+| 10. Other hills | Nothing. | That no other hill, and no bottle, is altered. |
+| 11. Flips | Mirroring any ground or planting twice gives it back, and a mirrored planting fits its mirrored hill. A flip mirrors the ground and the known gold, and keeps the ribbon, name, story, shed and orders. It's refused just when the orchard kept with the ribbon, or the known gold, wouldn't win the same in a mirror. The hill then stays as it was. | That your planting flips with the ground, and Undo is emptied. Which orchard is kept with a ribbon. That a flip straight back is never refused. |
+| 12. A flip and other hills | Nothing. | That no other hill, no other hill's planting and no bottle is altered. |
 
-It's proved that a draft from Save, a save or a link is accepted just when it's within the limits, and that no made hill is outside them. That the hill is the one that was typed, and what each field says, are only tested. Which pieces stay after a change is proved too, and that the page saves those is only tested.
+For rules 10 and 12, the compiler does check that only the end of a year calls `cellar.record_year`, and that `game.flip` never calls `write_plan`. Those are the usual ways to save bottles and a planting, but other code could write to the same saves. The tests take random steps on twin hills, and compare the browser's saves.
 
-It's also proved that recording a year puts its orchard first in the cellar, ahead of the nine latest others, and leaves each original with the best ribbon that it has won. When a year is recorded, and keeping it in the browser, are only tested.
+These are proved too.
 
-And it's proved that a whole orchard is replanted only after the player has said yes, or the page has found no work to lose. Finding that work, and what the question says, are only tested. It's also proved that "Clear the hill" acts only after a yes to a question that names the hill. The same goes for deleting one. That it then clears or deletes that hill, and no other, is only tested. The maker's Save changes a hill only after a yes, or once the page has found no piece to dig up. Finding them, and naming them in the question, are only tested. The compiler checks that the only other callers of `game.change` are planting, digging, moving and clearing. Undo, Redo, a flip, a change to the hill and another tab's save alter the plan without it, and no such claim covers them.
+| Subject | What's proved | What else is only tested |
+|-|-|-|
+| Limits | No made hill is outside the limits. The check that Save uses accepts a hill just when it's within them. | That the hill is the one that was typed. |
+| A changed hill | The pieces that stay are those that "Changing and deleting" says. | |
+| The cellar | Recording a year puts its orchard first, ahead of the nine latest others. Each original keeps the best ribbon that it has won. | When a year is recorded. |
+| Clearing and deleting | Each happens only after a yes to a question that names the hill. | That it then acts on that hill, and no other. |
+| Replacing your work | A link or a bottle replants a hill only after a yes, or once the page has found no work to lose. Save changes a hill only after a yes, or once it has found no piece to dig up. | Finding that work and those pieces, and what the questions say. All that Undo, Redo, a flip or another tab does to a planting. |
+| Copying a link | No pop-up notice says "copied" unless the browser has just copied something. | That it's the right link. Showing the link if the browser refuses, for which the test uses a fake. |
 
-It's proved that no toast says "copied" unless the browser has just copied something. That it's the right link, and the field that shows it otherwise, are only tested.
-
-The rest is only tested too: clicks, drags, pinches and keys; where the focus goes after a year; the layout on a phone; two tabs at once, even when one hasn't heard of the other's save; asking before unsaved changes are left; and that every original can be played for gold. The solutions are in site/src/rules/helpers.tests. Undo and Redo are compared with a plain model, over random steps on three hills that another tab changes too. A test can't make Chromium refuse to copy, so the refusal comes from a fake. Nobody has tried the page with a screen reader.
+The rest is only tested too: clicks, drags, pinches and keys; where the focus goes after a year; the layout on a phone; two tabs at once, even when one hasn't heard of the other's save; asking before unsaved changes are left; and that every original can be played for gold. The solutions are in site/src/rules/helpers.tests. After every event, the page's tests check that the planting on show belongs to its hill, and is the one that's saved. Undo and Redo are compared with a plain model, over random steps on three hills that another tab changes too. Nobody has tried the page with a screen reader.
 
 A claim and its code could share a mistake, so site/src/rules/model.tests works out a whole year in another way. It's compared with the rules on scattered orchards, and with the page's labels, cellar, tags, tally and tree book on every original.
 
