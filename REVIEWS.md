@@ -44,3 +44,50 @@ README.md gives or allows each of these, and each was seen.
 - **A link to an original's orchard has no check for damage.** `/?hill=two_sisters&plan=D6:left,E3:hive`, as one that's cut off between two pieces would be, is planted without a word.
 - **Damage to the cellar's save hides every bottle, and the originals' ribbons.** With its last character gone, the cellar says "Only cobwebs so far", and nothing says why.
 - **Rolling the page back to before flips** shows a flipped Mill Bank with its press at H5 and its hive at D1.
+
+## 2027-01-08, again, at a593e1f
+
+Three more bugs. The first loses a hill, and the other two are small. The code hasn't changed since the review above, so its two bugs still stand. Mill Bank and the mill's orchard are as they are there.
+
+### What was tried
+
+This time it was the built site, in Chromium with real windows, clocks and storage, driven by scripts that aren't committed.
+
+- Saves in two tabs from 0 to 500 ms apart, and a change in one tab while a link's question is open in another.
+- A browser that's killed just after a flip and a change. It lost both, as README.md allows, and the hill came back whole. Storage that's blocked, or cleared from outside. Back to a page whose hill was flipped meanwhile, and a reload with unsaved changes.
+- In the maker: signed, huge and full-width numbers, composed Japanese text, half an emoji, and the game's keys inside fields and menus.
+- Links with extra parameters, bad escapes, a full stop at the end, and a good checksum on an impossible wish.
+- Drags on a scrolled page, out of the window, and broken by a right click or by Y. Double clicks on a dialog's button that lies over a plot. Sorting the tree book.
+- Fifty hills of 464 apples: the page loads, and a hill flips, in under a second.
+- Whether tags cover each other, on 60 random orchards at 1280 and 390 pixels. Dark mode, and a phone of 320 pixels.
+
+Other browsers, a real phone and a screen reader weren't tried.
+
+### Bugs
+
+**1. A link that's loading in one tab erases a hill that another tab has just saved.**
+
+- **Input.** In a fresh browser, open the links to two different made hills in two tabs, up to 100 ms apart, as opening a folder of bookmarks would. Or fill in "Make a hill" in one tab, open a made hill's link in another, and click Save 50 to 100 ms later. It takes real tabs in a real browser.
+- **The right answer.** Both hills are listed. Rule 10 says that receiving a hill never alters another. README.md excuses only two saves "within a few milliseconds", and these were up to 145 ms apart. With ten made hills in the list, they were up to 395 ms apart.
+- **What it did.** Only one hill is kept. The other's tab goes to Home Farm without a word. If that hill was the player's own, its form has closed, and nothing brings it back. With two links opened 50 or 100 ms apart, one was lost in 23 tries of 24, and with Save, in 8 of 8.
+
+**2. A link's hill can arrive without its known gold.**
+
+- **Input.** Win Mill Bank with the mill's orchard. In a second tab, follow a "Copy link" link to Mill Bank with only the hive at D1 planted, and leave "Plant the shared orchard?" open. In the first tab, flip the hill. In the second, click "Plant it". Renaming or deleting the hill in place of the flip does the same.
+- **The right answer.** The link's hill is added, gold can be won with 3 pieces, and it can be shared. README.md says that either link carries the known gold, and only a hill that a bottle brings back comes without one.
+- **What it did.** It's added as hill 10 of 10, and says "This hill can't be shared until you've won gold on it."
+
+**3. On a phone, a press's tag can hide a tree's number.**
+
+- **Input.** At 390 pixels wide, open `/?hill=home_farm&plan=I3:dawn_blush,J1:rusty_monk,I2:hive,J2:press`.
+- **The right answer.** The tree at I3 shows its crop of 8, so that a player can see that it fruits. README.md says that the layout on a phone is tested, and gives no such limit.
+- **What it did.** The "Bitter 8" tag of J2 covers the whole number. Tags on the grass cover part of one too, so that a 12 beside "15 lost" reads as 1. Of 60 random orchards of 34 pieces, 13 had a number at least 30% covered at 390 pixels, and none did at 1280.
+
+### For the owner to decide
+
+Each of these was seen.
+
+- **The game's keys don't work straight after choosing a hill.** The focus stays on the list, so P opens it again and picks no press. The next click on a plot only closes it.
+- **"With 2 varieties in it" means two or more.** A blend of three fills that order. The wording has a plus for the apples and none for the varieties, and README.md doesn't say which is meant.
+- **A story's line breaks aren't shown,** though its field takes them.
+- **On a narrow phone, the year's button is cut off.** At 320 pixels, "Run the year" loses 17 of them, and "Skip to the cider" up to 31. At 360, the second loses 5. Both can still be pressed.
