@@ -1,5 +1,7 @@
 import test_tabs { css, open_tab, wait }
-import ./helpers { bottle, clear_hill, click_plot, finish_year, go_to, piece_on, plant }
+import ./helpers {
+  bottle, clear_hill, click_plot, finish_year, go_to, piece_on, plant, saved_plantings,
+}
 
 test "the cellar keeps each orchard's bottles once, newest first, and can replant it"
     with test_tabs {
@@ -29,10 +31,10 @@ test "replanting asks before it replaces the player's work on a hill that's out 
   bottle(tab)
   click_plot(tab, "A1")
   go_to(tab, "Boulder Brow")
-  saved = tab.stored(:local, "plans")
+  saved = saved_plantings(tab)
   tab.click("Cellar")
   tab.click("Replant this orchard")
-  expect tab.stored(:local, "plans") == saved
+  expect saved_plantings(tab) == saved
   expect tab.is_visible("It will replace what you've planted on Home Farm.")
   tab.click(answer)
   expect tab.count(css(".rack")) == if answer == "Keep mine" { 1 } else { 0 }

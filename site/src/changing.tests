@@ -1,7 +1,8 @@
 import test_tabs { BrowserTab, css, open_tab }
 import ./helpers {
   bottle, can_share, click_plot, go_to, heading, known_gold, line_for, link_from, named_line,
-  no_known_gold, open_with, piece_on, plant, plant_mills_orchard, replant, win_mill,
+  no_known_gold, open_with, piece_on, plant, plant_mills_orchard, replant, saved_hills,
+  saved_plantings, saves, store_hills, store_plantings, win_mill,
 }
 import ./rules/drafts { Draft }
 import ./rules/helpers as rule_helpers { mill_draft }
@@ -51,11 +52,11 @@ test "Save asks before it digs anything up, and another tab follows" {
   tab.click("Change this hill")
   plant(tab, "Boulder", "C3")
   tab.type("Hedges in the shed", "1")
-  before = ["made", "plans"].map(key => tab.stored(:local, key))
+  before = saves(tab)
   tab.click("Save")
   expect tab.is_visible("Dig up C3 and K1?")
   tab.click("Keep working")
-  expect ["made", "plans"].map(key => tab.stored(:local, key)) == before
+  expect saves(tab) == before
 
   tab.click("Save")
   tab.click("Dig up and save")
@@ -75,11 +76,11 @@ test "Save asks again if another tab plants more to lose while its question is o
   tab.type("Hedges in the shed", "0")
   tab.click("Save")
   expect tab.is_visible("Dig up K1?")
-  tab.store(:local, "plans", `{"hills":{"made/a":"A1:hive,B1:left,K1:left"}}`, is_heard: false)
+  store_plantings(tab, [("made/a", "A1:hive,B1:left,K1:left")], is_heard: false)
   tab.click("Dig up and save")
   expect tab.is_visible("Dig up B1 and K1?")
   tab.click("Dig up and save")
-  expect tab.stored(:local, "plans") == `{"hills":{"made/a":"A1:hive"}}`
+  expect saved_plantings(tab) == [("made/a", "A1:hive")]
 }
 
 test "a bottle outlasts a change to its hill and its deletion, and brings it back once" {
@@ -148,10 +149,10 @@ test "two tabs that change different parts of one hill both have their way" {
   tab.click("Change this hill")
   tab.type("Name", "Weir Bank")
   theirs = Draft { ..mill_draft(), title: "Their Bank", ground: "K7:boulder" }
-  tab.store(:local, "made", line_for("a", theirs), is_heard: is_heard)
+  store_hills(tab, [line_for("a", theirs)], is_heard: is_heard)
   if is_heard { expect piece_on(tab, "K7") == "Boulder" }
   tab.click("Save")
-  expect tab.stored(:local, "made") == line_for("a", Draft { ..theirs, title: "Weir Bank" })
+  expect saved_hills(tab) == [line_for("a", Draft { ..theirs, title: "Weir Bank" })]
 }
 
 test "if another tab deletes the hill that's being changed, only unsaved work keeps the form open" {
@@ -160,7 +161,7 @@ test "if another tab deletes the hill that's being changed, only unsaved work ke
   tab = open_mill()
   tab.click("Change this hill")
   if has_work { tab.type("Name", "Weir Bank") }
-  tab.store(:local, "made", "")
+  store_hills(tab, [])
   if has_work {
     expect tab.is_visible("Another tab has deleted this hill. Save will add it again.")
     tab.click("Save")

@@ -1,5 +1,5 @@
 import test_tabs { css, open_tab, wait }
-import ./helpers { go_to, piece_on, plant_sisters_orchard, sisters_pieces }
+import ./helpers { go_to, piece_on, plant_sisters_orchard, saved_plantings, sisters_pieces }
 
 with test_tabs
 
@@ -7,13 +7,13 @@ test "Clear the hill asks first, by the hill's name, and declining changes nothi
   set_time_limit(120s)
   tab = open_tab("/")
   plant_sisters_orchard(tab)
-  saved = tab.stored(:local, "plans")
+  saved = saved_plantings(tab)
   for declines_by_key in [false, true] {
     tab.click("Clear the hill")
-    expect tab.stored(:local, "plans") == saved
+    expect saved_plantings(tab) == saved
     expect tab.is_visible("Clear The Two Sisters?")
     if declines_by_key { tab.press("escape") } else { tab.click("Keep it") }
-    expect sisters_pieces(tab) == 7 and tab.stored(:local, "plans") == saved
+    expect sisters_pieces(tab) == 7 and saved_plantings(tab) == saved
   }
 
   tab.click("Clear the hill")

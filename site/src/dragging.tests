@@ -1,5 +1,5 @@
 import test_tabs { BrowserTab, css, open_blank_tab, open_tab }
-import ./helpers { click_plot, piece_on }
+import ./helpers { click_plot, piece_on, saved_plantings, store_plantings }
 
 with test_tabs
 
@@ -54,7 +54,7 @@ test "a drag from a boulder or from open grass moves nothing, and plants nothing
 test "a drag is dropped if another tab changes the hill meanwhile" {
   tab = open_tab("/")
   carry(tab, "E5", "E6")
-  tab.store(:local, "plans", `{"hills":{"home_farm":"E5:press"}}`)
+  store_plantings(tab, [("home_farm", "E5:press")])
   tab.pointer_up()
   expect piece_on(tab, "E5") == "Press" and piece_on(tab, "E6") == "Open grass"
 }
@@ -77,23 +77,23 @@ test "whenever a drag is called off, and wherever it's let go, it changes nothin
   tab = open_tab("/")
   tab.click(tool)
   for (called_off_at, let_go_at) in [("E5", "E5"), ("E5", "E6"), ("E6", "E5"), ("E6", "E6")] {
-    tab.store(:local, "plans", `{"hills":{"home_farm":"A1:hive,E5:right"}}`)
+    store_plantings(tab, [("home_farm", "A1:hive,E5:right")])
     tab.right_click(css("#plot-A1"))
     carry(tab, "E5", called_off_at)
     match interruption {
       :escape => tab.press("escape")
       :undo => tab.press("ctrl+z")
-      :another_tab => tab.store(:local, "plans", `{"hills":{"home_farm":"E5:left"}}`)
+      :another_tab => store_plantings(tab, [("home_farm", "E5:left")])
     }
 
-    saved = tab.stored(:local, "plans")
+    saved = saved_plantings(tab)
     point_to(tab, let_go_at)
     tab.pointer_up()
-    expect tab.stored(:local, "plans") == saved
+    expect saved_plantings(tab) == saved
 
     // The next click works as usual.
     click_plot(tab, "E5")
-    expect tab.stored(:local, "plans") != saved
+    expect saved_plantings(tab) != saved
   }
 }
 

@@ -1,7 +1,7 @@
 import test_tabs { css, open_tab }
 import ./helpers {
   bottle, click_plot, finish_year, go_to, heading, known_gold, line_for, named_line, no_known_gold,
-  open_with, piece_on, plant, plant_mills_orchard,
+  open_with, piece_on, plant_mills_orchard, saved_hills, saved_plantings, store_hills,
 }
 import ./rules/drafts { Draft }
 import ./rules/helpers as rule_helpers { mill_draft }
@@ -43,7 +43,7 @@ test "a damaged hill hides no other, and isn't written over" {
   bottle(tab)
   tab.reload()
   expect heading(tab) == "Last, Hill 10 of 10, gold"
-  expect tab.stored(:local, "made") is some(text) and text.contains(damaged.join("\n"))
+  expect saved_hills(tab)[1..5] == damaged
 }
 
 test "what's meant for a hill that another tab has deleted is never done to Home Farm" {
@@ -53,12 +53,12 @@ test "what's meant for a hill that another tab has deleted is never done to Home
   click_plot(tab, "A2")
   tab.click("Undo")
   for deed in ["plant", "undo", "redo", "clear"] {
-    tab.store(:local, "made", named_line(deed, "Mill Bank"))
+    store_hills(tab, [named_line(deed, "Mill Bank")])
     go_to(tab, "Mill Bank")
     click_plot(tab, "B1")
     if deed == "clear" { tab.click("Clear the hill") }
-    saved = tab.stored(:local, "plans")
-    tab.store(:local, "made", "", is_heard: false)
+    saved = saved_plantings(tab)
+    store_hills(tab, [], is_heard: false)
     match deed {
       "plant" => click_plot(tab, "A3")
       "undo" => tab.press("ctrl+z")
@@ -66,7 +66,7 @@ test "what's meant for a hill that another tab has deleted is never done to Home
       else => tab.click("Clear it")
     }
 
-    expect heading(tab) == "Home Farm, Hill 1 of 8" and tab.stored(:local, "plans") == saved
+    expect heading(tab) == "Home Farm, Hill 1 of 8" and saved_plantings(tab) == saved
   }
 }
 
@@ -78,7 +78,7 @@ test "a year wins nothing on a hill whose orders another tab has changed meanwhi
   tab.click("Run the year")
   var easier = mill_draft()
   easier.orders[0].apples = "7"
-  tab.store(:local, "made", line_for("a", easier), is_heard: is_heard)
+  store_hills(tab, [line_for("a", easier)], is_heard: is_heard)
   if not is_heard { tab.click("Skip to the cider") }
   expect tab.is_visible("Run the year") and tab.is_visible("A bitter blend of 7+ apples")
   expect heading(tab) == "Mill Bank, Hill 9 of 9" and tab.is_disabled("Undo")

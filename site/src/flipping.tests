@@ -1,7 +1,8 @@
 import test_tabs { BrowserTab, css, open_tab }
 import ./helpers {
   bottle, can_share, click_plot, crowded_ground, finish_year, go_to, heading, known_gold, line_for,
-  link_from, named_line, open_with, piece_on, plant, replant, win_mill,
+  link_from, named_line, open_with, piece_on, plant, replant, saves, store_hills, store_plantings,
+  win_mill,
 }
 import ./rules/drafts { Draft }
 import ./rules/helpers as rule_helpers { lopsided_gold, mill_draft, odd_draft }
@@ -135,10 +136,6 @@ test "the guide mentions a flip" {
   expect tab.has_text(css("dialog"), "“Flip this hill” mirrors a made hill")
 }
 
-fn saves(tab: BrowserTab) -> List<Text?> {
-  ["made", "plans", "cellar"].map(key => tab.stored(:local, key))
-}
-
 test "a flip that would cost a win says why, and changes nothing" {
   set_time_limit(120s)
   tab = open_with([line_for("a", odd_draft(), won_with: lopsided_gold)])
@@ -209,13 +206,13 @@ test "a flip that the browser has no room to save never parts the planting from 
 test "a flip starts from what another tab has saved, though word of it hasn't come" {
   set_time_limit(120s)
   tab = open_won_mill()
-  tab.store(:local, "made", named_line("a", "Weir Bank"), is_heard: false)
-  tab.store(:local, "plans", `{"hills":{"made/a":"A1:left"}}`, is_heard: false)
+  store_hills(tab, [named_line("a", "Weir Bank")], is_heard: false)
+  store_plantings(tab, [("made/a", "A1:left")], is_heard: false)
   tab.click("Flip this hill")
   expect heading(tab) == "Weir Bank, Hill 9 of 9"
   expect pieces(tab) == "G1 Rusty Monk, H5 Press, I1 Dawn Blush, I6 Long grass, K1 Right hedge"
 
-  tab.store(:local, "made", "", is_heard: false)
+  store_hills(tab, [], is_heard: false)
   before = saves(tab)
   tab.click("Flip this hill")
   expect tab.is_visible("Another tab has deleted that hill.") and saves(tab) == before

@@ -1,3 +1,4 @@
+import json
 import test_tabs { BrowserTab, css, open_tab }
 import ./rules/drafts { Draft }
 import ./rules/helpers as rule_helpers { mill_draft, planted }
@@ -121,9 +122,42 @@ pub fn link_from(tab: BrowserTab, button: Str) -> Text {
 
 pub const no_known_gold = "This hill can't be shared until you've won gold on it."
 
+// All that the browser has saved.
+pub type Saves = Map<Text, Text>
+
+pub fn saves(tab: BrowserTab) -> Saves {
+  Map.of(
+    tab.stored_keys(:local),
+    key => (key, tab.stored(:local, key) else panic("a key has gone")),
+  )
+}
+
+// Each hill's name in a save, and what's planted there, in the order of the names.
+pub type Plantings = List<(Text, Text)>
+
+pub fn saved_plantings(tab: BrowserTab) -> Plantings {
+  text = tab.stored(:local, "plans") else return []
+  plans = json.try_decode<Map<Text, Map<Text, Text>>>(text) else panic("the plans can't be read")
+  plans["hills"].map((name, orchard) => (name, orchard)).sorted()
+}
+
+pub fn saved_hills(tab: BrowserTab) -> List<Text> {
+  (tab.stored(:local, "made") else "").lines().map(line => Text(line))
+}
+
+// These two stand for another tab, which leaves just these plantings, or just these hills.
+pub fn store_plantings(tab: BrowserTab, plantings: Plantings, is_heard: Bool = true) {
+  hills = json.encode(Map.of(plantings, entry => entry))
+  tab.store(:local, "plans", `{"hills":` + hills + "}", is_heard: is_heard)
+}
+
+pub fn store_hills(tab: BrowserTab, lines: [Text], is_heard: Bool = true) {
+  tab.store(:local, "made", lines.join("\n"), is_heard: is_heard)
+}
+
 pub fn open_with(lines: [Text]) -> BrowserTab {
   tab = open_tab("/")
-  tab.store(:local, "made", lines.join("\n"))
+  store_hills(tab, lines)
   tab
 }
 

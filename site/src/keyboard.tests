@@ -1,5 +1,5 @@
 import test_tabs { BrowserTab, css, open_tab, wait }
-import ./helpers { clear_hill, click_plot, go_to, piece_on, plant_sisters_orchard }
+import ./helpers { clear_hill, click_plot, go_to, piece_on, plant_sisters_orchard, store_plantings }
 
 with test_tabs
 
@@ -97,7 +97,7 @@ fn play_year(tab: BrowserTab, ending: Ending) {
     :undo => tab.press("ctrl+z")
     :cleared => clear_hill(tab)
     :other_hill => go_to(tab, "Boulder Brow")
-    :other_tab => tab.store(:local, "plans", `{"hills":{"lonely_tree":"A1:hive"}}`)
+    :other_tab => store_plantings(tab, [("lonely_tree", "A1:hive")])
   }
 }
 
@@ -105,7 +105,7 @@ test "however a year that began on a plot ends, the keys go on from that plot" {
   set_time_limit(120s)
   tab = open_tab("/")
   for i, ending in Ending.all {
-    tab.store(:local, "plans", `{"hills":{"lonely_tree":"H2:rusty_monk,F4:press"}}`)
+    store_plantings(tab, [("lonely_tree", "H2:rusty_monk,F4:press")])
     go_to(tab, "The Lonely Tree")
     click_plot(tab, "G2")
     tab.set_frame_rate(4)

@@ -1,5 +1,7 @@
 import test_tabs { BrowserTab, becomes_true, css, open_tab }
-import ./helpers { click_plot, finish_year, full_farm, named_line, open_with, win_mill }
+import ./helpers {
+  click_plot, finish_year, full_farm, named_line, open_with, store_plantings, win_mill,
+}
 
 with test_tabs
 
@@ -12,7 +14,7 @@ test "no tag in row 7 touches a letter or a number, at any width" {
     + "G5:green_vixen,H5:honey_bell,I7:crowheart,J5:green_vixen,K6:honey_bell,"
     + "B4:hive,C6:hive,E4:hive,H4:hive,J6:hive"
   for presses in ["D7:press,E7:press,F7:press,K7:press", "D7:press,G7:press,H7:press,J7:press"] {
-    tab.store(:local, "plans", `{"hills":{"home_farm":"` + "{trees},{presses}" + `"}}`)
+    store_plantings(tab, [("home_farm", "{trees},{presses}")])
     expect tab.count(css(".press-tag")) == 4 and tab.count(css(".grass-tag")) >= 4
     for width in [1280, 700, 640, 390] {
       tab.resize(width, 800)

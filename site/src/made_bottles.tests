@@ -1,7 +1,7 @@
 import test_tabs { css }
 import ./helpers {
-  bottle, click_plot, go_to, heading, line_for, named_line, open_with, piece_on,
-  plant_sisters_orchard, replant, win_mill, plant,
+  bottle, click_plot, go_to, heading, line_for, named_line, open_with, piece_on, plant,
+  plant_sisters_orchard, replant, saved_hills, store_hills, win_mill,
 }
 import ./rules/drafts { Draft }
 import ./rules/helpers as rule_helpers { mill_draft }
@@ -14,10 +14,10 @@ test "a bottle brings its hill back if the listed one differs in any part, even 
   tab = open_with([named_line("a", "Mill Bank")])
   win_mill(tab)
   retold = line_for("a", Draft { ..mill_draft(), story: "Below the weir." })
-  tab.store(:local, "made", retold)
+  store_hills(tab, [retold])
   replant(tab)
   expect heading(tab) == "Mill Bank, Hill 10 of 10" and piece_on(tab, "D1") == "Hive"
-  expect tab.stored(:local, "made") is some(text) and text.starts_with("{retold}\n")
+  expect saved_hills(tab) is [first, _] and first == retold
 
   // It gives the same bottles as before, which are kept once.
   bottle(tab)
@@ -50,7 +50,7 @@ test "a hill that another tab changes while the question is open isn't replanted
   click_plot(tab, "K1")
   replant(tab)
   changed = Draft { ..mill_draft(), title: "Weir Bank", ground: "A1:boulder" }
-  tab.store(:local, "made", line_for("a", changed), is_heard: false)
+  store_hills(tab, [line_for("a", changed)], is_heard: false)
   tab.click("Plant it")
   expect heading(tab) == "Mill Bank, Hill 10 of 10" and piece_on(tab, "K1") == "Open grass"
   go_to(tab, "Weir Bank")

@@ -1,7 +1,7 @@
 import test_tabs { BrowserTab, css, open_tab }
 import ./helpers {
   can_share, clear_hill, click_plot, go_to, heading, known_gold, line_for, link_from, named_line,
-  open_with, piece_on, plant, win_mill,
+  open_with, piece_on, plant, store_hills, store_plantings, win_mill,
 }
 import ./rules/drafts { Draft }
 import ./rules/helpers as rule_helpers { mill_draft, mills_orchard }
@@ -74,7 +74,7 @@ test "a link improves the known gold of a hill that's listed, and never its ribb
   set_time_limit(120s)
   tab = open_won_mill(mills_orchard)
   of_three = link_from(tab, "Share this hill")
-  tab.store(:local, "made", line_for("a", mill_draft(), won_with: "{mills_orchard},K1:left"))
+  store_hills(tab, [line_for("a", mill_draft(), won_with: "{mills_orchard},K1:left")])
   of_four = link_from(tab, "Share this hill")
   friend = open_tab("/", browser: "friend")
   for (link, pieces) in [(of_four, 4), (of_three, 3), (of_four, 3)] {
@@ -104,7 +104,7 @@ test "a link with the longest texts and a piece on almost every plot arrives who
   trees = List.filled_by(spare.size, i => "{spare[i].name()}:{Variety.all[i % 6].name}")
   orchard = "{mills_orchard},{trees.join(",")}"
   tab = open_with([line_for("a", draft, won_with: orchard)])
-  tab.store(:local, "plans", `{"hills":{"made/a":"` + orchard + `"}}`)
+  store_plantings(tab, [("made/a", orchard)])
   go_to(tab, draft.title)
   link = link_from(tab, "Copy link")
 

@@ -1,7 +1,8 @@
 import test_tabs { BrowserTab, css, open_blank_tab, open_tab }
 import ./helpers {
-  bottle, can_share, click_plot, crowded_ground, type_all, finish_year, go_to, heading, known_gold,
-  line_for, no_known_gold, open_with, piece_on, plant, plant_sisters_orchard, sisters_pieces,
+  bottle, can_share, click_plot, crowded_ground, finish_year, go_to, heading, known_gold, line_for,
+  no_known_gold, open_with, piece_on, plant, plant_sisters_orchard, saved_hills, saved_plantings,
+  sisters_pieces, store_hills, type_all,
 }
 import ./rules/drafts { DraftOrder }
 import ./rules/hills { Original }
@@ -68,7 +69,7 @@ fn expect_refusal(tab: BrowserTab, field: Str, why: Str) {
   tab.click("Save")
   expect tab.texts(css(".fault")) == [why] and tab.is_focused(field)
   expect tab.attribute(field, "aria-describedby") == tab.attribute(css(".fault"), "id")
-  expect tab.stored(:local, "made") is none
+  expect saved_hills(tab).is_empty()
 }
 
 test "a copy of The Two Sisters is held to the limits, and can sell two bottles to Rose" {
@@ -126,13 +127,13 @@ test "a copy has its hill's name, story, ground, shed and orders, and no plantin
   set_time_limit(120s)
   tab = open_tab("/")
   for original in [Original.home_farm, :two_sisters, :wedding_field] {
-    tab.store(:local, "made", none)
+    store_hills(tab, [])
     go_to(tab, original.title)
     tab.click("Copy this hill")
     tab.click("Save")
     expect heading(tab) == "{original.title}, Hill 9 of 9" and tab.is_disabled("Clear the hill")
     line = line_for("", Draft.of(original.hill().design))
-    expect tab.stored(:local, "made") is some(text) and text.ends_with(line)
+    expect saved_hills(tab) is [text] and text.ends_with(line)
   }
 }
 
@@ -140,7 +141,7 @@ test "the ground takes planting's keys, drags and Undo, and shows its tracks and
   set_time_limit(120s)
   tab = open_tab("/")
   click_plot(tab, "A1")
-  plans = tab.stored(:local, "plans")
+  plans = saved_plantings(tab)
   tab.click("Make a hill")
   expect tab.count(css(".sprouting")) == 0 and tab.is_disabled("Undo")
   tab.focus(css("#plot-C1"))
@@ -168,7 +169,7 @@ test "the ground takes planting's keys, drags and Undo, and shows its tracks and
 
   tab.click("Cancel")
   tab.click("Leave")
-  expect tab.stored(:local, "plans") == plans and tab.is_enabled("Undo")
+  expect saved_plantings(tab) == plans and tab.is_enabled("Undo")
   tab.press("b")
   click_plot(tab, "A2")
   expect piece_on(tab, "A2") == "Hive"

@@ -2,7 +2,10 @@
 import json
 import random
 import test_tabs { BrowserTab, css }
-import ./helpers { bottle, click_plot, line_for, link_from, open_with, plant, plant_mills_orchard }
+import ./helpers {
+  bottle, click_plot, line_for, link_from, open_with, plant, plant_mills_orchard, saved_hills,
+  saved_plantings,
+}
 import ./rules/helpers as rule_helpers { mill_draft, mills_orchard }
 
 with test_tabs
@@ -12,15 +15,10 @@ type Deed = copy_it | rename | reshape | flip | delete | receive
 // All that's saved of each hill, under the name that the save gives it.
 fn holdings(tab: BrowserTab) -> Map<Text, Text> {
   var found = Map<Text, Text>()
-  for line in (tab.stored(:local, "made") else "").lines() {
-    found["made/{line.cut(' ').0}"] = line
+  for line in saved_hills(tab) { found["made/{line.cut(' ').0}"] = line }
+  for (name, planted) in saved_plantings(tab) {
+    found.get_or_insert(name, "") += " planted {planted}"
   }
-
-  plans = json.decode<Map<Text, Map<Text, Text>>>(tab.stored(:local, "plans") else "") catch _ {
-    panic("the plans can't be read")
-  }
-
-  for name, planted in plans["hills"] { found.get_or_insert(name, "") += " planted {planted}" }
 
   found
 }

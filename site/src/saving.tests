@@ -1,5 +1,7 @@
 import test_tabs { BrowserTab, css, open_blank_tab, open_tab }
-import ./helpers { clear_hill, click_plot, finish_year, go_to, piece_on }
+import ./helpers {
+  Plantings, clear_hill, click_plot, finish_year, go_to, piece_on, saved_plantings, store_plantings,
+}
 
 with test_tabs
 
@@ -40,14 +42,14 @@ test "two tabs plant one hill, and neither can undo the other's work" {
 // Word of a save reaches other tabs a little late, and may never reach one that's frozen.
 test "a tab that hasn't heard of another's save doesn't plant over it" {
   tab = open_tab("/")
-  tab.store(:local, "plans", `{"hills":{"home_farm":"E5:press"}}`, is_heard: false)
+  store_plantings(tab, [("home_farm", "E5:press")], is_heard: false)
   click_plot(tab, "A1")
-  expect tab.stored(:local, "plans") == `{"hills":{"home_farm":"A1:hive,E5:press"}}`
+  expect saved_plantings(tab) == [("home_farm", "A1:hive,E5:press")]
 }
 
 test "a piece stays on the hill though another hill's save is only noticed as it's planted" {
   tab = open_tab("/")
-  tab.store(:local, "plans", `{"hills":{"boulder_brow":"A1:hive"}}`, is_heard: false)
+  store_plantings(tab, [("boulder_brow", "A1:hive")], is_heard: false)
   click_plot(tab, "A1")
   expect piece_on(tab, "A1") == "Hive" and not tab.is_disabled("Undo")
 }
@@ -78,24 +80,28 @@ fn make(tab: BrowserTab, change: Change) {
 }
 
 // Returns what's saved afterward, and whether there's nothing to undo.
-fn outcome(tab: BrowserTab, change: Change, other_save: Str, is_heard: Bool) -> (Text?, Bool) {
+fn outcome(
+  tab: BrowserTab,
+  change: Change,
+  other_save: Plantings,
+  is_heard: Bool,
+) -> (Plantings, Bool) {
   // Another tab's changes clear the history, and leave Home Farm as it first was.
-  tab.store(:local, "plans", `{"hills":{"home_farm":""}}`)
-  tab.store(:local, "plans", none)
+  store_plantings(tab, [("home_farm", "")])
+  store_plantings(tab, [])
   if change is :undo | :redo { click_plot(tab, "A1") }
   if change == :redo { tab.press("ctrl+z") }
 
-  tab.store(:local, "plans", other_save, is_heard: is_heard)
+  store_plantings(tab, other_save, is_heard: is_heard)
   make(tab, change)
-  (tab.stored(:local, "plans"), tab.is_disabled("Undo"))
+  (saved_plantings(tab), tab.is_disabled("Undo"))
 }
 
 test "every change comes out the same, whether or not word of another tab's save has arrived" {
   set_time_limit(120s)
-  other_save = each(
-    `{"hills":{"home_farm":"C2:dawn_blush,E5:right,K1:press"}}`,
-    `{"hills":{"boulder_brow":"A1:hive"}}`,
-  )
+  other_save: Plantings = [
+    each(("home_farm", "C2:dawn_blush,E5:right,K1:press"), ("boulder_brow", "A1:hive")),
+  ]
   tab = open_tab("/")
   finish_year(tab)
   tab.click("Back to the hill")

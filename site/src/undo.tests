@@ -1,7 +1,8 @@
 import random
 import test_tabs { BrowserTab, open_tab }
 import ./helpers {
-  clear_hill, click_plot, go_to, piece_on, plant, plant_sisters_orchard, sisters_pieces,
+  Plantings, clear_hill, click_plot, go_to, piece_on, plant, plant_sisters_orchard, saved_plantings,
+  sisters_pieces, store_plantings,
 }
 import ./rules/hills { Original }
 
@@ -87,9 +88,8 @@ fn with_click(text: Str) -> Text {
 
 const three_hills: List<Original> = [:hedgers_bank, :two_sisters, :boulder_brow]
 
-fn save_of(model: [Versions]) -> Text {
-  entries = List.filled_by(3, i => "\"{three_hills[i].name}\":\"{model[i].text()}\"")
-  `{"hills":{` + entries.join(",") + "}}"
+fn save_of(model: [Versions]) -> Plantings {
+  List.filled_by(3, i => (Text(three_hills[i].name), model[i].text())).sorted()
 }
 
 test "in any mix of hills and tabs, Undo and Redo retrace only this tab's steps on the hill on show" {
@@ -97,7 +97,7 @@ test "in any mix of hills and tabs, Undo and Redo retrace only this tab's steps 
   var dice = random.new(each(1, 2)), model = List.filled(3, Versions {})
   var shown = 0, is_behind = false, retraced = 0
   tab = open_tab("/")
-  tab.store(:local, "plans", save_of(model))
+  store_plantings(tab, save_of(model))
   go_to(tab, three_hills[shown].title)
   for step in 0..80 {
     match dice.below(12) {
@@ -132,11 +132,11 @@ test "in any mix of hills and tabs, Undo and Redo retrace only this tab's steps 
         // Another tab replants any of the hills, and word of that may not arrive.
         model[dice.below(3)] = Versions { texts: ["I{step / 6 % 2 + 1}:hive,K{step % 6 + 1}:left"] }
         is_behind = dice.below(2) == 0
-        tab.store(:local, "plans", save_of(model), is_heard: not is_behind)
+        store_plantings(tab, save_of(model), is_heard: not is_behind)
       }
     }
 
-    expect (step, tab.stored(:local, "plans")) == (step, some(save_of(model)))
+    expect (step, saved_plantings(tab)) == (step, save_of(model))
     if is_behind { continue }
     Versions { texts, current } = model[shown]
     expect (step, tab.is_enabled("Undo"), tab.is_enabled("Redo"))
