@@ -1,9 +1,5 @@
 import test_tabs { BrowserTab, css, open_tab }
-import ./helpers {
-  bottle, can_share, click_plot, go_to, heading, known_gold, line_for, link_from, named_line,
-  no_known_gold, open_with, piece_on, plant, plant_mills_orchard, replant, saved_hills,
-  saved_plantings, saves, store_hills, store_plantings, win_mill,
-}
+import ./helpers { bottle, can_share, click_plot, go_to, heading, known_gold, line_for, link_from, mills_pieces, named_line, no_known_gold, open_with, piece_on, plant, plant_mills_orchard, replant, saved_hills, saved_plantings, saves, store_hills, store_plantings, win_mill }
 import ./rules/drafts { Draft }
 import ./rules/helpers as rule_helpers { mill_draft }
 
@@ -14,8 +10,6 @@ fn open_mill() -> BrowserTab {
   go_to(tab, "Mill Bank")
   tab
 }
-
-fn mills_pieces(tab: BrowserTab) -> List<Text> { ["C3", "D1", "E3"].map(it => piece_on(tab, it)) }
 
 test "a new name disturbs nothing, and a new ground takes the ribbon, the known gold and Undo" {
   set_time_limit(120s)

@@ -99,6 +99,8 @@ pub fn plant_mills_orchard(tab: BrowserTab) {
   }
 }
 
+pub fn mills_pieces(tab: BrowserTab) -> List<Text> { ["C3", "D1", "E3"].map(it => piece_on(tab, it)) }
+
 // The name of the hill on show, its place in the list, and its ribbon.
 pub fn heading(tab: BrowserTab) -> Text {
   ribbons = ["blue", "gold"].filter(it => tab.count(css(".hill-picker .won-{it}")) > 0)
