@@ -1,9 +1,9 @@
 // Two tabs that save at the same moment, so that neither has seen what the other wrote. The tabs of
 // one test browser never do that. So each acts in a browser of its own, and then their writes meet.
-import test_tabs { BrowserTab, open_tab }
+import test_tabs { BrowserTab, css, open_tab }
 import ./helpers {
-  Saves, go_to, heading, known_gold, line_for, link_from, mills_pieces, open_with, saves,
-  store_plantings,
+  Saves, bottle, click_plot, go_to, heading, known_gold, line_for, link_from, mills_pieces,
+  named_line, open_with, piece_on, plant, saved_plantings, saves, store_plantings,
 }
 import ./rules/drafts { Draft }
 import ./rules/helpers as rule_helpers { mill_draft, mills_orchard }
@@ -52,5 +52,81 @@ test "two links that are opened at once both keep their hills, listed alike in e
     go_to(first, title)
     expect heading(first) == headings[i] and known_gold(first) == "Gold can be won with 3 pieces."
     expect mills_pieces(first) == ["Right hedge", "Hive", "Left hedge"]
+  }
+}
+
+type Deed = make | change | flip | delete | receive | plant | win | plant_an_original
+
+// The hills that one tab works on. The other's are all different.
+data Side { made: Text, original: Text, link: Text }
+
+fn carry_out(tab: BrowserTab, deed: Deed, side: Side) {
+  go_to(tab, if deed == :plant_an_original { side.original } else { side.made })
+  match deed {
+    :make => {
+      tab.click("Copy this hill")
+      tab.type("Name", "Upper {side.made}")
+      tab.click("Save")
+    }
+    :change => {
+      tab.click("Change this hill")
+      plant(tab, "Boulder", "C3")
+      tab.click("Save")
+      tab.click("Dig up and save")
+    }
+    :flip => tab.click("Flip this hill")
+    :delete => {
+      tab.click("Delete this hill")
+      tab.click("Delete it")
+    }
+    :receive => tab.visit(side.link)
+    :plant => plant(tab, "Left hedge", "A1")
+    :win => bottle(tab)
+    :plant_an_original => click_plot(tab, "A1")
+  }
+}
+
+// What a player finds on each made hill, by its name, and what's saved of the originals.
+fn survey(tab: BrowserTab) -> Map<Text, Text> {
+  tab.click("Hill")
+  made = tab.texts(css(".hill-name"))[8..].map(title => title)
+  tab.press("escape")
+  var found = Map.of(saved_plantings(tab).filter(it => not it.0.starts_with("made/")), it => it)
+  for title in made {
+    go_to(tab, title)
+    pieces = ["A1", "C3", "D1", "D5", "H1"].map(name => piece_on(tab, name)).join(", ")
+    found[title] = "{pieces}. {tab.count(css(".hill-picker .won-gold"))} gold. {known_gold(tab)}"
+  }
+
+  found
+}
+
+test "whatever two tabs do at once to different hills, each hill is as its own tab left it" {
+  set_time_limit(600s)
+  sides = [
+    Side { made: "Mill Bank", original: "The Lonely Tree", link: link_to("Mill Race") },
+    Side { made: "Weir Bank", original: "Boulder Brow", link: link_to("Weir Race") },
+  ]
+  tab = open_with([named_line("a", "Mill Bank"), named_line("b", "Weir Bank")])
+  store_plantings(tab, [("made/a", mills_orchard), ("made/b", mills_orchard)])
+  (before, at_first) = (saves(tab), survey(tab))
+
+  // For each side and each deed, what's saved and what's found when it's done alone.
+  var alone = Map<(Int, Deed), (Saves, Map<Text, Text>)>()
+  for number, side in sides {
+    for deed in Deed.all {
+      store_all(tab, before)
+      carry_out(tab, deed, side)
+      alone[(number, deed)] = (saves(tab), survey(tab))
+      expect alone[(number, deed)].1 != at_first
+    }
+  }
+
+  for at, first in Deed.all {
+    for second in Deed.all[at..] {
+      (earlier, later) = (alone[(0, first)], alone[(1, second)])
+      store_all(tab, merged(before, earlier.0, later.0))
+      expect (first, second, survey(tab)) == (first, second, merged(at_first, earlier.1, later.1))
+    }
   }
 }
