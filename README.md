@@ -39,13 +39,15 @@ And these hold for what the page keeps and shows.
 
 "Make a hill" starts from nothing, and "Copy this hill" from any hill's name, story, ground, shed and orders. Made hills, yours or a friend's, follow the original eight in the list, oldest first. They play by the same rules, each with its own planting, Undo, ribbon and bottles.
 
-These five must always hold.
+These must always hold.
 
 8. **Every hill that a link brings can be won for gold from its own shed.**
 9. **A hill's ribbon was won on the ground, shed and orders that it has now.** One that came through a flip counts, since its orchard still wins it in the mirror.
 10. **Making, changing, deleting or receiving a hill never alters another hill, or a bottle in the cellar.**
 11. **Flipping twice gives back the same ground and planting.**
 12. **A flip never alters another hill, or a bottle in the cellar.**
+13. **Making, changing, flipping, deleting or receiving a hill never loses another hill or its planting, even when another tab saves at the same moment.**
+14. **All that a browser has saved, and every old link, opens as it did.**
 
 **Making.** The ground takes any piece on any plot, with planting's clicks, drags, keys and Undo. Nothing changes until Save, and leaving with unsaved changes asks first. Spaces around a text are dropped, and Save refuses anything outside these limits, saying why beside the field.
 
@@ -79,6 +81,7 @@ These five must always hold.
 
 These were decided here.
 
+- Hills that arrive in two tabs at once may be listed in either order, but alike in every tab.
 - A character is a Unicode code point, so 🍎 is one, and a flag is two.
 - A new customer's name, or the same orders in another sequence, is a change to the orders.
 - A hill that a bottle brings back has no known gold until a year wins one.
@@ -92,9 +95,12 @@ These were decided here.
 ## Limits
 
 - **A save that doesn't fit its hill is dropped.** Only an edit by hand or a change to an original makes one. The hill starts afresh without a word, and the next change writes over it. One unknown original in the cellar, or damage to the cellar's JSON, hides all of its bottles and the originals' ribbons, though the browser keeps a copy of the text. A version of the page from before made hills can't read a cellar that has one's bottles.
+- **An earlier version of the page doesn't see what this one saves of a hill,** unless it's deleted. Each made hill and each planting now has a key of its own. The two lists that earlier versions kept are still read, for whatever has no such key. So once a hill or a planting has been saved here, what an earlier version does to it is ignored.
 - **A version of the page from before flips misreads a flipped hill's planting.** The save counts a hill's flips, and keeps its planting the way round that it was before any. That makes a flip a single save, which can't half fail.
 - **A link hides its known gold from a glance, and not from a programmer.** It's base64, since the receiving page has to read it.
-- **A browser that crashes can lose its last minute of saves.** And if two tabs save within a few milliseconds, one change can be lost.
+- **A browser that crashes can lose its last minute of saves.**
+- **If two tabs save the same thing at once, the later save wins.** That's one hill with its ribbon and known gold, one hill's planting, or the cellar. So of two years that end together, one may lose its bottles, and its ribbon if it's an original's. If one tab plants a hill as another changes it, the pieces that have no room go without a question. A link that's opened twice at once may add twins.
+- **"At once" can be half a second, or more on a slow device.** A tab doesn't see others' saves while it's busy, and it's busiest as it loads a link. On a desktop computer, that lasted up to 0.2 seconds in a fresh browser, and 0.5 with fifty of the largest hills.
 
 ## What's proved, and what's only tested
 
@@ -114,6 +120,8 @@ The proofs cover every orchard, and are about the answers that the rules work ou
 | 10. Other hills | Nothing. | That no other hill, and no bottle, is altered. |
 | 11. Flips | Mirroring any ground or planting twice gives it back, and a mirrored planting fits its mirrored hill. A flip mirrors the ground and the known gold, and keeps the ribbon, name, story, shed and orders. It's refused just when the orchard kept with the ribbon, or the known gold, wouldn't win the same in a mirror. The hill then stays as it was. | That your planting flips with the ground, and Undo is emptied. Which orchard is kept with a ribbon. That a flip straight back is never refused. |
 | 12. A flip and other hills | Nothing. | That no other hill, no other hill's planting and no bottle is altered. |
+| 13. Two tabs at once | Nothing. | Every pair of eight things that two tabs can do to different hills, with neither seeing the other's save. |
+| 14. Old saves | Nothing. | A save that the previous version wrote, with a flipped hill, a friend's hill and a bottle. |
 
 For rules 10 and 12, the compiler does check that only the end of a year calls `cellar.record_year`, and that `game.flip` never calls `write_plan`. Those are the usual ways to save bottles and a planting, but other code could write to the same saves. The tests take random steps on twin hills, and compare the browser's saves.
 
@@ -140,6 +148,7 @@ Old saves, links and bottles depend on each original's ground and shed, the blos
 |-|-|
 | rules/ | The rules and the hills, with no vars or views. streams.stet is only for proofs, and words rule 4 as counts |
 | estate, game, hands, almanac, cellar | The state: the list of hills, the plan, the tool and the pointer, the time of year, and past years |
+| saves | What the browser keeps of each hill, under keys of its own |
 | making, board | The hill that's being made, and whether the picture shows that or the game |
 | sharing, replanting | Links, and bringing in a whole orchard from a link or the cellar |
 | scene/ | The picture of the hill |

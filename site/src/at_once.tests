@@ -3,7 +3,7 @@
 import test_tabs { BrowserTab, css, open_tab }
 import ./helpers {
   Saves, bottle, click_plot, go_to, heading, known_gold, line_for, link_from, mills_pieces,
-  named_line, open_with, piece_on, plant, saved_plantings, saves, store_plantings,
+  named_line, open_with, piece_on, plant, planted_plots, saved_plantings, saves, store_plantings,
 }
 import ./rules/drafts { Draft }
 import ./rules/helpers as rule_helpers { mill_draft, mills_orchard }
@@ -129,4 +129,42 @@ test "whatever two tabs do at once to different hills, each hill is as its own t
       expect (first, second, survey(tab)) == (first, second, merged(at_first, earlier.1, later.1))
     }
   }
+}
+
+// Does each from the same start, and then opens the page on what they have both saved.
+fn at_once(tab: BrowserTab, first: fn(), second: fn()) {
+  before = saves(tab)
+  first()
+  earlier = saves(tab)
+  store_all(tab, before)
+  tab.reload()
+  second()
+  store_all(tab, merged(before, earlier, saves(tab)))
+  tab.reload()
+}
+
+const mill_side = Side { made: "Mill Bank", original: "", link: "" }
+
+test "a hill that's planted just as another tab changes, flips or wins it keeps what has room" {
+  set_time_limit(180s)
+  (deed, names) = each((Deed.change, "A1 D1 E3"), (:flip, "G3 H1 I3 K1"), (:win, "A1 C3 D1 E3"))
+  is_planted_last = each(true, false)
+  tab = open_with([named_line("a", "Mill Bank")])
+  store_plantings(tab, [("made/a", mills_orchard)])
+  (first, second) = if is_planted_last { (deed, Deed.plant) } else { (Deed.plant, deed) }
+  at_once(tab, () => carry_out(tab, first, mill_side), () => carry_out(tab, second, mill_side))
+
+  // A change that digs something up saves the planting too, and the later save wins.
+  expected = if deed == :change and not is_planted_last { "D1 E3" } else { names }
+  expect planted_plots(tab) == expected
+}
+
+test "two hills of the old list that are deleted at once both stay deleted" {
+  set_time_limit(120s)
+  tab = open_tab("/")
+  titles = ["Mill Bank", "Weir Bank", "Far Bank"]
+  tab.store(:local, "made", titles.map(title => named_line(title[..1], title)).join("\n"))
+  weir_side = Side { ..mill_side, made: "Weir Bank" }
+  at_once(tab, () => carry_out(tab, :delete, mill_side), () => carry_out(tab, :delete, weir_side))
+  expect survey(tab).keys() == ["Far Bank"]
 }

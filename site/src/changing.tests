@@ -1,5 +1,9 @@
 import test_tabs { BrowserTab, css, open_tab }
-import ./helpers { bottle, can_share, click_plot, go_to, heading, known_gold, line_for, link_from, mills_pieces, named_line, no_known_gold, open_with, piece_on, plant, plant_mills_orchard, replant, saved_hills, saved_plantings, saves, store_hills, store_plantings, win_mill }
+import ./helpers {
+  bottle, can_share, click_plot, go_to, heading, known_gold, line_for, link_from, mills_pieces,
+  named_line, no_known_gold, open_with, piece_on, plant, plant_mills_orchard, replant, saved_hills,
+  saved_plantings, saves, store_hills, store_plantings, win_mill,
+}
 import ./rules/drafts { Draft }
 import ./rules/helpers as rule_helpers { mill_draft }
 

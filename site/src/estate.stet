@@ -5,9 +5,10 @@ import ./rules/drafts { Draft }
 import ./rules/hills { Hill, HillId, Original, originals }
 import ./rules/made { MadeHill }
 import ./rules/orchard { Orchard }
+import ./saves
 
-// Each made hill is saved on a line of its own, after its key, so that damage to one can't spread.
-// A line that can't be read is passed over, and is kept.
+// Earlier versions saved all the made hills in one list, each on a line after its key. A line
+// counts until its hill has a save of its own.
 type Lines = Map<Text, Text>
 
 fn read_lines(text: Str) -> Lines? {
@@ -22,15 +23,30 @@ fn read_lines(text: Str) -> Lines? {
 
 fn write_lines(lines: Lines) -> Text { lines.map((key, rest) => "{key} {rest}").join("\n") }
 
-live saved_hills = storage.slot("made", Lines(), from_text: read_lines, to_text: write_lines)
+live old_list =
+  storage.slot("made", Lines(), from_text: read_lines, to_text: write_lines, shows_notice: false)
 
-live made: Map<HillId, MadeHill> = readable(@saved_hills.value)
+live saved_hills = in_order(@old_list.value, saves.hills)
+live made: Map<HillId, MadeHill> = readable(@saved_hills)
 
 pub live hills = originals + @made.map((id, hill) => Hill { id, design: hill.design })
 
 // A hill that's the same in a mirror shows no other sign of a flip.
 pub live flips = @made.map((id, hill) => (id, hill.flips))
 
+// A key is a number that's higher than any before it, a dot and a uuid. So hills that arrive at
+// once may share a number, and every tab still puts them in the same order. The old list's have
+// none.
+fn number_in(key: Str) -> Int { key.cut('.').0.to_int() else 0 }
+
+fn in_order(take found: Lines, own_saves: Map<Text, Text>) -> Lines {
+  keys = own_saves.keys().filter_map(name => Text(try name.strip_prefix("made/")))
+  for key in keys.sorted_by(it => (number_in(it), it[..])) { found[key] = own_saves["made/{key}"] }
+
+  found
+}
+
+// A hill that can't be read is passed over, and its save is kept.
 fn readable(lines: Lines) -> Map<HillId, MadeHill> {
   var found = Map<HillId, MadeHill>()
   for key, text in lines {
@@ -55,19 +71,18 @@ pub fn place_of(id: HillId) -> Int? { @hills.find_where(hill => hill.id == id) }
 
 pub fn after(id: HillId) -> Hill? { @hills.get((try place_of(id)) + 1) }
 
-pub fn hear_other_tabs() { @saved_hills.read_again() }
-
 // Returns the id of the new hill, which is last in the list.
 pub fn add(hill: MadeHill) -> HillId {
-  key = page.uuid()
-  put(key, hill)
-  :made(key)
+  highest = @saved_hills.keys().map(key => number_in(key)).max() else 0
+  id = HillId.made("{highest + 1}.{page.uuid()}")
+  saves.save(:hill, id, hill.write())
+  id
 }
 
 // Finds a listed hill that's the same as this one in every part, or else adds one. If there are
 // several, it prefers the one with the same id, and then the oldest made one.
 pub fn find_or_add(wanted: Hill) -> Hill {
-  hear_other_tabs()
+  saves.read_again()
   twins = @hills.filter(hill => hill.design == wanted.design)
   if twins.min_by(hill => (hill.id != wanted.id, hill.id is :original(_))) is some(twin) {
     return twin
@@ -85,7 +100,11 @@ pub fn hear_of_gold(id: HillId, planted: Orchard) { change(id, hill => hill.hear
 
 pub fn remove(id: HillId) {
   :made(key) = id else return
-  @saved_hills.change(lines => lines.retain((other, _) => other != key))
+  if not @old_list.value.has(key) { return saves.save(:hill, id, none) }
+
+  // Dropping its line makes room. Another tab may put that back, so an empty save hides it too.
+  @old_list.change(kept => kept.retain((other, _) => other != key))
+  saves.save(:hill, id, "")
 }
 
 // The year wins nothing if another tab has changed its hill since it began.
@@ -97,13 +116,9 @@ pub fn record_year(played: Hill, planted: Orchard) {
 
 // Does nothing to an original, or to a hill that has gone.
 fn change<E>(id: HillId, make_change: fn(edit MadeHill) fails E) fails E {
-  hear_other_tabs()
-  var hill = find_made(id) else return
+  saves.read_again()
+  before = find_made(id) else return
+  var hill = copy before
   make_change(edit hill)
-  if id is :made(key) { put(key, hill) }
-}
-
-fn put(key: Text, hill: MadeHill) {
-  text = hill.write()
-  @saved_hills.change(lines => lines[key] = copy text)
+  if hill != before { saves.save(:hill, id, hill.write()) }
 }

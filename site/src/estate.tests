@@ -10,7 +10,7 @@ with test_tabs
 
 test "made hills follow the originals, and each has its own planting, Undo and ribbon" {
   set_time_limit(120s)
-  tab = open_with([named_line("z", "Mill Bank"), named_line("a", "Its Twin")])
+  tab = open_with([named_line("9.z", "Mill Bank"), named_line("10.a", "Its Twin")])
   go_to(tab, "Its Twin")
   plant_mills_orchard(tab)
   go_to(tab, "Mill Bank")

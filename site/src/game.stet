@@ -12,12 +12,14 @@ import ./rules/orchard { Orchard, read_orchard, write_orchard }
 import ./rules/orders { ribbon_for }
 import ./rules/plans { Plan }
 import ./rules/plots { Plot, all_plots }
+import ./saves
 
-// This has what's planted on each hill, written out under the hill's name.
+// Earlier versions saved every planting here, under its hill's name. One counts until its hill is
+// planted again.
 data SavedPlans { hills: Map<Text, Text> = Map() }
 SavedPlans is Json
 
-live saved_plans = storage.slot("plans", SavedPlans {}, on.outside_change: catch_up())
+live old_plans = storage.slot("plans", SavedPlans {}, on.outside_change: catch_up())
 live saved_hill = storage.slot("hill", Text())
 
 pub var hill = estate.named(@saved_hill.value)
@@ -123,16 +125,14 @@ pub fn flip() -> Bool {
 pub fn delete(target: Hill) {
   if target.id is :original(_) { return }
   estate.remove(target.id)
-  name = target.id.name()
-  @saved_plans.change(plans => plans.hills.retain((other, _) => other != name))
+  saves.save(:planting, target.id, none)
   catch_up()
 }
 
 // Word of another tab's save can come late. This looks for one now, so that a change never starts
 // from a stale plan.
 pub fn hear_other_tabs() {
-  @saved_plans.read_again()
-  estate.hear_other_tabs()
+  saves.read_again()
   catch_up()
 }
 
@@ -158,14 +158,19 @@ fn mirrored_if_flipped(id: HillId, planted: Orchard) -> Orchard {
 }
 
 fn write_plan(id: HillId, written: Plan) {
-  (name, text) = (id.name(), write_orchard(mirrored_if_flipped(id, written.planted)))
-  @saved_plans.change(plans => plans.hills[name] = copy text)
+  saves.save(:planting, id, write_orchard(mirrored_if_flipped(id, written.planted)))
 }
 
 fn saved_plan(wanted: Hill) -> Plan {
-  text = @saved_plans.value.hills.get(wanted.id.name()) else return wanted.first_plan()
+  name = wanted.id.name()
+  own_save = saves.plantings.get(name)
+  text = own_save else @old_plans.value.hills.get(name) else return wanted.first_plan()
   planted = mirrored_if_flipped(wanted.id, read_orchard(text) else return wanted.first_plan())
-  wanted.design.puzzle.bare_plan().replanted(planted) else wanted.first_plan()
+  bare = wanted.design.puzzle.bare_plan()
+
+  // One tab may have planted a made hill just as another changed it.
+  if wanted.id is :made(_) and own_save is not none { return bare.salvaged(planted) }
+  bare.replanted(planted) else wanted.first_plan()
 }
 
 // If another tab has planted a hill, its history has to go, or Undo would erase that work. So it
@@ -182,7 +187,7 @@ fn catch_up() {
 }
 
 task follow_hills {
-  restart on estate.hills, estate.flips
+  restart on estate.hills, estate.flips, saves.plantings
 
   catch_up()
 }

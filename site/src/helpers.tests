@@ -1,4 +1,3 @@
-import json
 import test_tabs { BrowserTab, css, open_tab }
 import ./rules/drafts { Draft }
 import ./rules/helpers as rule_helpers { mill_draft, planted }
@@ -18,6 +17,12 @@ pub fn plant(tab: BrowserTab, tool: Str, name: Str) {
 pub fn piece_on(tab: BrowserTab, name: Str) -> Text {
   label = tab.attribute(css("#plot-{name}"), "aria-label") else panic("the plot has no label")
   label.strip_prefix("{name}: ") else panic("the plot's label has another form")
+}
+
+// The plots that have a piece of the player's, by letter and then by number.
+pub fn planted_plots(tab: BrowserTab) -> Text {
+  names = all_plots.map(plot => plot.name())
+  names.filter(name => tab.count(css("#plot-{name}.movable")) == 1).join(" ")
 }
 
 pub fn clear_hill(tab: BrowserTab) {
@@ -81,7 +86,7 @@ pub fn plots_under(text: Str) -> List<Text> {
   numbers.chunks(2).map(pair => plot_at(Point { x: pair[0], y: pair[1] })?.name() else "sky")
 }
 
-// A made hill as the browser saves it, after a year with this orchard if there is one.
+// A key, and a made hill as the browser saves it, after a year with this orchard if there is one.
 pub fn line_for(key: Str, draft: Draft, won_with: Str? = none) -> Text {
   var hill = MadeHill.of(draft) else panic("it's outside the limits")
   if won_with is some(orchard) { hill.record_year(planted(orchard)) }
@@ -99,7 +104,9 @@ pub fn plant_mills_orchard(tab: BrowserTab) {
   }
 }
 
-pub fn mills_pieces(tab: BrowserTab) -> List<Text> { ["C3", "D1", "E3"].map(it => piece_on(tab, it)) }
+pub fn mills_pieces(tab: BrowserTab) -> List<Text> {
+  ["C3", "D1", "E3"].map(it => piece_on(tab, it))
+}
 
 // The name of the hill on show, its place in the list, and its ribbon.
 pub fn heading(tab: BrowserTab) -> Text {
@@ -137,24 +144,37 @@ pub fn saves(tab: BrowserTab) -> Saves {
 // Each hill's name in a save, and what's planted there, in the order of the names.
 pub type Plantings = List<(Text, Text)>
 
-pub fn saved_plantings(tab: BrowserTab) -> Plantings {
-  text = tab.stored(:local, "plans") else return []
-  plans = json.try_decode<Map<Text, Map<Text, Text>>>(text) else panic("the plans can't be read")
-  plans["hills"].map((name, orchard) => (name, orchard)).sorted()
+// The saves whose keys begin with the prefix, which is left off.
+fn saved_under(tab: BrowserTab, prefix: Str) -> List<(Text, Text)> {
+  tab.stored_keys(:local)
+    .sorted()
+    .filter_map(key => (Text(try key.strip_prefix(prefix)), try tab.stored(:local, key)))
 }
 
+fn store_under(tab: BrowserTab, prefix: Str, wanted: [(Text, Text)], is_heard: Bool) {
+  for (name, _) in saved_under(tab, prefix) {
+    if wanted.all(it => it.0 != name) { tab.store(:local, prefix + name, none, is_heard: is_heard) }
+  }
+
+  for (name, text) in wanted { tab.store(:local, prefix + name, text, is_heard: is_heard) }
+}
+
+pub fn saved_plantings(tab: BrowserTab) -> Plantings { saved_under(tab, "planting/") }
+
+// Each is a key, a space and a hill, oldest first.
 pub fn saved_hills(tab: BrowserTab) -> List<Text> {
-  (tab.stored(:local, "made") else "").lines().map(line => Text(line))
+  hills = saved_under(tab, "hill/made/").sorted_by(it => it.0.cut('.').0.to_int() else 0)
+  hills.map(((key, text)) => "{key} {text}")
 }
 
 // These two stand for another tab, which leaves just these plantings, or just these hills.
 pub fn store_plantings(tab: BrowserTab, plantings: Plantings, is_heard: Bool = true) {
-  hills = json.encode(Map.of(plantings, entry => entry))
-  tab.store(:local, "plans", `{"hills":` + hills + "}", is_heard: is_heard)
+  store_under(tab, "planting/", plantings, is_heard)
 }
 
 pub fn store_hills(tab: BrowserTab, lines: [Text], is_heard: Bool = true) {
-  tab.store(:local, "made", lines.join("\n"), is_heard: is_heard)
+  hills = lines.map(line => (Text(line.cut(' ').0), Text(line.cut(' ').1 else "")))
+  store_under(tab, "hill/made/", hills, is_heard)
 }
 
 pub fn open_with(lines: [Text]) -> BrowserTab {

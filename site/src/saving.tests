@@ -1,4 +1,4 @@
-import test_tabs { BrowserTab, css, open_blank_tab, open_tab }
+import test_tabs { BrowserTab, css, open_blank_tab, open_tab, wait }
 import ./helpers {
   Plantings, clear_hill, click_plot, finish_year, go_to, piece_on, saved_plantings, store_plantings,
 }
@@ -113,11 +113,14 @@ test "every change comes out the same, whether or not word of another tab's save
 
 test "a damaged save gives the hill as it first was" {
   tab = open_blank_tab()
-  tab.store(
-    :local,
-    "plans",
-    each("[", `{"hills":{"home_farm":"A1:pear"}}`, `{"hills":{"home_farm":"D3:hive"}}`),
+  (key, text) = each(
+    ("planting/home_farm", "A1:pear"),
+    ("planting/home_farm", "D3:hive"),
+    ("plans", "["),
+    ("plans", `{"hills":{"home_farm":"A1:pear"}}`),
+    ("plans", `{"hills":{"home_farm":"D3:hive"}}`),
   )
+  tab.store(:local, key, text)
   tab.visit("/")
   expect piece_on(tab, "C2") == "Dawn Blush" and piece_on(tab, "D3") == "Boulder"
 }
@@ -133,5 +136,22 @@ test "the game goes on when the browser has no room to save it, and is saved onc
   click_plot(tab, "A1")
   tab.reload()
   go_to(tab, "Home Farm")
+  expect piece_on(tab, "A1") == "Hive" and piece_on(tab, "A2") == "Hive"
+}
+
+test "the page says that it couldn't save for as long as that's so, and can try again" {
+  failure = "Your changes couldn't be saved on this device."
+  tab = open_tab("/")
+  tab.set_storage_full(true)
+  click_plot(tab, "A1")
+  click_plot(tab, "A2")
+  tab.click("Try again")
+  wait(1m)
+  expect tab.count(css(".toast")) == 1 and tab.is_visible(failure)
+  tab.set_storage_full(false)
+  tab.click("Try again")
+  wait(1s)
+  expect not tab.is_visible(failure)
+  tab.reload()
   expect piece_on(tab, "A1") == "Hive" and piece_on(tab, "A2") == "Hive"
 }

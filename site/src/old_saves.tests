@@ -1,0 +1,103 @@
+// What a browser saved before each hill had keys of its own. These texts came from that version.
+import test_tabs { BrowserTab, css, open_blank_tab }
+import ./helpers { clear_hill, go_to, heading, known_gold, piece_on, planted_plots }
+
+with test_tabs
+
+const mill_key = "8764172f-ebfd-4d47-87b2-c2454d59c215"
+const weir_key = "fd0e40bc-5f71-4bf2-a2a7-e0562f62c910"
+
+const shed_and_orders = `"shed":[[{"sapling":"dawn_blush"},"0"],[{"sapling":"rusty_monk"},"0"],`
+  + `[{"sapling":"green_vixen"},"0"],[{"sapling":"honey_bell"},"0"],[{"sapling":"crowheart"},"0"],`
+  + `[{"sapling":"frost_nip"},"0"],["hive","1"],["hedge","3"],["press","0"]],`
+  + `"orders":[{"customer":"The miller","taste":"bitter","apples":"8","wish":"any_blend"}]`
+
+const ground = `"ground":"C1:dawn_blush,C6:long_grass,D5:press,E1:rusty_monk",`
+
+const mill_line = mill_key
+  + ` {"draft":{"title":"Mill Bank","story":"",`
+  + `"ground":"G1:rusty_monk,H5:press,I1:dawn_blush,I6:long_grass",`
+  + shed_and_orders
+  + `},"prize":"G3:right,H1:hive,I3:left","gold":"G3:right,H1:hive,I3:left","flips":1}`
+
+const weir_line = weir_key
+  + ` {"draft":{"title":"Weir Bank","story":"",`
+  + ground
+  + shed_and_orders
+  + `},"gold":"C3:right,D1:hive,E3:left","flips":0}`
+
+const plans = `{"hills":{"made/`
+  + mill_key
+  + `":"C3:right,D1:hive,E3:left",`
+  + `"made/`
+  + weir_key
+  + `":"D1:hive","boulder_brow":"A1:hive"}}`
+
+fn old_cellar() -> Text {
+  design = `{"title":"Mill Bank","story":"",` + ground + shed_and_orders + "}"
+  `{"vintages":[{"made":{"key":"`
+    + mill_key
+    + `","design":"`
+    + design.replace(`"`, `\"`)
+    + `"},"planted":"C3:right,D1:hive,E3:left"}],"ribbons":[]}`
+}
+
+fn open_old_browser() -> BrowserTab {
+  tab = open_blank_tab()
+  tab.store(:local, "made", "{mill_line}\n{weir_line}")
+  tab.store(:local, "plans", plans)
+  tab.store(:local, "cellar", old_cellar())
+  tab.store(:local, "hill", `"made/` + mill_key + `"`)
+  tab.visit("/")
+  tab
+}
+
+test "it opens as it did, and a hill that's deleted stays deleted" {
+  set_time_limit(120s)
+  tab = open_old_browser()
+  expect heading(tab) == "Mill Bank, Hill 9 of 10, gold"
+  expect known_gold(tab) == "Gold can be won with 3 pieces."
+  expect piece_on(tab, "H5") == "Press" and piece_on(tab, "H1") == "Hive"
+  tab.click("Cellar")
+  expect tab.count(css(".flagon")) == 1 and tab.count(css(".from-D5")) == 1
+  tab.click("Close")
+  go_to(tab, "Boulder Brow")
+  expect planted_plots(tab) == "A1"
+  go_to(tab, "Weir Bank")
+  expect heading(tab) == "Weir Bank, Hill 10 of 10" and planted_plots(tab) == "D1"
+
+  tab.click("Delete this hill")
+  tab.click("Delete it")
+  tab.reload()
+  go_to(tab, "Mill Bank")
+  expect heading(tab) == "Mill Bank, Hill 9 of 9, gold" and planted_plots(tab) == "G3 H1 I3"
+  expect tab.stored(:local, "made") == mill_line
+}
+
+test "its hills keep their places as they're changed and cleared, and new ones follow them" {
+  set_time_limit(120s)
+  tab = open_old_browser()
+  tab.click("Flip this hill")
+  clear_hill(tab)
+  tab.click("Copy this hill")
+  tab.type("Name", "New Bank")
+  tab.click("Save")
+  tab.reload()
+  expect heading(tab) == "New Bank, Hill 11 of 11"
+  go_to(tab, "Mill Bank")
+  expect heading(tab) == "Mill Bank, Hill 9 of 11, gold" and piece_on(tab, "D5") == "Press"
+  expect planted_plots(tab) == ""
+}
+
+test "a damaged line or a planting that doesn't fit is still passed over, and hides nothing" {
+  set_time_limit(120s)
+  tab = open_old_browser()
+  damaged = "{mill_line[..200]}\nnonsense"
+  tab.store(:local, "made", "{damaged}\n{weir_line}")
+  tab.store(:local, "plans", plans.replace(`"D1:hive"`, `"D1:hive,D2:hive"`))
+  go_to(tab, "Weir Bank")
+  expect heading(tab) == "Weir Bank, Hill 9 of 9" and planted_plots(tab) == ""
+  tab.click("Delete this hill")
+  tab.click("Delete it")
+  expect tab.stored(:local, "made") is some(text) and text.starts_with(damaged)
+}
