@@ -1,6 +1,12 @@
 // A browser that has no room for a save.
-import test_tabs { css }
-import ./helpers { heading, named_line, open_with, plant, planted_plots, win_mill }
+import random
+import test_tabs { BrowserTab, css, open_tab }
+import ./helpers {
+  click_plot, go_to, heading, named_line, open_with, piece_on, plant, planted_plots, saves,
+  store_hills, store_plantings, type_all, win_mill,
+}
+
+import ./rules/helpers as rule_helpers { mills_orchard }
 
 with test_tabs
 
@@ -21,4 +27,130 @@ test "a change that couldn't be saved costs none of the pieces that were" {
   tab.reload()
   expect planted_plots(tab) == if is_of_shed { "A1 A2 C3 D1 E3" } else { "C3 C6 D1 E3" }
   expect tab.texts(css(".press-tag")) == ["Bitter 16"] and heading(tab) == "Mill Bank, Hill 9 of 9"
+}
+
+type Step = plant | dig_up | change_shed | change_ground | flip | undo
+
+// Both sides of the hill, so that a flip keeps to them.
+const watched = ["A1", "K1", "C3", "I3", "C6", "I6", "D1", "H1", "E3", "G3", "D5", "H5"]
+
+fn take_step(tab: BrowserTab, step: Step, name: Str, hedges: Int) {
+  match step {
+    :plant => if piece_on(tab, name) == "Open grass" { click_plot(tab, name) }
+    :dig_up => if tab.count(css("#plot-{name}.movable")) == 1 {
+      tab.right_click(css("#plot-{name}"))
+    }
+    :flip => tab.click("Flip this hill")
+    :undo => tab.press("ctrl+z")
+    :change_shed | :change_ground => {
+      tab.click("Change this hill")
+      if step == :change_shed {
+        tab.type("Hedges in the shed", "{hedges}")
+      } else if piece_on(tab, name) == "Open grass" {
+        plant(tab, "Boulder", name)
+      } else {
+        tab.right_click(css("#plot-{name}"))
+      }
+
+      tab.click("Save")
+      if tab.count(css("dialog")) > 0 { tab.click("Dig up and save") }
+    }
+  }
+}
+
+// The hill's ground, planting and shed.
+fn view_of(tab: BrowserTab) -> Text {
+  (watched.map(name => piece_on(tab, name)) + tab.texts(css(".shed"))).join(", ")
+}
+
+test "however room comes and goes, what's saved is the hill as it was when last there was room" {
+  set_time_limit(300s)
+  var dice = random.new(each(1, 2)), is_full = false, recoveries = 0
+  tab = open_with([named_line("a", "Mill Bank")])
+  win_mill(tab)
+
+  // This tab only looks, so it shows what a reload would.
+  onlooker = open_tab("/")
+  var expected = view_of(tab)
+  for turn in 0..50 {
+    if dice.below(3) == 0 {
+      is_full = not is_full
+      tab.set_storage_full(is_full)
+    }
+
+    tab.press("l")
+    before = view_of(tab)
+    step = Step.all[dice.below(Step.all.size)]
+    take_step(tab, step, watched[dice.below(watched.size)], 1 + dice.below(6))
+    after = view_of(tab)
+    if after == before { continue }
+    if not is_full {
+      if before != expected { recoveries += 1 }
+      expected = after
+    }
+
+    expect (turn, step, view_of(onlooker)) == (turn, step, expected)
+  }
+
+  expect recoveries >= 3
+}
+
+// This is Chromium's limit, in characters.
+const quota = 5 * 1024 * 1024
+
+test "where there's room for the planting but not for the changed hill, neither is saved" {
+  set_time_limit(120s)
+  tab = open_with([named_line("a", "Mill Bank")])
+  win_mill(tab)
+  used = saves(tab).map((key, text) => key.size + text.size).sum()
+  tab.store(:local, "x", "x".repeat(quota - used - 300))
+  tab.click("Change this hill")
+  type_all(tab, [("Story", "🍏".repeat(200)), ("Hedges in the shed", "4")])
+  tab.click("Save")
+  for name in ["A1", "A2"] { plant(tab, "Left hedge", name) }
+  expect tab.is_visible("Your changes couldn't be saved on this device.")
+
+  // That doesn't hold up another hill.
+  go_to(tab, "Boulder Brow")
+  click_plot(tab, "A1")
+  tab.reload()
+  expect planted_plots(tab) == "A1"
+  go_to(tab, "Mill Bank")
+  expect heading(tab) == "Mill Bank, Hill 9 of 9, gold" and planted_plots(tab) == "C3 D1 E3"
+}
+
+test "another tab's save takes the place of a change that failed, and of all that rested on it" {
+  set_time_limit(120s)
+  (part, is_heard) = (each("hill", "planting"), each(true, false))
+  tab = open_with([named_line("a", "Mill Bank")])
+  win_mill(tab)
+  tab.set_storage_full(true)
+  take_step(tab, :change_shed, "", 4)
+  for name in ["A1", "A2"] { plant(tab, "Left hedge", name) }
+  tab.set_storage_full(false)
+  if part == "hill" {
+    store_hills(tab, [named_line("a", "Weir Bank")], is_heard: is_heard)
+  } else {
+    store_plantings(tab, [("made/a", "{mills_orchard},K1:left")], is_heard: is_heard)
+  }
+
+  click_plot(tab, "C3")
+  tab.reload()
+  expect planted_plots(tab) == if part == "hill" { "C3 D1 E3" } else { "C3 D1 E3 K1" }
+  tab.click("Change this hill")
+  expect tab.value("Hedges in the shed") == "3"
+}
+
+// It takes room to hide a hill of the old list.
+test "a hill whose deletion couldn't be saved comes back with its planting" {
+  set_time_limit(120s)
+  tab = open_tab("/")
+  tab.store(:local, "made", named_line("a", "Mill Bank"))
+  win_mill(tab)
+  tab.set_storage_full(true)
+  tab.click("Delete this hill")
+  tab.click("Delete it")
+  expect tab.is_visible("Your changes couldn't be saved on this device.")
+  tab.reload()
+  expect heading(tab) == "Mill Bank, Hill 9 of 9, gold" and planted_plots(tab) == "C3 D1 E3"
 }
