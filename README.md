@@ -47,7 +47,8 @@ These must always hold.
 11. **Flipping twice gives back the same ground and planting.**
 12. **A flip never alters another hill, or a bottle in the cellar.**
 13. **Making, changing, flipping, deleting or receiving a hill never loses another hill or its planting, even when another tab saves at the same moment.**
-14. **All that a browser has saved, and every old link, opens as it did.**
+14. **Neither a failed save nor a flip in another tab costs a saved piece, or leaves a planting facing the other way from its ground.**
+15. **All that a browser has saved, and every old link, opens as it did.**
 
 **Making.** The ground takes any piece on any plot, with planting's clicks, drags, keys and Undo. Nothing changes until Save, and leaving with unsaved changes asks first. Spaces around a text are dropped, and Save refuses anything outside these limits, saying why beside the field.
 
@@ -98,6 +99,7 @@ These were decided here.
 - **An earlier version of the page doesn't see what this one saves of a hill,** unless it's deleted. Each made hill and each planting now has a key of its own. The two lists that earlier versions kept are still read, for whatever has no such key. So once a hill or a planting has been saved here, what an earlier version does to it is ignored.
 - **A version of the page from before flips misreads a flipped hill's planting.** The save counts a hill's flips, and keeps its planting the way round that it was before any. That makes a flip a single save, which can't half fail.
 - **A link hides its known gold from a glance, and not from a programmer.** It's base64, since the receiving page has to read it.
+- **A save that fails waits in its tab, and so does all that you then do to that hill.** The page says so, and tries again when any hill is next saved, or at "Try again". What's waiting is lost if the tab is closed or reloaded first, or if another tab saves that hill or its planting. The hill is then as it was before, less any pieces that you agreed to lose.
 - **A browser that crashes can lose its last minute of saves.**
 - **If two tabs save the same thing at once, the later save wins.** That's one hill with its ribbon and known gold, one hill's planting, or the cellar. So of two years that end together, one may lose its bottles, and its ribbon if it's an original's. If one tab plants a hill as another changes it, the pieces that have no room go without a question. A link that's opened twice at once may add twins.
 - **"At once" can be half a second, or more on a slow device.** A tab doesn't see others' saves while it's busy, and it's busiest as it loads a link. On a desktop computer, that lasted up to 0.2 seconds in a fresh browser, and 0.5 with fifty of the largest hills.
@@ -121,7 +123,8 @@ The proofs cover every orchard, and are about the answers that the rules work ou
 | 11. Flips | Mirroring any ground or planting twice gives it back, and a mirrored planting fits its mirrored hill. A flip mirrors the ground and the known gold, and keeps the ribbon, name, story, shed and orders. It's refused just when the orchard kept with the ribbon, or the known gold, wouldn't win the same in a mirror. The hill then stays as it was. | That your planting flips with the ground, and Undo is emptied. Which orchard is kept with a ribbon. That a flip straight back is never refused. |
 | 12. A flip and other hills | Nothing. | That no other hill, no other hill's planting and no bottle is altered. |
 | 13. Two tabs at once | Nothing. | Every pair of eight things that two tabs can do to different hills, with neither seeing the other's save. |
-| 14. Old saves | Nothing. | A save that the previous version wrote, with a flipped hill, a friend's hill and a bottle. |
+| 14. Failed saves | Nothing. | That what's saved is the hill as it was when last there was room, over random steps. |
+| 15. Old saves | Nothing. | A save that the previous version wrote, with a flipped hill, a friend's hill and a bottle. |
 
 For rules 10 and 12, the compiler does check that only the end of a year calls `cellar.record_year`, and that `game.flip` never calls `write_plan`. Those are the usual ways to save bottles and a planting, but other code could write to the same saves. The tests take random steps on twin hills, and compare the browser's saves.
 

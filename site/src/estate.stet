@@ -100,9 +100,12 @@ pub fn hear_of_gold(id: HillId, planted: Orchard) { change(id, hill => hill.hear
 
 pub fn remove(id: HillId) {
   :made(key) = id else return
+
+  // Deleting makes room, so it mustn't wait behind a save that needs some.
+  saves.drop_waiting(id)
   if not @old_list.value.has(key) { return saves.save(:hill, id, none) }
 
-  // Dropping its line makes room. Another tab may put that back, so an empty save hides it too.
+  // Another tab may put its line back, so an empty save hides it too.
   @old_list.change(kept => kept.retain((other, _) => other != key))
   saves.save(:hill, id, "")
 }

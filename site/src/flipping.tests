@@ -193,14 +193,15 @@ test "a flipped hill is planted, undone and changed as it's shown" {
 
 test "a flip that the browser has no room to save never parts the planting from its ground" {
   set_time_limit(120s)
+  has_room_again = each(true, false)
   tab = open_won_mill()
   tab.set_storage_full(true)
   tab.click("Flip this hill")
   expect pieces(tab) == flipped_mill
-  tab.set_storage_full(false)
+  tab.set_storage_full(not has_room_again)
   plant(tab, "Left hedge", "A1")
   tab.reload()
-  expect pieces(tab) == "{mill}, K1 Right hedge"
+  expect pieces(tab) == if has_room_again { "A1 Left hedge, {flipped_mill}" } else { mill }
 }
 
 test "a flip starts from what another tab has saved, though word of it hasn't come" {

@@ -2,8 +2,8 @@
 import random
 import test_tabs { BrowserTab, css, open_tab }
 import ./helpers {
-  click_plot, go_to, heading, named_line, open_with, piece_on, plant, planted_plots, saves,
-  store_hills, store_plantings, type_all, win_mill,
+  click_plot, go_to, heading, named_line, open_with, piece_on, plant, planted_plots, saved_hills,
+  saved_plantings, saves, store_hills, store_plantings, type_all, win_mill,
 }
 
 import ./rules/helpers as rule_helpers { mills_orchard }
@@ -153,4 +153,16 @@ test "a hill whose deletion couldn't be saved comes back with its planting" {
   expect tab.is_visible("Your changes couldn't be saved on this device.")
   tab.reload()
   expect heading(tab) == "Mill Bank, Hill 9 of 9, gold" and planted_plots(tab) == "C3 D1 E3"
+}
+
+test "a hill can be deleted to make room, though a change to it is waiting for some" {
+  set_time_limit(120s)
+  tab = open_with([named_line("a", "Mill Bank")])
+  win_mill(tab)
+  tab.set_storage_full(true)
+  take_step(tab, :change_shed, "", 4)
+  plant(tab, "Left hedge", "A1")
+  tab.click("Delete this hill")
+  tab.click("Delete it")
+  expect saved_hills(tab).is_empty() and saved_plantings(tab).is_empty()
 }

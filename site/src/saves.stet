@@ -12,8 +12,12 @@ fn key_for(part: Part, id: HillId) -> Text { "{part.name}/{id.name()}" }
 // This is what the browser had when this tab last looked.
 var stored = read_all()
 
-// The saves that the browser hasn't taken yet. A text of none removes its key.
-var waiting = Map<Text, Text?>()
+// A text of none removes its key.
+data Write { key: Text, text: Text? }
+
+// Each hill's saves that the browser hasn't taken yet. A planting may rest on a change that came
+// before it, so none goes ahead of its turn, and the browser always has the hill as it once was.
+var waiting = Map<HillId, List<Write>>()
 
 // This tab goes on as if they had been taken.
 live texts = with_waiting(@stored, @waiting)
@@ -34,14 +38,16 @@ fn read_all() -> Map<Text, Text> {
   found
 }
 
-fn with_waiting(take found: Map<Text, Text>, writes: Map<Text, Text?>) -> Map<Text, Text> {
-  for key, text in writes { put(edit found, key, text) }
+fn with_waiting(take found: Map<Text, Text>, queues: Map<HillId, List<Write>>) -> Map<Text, Text> {
+  for _, writes in queues {
+    for write in writes { write.apply(edit found) }
+  }
 
   found
 }
 
-fn put(edit found: Map<Text, Text>, key: Text, text: Text?) {
-  if text is some(kept) { found[key] = kept } else { _ = found.swap_remove(key) }
+fn Write.apply(self, edit found: Map<Text, Text>) {
+  if @text is some(text) { found[@key] = text } else { _ = found.swap_remove(@key) }
 }
 
 fn texts_of(part: Part, all: Map<Text, Text>) -> Map<Text, Text> {
@@ -53,11 +59,14 @@ fn texts_of(part: Part, all: Map<Text, Text>) -> Map<Text, Text> {
   found
 }
 
-// What another tab has saved takes the place of what's waiting here.
+// If another tab has saved either part of a hill, all that's waiting here for that hill goes, since
+// it may no longer fit.
 pub fn read_again() {
   latest = read_all()
   if latest == @stored { return }
-  @waiting.retain((key, _) => latest.get(key) == @stored.get(key))
+  @waiting.retain((id, _) => Part.all.all(
+    part => latest.get(key_for(part, id)) == @stored.get(key_for(part, id))
+  ))
   @stored = latest
 }
 
@@ -67,17 +76,26 @@ pub fn save(part: Part, id: HillId, text: Text?) {
 
   // Writing the same text again could undo what another tab has just saved.
   key = key_for(part, id)
-  if @texts.get(key) != text { @waiting[key] = text }
-  write_waiting(part)
+  if @texts.get(key) != text {
+    edit writes = @waiting.get_or_insert(id, [])
+    if writes.last()?.key == key { _ = writes.pop() }
+    writes.push(Write { key, text })
+  }
+
+  write_waiting()
 }
 
-fn write_waiting(part: Part) {
-  for key, text in copy @waiting {
-    if not key.starts_with("{part.name}/") { continue }
-    if Storage.set(:local, key, text) {
-      put(edit @stored, key, text)
-      _ = @waiting.swap_remove(key)
+pub fn drop_waiting(id: HillId) { _ = @waiting.swap_remove(id) }
+
+fn write_waiting() {
+  for id, writes in copy @waiting {
+    var taken = 0
+    while writes.get(taken) is some(write) and Storage.set(:local, write.key, write.text) {
+      write.apply(edit @stored)
+      taken += 1
     }
+
+    if taken == writes.size { drop_waiting(id) } else { @waiting[id].remove_range(0, taken) }
   }
 }
 
@@ -92,6 +110,6 @@ task tell_of_failure {
     duration: 0s,
   ) {
     read_again()
-    for part in Part.all { write_waiting(part) }
+    write_waiting()
   }
 }
