@@ -244,3 +244,29 @@ test "a hill with every plot taken is flipped, and flipped back" {
   tab.click("Flip this hill")
   expect (pieces(tab), tab.texts(css(".press-tag"))) == before
 }
+
+test "a flip in another tab flips the ground that's being changed, with its changes" {
+  set_time_limit(180s)
+  (boulder, flips, image) = each(("K7", 1, "A7"), ("H1", 1, "D1"), ("K7", 2, "K7"))
+  tab = open_won_mill()
+  making = open_tab("/")
+  making.click("Change this hill")
+  plant(making, "Boulder", boulder)
+  for _ in 0..flips { tab.click("Flip this hill") }
+  (ground, whole) = if flips == 1 {
+    (
+      "{image} Boulder, G1 Rusty Monk, H5 Press, I1 Dawn Blush, I6 Long grass",
+      "{image} Boulder, {flipped_mill}",
+    )
+  } else {
+    ("C1 Dawn Blush, C6 Long grass, D5 Press, E1 Rusty Monk, K7 Boulder", "{mill}, K7 Boulder")
+  }
+
+  expect pieces(making) == ground and making.is_disabled("Undo")
+  making.click("Save")
+  expect making.count(css("dialog")) == 0
+  for each_tab in [tab, making] {
+    expect pieces(each_tab) == whole and each_tab.texts(css(".press-tag")) == ["Bitter 16"]
+    expect heading(each_tab) == "Mill Bank, Hill 9 of 9"
+  }
+}
