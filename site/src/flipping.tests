@@ -1,11 +1,12 @@
+import random
 import test_tabs { BrowserTab, css, open_tab }
 import ./helpers {
   bottle, can_share, click_plot, crowded_ground, finish_year, go_to, heading, known_gold, line_for,
-  link_from, named_line, open_with, piece_on, plant, replant, saves, store_hills, store_plantings,
-  win_mill,
+  link_from, named_line, open_with, piece_on, plant, replant, saved_hills, saves, store_hills,
+  store_plantings, win_mill,
 }
 import ./rules/drafts { Draft }
-import ./rules/helpers as rule_helpers { lopsided_gold, mill_draft, odd_draft }
+import ./rules/helpers as rule_helpers { lopsided_gold, mill_draft, mills_orchard, odd_draft }
 
 with test_tabs
 
@@ -269,4 +270,79 @@ test "a flip in another tab flips the ground that's being changed, with its chan
     expect pieces(each_tab) == whole and each_tab.texts(css(".press-tag")) == ["Bitter 16"]
     expect heading(each_tab) == "Mill Bank, Hill 9 of 9"
   }
+}
+
+// Puts up to two hedges on the ground, or their mirror images.
+fn change_at_random(tab: BrowserTab, seed: Int, is_mirrored: Bool) {
+  var dice = random.new(seed)
+  for _ in 0..seed % 3 {
+    (column, row, is_left) = (dice.below(11), 1 + dice.below(3), dice.below(2) == 0)
+    name = "{Char(u8(if is_mirrored { 10 - column } else { column }) + 'A')}{row}"
+    if piece_on(tab, name) != "Open grass" { tab.right_click(css("#plot-{name}")) }
+    plant(tab, if is_left != is_mirrored { "Left hedge" } else { "Right hedge" }, name)
+  }
+}
+
+fn save_change(tab: BrowserTab) {
+  tab.click("Save")
+  if tab.count(css("dialog")) > 0 { tab.click("Dig up and save") }
+}
+
+fn start_from(tab: BrowserTab, line: Text) {
+  store_hills(tab, [line])
+  store_plantings(tab, [("made/a", mills_orchard)])
+}
+
+test "flips in the middle of a change, heard of or not, end as they would have after it" {
+  set_time_limit(300s)
+  (flips, is_heard) = (each(1, 2), each(true, false))
+  tab = open_with([named_line("a", "Mill Bank")])
+  go_to(tab, "Mill Bank")
+
+  // A flip leaves no mark on the second of these.
+  for seed, ground in [mill_draft().ground, "F5:press"].flat_map(it => [it, it, it]) {
+    start = line_for("a", Draft { ..mill_draft(), ground })
+    start_from(tab, start)
+    for _ in 0..flips { tab.click("Flip this hill") }
+    flipped = saved_hills(tab)
+
+    start_from(tab, start)
+    tab.click("Change this hill")
+    for part in [seed, seed * 2] { change_at_random(tab, part, false) }
+    save_change(tab)
+    for _ in 0..flips { tab.click("Flip this hill") }
+    expected = saves(tab)
+
+    start_from(tab, start)
+    tab.click("Change this hill")
+    change_at_random(tab, seed, false)
+    plant(tab, "Boulder", "F7")
+    tab.click("Undo")
+    store_hills(tab, flipped, is_heard: is_heard)
+    if is_heard { expect tab.is_disabled("Undo") and tab.is_disabled("Redo") }
+    change_at_random(tab, seed * 2, is_heard and flips == 1)
+    save_change(tab)
+    expect (seed, saves(tab)) == (seed, expected)
+  }
+}
+
+test "a new hill or a copy that isn't saved yet doesn't follow a flip" {
+  set_time_limit(120s)
+  tab = open_won_mill()
+  making = open_tab("/")
+  making.click(each("Make a hill", "Copy this hill"))
+  plant(making, "Boulder", "K7")
+  before = pieces(making)
+  tab.click("Flip this hill")
+  expect pieces(making) == before and making.is_enabled("Undo")
+}
+
+test "a flip alone leaves nothing unsaved in the maker, and costs no ribbon" {
+  set_time_limit(120s)
+  tab = open_won_mill()
+  making = open_tab("/")
+  making.click("Change this hill")
+  tab.click("Flip this hill")
+  making.click(each("Cancel", "Save"))
+  expect making.count(css("dialog")) == 0 and heading(making) == "Mill Bank, Hill 9 of 9, gold"
 }
