@@ -71,6 +71,7 @@ These must always hold.
 
 - The ground and the planting flip together, so nothing is dug up. The name, story, shed, orders and place in the list stay, and the ribbon and the known gold come along.
 - A flip empties that hill's Undo and Redo, in every tab. Old bottles and old links still mean the hill as it was.
+- In any tab that's changing the hill, the unsaved ground flips too, with its changes, and its Undo and Redo are emptied. A new hill or a copy that isn't saved yet doesn't follow.
 - **A mirror image isn't always the same puzzle,** since an odd apple goes left on both (rule 4). That takes three bounces or more. If the orchard that won the ribbon wouldn't win the same one in the mirror, or the known gold wouldn't win gold, the flip is refused. The page says why and changes nothing, which keeps rules 8 and 9 and costs nobody a ribbon.
 - A hill with no ribbon and no known gold, such as a new copy, can always be flipped, though its odd apples may end up elsewhere.
 
@@ -123,7 +124,7 @@ The proofs cover every orchard, and are about the answers that the rules work ou
 | 11. Flips | Mirroring any ground or planting twice gives it back, and a mirrored planting fits its mirrored hill. A flip mirrors the ground and the known gold, and keeps the ribbon, name, story, shed and orders. It's refused just when the orchard kept with the ribbon, or the known gold, wouldn't win the same in a mirror. The hill then stays as it was. | That your planting flips with the ground, and Undo is emptied. Which orchard is kept with a ribbon. That a flip straight back is never refused. |
 | 12. A flip and other hills | Nothing. | That no other hill, no other hill's planting and no bottle is altered. |
 | 13. Two tabs at once | Nothing. | Every pair of eight things that two tabs can do to different hills, with neither seeing the other's save. |
-| 14. Failed saves | Nothing. | That what's saved is the hill as it was when last there was room, over random steps. |
+| 14. Failed saves, and flips elsewhere | Nothing. | That what's saved is the hill as it was when last there was room, over random steps. That flips in the middle of a change end as they would have after it. |
 | 15. Old saves | Nothing. | A save that the previous version wrote, with a flipped hill, a friend's hill and a bottle. |
 
 For rules 10 and 12, the compiler does check that only the end of a year calls `cellar.record_year`, and that `game.flip` never calls `write_plan`. Those are the usual ways to save bottles and a planting, but other code could write to the same saves. The tests take random steps on twin hills, and compare the browser's saves.

@@ -8,7 +8,8 @@ import ./game
 import ./rules/drafts { Draft }
 import ./rules/hills { Hill }
 import ./rules/made { MadeHill }
-import ./rules/orchard { read_orchard, write_orchard }
+import ./rules/mirror { mirrored }
+import ./rules/orchard { Orchard, read_orchard, write_orchard }
 import ./rules/plans { Plan }
 import ./rules/plots { Plot }
 import ./wording { in_a_list }
@@ -20,6 +21,9 @@ var starting_point = Draft.blank()
 // It's none if Save will add a new hill.
 pub var changing: Hill? = none
 
+// How many of that hill's flips the draft has followed.
+var flips = 0
+
 // A field says what's wrong with it only once Save has been refused.
 pub var shows_faults = false
 
@@ -29,16 +33,18 @@ var history = undo.History<Text>.new()
 // This comes between the draft and the ground, so that typing doesn't work the year out again.
 live written_ground = @draft.ground
 
-pub live ground =
-  Plan.of_ground(read_orchard(@written_ground) else panic("the ground can't be read"))
+pub live ground = Plan.of_ground(read_ground(@written_ground))
 
 pub live can_undo = @history.can_undo()
 pub live can_redo = @history.can_redo()
 live has_changes = @is_open and @draft != @starting_point
 
+fn read_ground(text: Str) -> Orchard { read_orchard(text) else panic("the ground can't be read") }
+
 pub fn begin_changing(hill: Hill) {
   begin(Draft.of(hill.design))
   @changing = hill
+  @flips = estate.flips_of(hill.id)
 }
 
 pub fn begin(start: Draft) {
@@ -113,15 +119,28 @@ fn follow_other_tabs() {
     return
   }
 
+  follow_flips(estate.flips_of(after.id))
   own_ground = copy @draft.ground
   @draft.follow(@starting_point, Draft.of(after.design))
   @starting_point = Draft.of(after.design)
   if @draft.ground != own_ground { @history.clear() }
 }
 
+// The planting turns with each flip, so the ground that will be saved under it has to.
+fn follow_flips(latest: Int) {
+  if latest == @flips { return }
+  if (latest - @flips) % 2 != 0 {
+    @draft.ground = write_orchard(mirrored(read_ground(@draft.ground)))
+    @starting_point.ground = write_orchard(mirrored(read_ground(@starting_point.ground)))
+  }
+
+  @flips = latest
+  @history.clear()
+}
+
 task watch_hills {
   run while @is_open
-  restart on estate.hills
+  restart on estate.hills, estate.flips
 
   follow_other_tabs()
 }
