@@ -1,5 +1,12 @@
 // Every number on the hill can be read, whatever is planted and however wide the window is.
+import random
 import test_tabs { BoundingBox, BrowserTab, css, open_tab }
+import ./helpers { crowded_ground, go_to, line_for, named_line, open_with, store_hills }
+import ./rules/drafts { Draft }
+import ./rules/harvest { gather }
+import ./rules/heaps { heaps_of }
+import ./rules/helpers as rule_helpers { mill_draft, planted }
+import ./rules/plots { Plot, all_plots }
 
 with test_tabs
 
@@ -49,4 +56,77 @@ test "tags that are side by side leave each other's numbers whole" {
     for (id, text) in entries { expect tab.texts(css("#{id}")) is [shown] and shown == text }
     expect (width, hidden_texts(tab)) == (width, [])
   }
+}
+
+// The plots that these tags are nearest to.
+fn nearest_plots(tab: BrowserTab, selector: Str) -> Set<Plot> {
+  if tab.count(css(selector)) == 0 { return Set() }
+  targets = tab.bounding_boxes(css(".target"))
+  Set.of(tab.bounding_boxes(css(selector)).map(tag => {
+    gaps = targets.map(target => gap_between(target, tag))
+    all_plots[gaps.find_where(gap => gaps.all(other => gap <= other)) else panic("there's no plot")]
+  }))
+}
+
+fn gap_between(one: BoundingBox, other: BoundingBox) -> F64 {
+  across = one.x + one.width / 2.0 - other.x - other.width / 2.0
+  down = one.y + one.height / 2.0 - other.y - other.height / 2.0
+  (across * across + down * down).sqrt()
+}
+
+// Most plots have a piece, and most trees bear twelve apples or so.
+fn random_ground(seed: Int) -> Text {
+  words = "rusty_monk green_vixen honey_bell crowheart hive hive press press long_grass left right"
+  var dice = random.new(seed), choices = words.split(' ').list()
+  for _ in 0..seed % 3 * 4 { choices.push(choices[dice.below(4)]) }
+  pieces = all_plots.map(plot => "{plot.name()}:{choices[dice.below(choices.size)]}")
+  pieces.join(",")
+}
+
+// Hedges send every apple to one side, where the counts have three digits.
+fn lopsided_ground(side: Str, edge: Str) -> Text {
+  pieces = all_plots.map(plot => {
+    is_edge = plot.column == if side == "left" { 0 } else { 10 }
+    word = if is_edge and plot.row >= 4 {
+      edge
+    } else if plot.row >= 4 {
+      side
+    } else if plot.row == 1 and plot.column % 2 == 1 {
+      "hive"
+    } else {
+      ["green_vixen", "honey_bell", "rusty_monk", "crowheart"][(plot.column + plot.row) % 4]
+    }
+
+    "{plot.name()}:{word}"
+  })
+
+  pieces.join(",")
+}
+
+test "on any orchard and at any width, each number is whole, and nearest to its own plot" {
+  set_time_limit(300s)
+  lopsided = ["left", "right"].flat_map(
+    side => ["press", "long_grass", "crowheart"].map(edge => lopsided_ground(side, edge))
+  )
+  tab = open_with([named_line("a", "Mill Bank")])
+  go_to(tab, "Mill Bank")
+  var longest = 0
+  for width in [1280, 641, 640, 390, 320] {
+    tab.resize(width, 800)
+    for ground in List.filled_by(18, seed => random_ground(seed)) + lopsided + [crowded_ground()] {
+      store_hills(tab, [line_for("a", Draft { ..mill_draft(), ground })])
+      expect (width, hidden_texts(tab), ground) == (width, [], ground)
+
+      orchard = planted(ground)
+      harvest = gather(orchard)
+      heaps = heaps_of(harvest.tumbles)
+      trees = all_plots.filter(plot => orchard.get(plot) is some(:tree(_)))
+      expect nearest_plots(tab, ".crop-tag") == Set.of(trees)
+      expect nearest_plots(tab, ".press-tag") == Set.of(harvest.pressed.keys())
+      expect nearest_plots(tab, ".grass-tag") == Set.of(heaps.keys())
+      longest = max(longest, heaps.values().max() else 0)
+    }
+  }
+
+  expect longest >= 100
 }
