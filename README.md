@@ -30,6 +30,7 @@ And these hold for what the page keeps and shows.
 
 - Undo and Redo never change another hill, and never erase what another tab planted.
 - Each plot where apples stay in the grass has a tag with their number. Once the apples are down, the tags on the grass and on the presses add up to the apples that grew.
+- From 320 pixels up, on any orchard, every number on the hill is whole and uncovered. On a phone, the tags are drawn larger, on two lines, and each keeps to its own plot. Where apples stay at a tree, their tag hangs over the edge of the hill.
 - On pressing day, each filled order has one bottle marked for its customer. If several presses fill it, that's the one with the most apples, and in a tie the first by letter, then by number. Each unfilled order is listed with what its customer says.
 - Where a variety came from several trees, a label gives its total too.
 - Once a hill has its gold ribbon, its orders say so, with how many apples will fall and how many will be lost.
@@ -140,7 +141,7 @@ These are proved too.
 | Replacing your work | A link or a bottle replants a hill only after a yes, or once the page has found no work to lose. Save changes a hill only after a yes, or once it has found no piece to dig up. | Finding that work and those pieces, and what the questions say. All that Undo, Redo, a flip or another tab does to a planting. |
 | Copying a link | No pop-up notice says "copied" unless the browser has just copied something. | That it's the right link. Showing the link if the browser refuses, for which the test uses a fake. |
 
-The rest is only tested too: clicks, drags, pinches and keys; where the focus goes after a year; the layout on a phone; two tabs at once, even when one hasn't heard of the other's save; asking before unsaved changes are left; and that every original can be played for gold. The solutions are in site/src/rules/helpers.tests. After every event, the page's tests check that the planting on show belongs to its hill, and is the one that's saved. Undo and Redo are compared with a plain model, over random steps on three hills that another tab changes too. Nobody has tried the page with a screen reader.
+The rest is only tested too: clicks, drags, pinches and keys; where the focus goes after a year; the layout on a phone; that no number is covered, on crowded hills at five widths; two tabs at once, even when one hasn't heard of the other's save; asking before unsaved changes are left; and that every original can be played for gold. The solutions are in site/src/rules/helpers.tests. After every event, the page's tests check that the planting on show belongs to its hill, and is the one that's saved. Undo and Redo are compared with a plain model, over random steps on three hills that another tab changes too. Nobody has tried the page with a screen reader.
 
 A claim and its code could share a mistake, so site/src/rules/model.tests works out a whole year in another way. It's compared with the rules on scattered orchards, and with the page's labels, cellar, tags, tally and tree book on every original.
 

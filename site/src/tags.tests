@@ -1,12 +1,15 @@
 // Every number on the hill can be read, whatever is planted and however wide the window is.
 import random
 import test_tabs { BoundingBox, BrowserTab, css, open_tab }
-import ./helpers { crowded_ground, go_to, line_for, named_line, open_with, store_hills }
+import ./helpers {
+  click_plot, crowded_ground, go_to, line_for, named_line, open_with, piece_on, store_hills,
+}
 import ./rules/drafts { Draft }
 import ./rules/harvest { gather }
 import ./rules/heaps { heaps_of }
 import ./rules/helpers as rule_helpers { mill_draft, planted }
 import ./rules/plots { Plot, all_plots }
+import ./scene/perspective { scale_at }
 
 with test_tabs
 
@@ -129,4 +132,35 @@ test "on any orchard and at any width, each number is whole, and nearest to its 
   }
 
   expect longest >= 100
+}
+
+// A line of text is at least as high as its type, and widths are rounded too coarsely to compare.
+test "on a phone, a count is drawn at 1.7 times its size on the wide hill" {
+  tab = open_tab("/?hill=home_farm&plan=I3:dawn_blush,J1:rusty_monk,I2:hive,J2:press")
+  tab.resize(each(320, 390, 640), 800)
+  unit = tab.bounding_box(css(".scene")).width / 1000.0
+  for (id, size) in [("crop-J1", 13.0), ("pressed-J2", 12.0), ("lost-J7", 12.0)] {
+    plot = Plot.from_name(id.cut('-').1 else "") else panic("there's no such plot")
+    drawn = tab.bounding_box(css("#{id} .count")).height / unit
+    expect drawn >= 1.7 * size * scale_at(plot)
+  }
+}
+
+test "the tags lie over all else, even the bees and the outline of a plot, and take no click" {
+  tab = open_tab("/")
+  tab.resize(390, 800)
+  expect tab.count(css(".bee")) > 0 and tab.count(css(".scene > .tags:last-child")) == 1
+  tab.click("Dig up")
+  (tag, plot) = (tab.bounding_box(css("#pressed-C6")), tab.bounding_box(css("#plot-C6")))
+  tab.point_at(css("#plot-C6"), plot.width / 2.0, tag.y + tag.height / 2.0 - plot.y)
+  tab.pointer_down()
+  tab.pointer_up()
+  expect piece_on(tab, "C6") == "Open grass"
+}
+
+test "a heap of apples lies under the rows' numbers" {
+  tab = open_tab("/")
+  click_plot(tab, "F5")
+  tab.click("Fall")
+  expect tab.count(css(".loose-apple ~ .marker")) == 18
 }

@@ -22,4 +22,7 @@ stop, path { transition: stop-color 0.8s, fill 0.8s; }
 @media (max-width: 40rem) {
   .marker { fill: var(--ink); font: 700 32px var(--font-sans); }
   .letter { fill: currentColor; translate: 0 50px; }
+
+  /* A tag may hang over the edge of the hill here. */
+  .by-margin { translate: -14px 0; }
 }

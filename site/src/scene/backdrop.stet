@@ -33,7 +33,6 @@ pub view Backdrop() {
     <path d={hillside} fill="url(#sunlight)"/>
     <path class="fence" d="M0 {height - 7.0}H{width}"/>
     <path class="fence posts" d="M0 {height - 6.0}H{width}"/>
-    <Markers/>
   </g>
 }
 
@@ -62,7 +61,7 @@ view Turf() {
 
 // The letters of the columns and the numbers of the rows. The letters are in one line, below any
 // tag.
-view Markers() {
+pub view Markers() {
   for i, plot in all_plots key i {
     if plot.row == row_count - 1 {
       <text class="marker letter" x={ground(plot, down: 1.32).x} y={height - 18.0}>
@@ -70,7 +69,7 @@ view Markers() {
       </text>
     }
     if plot.column == 0 {
-      <text class="marker" transform="translate({ground(plot, across: -0.84).svg()})">
+      <text class="marker" class.by-margin={plot.row < row_count - 1} transform="translate({ground(plot, across: -0.84).svg()})">
         {plot.row + 1}
       </text>
     }

@@ -5,11 +5,11 @@ import ../hands
 import ../rules/orchard { Piece }
 import ../rules/plots { Plot, all_plots }
 import ./apples { Tracks, Tumbling, Windfalls }
-import ./backdrop { Backdrop }
+import ./backdrop { Backdrop, Markers }
 import ./bees { Bees, Ranges, Threads }
 import ./perspective { Point, height, plot_at, standing_on, width }
 import ./sprites { Sprite }
-import ./tags { CropTags, GrassTags, PressTags }
+import ./tags { Tags }
 import ./targets { Targets }
 
 const back_to_front = all_plots.sorted_by(plot => plot.depth())
@@ -38,12 +38,11 @@ pub view Scene() {
       } else if almanac.season == :fall {
         <Windfalls/>
       }
-      <CropTags/>
-      <PressTags/>
-      <GrassTags/>
       <Bees weeks={almanac.blossom_weeks}/>
+      <Markers/>
     </g>
     if not almanac.is_running { <Targets/> }
+    <Tags/>
   </svg>
 }
 

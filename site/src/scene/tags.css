@@ -1,3 +1,5 @@
+.tags { pointer-events: none; }
+
 text { fill: var(--ink); font-size: 13px; font-weight: 700; text-anchor: middle; dominant-baseline: central; }
 
 .crop-tag circle { fill: #fffcf3; stroke: var(--skin); stroke-width: 2.5; }
@@ -11,6 +13,4 @@ text { fill: var(--ink); font-size: 13px; font-weight: 700; text-anchor: middle;
 .grass-tag text { font-size: 12px; }
 
 /* The hill shrinks to fit a phone, but its numbers still have to be read. */
-@media (max-width: 40rem) {
-  circle, rect, text { scale: 1.7; }
-}
+.on-phone :is(circle, rect, text) { scale: 1.7; }

@@ -1,4 +1,4 @@
-// The top layer of the picture, which is an invisible button for each plot.
+// The layer of the picture that takes the pointer, which is an invisible button for each plot.
 import ../almanac
 import ../board
 import ../hands
