@@ -1,7 +1,7 @@
 import test_tabs { BrowserTab, css, open_tab }
 import ./helpers {
   can_share, clear_hill, click_plot, go_to, heading, known_gold, line_for, link_from, named_line,
-  open_with, piece_on, plant, store_hills, store_plantings, win_mill,
+  open_with, piece_on, plant, planted_plots, store_hills, store_plantings, win_mill,
 }
 import ./rules/drafts { Draft }
 import ./rules/helpers as rule_helpers { mill_draft, mills_orchard }
@@ -114,4 +114,45 @@ test "a link with the longest texts and a piece on almost every plot arrives who
   expect friend.texts(css(".hill-title, .story")) == [draft.title, draft.story]
   expect known_gold(friend) == "Gold can be won with 50 pieces."
     and friend.count(css(".movable")) == 50
+}
+
+type Meanwhile = flip | rename | delete
+
+fn change_hill(tab: BrowserTab, field: Str, text: Str) {
+  tab.click("Change this hill")
+  tab.type(field, text)
+  tab.click("Save")
+}
+
+fn carry_out(tab: BrowserTab, deed: Meanwhile) {
+  match deed {
+    :flip => tab.click("Flip this hill")
+    :rename => change_hill(tab, "Name", "Weir Bank")
+    :delete => {
+      tab.click("Delete this hill")
+      tab.click("Delete it")
+    }
+  }
+}
+
+// Returns a tab that's asking whether to plant a link's lone hive over the mill's orchard.
+fn ask_about_link(tab: BrowserTab) -> BrowserTab {
+  store_plantings(tab, [("made/a", "D1:hive")])
+  link = link_from(tab, "Copy link")
+  store_plantings(tab, [("made/a", mills_orchard)])
+  asking = open_tab(link)
+  expect asking.is_visible("Plant the shared orchard?")
+  asking
+}
+
+test "a link's hill has its known gold, though another tab acts while its question is open" {
+  set_time_limit(120s)
+  (deed, place) = each((Meanwhile.flip, 10), (:rename, 10), (:delete, 9))
+  tab = open_won_mill(mills_orchard)
+  asking = ask_about_link(tab)
+  carry_out(tab, deed)
+  asking.click("Plant it")
+  expect heading(asking) == "Mill Bank, Hill {place} of {place}"
+  expect piece_on(asking, "D5") == "Press" and planted_plots(asking) == "D1"
+  expect known_gold(asking) == "Gold can be won with 3 pieces." and can_share(asking)
 }
