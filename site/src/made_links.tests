@@ -1,7 +1,8 @@
 import test_tabs { BrowserTab, css, open_tab }
 import ./helpers {
   can_share, clear_hill, click_plot, go_to, heading, known_gold, line_for, link_from, named_line,
-  open_with, piece_on, plant, planted_plots, store_hills, store_plantings, win_mill,
+  no_known_gold, open_with, piece_on, plant, planted_plots, replant, saved_hills, store_hills,
+  store_plantings, type_all, win_mill,
 }
 import ./rules/drafts { Draft }
 import ./rules/helpers as rule_helpers { mill_draft, mills_orchard }
@@ -116,7 +117,7 @@ test "a link with the longest texts and a piece on almost every plot arrives who
     and friend.count(css(".movable")) == 50
 }
 
-type Meanwhile = flip | rename | delete
+type Meanwhile = flip | rename | delete | enlarge | restore | bring_back
 
 fn change_hill(tab: BrowserTab, field: Str, text: Str) {
   tab.click("Change this hill")
@@ -128,6 +129,13 @@ fn carry_out(tab: BrowserTab, deed: Meanwhile) {
   match deed {
     :flip => tab.click("Flip this hill")
     :rename => change_hill(tab, "Name", "Weir Bank")
+    :enlarge => change_hill(tab, "Hedges in the shed", "4")
+    :restore => {
+      tab.click("Change this hill")
+      type_all(tab, [("Name", "Mill Bank"), ("Hedges in the shed", "3")])
+      tab.click("Save")
+    }
+    :bring_back => replant(tab)
     :delete => {
       tab.click("Delete this hill")
       tab.click("Delete it")
@@ -155,4 +163,27 @@ test "a link's hill has its known gold, though another tab acts while its questi
   expect heading(asking) == "Mill Bank, Hill {place} of {place}"
   expect piece_on(asking, "D5") == "Press" and planted_plots(asking) == "D1"
   expect known_gold(asking) == "Gold can be won with 3 pieces." and can_share(asking)
+}
+
+test "whatever happens behind a link's question, the hill that it plants has the link's gold" {
+  set_time_limit(300s)
+  first = each(Meanwhile.flip, :rename, :delete, :enlarge)
+  tab = open_with([named_line("a", "Mill Bank")])
+  win_mill(tab)
+  start = saved_hills(tab)
+  for second in Meanwhile.all {
+    if first == :delete and second != :bring_back { continue }
+    store_hills(tab, [])
+    store_hills(tab, start)
+    go_to(tab, "Mill Bank")
+    asking = ask_about_link(tab)
+    for deed in [first, second] { carry_out(tab, deed) }
+    if second == :bring_back { expect known_gold(tab) == no_known_gold }
+
+    // A hill that a bottle has brought back has its own planting to ask about.
+    while asking.is_visible("Plant it") { asking.click("Plant it") }
+    expect (second, known_gold(asking)) == (second, "Gold can be won with 3 pieces.")
+    expect piece_on(asking, "D5") == "Press" and planted_plots(asking) == "D1"
+    asking.close()
+  }
 }
