@@ -80,7 +80,7 @@ These must always hold.
 
 - "Share this hill" copies a link to the hill alone, and "Copy link" sends your planting too. On a made hill with no known gold, both are disabled.
 - Either link carries the known gold, and the receiving page checks it. A link that's damaged or outside the limits, or whose orchard doesn't fit the hill and win gold, is refused and changes nothing.
-- Any other link opens its hill, and adds it as the cellar does. One from "Share this hill" leaves the planting alone.
+- Any other link opens its hill, and adds it as the cellar does. One from "Share this hill" leaves the planting alone. The hill has the link's known gold, even if another tab changes, flips or deletes it while the link's question is open.
 
 These were decided here.
 

@@ -80,23 +80,24 @@ pub fn add(hill: MadeHill) -> HillId {
 }
 
 // Finds a listed hill that's the same as this one in every part, or else adds one. If there are
-// several, it prefers the one with the same id, and then the oldest made one.
-pub fn find_or_add(wanted: Hill) -> Hill {
+// several, it prefers the one with the same id, and then the oldest made one. Either way, the hill
+// hears of any gold that came with it.
+pub fn find_or_add(wanted: Hill, gold: Orchard?) -> Hill {
   saves.read_again()
   twins = @hills.filter(hill => hill.design == wanted.design)
   if twins.min_by(hill => (hill.id != wanted.id, hill.id is :original(_))) is some(twin) {
+    if gold is some(planted) { change(twin.id, hill => hill.hear_of_gold(planted)) }
     return twin
   }
 
-  hill = MadeHill.of(Draft.of(wanted.design)) else panic("a hill is outside the limits")
+  var hill = MadeHill.of(Draft.of(wanted.design)) else panic("a hill is outside the limits")
+  if gold is some(planted) { hill.hear_of_gold(planted) }
   Hill { id: add(hill), design: hill.design }
 }
 
 pub fn revise(id: HillId, drafted: MadeHill) { change(id, hill => hill.revise(drafted)) }
 
 pub fn flip(id: HillId) { change(id, hill => hill.flip()) }
-
-pub fn hear_of_gold(id: HillId, planted: Orchard) { change(id, hill => hill.hear_of_gold(planted)) }
 
 pub fn remove(id: HillId) {
   :made(key) = id else return

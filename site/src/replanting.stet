@@ -3,16 +3,18 @@ import widgets/dialog
 import ./estate
 import ./game
 import ./rules/hills { Hill }
+import ./rules/orchard { Orchard }
 import ./rules/plans { Plan }
 
 // Asks the question if the player has work to lose on that hill. Returns false if they keep it.
-pub fn offer(take wanted: Hill, take plan: Plan, question: Str) -> Bool {
+pub fn offer(take wanted: Hill, take plan: Plan, question: Str, take gold: Orchard? = none) -> Bool {
   loop {
-    hill = estate.find_or_add(wanted)
+    hill = estate.find_or_add(wanted, gold)
     if game.would_lose_work(hill, plan) and not await may_replace(hill, question) { return false }
 
-    // Another tab may have changed the hill while the question was open.
-    if game.replant(hill, plan) { return true }
+    // Another tab may have changed the hill while the question was open. Even if it has changed it
+    // back, that has cost the hill its known gold.
+    if estate.find_or_add(hill, gold) == hill and game.replant(hill, plan) { return true }
   }
 }
 

@@ -97,10 +97,9 @@ task follow_link {
     return
   }
 
-  hill = estate.find_or_add(destination.hill)
-  if destination.gold is some(gold) { estate.hear_of_gold(hill.id, gold) }
+  hill = estate.find_or_add(destination.hill, destination.gold)
   game.go_to(hill.id)
   if destination.plan is some(plan) {
-    _ = await replanting.offer(hill, plan, "Plant the shared orchard?")
+    _ = await replanting.offer(hill, plan, "Plant the shared orchard?", gold: destination.gold)
   }
 }
