@@ -23,7 +23,7 @@ The first three are the brief's, in SPEC.md. The details and the rest were decid
 3. **Each label lists the exact apples that went into it,** by variety and by tree.
 4. An apple rolls straight down. A hedge sends it to one side, and a press, long grass or the edge of the hill stops it. A trunk, a hive or a boulder splits the apples that have come the same way from one tree: half go to each side, and an odd one goes left. Nothing is left to chance.
 5. The taste with the most apples names a blend. In a tie, bitter beats sharp, and both beat sweet.
-6. An order is filled from a single press.
+6. An order is filled from a single press. One for 2 varieties means two or more, and so on up to 6.
 7. You can't plant more than the shed has, or disturb what was on the hill before you.
 
 And these hold for what the page keeps and shows.
