@@ -97,7 +97,7 @@ These were decided here.
 
 ## Limits
 
-- **A save that doesn't fit its hill is dropped.** Only an edit by hand or a change to an original makes one. The hill starts afresh without a word, and the next change writes over it. One unknown original in the cellar, or damage to the cellar's JSON, hides all of its bottles and the originals' ribbons, though the browser keeps a copy of the text. A version of the page from before made hills can't read a cellar that has one's bottles.
+- **A save that doesn't fit its hill is dropped.** Only an edit by hand, a change to an original, or a failed save in an earlier version makes one. The hill starts afresh without a word, and the next change writes over it. A made hill's planting that this version saved keeps the pieces that have room instead. One unknown original in the cellar, or damage to the cellar's JSON, hides all of its bottles and the originals' ribbons, though the browser keeps a copy of the text. A version of the page from before made hills can't read a cellar that has one's bottles.
 - **An earlier version of the page doesn't see what this one saves of a hill,** unless it's deleted. Each made hill and each planting now has a key of its own. The two lists that earlier versions kept are still read, for whatever has no such key. So once a hill or a planting has been saved here, what an earlier version does to it is ignored.
 - **A version of the page from before flips misreads a flipped hill's planting.** The save counts a hill's flips, and keeps its planting the way round that it was before any. That makes a flip a single save, which can't half fail.
 - **A link hides its known gold from a glance, and not from a programmer.** It's base64, since the receiving page has to read it.
@@ -119,7 +119,7 @@ The proofs cover every orchard, and are about the answers that the rules work ou
 | 5. Taste | A blend is named for the taste with the most apples, and a tie goes as the rule says. | Which taste each variety has. A label's name and tasting note. |
 | 6. Orders | An order is filled just when one press has its taste, enough apples and its wish. No press can fill two orders, on an original or a made hill. Of the presses that fill an order, the one chosen has the most apples, and then comes first by letter and number. A year wins a ribbon just when every order is filled, and gold just when the grass is clear too. | What a customer says of an unfilled order. |
 | 7. Planting | A planting never uses more than the shed has, or disturbs the ground. No shed has a boulder or long grass. Planting, digging up or moving a piece succeeds just when it should. Like turning a hedge, it changes only its own plots, and nothing if it's refused. A whole list of pieces is accepted just when a player could have planted it on that hill, and gives exactly those pieces. | Each original's layout. |
-| 8. Links | A link's made hill is accepted only if it's within the limits, and comes with an orchard that wins gold from its shed. Any hill's known gold wins gold from its shed. | That a good link is accepted, and a damaged one noticed. Keeping the sender's gold out of sight. |
+| 8. Links | A link's made hill is accepted only if it's within the limits, and comes with an orchard that wins gold from its shed. Any hill's known gold wins gold from its shed. | That a good link is accepted, and a damaged one noticed. That the hill is given the link's gold. Keeping the sender's gold out of sight. |
 | 9. Ribbons | A made hill's ribbon can always be won on its present ground, shed and orders. A change keeps the ribbon and the known gold if only the name or story is new, and otherwise takes both. A year leaves the best ribbon, and the gold with the fewest pieces. A sender's gold wins no ribbon. | That it was a year run here which won the ribbon. That a change empties Undo. |
 | 10. Other hills | Nothing. | That no other hill, and no bottle, is altered. |
 | 11. Flips | Mirroring any ground or planting twice gives it back, and a mirrored planting fits its mirrored hill. A flip mirrors the ground and the known gold, and keeps the ribbon, name, story, shed and orders. It's refused just when the orchard kept with the ribbon, or the known gold, wouldn't win the same in a mirror. The hill then stays as it was. | That your planting flips with the ground, and Undo is emptied. Which orchard is kept with a ribbon. That a flip straight back is never refused. |
@@ -159,4 +159,4 @@ Old saves, links and bottles depend on each original's ground and shed, the blos
 | scene/ | The picture of the hill |
 | panels/ | The shed, the orders, the bottles, the maker's form and the dialogs |
 
-It uses Stet's look, icons, dialog, menus, toasts, tooltips, shortcuts, extra/data_table and extra/undo. It leaves two parts that might have fitted. extra/zoomable takes drags, double clicks and the arrow keys, which the hill needs for planting. And Spring and Fall aren't widgets/tabs, since they recolor one picture and have no panels of their own.
+It uses Stet's look, icons, dialog, menus, toasts, tooltips, shortcuts, extra/data_table and extra/undo. It leaves three parts that might have fitted. storage.records has a key for each item, but loads after the page opens, and can't be asked for another tab's latest save just before a change. extra/zoomable takes drags, double clicks and the arrow keys, which the hill needs for planting. And Spring and Fall aren't widgets/tabs, since they recolor one picture and have no panels of their own.
