@@ -7,7 +7,12 @@ import ./rules/orchard { Orchard }
 import ./rules/plans { Plan }
 
 // Asks the question if the player has work to lose on that hill. Returns false if they keep it.
-pub fn offer(take wanted: Hill, take plan: Plan, question: Str, take gold: Orchard? = none) -> Bool {
+pub fn offer(
+  take wanted: Hill,
+  take plan: Plan,
+  question: Str,
+  take gold: Orchard? = none,
+) -> Bool {
   loop {
     hill = estate.find_or_add(wanted, gold)
     if game.would_lose_work(hill, plan) and not await may_replace(hill, question) { return false }

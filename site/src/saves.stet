@@ -64,9 +64,9 @@ fn texts_of(part: Part, all: Map<Text, Text>) -> Map<Text, Text> {
 pub fn read_again() {
   latest = read_all()
   if latest == @stored { return }
-  @waiting.retain((id, _) => Part.all.all(
-    part => latest.get(key_for(part, id)) == @stored.get(key_for(part, id))
-  ))
+  @waiting.retain(
+    (id, _) => Part.all.all(part => latest.get(key_for(part, id)) == @stored.get(key_for(part, id)))
+  )
   @stored = latest
 }
 

@@ -69,7 +69,11 @@ pub view Markers() {
       </text>
     }
     if plot.column == 0 {
-      <text class="marker" class.by-margin={plot.row < row_count - 1} transform="translate({ground(plot, across: -0.84).svg()})">
+      <text
+        class="marker"
+        class.by-margin={plot.row < row_count - 1}
+        transform="translate({ground(plot, across: -0.84).svg()})"
+      >
         {plot.row + 1}
       </text>
     }

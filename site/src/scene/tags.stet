@@ -1,5 +1,5 @@
-// The small numbers that are pinned to things on the hill. On a phone they're drawn larger, and only
-// fit if each keeps to its own column and row, so there they have two lines.
+// The small numbers that are pinned to things on the hill. On a phone they're drawn larger, and
+// only fit if each keeps to its own column and row, so there they have two lines.
 import viewport
 import ../almanac
 import ../board
@@ -100,8 +100,8 @@ view GrassTags() {
 
 live foot = Point { y: if @is_phone { 18.0 } else { 29.0 } }
 
-// Apples can stop at a tree only at the edge of the hill. On a phone, their tag goes over that edge,
-// and the tree's own makes way.
+// Apples can stop at a tree only at the edge of the hill. On a phone, their tag goes over that
+// edge, and the tree's own makes way.
 fn crop_spot(plot: Plot) -> Point {
   if not @is_phone { return Point { x: 22.0, y: 13.0 } }
   Point {
