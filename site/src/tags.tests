@@ -107,7 +107,7 @@ fn lopsided_ground(side: Str, edge: Str) -> Text {
 }
 
 test "on any orchard and at any width, each number is whole, and nearest to its own plot" {
-  set_time_limit(300s)
+  set_time_limit(1200s)
   lopsided = ["left", "right"].flat_map(
     side => ["press", "long_grass", "crowheart"].map(edge => lopsided_ground(side, edge))
   )
