@@ -1,8 +1,8 @@
 import test_tabs { BrowserTab, css, open_tab }
 import ./helpers {
-  bottle, can_share, click_plot, go_to, heading, known_gold, line_for, link_from, mills_pieces,
-  named_line, no_known_gold, open_with, piece_on, plant, plant_mills_orchard, replant, saved_hills,
-  saved_plantings, saves, store_hills, store_plantings, win_mill,
+  bottle, can_share, click_plot, finish_year, go_to, heading, known_gold, line_for, link_from,
+  mills_pieces, named_line, no_known_gold, open_with, piece_on, plant, plant_mills_orchard, replant,
+  saved_hills, saved_plantings, saves, store_hills, store_plantings, win_mill,
 }
 import ./rules/drafts { Draft }
 import ./rules/helpers as rule_helpers { mill_draft }
@@ -175,4 +175,37 @@ test "clicking about at random in the maker breaks nothing" {
   tab.set_frame_rate(4)
   tab.click("Change this hill")
   tab.run_random_steps(60)
+}
+
+test "a wish for 2 varieties is met by a blend of three" {
+  set_time_limit(120s)
+  tab = open_mill()
+  win_mill(tab)
+  tab.click("Change this hill")
+  plant(tab, "Green Vixen", "D2")
+  tab.type("Wish of order 1", "2 varieties")
+  tab.click("Save")
+  finish_year(tab)
+  expect tab.count(css(".flagon")) == 1 and tab.texts(css(".customer")) == ["Sold to The miller"]
+  expect tab.texts(css(".lots li"))
+    == ["8 Dawn Blush from C1", "12 Rusty Monk from E1", "8 Green Vixen from D2"]
+  tab.click("Back to the hill")
+  expect heading(tab) == "Mill Bank, Hill 9 of 9, gold"
+}
+
+test "a story keeps its line break, but is shown on one line" {
+  set_time_limit(120s)
+  tab = open_mill()
+  win_mill(tab)
+  tab.click("Change this hill")
+  tab.type("Story", "Below\nthe weir.")
+  tab.click("Save")
+  tab.reload()
+  expect heading(tab) == "Mill Bank, Hill 9 of 9, gold"
+  expect tab.texts(css(".story")) == ["Below the weir."]
+
+  // The known gold takes one line.
+  expect tab.bounding_box(css(".story")).height < 1.5 * tab.bounding_box(css(".known-gold")).height
+  tab.click("Change this hill")
+  expect tab.value("Story") == "Below\nthe weir."
 }

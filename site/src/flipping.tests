@@ -2,8 +2,8 @@ import random
 import test_tabs { BrowserTab, css, open_tab }
 import ./helpers {
   bottle, can_share, click_plot, crowded_ground, finish_year, go_to, heading, known_gold, line_for,
-  link_from, named_line, open_with, piece_on, plant, replant, saved_hills, saves, store_hills,
-  store_plantings, win_mill,
+  link_from, named_line, open_with, piece_on, plant, planted_plots, replant, saved_hills, saves,
+  store_hills, store_plantings, win_mill,
 }
 import ./rules/drafts { Draft }
 import ./rules/helpers as rule_helpers { lopsided_gold, mill_draft, mills_orchard, odd_draft }
@@ -345,4 +345,56 @@ test "a flip alone leaves nothing unsaved in the maker, and costs no ribbon" {
   tab.click("Flip this hill")
   making.click(each("Cancel", "Save"))
   expect making.count(css("dialog")) == 0 and heading(making) == "Mill Bank, Hill 9 of 9, gold"
+}
+
+test "a flip and a change that the maker hasn't heard of both outlast its new name" {
+  set_time_limit(120s)
+  tab = open_won_mill()
+  tab.click("Change this hill")
+  tab.type("Name", "Weir Bank")
+
+  // The other tab acts in a browser of its own, so that no word of it arrives.
+  other = open_tab("/", browser: "other")
+  store_hills(other, saved_hills(tab))
+  go_to(other, "Mill Bank")
+  other.click("Flip this hill")
+  other.click("Change this hill")
+  plant(other, "Boulder", "A7")
+  other.click("Save")
+  store_hills(tab, saved_hills(other), is_heard: false)
+
+  tab.click("Save")
+  expect heading(tab) == "Weir Bank, Hill 9 of 9" and planted_plots(tab) == "G3 H1 I3"
+  expect pieces(tab) == "A7 Boulder, {flipped_mill}"
+}
+
+test "a flip behind the question of what to dig up has it asked again, of the mirror's plot" {
+  set_time_limit(120s)
+  tab = open_won_mill()
+  making = open_tab("/")
+  making.click("Change this hill")
+  plant(making, "Boulder", "C3")
+  making.click("Save")
+  expect making.is_visible("Dig up C3?")
+  tab.click("Flip this hill")
+  making.click("Dig up and save")
+  expect making.is_visible("Dig up I3?")
+  making.click("Dig up and save")
+  for each_tab in [tab, making] {
+    expect pieces(each_tab) == flipped_mill.replace("I3 Left hedge", "I3 Boulder")
+    expect planted_plots(each_tab) == "G3 H1"
+  }
+}
+
+test "a win on a flipped hill can stop it from being flipped back" {
+  set_time_limit(120s)
+  tab = open_with([line_for("a", odd_draft())])
+  go_to(tab, "Odd Bank")
+  tab.click("Flip this hill")
+  for (tool, name) in [("Hive", "E1"), ("Hive", "H3"), ("Press", "G4")] { plant(tab, tool, name) }
+  bottle(tab)
+  expect heading(tab) == "Odd Bank, Hill 9 of 9, gold"
+  tab.click("Flip this hill")
+  expect tab.has_text(css(".toast"), "the orchard that won its ribbon wouldn't win the same one")
+  expect planted_plots(tab) == "E1 G4 H3"
 }

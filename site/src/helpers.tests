@@ -46,7 +46,7 @@ pub fn go_to(tab: BrowserTab, hill: Str) {
 }
 
 // The Two Sisters, planted for gold, with what the page says is on each of its seven plots.
-const sisters_orchard: List<(Text, Text)> = [
+pub const sisters_orchard: List<(Text, Text)> = [
   ("E3", "Hive"),
   ("D6", "Left hedge"),
   ("E6", "Left hedge"),

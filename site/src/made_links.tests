@@ -1,8 +1,8 @@
 import test_tabs { BrowserTab, css, open_tab }
 import ./helpers {
-  can_share, clear_hill, click_plot, go_to, heading, known_gold, line_for, link_from, named_line,
-  no_known_gold, open_with, piece_on, plant, planted_plots, replant, saved_hills, store_hills,
-  store_plantings, type_all, win_mill,
+  bottle, can_share, clear_hill, click_plot, go_to, heading, known_gold, line_for, link_from,
+  named_line, no_known_gold, open_with, piece_on, plant, planted_plots, replant, saved_hills,
+  sisters_orchard, sisters_pieces, store_hills, store_plantings, type_all, win_mill,
 }
 import ./rules/drafts { Draft }
 import ./rules/helpers as rule_helpers { mill_draft, mills_orchard }
@@ -92,6 +92,18 @@ test "an original can be shared bare too, which leaves the planting alone" {
   tab.visit(link)
   expect heading(tab) == "The Two Sisters, Hill 4 of 8" and piece_on(tab, "A1") == "Hive"
   expect piece_on(open_tab(link, browser: "friend"), "A1") == "Open grass"
+}
+
+test "a link to an unaltered copy of an original plants the original, and adds no hill" {
+  set_time_limit(120s)
+  tab = open_tab("/?visit=two_sisters")
+  tab.click("Copy this hill")
+  tab.click("Save")
+  for (name, tool) in sisters_orchard { plant(tab, tool, name) }
+  bottle(tab)
+  expect heading(tab) == "The Two Sisters, Hill 9 of 9, gold"
+  friend = open_tab(link_from(tab, "Copy link"), browser: "friend")
+  expect heading(friend) == "The Two Sisters, Hill 4 of 8" and sisters_pieces(friend) == 7
 }
 
 test "a link with the longest texts and a piece on almost every plot arrives whole" {

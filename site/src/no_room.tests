@@ -166,3 +166,24 @@ test "a hill can be deleted to make room, though a change to it is waiting for s
   tab.click("Delete it")
   expect saved_hills(tab).is_empty() and saved_plantings(tab).is_empty()
 }
+
+test "a hill that's made, planted and flipped with no room is saved whole once there's some" {
+  set_time_limit(120s)
+  tab = open_with([named_line("a", "Mill Bank")])
+  win_mill(tab)
+  tab.set_storage_full(true)
+  tab.click("Copy this hill")
+  tab.type("Name", "Weir Bank")
+  tab.click("Save")
+  plant(tab, "Hive", "D1")
+  tab.click("Flip this hill")
+
+  tab.set_storage_full(false)
+  tab.click("Try again")
+  tab.reload()
+  go_to(tab, "Weir Bank")
+  expect heading(tab) == "Weir Bank, Hill 10 of 10"
+  expect piece_on(tab, "H5") == "Press" and planted_plots(tab) == "H1"
+  go_to(tab, "Mill Bank")
+  expect heading(tab) == "Mill Bank, Hill 9 of 10, gold" and planted_plots(tab) == "C3 D1 E3"
+}

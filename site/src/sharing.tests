@@ -1,5 +1,7 @@
 import test_tabs { css, open_tab, wait }
-import ./helpers { click_plot, full_farm, go_to, piece_on, plant_sisters_orchard, sisters_pieces }
+import ./helpers {
+  click_plot, full_farm, go_to, piece_on, plant_sisters_orchard, planted_plots, sisters_pieces,
+}
 import ./rules/helpers as rule_helpers { planted, solution_to }
 
 with test_tabs
@@ -41,6 +43,13 @@ test "a link that's damaged, or that cheats, plants nothing" {
   )
   expect tab.is_visible("That link doesn't hold an orchard that fits its hill.")
   expect piece_on(tab, "C2") == "Dawn Blush"
+}
+
+test "a link to an original that's cut off between two pieces is planted without a word" {
+  tab = open_tab("/?hill=two_sisters&plan=D6:left,E3:hive")
+  expect planted_plots(tab) == "D6 E3"
+  expect piece_on(tab, "D6") == "Left hedge" and piece_on(tab, "E3") == "Hive"
+  expect tab.count(css(".toast")) == 0 and tab.count(css("dialog")) == 0
 }
 
 type RefusingCopier {}
