@@ -18,6 +18,7 @@ import ./panels/toolbar { Toolbar }
 import ./panels/tree_book { TreeBook }
 import ./panels/workshop { Workshop }
 import ./rules/hills { Hill }
+import ./saves
 import ./scene/scene { Scene }
 import ./sharing { BrowserCopier, Copier }
 
@@ -53,7 +54,7 @@ claim before game.revise(hill, _) {
 }
 
 // Nothing goes around those two, and only the end of a year can alter the cellar.
-claim never uses estate.remove except [game.delete]
+claim never uses saves.remove_hill except [game.delete]
 claim never uses estate.revise except [game.revise]
 claim never uses cellar.record_year except [almanac.end_year]
 

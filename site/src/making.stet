@@ -12,6 +12,7 @@ import ./rules/mirror { mirrored }
 import ./rules/orchard { Orchard, read_orchard, write_orchard }
 import ./rules/plans { Plan }
 import ./rules/plots { Plot }
+import ./saves
 import ./wording { in_a_list }
 
 pub var is_open = false
@@ -44,7 +45,7 @@ fn read_ground(text: Str) -> Orchard { read_orchard(text) else panic("the ground
 pub fn begin_changing(hill: Hill) {
   begin(Draft.of(hill.design))
   @changing = hill
-  @flips = estate.flips_of(hill.id)
+  @flips = saves.flips_of(hill.id)
 }
 
 pub fn begin(start: Draft) {
@@ -91,7 +92,7 @@ pub fn save() -> Bool {
 
       game.revise(hill, drafted)
     } else {
-      game.go_to(estate.add(drafted))
+      game.go_to(saves.add_hill(drafted))
     }
 
     close()
@@ -119,7 +120,7 @@ fn follow_other_tabs() {
     return
   }
 
-  follow_flips(estate.flips_of(after.id))
+  follow_flips(saves.flips_of(after.id))
   own_ground = copy @draft.ground
   @draft.follow(@starting_point, Draft.of(after.design))
   @starting_point = Draft.of(after.design)

@@ -20,6 +20,11 @@ pub fn HillId.name(self) -> Text {
   }
 }
 
+pub fn HillId.from_name(name: Str) -> HillId? {
+  if name.strip_prefix("made/") is some(key) { return :made(key) }
+  :original(try Original.from_name(name))
+}
+
 pub table Original | title: Str {
   home_farm        | "Home Farm"
   lonely_tree      | "The Lonely Tree"

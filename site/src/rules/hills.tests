@@ -20,6 +20,14 @@ test "no hill has two orders that one blend could fill" {
   }
 }
 
+test "a hill's name gives back its id" (key: Text) {
+  for id in Original.all.map(original => HillId.original(original)) + [HillId.made(key)] {
+    expect HillId.from_name(id.name()) == id
+  }
+}
+
+expect HillId.from_name("moon") is none
+
 // The cellar works an old bottle's label out again, so a change to a hill would falsify it.
 test "each hill has the name and the ground that its bottles were pressed on" {
   expect Original.all.map(hill => "{hill.name} {ground_of(hill)}") == [
