@@ -1,6 +1,6 @@
 // The hill that's being played, and all that follows from what's planted on it.
-import extra/undo
 import ./estate
+import ./histories
 import ./rules/designs { Puzzle }
 import ./rules/harvest { gather }
 import ./rules/hills { Hill, HillId }
@@ -13,12 +13,6 @@ import ./saves
 
 pub var hill = estate.find_or_home_farm(saves.last_chosen())
 pub var plan = saves.plan_of(@hill)
-var histories = Map<HillId, undo.History<Plan>>()
-
-// Each hill as this tab last saved it, which is where its history starts from.
-data Standing { puzzle: Puzzle, plan: Plan, flips: Int }
-
-var last_saved = Map<HillId, Standing>()
 
 // Whatever a save, a link, the cellar or Undo brings back, it has this hill's ground and shed.
 tested claim @plan.fixed == @hill.design.puzzle.ground and @plan.stock == @hill.design.puzzle.stock
@@ -30,8 +24,8 @@ pub live orchard = @plan.orchard()
 pub live harvest = gather(@orchard)
 pub live orders = @hill.design.puzzle.orders
 pub live ribbon = ribbon_for(@orders, @harvest)
-pub live can_undo = @histories.get(@hill.id) is some(history) and history.can_undo()
-pub live can_redo = @histories.get(@hill.id) is some(history) and history.can_redo()
+pub live can_undo = histories.can_undo(@hill.id)
+pub live can_redo = histories.can_redo(@hill.id)
 
 pub fn go_to(chosen: HillId) {
   if chosen == @hill.id { return }
@@ -43,13 +37,20 @@ pub fn go_to(chosen: HillId) {
 
 // Changes the newest plan, as one step that can be undone.
 pub fn change<E>(make_change: fn(edit Plan) fails E) fails E {
+  edit_and_save(it => histories.change(@hill, edit it, make_change))
+}
+
+pub fn step_back() { edit_and_save(it => histories.step_back(@hill, edit it)) }
+
+pub fn step_forward() { edit_and_save(it => histories.step_forward(@hill, edit it)) }
+
+fn edit_and_save<E>(make_change: fn(edit Plan) fails E) fails E {
   if not is_still_on(@hill.id) { return }
   var changed = copy @plan
   make_change(edit changed)
   if changed == @plan { return }
-  @histories.get_or_insert(@hill.id, undo.History<Plan>.new()).record(@plan)
   @plan = changed
-  save()
+  saves.write_plan(@hill.id, @plan)
 }
 
 // Whether the player has planted something on that hill which this plan would replace.
@@ -69,16 +70,6 @@ pub fn replant(target: Hill, replacement: Plan) -> Bool {
   true
 }
 
-pub fn step_back() {
-  if not is_still_on(@hill.id) { return }
-  if edit @histories.get(@hill.id) is some(history) and history.undo(edit @plan) { save() }
-}
-
-pub fn step_forward() {
-  if not is_still_on(@hill.id) { return }
-  if edit @histories.get(@hill.id) is some(history) and history.redo(edit @plan) { save() }
-}
-
 // Goes to a hill, and digs up all that the player has planted there.
 pub fn clear(target: Hill) {
   go_to(target.id)
@@ -95,10 +86,8 @@ pub fn displaced(target: Hill, puzzle: Puzzle) -> List<Plot> {
 // The planting is saved first. What's left of it fits the hill both before and after, so neither
 // another tab nor a save that fails can find the two at odds.
 pub fn revise(target: Hill, drafted: MadeHill) {
-  saves.write_plan(
-    target.id,
-    drafted.design.puzzle.bare_plan().salvaged(saves.plan_of(target).planted),
-  )
+  kept = drafted.design.puzzle.bare_plan().salvaged(saves.plan_of(target).planted)
+  saves.write_plan(target.id, kept)
   estate.revise(target.id, drafted)
   catch_up()
 }
@@ -132,22 +121,9 @@ fn is_still_on(take shown: HillId) -> Bool {
   @hill.id == shown
 }
 
-fn save() {
-  @last_saved[@hill.id] = standing(@hill, @plan)
-  saves.write_plan(@hill.id, @plan)
-}
-
-fn standing(of: Hill, its_plan: Plan) -> Standing {
-  Standing { puzzle: of.design.puzzle, plan: its_plan, flips: saves.flips_of(of.id) }
-}
-
-// If another tab has planted a hill, its history has to go, or Undo would erase that work. So it
-// does if the hill's puzzle has changed, or it has been flipped. A hill that's deleted gives way
-// to Home Farm.
+// A hill that's deleted gives way to Home Farm.
 fn catch_up() {
-  @histories.retain(
-    (id, _) => @last_saved.get(id) == estate.find(id).map(it => standing(it, saves.plan_of(it)))
-  )
+  histories.forget_outdated()
   listed = estate.find_or_home_farm(@hill.id)
   if listed != @hill { @hill = listed }
   latest = saves.plan_of(@hill)
