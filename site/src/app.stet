@@ -8,6 +8,7 @@ import ./game
 import ./hands
 import ./keys
 import ./making
+import ./other_tabs
 import ./panels/field_note { FieldNote }
 import ./panels/maker { Maker }
 import ./panels/order_book { OrderBook }
@@ -66,6 +67,10 @@ claim never uses game.change except [
   hands.dig_up,
   hands.move,
 ]
+
+// No action saves a planting, or looks for a hill to bring in, until it has caught up.
+claim before saves.write_plan(_, _) { other_tabs.catch_up called }
+claim before estate.find_or_add(_, _) { other_tabs.catch_up called }
 
 // A notice says that something was copied only after the browser has copied it.
 claim before toasts.show(notice) { not tells_of_copy(notice) or Clipboard.write returned true }

@@ -3,7 +3,6 @@ import ./rules/drafts { Draft }
 import ./rules/hills { Hill, HillId, Original, originals }
 import ./rules/made { MadeHill }
 import ./rules/orchard { Orchard }
-import ./save_queue
 import ./saves
 
 pub live hills = originals + saves.made_hills.map((id, hill) => Hill { id, design: hill.design })
@@ -27,7 +26,6 @@ pub fn after(id: HillId) -> Hill? { @hills.get((try place_of(id)) + 1) }
 // several, it prefers the one with the same id, and then the oldest made one. Either way, the hill
 // hears of any gold that came with it.
 pub fn find_or_add(wanted: Hill, gold: Orchard?) -> Hill {
-  save_queue.read_again()
   twins = @hills.filter(hill => hill.design == wanted.design)
   if twins.min_by(hill => (hill.id != wanted.id, hill.id is :original(_))) is some(twin) {
     if gold is some(planted) {

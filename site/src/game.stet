@@ -1,14 +1,14 @@
 // The hill that's being played, and all that follows from what's planted on it.
 import ./estate
 import ./histories
+import ./other_tabs
 import ./rules/designs { Puzzle }
 import ./rules/harvest { gather }
 import ./rules/hills { Hill, HillId }
-import ./rules/made { MadeHill }
+import ./rules/made { LostInMirror, MadeHill }
 import ./rules/orders { ribbon_for }
 import ./rules/plans { Plan }
 import ./rules/plots { Plot, all_plots }
-import ./save_queue
 import ./saves
 
 pub var hill = estate.find_or_home_farm(saves.last_chosen())
@@ -29,7 +29,7 @@ pub live can_redo = histories.can_redo(@hill.id)
 
 pub fn go_to(chosen: HillId) {
   if chosen == @hill.id { return }
-  hear_other_tabs()
+  other_tabs.catch_up()
   @hill = estate.find(chosen) else return
   @plan = saves.plan_of(@hill)
   saves.remember_choice(chosen)
@@ -45,7 +45,11 @@ pub fn step_back() { edit_and_save(it => histories.step_back(@hill, edit it)) }
 pub fn step_forward() { edit_and_save(it => histories.step_forward(@hill, edit it)) }
 
 fn edit_and_save<E>(make_change: fn(edit Plan) fails E) fails E {
-  if not is_still_on(@hill.id) { return }
+  meant_for = copy @hill.id
+  other_tabs.catch_up()
+
+  // If another tab has deleted the hill, what was meant for it mustn't be done to Home Farm.
+  if @hill.id != meant_for { return }
   var changed = copy @plan
   make_change(edit changed)
   if changed == @plan { return }
@@ -55,7 +59,6 @@ fn edit_and_save<E>(make_change: fn(edit Plan) fails E) fails E {
 
 // Whether the player has planted something on that hill which this plan would replace.
 pub fn would_lose_work(target: Hill, replacement: Plan) -> Bool {
-  hear_other_tabs()
   current = saves.plan_of(target)
   current != target.first_plan() and current != replacement
 }
@@ -63,7 +66,7 @@ pub fn would_lose_work(target: Hill, replacement: Plan) -> Bool {
 // Goes to a hill, and puts a whole plan in place of the one that's there. Returns false, and does
 // nothing, if the hill is no longer as it was.
 pub fn replant(target: Hill, replacement: Plan) -> Bool {
-  hear_other_tabs()
+  other_tabs.catch_up()
   if estate.find(target.id) != target { return false }
   go_to(target.id)
   change(it => it = copy replacement)
@@ -89,49 +92,33 @@ pub fn revise(target: Hill, drafted: MadeHill) {
   kept = drafted.design.puzzle.bare_plan().salvaged(saves.plan_of(target).planted)
   saves.write_plan(target.id, kept)
   estate.revise(target.id, drafted)
-  catch_up()
+  other_tabs.catch_up()
 }
 
-// Returns false if another tab has deleted the hill on show.
-pub fn flip() -> Bool {
+// Another tab has deleted the hill, or a win wouldn't hold in the mirror.
+pub type FlipRefusal = deleted | would_lose(LostInMirror)
+
+// Flips the hill on show, or fails with a FlipRefusal.
+pub fn flip() {
   // Rule 12. It writes over no hill's planting.
   claim never uses saves.write_plan
 
-  if not is_still_on(@hill.id) { return false }
-  estate.flip(@hill.id)
-  catch_up()
-  true
+  meant_for = copy @hill.id
+  other_tabs.catch_up()
+  if @hill.id != meant_for { fail FlipRefusal.deleted }
+  estate.flip(@hill.id) catch lost { fail FlipRefusal.would_lose(lost) }
+  other_tabs.catch_up()
 }
 
 pub fn delete(target: Hill) {
   saves.remove_hill(target.id)
-  catch_up()
+  other_tabs.catch_up()
 }
 
-// Word of another tab's save can come late. This looks for one now, so that a change never starts
-// from a stale plan.
-pub fn hear_other_tabs() {
-  save_queue.read_again()
-  catch_up()
-}
-
-// If another tab has deleted the hill, what was meant for it mustn't be done to Home Farm.
-fn is_still_on(take shown: HillId) -> Bool {
-  hear_other_tabs()
-  @hill.id == shown
-}
-
-// A hill that's deleted gives way to Home Farm.
-fn catch_up() {
-  histories.forget_outdated()
+// This is for other_tabs.stet. A hill that's deleted gives way to Home Farm.
+pub fn follow_saves() {
   listed = estate.find_or_home_farm(@hill.id)
   if listed != @hill { @hill = listed }
   latest = saves.plan_of(@hill)
   if latest != @plan { @plan = latest }
-}
-
-task follow_hills {
-  restart on estate.hills, estate.flips, saves.planting_texts
-
-  catch_up()
 }

@@ -44,7 +44,7 @@ pub fn step_forward(hill: Hill, edit plan: Plan) {
 
 // If another tab has planted a hill, its history has to go, or Undo would erase that work. So it
 // does if the hill's puzzle has changed, or it has been flipped or deleted.
-pub fn forget_outdated() {
+pub fn follow_saves() {
   @steps.retain(
     (id, _) => @standings.get(id) == estate.find(id).map(it => standing(it, saves.plan_of(it)))
   )

@@ -35,8 +35,11 @@ pub const commands: List<Command<Action>> = [
 
 var listener = shortcuts.Listener()
 
+// It's apart from `press`, so that the proofs of app.stet's claims needn't look into the list.
+fn action_for(event: KeyEvent) -> Action? { @listener.press(event, commands) }
+
 pub fn press(event: KeyEvent) {
-  chosen = @listener.press(event, commands) else return
+  chosen = action_for(event) else return
   match chosen {
     :pick(tool) => if hands.can_pick(tool) { hands.pick(tool) }
     :turn_season => almanac.look_at(if almanac.season == :spring { :fall } else { :spring })

@@ -5,6 +5,7 @@ import widgets/dialog
 import widgets/toasts
 import ./estate
 import ./game
+import ./other_tabs
 import ./rules/drafts { Draft }
 import ./rules/hills { Hill }
 import ./rules/made { MadeHill }
@@ -74,8 +75,7 @@ pub fn step_forward() { @history.redo(edit @draft.ground) }
 pub fn save() -> Bool {
   var agreed = List<Plot>()
   loop {
-    game.hear_other_tabs()
-    follow_other_tabs()
+    other_tabs.catch_up()
     if not @is_open { return true }
     drafted = MadeHill.of(@draft) else {
       @shows_faults = true
@@ -110,8 +110,9 @@ fn may_dig_up(plots: [Plot]) -> Bool {
   )
 }
 
-// Otherwise Save would put back what another tab has changed.
-fn follow_other_tabs() {
+// This is for other_tabs.stet. Without it, Save would put back what another tab has changed.
+pub fn follow_saves() {
+  if not @is_open { return }
   before = copy @changing else return
   @changing = estate.find(before.id)
   after = @changing else {
@@ -137,13 +138,6 @@ fn follow_flips(latest: Int) {
 
   @flips = latest
   @history.clear()
-}
-
-task watch_hills {
-  run while @is_open
-  restart on estate.hills, estate.flips
-
-  follow_other_tabs()
 }
 
 const leaving_question = "Leave without saving?"

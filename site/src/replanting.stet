@@ -2,6 +2,7 @@
 import widgets/dialog
 import ./estate
 import ./game
+import ./other_tabs
 import ./rules/hills { Hill }
 import ./rules/orchard { Orchard }
 import ./rules/plans { Plan }
@@ -14,11 +15,13 @@ pub fn offer(
   take gold: Orchard? = none,
 ) -> Bool {
   loop {
+    other_tabs.catch_up()
     hill = estate.find_or_add(wanted, gold)
     if game.would_lose_work(hill, plan) and not await may_replace(hill, question) { return false }
 
     // Another tab may have changed the hill while the question was open. Even if it has changed it
     // back, that has cost the hill its known gold.
+    other_tabs.catch_up()
     if estate.find_or_add(hill, gold) == hill and game.replant(hill, plan) { return true }
   }
 }

@@ -4,6 +4,7 @@ import router
 import widgets/toasts
 import ./estate
 import ./game
+import ./other_tabs
 import ./replanting
 import ./rules/hills { Hill, Original }
 import ./rules/orchard { Orchard, write_orchard }
@@ -97,6 +98,7 @@ task follow_link {
     return
   }
 
+  other_tabs.catch_up()
   hill = estate.find_or_add(destination.hill, destination.gold)
   game.go_to(hill.id)
   if destination.plan is some(plan) {

@@ -40,12 +40,11 @@ pub view Workshop() {
 }
 
 fn flip() {
-  was_there = game.flip() catch lost {
-    return toasts.show(explain_no_flip(lost), kind: :warning, duration: 10s)
-  }
-
-  if not was_there {
-    toasts.show("Another tab has deleted that hill.", kind: :warning)
+  game.flip() catch refusal {
+    match refusal {
+      :deleted => toasts.show("Another tab has deleted that hill.", kind: :warning)
+      :would_lose(lost) => toasts.show(explain_no_flip(lost), kind: :warning, duration: 10s)
+    }
   }
 }
 
