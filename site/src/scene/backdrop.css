@@ -16,13 +16,3 @@ stop, path { transition: stop-color 0.8s, fill 0.8s; }
 
 .fence { stroke: #8a6843; stroke-width: 3; }
 .posts { stroke-width: 16; stroke-dasharray: 5 36.4; }
-.marker { fill: #fffde0; font: 700 14px var(--font-heading); text-anchor: middle; }
-
-/* The hill shrinks to fit a phone, but its plots' names still have to be read. */
-@media (max-width: 40rem) {
-  .marker { fill: var(--ink); font: 700 32px var(--font-sans); }
-  .letter { fill: currentColor; translate: 0 50px; }
-
-  /* A tag may hang over the edge of the hill here. */
-  .by-margin { translate: -14px 0; }
-}

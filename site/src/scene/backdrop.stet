@@ -1,5 +1,5 @@
 // The sky, the far country and the bare hill. The season's colors come from the style sheet.
-import ../rules/plots { all_plots, row_count }
+import ../rules/plots { all_plots }
 import ./perspective { ground, height, outline, width }
 
 const hillside = "M0 330C50 170 270 116 500 116S950 170 1000 330V750H0Z"
@@ -56,26 +56,5 @@ view Turf() {
     />
     if i % 4 == 0 { <path class="tuft" d="M{tuft.svg()}l-3-5m6 5v-7m3 7l3-5"/> }
     if i % 6 == 3 { <circle class="daisy" cx={tuft.x} cy={tuft.y} r="2.4"/> }
-  }
-}
-
-// The letters of the columns and the numbers of the rows. The letters are in one line, below any
-// tag.
-pub view Markers() {
-  for i, plot in all_plots key i {
-    if plot.row == row_count - 1 {
-      <text class="marker letter" x={ground(plot, down: 1.32).x} y={height - 18.0}>
-        {plot.name()[..1]}
-      </text>
-    }
-    if plot.column == 0 {
-      <text
-        class="marker"
-        class.by-margin={plot.row < row_count - 1}
-        transform="translate({ground(plot, across: -0.84).svg()})"
-      >
-        {plot.row + 1}
-      </text>
-    }
   }
 }

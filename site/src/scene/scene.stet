@@ -5,8 +5,9 @@ import ../hands
 import ../rules/orchard { Piece }
 import ../rules/plots { Plot, all_plots }
 import ./apples { Tracks, Tumbling, Windfalls }
-import ./backdrop { Backdrop, Markers }
+import ./backdrop { Backdrop }
 import ./bees { Bees, Ranges, Threads }
+import ./markers { Markers }
 import ./perspective { Point, height, plot_at, standing_on, width }
 import ./sprites { Sprite }
 import ./tags { Tags }
