@@ -30,76 +30,53 @@ pub view MakerButtons() {
   </button>
 }
 
-fn focus_first_fault() {
-  await next_draw()
-  (id, _) = Window.find(".fault", "id").first() else return
-  if id.strip_suffix("-fault") is some(field) { Window.focus(field) }
-}
-
 view Naming() {
-  live is_bad_title = making.shows_faults and making.draft.checked_title() is none
-  live is_bad_story = making.shows_faults and making.draft.checked_story() is none
-
   <section class="sheet form naming" aria-label="Name and story">
     <h2 tabindex="-1" autofocus>
       if making.changing is none { "Making a hill" } else { "Changing a hill" }
     </h2>
     <div>
-      <label>
-        "Name"
-        <input
-          id="title"
-          autocomplete="off"
-          aria-invalid={@is_bad_title}
-          aria-describedby="title-fault"
-          value={making.draft.title}
-          on.input={making.fill_in(it => it.title = copy value)}
-        />
-      </label>
-      if @is_bad_title {
-        <Fault id="title-fault">"A name has 1 to {longest_title} characters."</Fault>
-      }
+      <TextField
+        id="title"
+        label="Name"
+        is_bad={making.draft.checked_title() is none}
+        why="A name has 1 to {longest_title} characters."
+        value={making.draft.title}
+        on.input={making.fill_in(it => it.title = copy value)}
+      />
     </div>
     <div>
-      <label>
-        "Story"
-        <textarea
-          id="story"
-          aria-invalid={@is_bad_story}
-          aria-describedby="story-fault"
-          value={making.draft.story}
-          on.input={making.fill_in(it => it.story = copy value)}
-        ></textarea>
-      </label>
-      if @is_bad_story {
-        <Fault id="story-fault">"A story has up to {longest_story} characters."</Fault>
-      }
+      <LongTextField
+        id="story"
+        label="Story"
+        is_bad={making.draft.checked_story() is none}
+        why="A story has up to {longest_story} characters."
+        value={making.draft.story}
+        on.input={making.fill_in(it => it.story = copy value)}
+      />
     </div>
   </section>
 }
 
 view Count(number: Int, supply: Supply) {
-  live is_bad = making.shows_faults and making.draft.checked_count(supply) is none
-
   <div>
-    <label>
-      {title_of_supply(supply)}
-      <input
-        id="count-{number}"
-        inputmode="numeric"
-        autocomplete="off"
-        aria-label="{title_of_supply(supply)} in the shed"
-        aria-invalid={@is_bad}
-        aria-describedby="count-{number}-fault"
-        value={making.draft.shed[supply]}
-        on.input={making.fill_in(it => it.shed[supply] = copy value)}
-      />
-    </label>
-    if @is_bad {
-      <Fault id="count-{number}-fault">"The shed holds 0 to {most_in_shed(supply)}."</Fault>
-    }
+    <TextField
+      id="count-{number}"
+      label={title_of_supply(supply)}
+      aria-label="{title_of_supply(supply)} in the shed"
+      inputmode="numeric"
+      is_bad={making.draft.checked_count(supply) is none}
+      why="The shed holds 0 to {most_in_shed(supply)}."
+      value={making.draft.shed[supply]}
+      on.input={making.fill_in(it => it.shed[supply] = copy value)}
+    />
   </div>
 }
+
+// Adding or removing an order moves the focus to one of these.
+const add_order_id = "orders"
+
+fn customer_id(number: Int) -> HtmlName { "customer-{number}" }
 
 view Orders() {
   live unordered = Taste.all.first_where(taste => making.draft.orders.all(it => it.taste != taste))
@@ -109,27 +86,26 @@ view Orders() {
     for at, order in making.draft.orders key at { <OrderFields at={at} order={order}/> }
     if making.draft.orders.size < most_orders and @unordered is some(taste) {
       <button
-        id="orders"
-        aria-describedby="orders-fault"
+        id={add_order_id}
+        aria-describedby={fault_id(add_order_id)}
         on.click={
           making.fill_in(it => it.orders.push(DraftOrder.blank(taste)))
-          Window.focus("customer-{making.draft.orders.size}")
+          Window.focus(customer_id(making.draft.orders.size))
         }
       >
         <Icon name={icons.plus}/>"Add an order"
       </button>
     }
-    if making.shows_faults and not making.draft.has_enough_orders() {
-      <Fault id="orders-fault">"A hill needs at least one order."</Fault>
-    }
+    <Fault
+      field={add_order_id}
+      is_bad={making.draft.orders.is_empty()}
+      why="A hill needs at least one order."
+    />
   </section>
 }
 
 view OrderFields(at: Int, order: DraftOrder) {
   live number = at + 1
-  live is_bad_customer = making.shows_faults and order.checked_customer() is none
-  live is_bad_apples = making.shows_faults and order.checked_apples() is none
-  live is_bad_taste = making.shows_faults and making.draft.repeats_taste(at)
 
   fn fill_in(make_change: fn(edit DraftOrder)) {
     making.fill_in(it => make_change(edit it.orders[at]))
@@ -137,69 +113,51 @@ view OrderFields(at: Int, order: DraftOrder) {
 
   <div class="order-fields" role="group" aria-label="Order {@number}">
     <div class="whose">
-      <label>
-        "Customer"
-        <input
-          id="customer-{@number}"
-          autocomplete="off"
-          aria-label="Customer of order {@number}"
-          aria-invalid={@is_bad_customer}
-          aria-describedby="customer-{@number}-fault"
-          value={order.customer}
-          on.input={fill_in(it => it.customer = copy value)}
-        />
-      </label>
-      <button
-        class="ghost icon"
-        aria-label="Remove order {@number}"
-        on.click={
-          making.fill_in(it => { _ = it.orders.remove(at) })
-          Window.focus("orders")
-        }
+      <TextField
+        id={customer_id(@number)}
+        label="Customer"
+        aria-label="Customer of order {@number}"
+        is_bad={order.checked_customer() is none}
+        why="A customer has 1 to {longest_customer} characters."
+        value={order.customer}
+        on.input={fill_in(it => it.customer = copy value)}
       >
-        <Icon name={icons.x}/>
-      </button>
-      if @is_bad_customer {
-        <Fault id="customer-{@number}-fault">
-          "A customer has 1 to {longest_customer} characters."
-        </Fault>
-      }
-    </div>
-    <div>
-      <label>
-        "Taste"
-        <select
-          id="taste-{@number}"
-          aria-label="Taste of order {@number}"
-          aria-invalid={@is_bad_taste}
-          aria-describedby="taste-{@number}-fault"
-          value={order.taste}
-          on.change={fill_in(it => it.taste = value)}
+        <button
+          class="ghost icon"
+          aria-label="Remove order {@number}"
+          on.click={
+            making.fill_in(it => { _ = it.orders.remove(at) })
+            Window.focus(add_order_id)
+          }
         >
-          for taste in Taste.all { <option value={taste.name}>{taste.title}</option> }
-        </select>
-      </label>
-      if @is_bad_taste {
-        <Fault id="taste-{@number}-fault">"Another order has this taste."</Fault>
-      }
+          <Icon name={icons.x}/>
+        </button>
+      </TextField>
     </div>
     <div>
-      <label>
-        "Apples"
-        <input
-          id="apples-{@number}"
-          inputmode="numeric"
-          autocomplete="off"
-          aria-label="Apples of order {@number}"
-          aria-invalid={@is_bad_apples}
-          aria-describedby="apples-{@number}-fault"
-          value={order.apples}
-          on.input={fill_in(it => it.apples = copy value)}
-        />
-      </label>
-      if @is_bad_apples {
-        <Fault id="apples-{@number}-fault">"Order 1 to {most_apples} apples."</Fault>
-      }
+      <ChoiceField
+        id="taste-{@number}"
+        label="Taste"
+        aria-label="Taste of order {@number}"
+        is_bad={making.draft.repeats_taste(at)}
+        why="Another order has this taste."
+        value={order.taste}
+        on.change={fill_in(it => it.taste = value)}
+      >
+        for taste in Taste.all { <option value={taste.name}>{taste.title}</option> }
+      </ChoiceField>
+    </div>
+    <div>
+      <TextField
+        id="apples-{@number}"
+        label="Apples"
+        aria-label="Apples of order {@number}"
+        inputmode="numeric"
+        is_bad={order.checked_apples() is none}
+        why="Order 1 to {most_apples} apples."
+        value={order.apples}
+        on.input={fill_in(it => it.apples = copy value)}
+      />
     </div>
     <label>
       "Wish"
@@ -214,4 +172,59 @@ view OrderFields(at: Int, order: DraftOrder) {
   </div>
 }
 
-view Fault(children: view(), ...small) {<small ... class="fault danger">children()</small>}
+// The fields that Save checks. Once it has been refused, each that's bad says why beside it.
+
+// Any children come between the field and its fault.
+view TextField(id: HtmlName, label: Str, is_bad: Bool, why: Str, children: view(), ...input) {
+  <label>
+    {label}
+    <input
+      ...
+      id={id}
+      autocomplete="off"
+      aria-invalid={shows_fault(is_bad)}
+      aria-describedby={fault_id(id)}
+    />
+  </label>
+  children()
+  <Fault field={id} is_bad={is_bad} why={why}/>
+}
+
+view LongTextField(id: HtmlName, label: Str, is_bad: Bool, why: Str, ...textarea) {
+  <label>
+    {label}
+    <textarea
+      ...
+      id={id}
+      aria-invalid={shows_fault(is_bad)}
+      aria-describedby={fault_id(id)}
+    ></textarea>
+  </label>
+  <Fault field={id} is_bad={is_bad} why={why}/>
+}
+
+view ChoiceField(id: HtmlName, label: Str, is_bad: Bool, why: Str, children: view(), ...select) {
+  <label>
+    {label}
+    <select ... id={id} aria-invalid={shows_fault(is_bad)} aria-describedby={fault_id(id)}>
+      children()
+    </select>
+  </label>
+  <Fault field={id} is_bad={is_bad} why={why}/>
+}
+
+fn shows_fault(is_bad: Bool) -> Bool { making.shows_faults and is_bad }
+
+fn fault_id(field: HtmlName) -> HtmlName { "{field}-fault" }
+
+// It names its field's id, for `focus_first_fault` to find.
+view Fault(field: HtmlName, is_bad: Bool, why: Str) {
+  if shows_fault(is_bad) {
+    <small id={fault_id(field)} class="fault danger" data-field={field}>{why}</small>
+  }
+}
+
+fn focus_first_fault() {
+  await next_draw()
+  if Window.find(".fault", "data-field").first() is some((field, _)) { Window.focus(field) }
+}

@@ -92,8 +92,6 @@ pub fn DraftOrder.checked_customer(self) -> Text? { text_within(@customer, 1, lo
 
 pub fn DraftOrder.checked_apples(self) -> Int? { number_within(@apples, 1, most_apples) }
 
-pub fn Draft.has_enough_orders(self) -> Bool { 1 <= @orders.size <= most_orders }
-
 // Whether an earlier order is for the same taste as this one.
 pub fn Draft.repeats_taste(self, at: Int) -> Bool {
   @orders[..at].any(earlier => earlier.taste == @orders[at].taste)
@@ -169,7 +167,7 @@ fn Draft.checked_orders(self) -> List<Order>? {
   claim (result is not none) == @has_fair_orders()
   claim if result is some(orders) { orders_are_within_limits(orders) }
 
-  if not @has_enough_orders() { return none }
+  if @orders.is_empty() or @orders.size > most_orders { return none }
 
   var orders = List<Order>()
   for at, order in @orders {
