@@ -1,12 +1,13 @@
 // Two tabs that save at the same moment, so that neither has seen what the other wrote. The tabs of
 // one test browser never do that. So each acts in a browser of its own, and then their writes meet.
 import test_tabs { BrowserTab, css, open_tab }
-import ./helpers {
-  Saves, bottle, click_plot, go_to, heading, known_gold, line_for, link_from, mills_pieces,
-  named_line, open_with, piece_on, plant, planted_plots, saved_plantings, saves, store_plantings,
+import ./helpers/clicks { bottle, click_plot, go_to, link_from, plant }
+import ./helpers/readings { heading, known_gold, mills_pieces, piece_on, planted_plots }
+import ./helpers/stored {
+  Saves, line_for, named_line, open_with, saved_plantings, saves, store_plantings,
 }
 import ./rules/drafts { Draft }
-import ./rules/helpers as rule_helpers { mill_draft, mills_orchard }
+import ./rules/helpers { mill_draft, mills_orchard }
 
 with test_tabs
 

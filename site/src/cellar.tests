@@ -1,7 +1,7 @@
 import test_tabs { css, open_tab, wait }
-import ./helpers {
-  bottle, clear_hill, click_plot, finish_year, go_to, piece_on, plant, saved_plantings,
-}
+import ./helpers/clicks { bottle, clear_hill, click_plot, finish_year, go_to, plant }
+import ./helpers/readings { piece_on }
+import ./helpers/stored { saved_plantings }
 
 test "the cellar keeps each orchard's bottles once, newest first, and can replant it"
     with test_tabs {

@@ -1,11 +1,14 @@
 import test_tabs { BrowserTab, css, open_tab }
-import ./helpers {
-  bottle, can_share, click_plot, finish_year, go_to, heading, known_gold, line_for, link_from,
-  mills_pieces, named_line, no_known_gold, open_with, piece_on, plant, plant_mills_orchard, replant,
-  saved_hills, saved_plantings, saves, store_hills, store_plantings, win_mill,
+import ./helpers/clicks {
+  bottle, click_plot, finish_year, go_to, link_from, plant, plant_mills_orchard, replant, win_mill,
+}
+import ./helpers/readings { can_share, heading, known_gold, mills_pieces, no_known_gold, piece_on }
+import ./helpers/stored {
+  line_for, named_line, open_with, saved_hills, saved_plantings, saves, store_hills,
+  store_plantings,
 }
 import ./rules/drafts { Draft }
-import ./rules/helpers as rule_helpers { mill_draft }
+import ./rules/helpers { mill_draft }
 
 with test_tabs
 

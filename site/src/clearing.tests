@@ -1,5 +1,7 @@
 import test_tabs { css, open_tab, wait }
-import ./helpers { go_to, piece_on, plant_sisters_orchard, saved_plantings, sisters_pieces }
+import ./helpers/clicks { go_to, plant_sisters_orchard }
+import ./helpers/readings { piece_on, sisters_pieces }
+import ./helpers/stored { saved_plantings }
 
 with test_tabs
 

@@ -1,5 +1,7 @@
 import test_tabs { BrowserTab, css, open_blank_tab, open_tab }
-import ./helpers { click_plot, piece_on, saved_plantings, store_plantings }
+import ./helpers/clicks { click_plot }
+import ./helpers/readings { piece_on }
+import ./helpers/stored { saved_plantings, store_plantings }
 
 with test_tabs
 

@@ -1,10 +1,11 @@
 import test_tabs { css, open_tab }
-import ./helpers {
-  bottle, click_plot, finish_year, go_to, heading, known_gold, line_for, named_line, no_known_gold,
-  open_with, piece_on, plant_mills_orchard, saved_hills, saved_plantings, store_hills,
+import ./helpers/clicks { bottle, click_plot, finish_year, go_to, plant_mills_orchard }
+import ./helpers/readings { heading, known_gold, no_known_gold, piece_on }
+import ./helpers/stored {
+  line_for, named_line, open_with, saved_hills, saved_plantings, store_hills,
 }
 import ./rules/drafts { Draft }
-import ./rules/helpers as rule_helpers { mill_draft }
+import ./rules/helpers { mill_draft }
 
 with test_tabs
 

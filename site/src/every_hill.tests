@@ -1,7 +1,7 @@
 // Plays each hill, and compares what the page prints with the model's account of the same orchard.
 import test_tabs { BrowserTab, css, open_tab }
-import ./helpers { finish_year }
-import ./rules/helpers as rule_helpers { planted, solution_to }
+import ./helpers/clicks { finish_year }
+import ./rules/helpers { planted, solution_to }
 import ./rules/hills { Original, orders_of }
 import ./rules/model { Pile, piles_of }
 import ./rules/varieties { Variety }

@@ -1,5 +1,6 @@
 import test_tabs { css, open_tab }
-import ./helpers { click_plot, go_to, plant, plant_sisters_orchard, plots_under }
+import ./helpers/clicks { click_plot, go_to, plant, plant_sisters_orchard }
+import ./helpers/readings { plots_under }
 
 with test_tabs
 

@@ -1,12 +1,15 @@
 import random
 import test_tabs { BrowserTab, css, open_tab }
-import ./helpers {
-  bottle, can_share, click_plot, crowded_ground, finish_year, go_to, heading, known_gold, line_for,
-  link_from, named_line, open_with, piece_on, plant, planted_plots, replant, saved_hills, saves,
-  store_hills, store_plantings, win_mill,
+import ./helpers/clicks {
+  bottle, click_plot, finish_year, go_to, link_from, plant, replant, win_mill,
+}
+import ./helpers/readings { can_share, heading, known_gold, piece_on, planted_plots }
+import ./helpers/samples { crowded_ground }
+import ./helpers/stored {
+  line_for, named_line, open_with, saved_hills, saves, store_hills, store_plantings,
 }
 import ./rules/drafts { Draft }
-import ./rules/helpers as rule_helpers { lopsided_gold, mill_draft, mills_orchard, odd_draft }
+import ./rules/helpers { lopsided_gold, mill_draft, mills_orchard, odd_draft }
 
 with test_tabs
 

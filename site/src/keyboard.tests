@@ -1,5 +1,7 @@
 import test_tabs { BrowserTab, css, open_tab, wait }
-import ./helpers { clear_hill, click_plot, go_to, piece_on, plant_sisters_orchard, store_plantings }
+import ./helpers/clicks { clear_hill, click_plot, go_to, plant_sisters_orchard }
+import ./helpers/readings { piece_on }
+import ./helpers/stored { store_plantings }
 
 with test_tabs
 

@@ -1,5 +1,5 @@
 import test_tabs { css, open_tab }
-import ./helpers { clear_hill, click_plot, finish_year, plant }
+import ./helpers/clicks { clear_hill, click_plot, finish_year, plant }
 
 with test_tabs
 

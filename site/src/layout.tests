@@ -1,7 +1,7 @@
 import test_tabs { BrowserTab, becomes_true, css, open_tab }
-import ./helpers {
-  click_plot, finish_year, full_farm, named_line, open_with, store_plantings, win_mill,
-}
+import ./helpers/clicks { click_plot, finish_year, win_mill }
+import ./helpers/samples { full_farm }
+import ./helpers/stored { named_line, open_with, store_plantings }
 
 with test_tabs
 

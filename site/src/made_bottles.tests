@@ -1,10 +1,11 @@
 import test_tabs { css }
-import ./helpers {
-  bottle, click_plot, go_to, heading, line_for, named_line, open_with, piece_on, plant,
-  plant_sisters_orchard, replant, saved_hills, store_hills, win_mill,
+import ./helpers/clicks {
+  bottle, click_plot, go_to, plant, plant_sisters_orchard, replant, win_mill,
 }
+import ./helpers/readings { heading, piece_on }
+import ./helpers/stored { line_for, named_line, open_with, saved_hills, store_hills }
 import ./rules/drafts { Draft }
-import ./rules/helpers as rule_helpers { mill_draft }
+import ./rules/helpers { mill_draft }
 import ./rules/hills { Original }
 
 with test_tabs

@@ -1,11 +1,16 @@
 import test_tabs { BrowserTab, css, open_tab }
-import ./helpers {
-  bottle, can_share, clear_hill, click_plot, go_to, heading, known_gold, line_for, link_from,
-  named_line, no_known_gold, open_with, piece_on, plant, planted_plots, replant, saved_hills,
-  sisters_orchard, sisters_pieces, store_hills, store_plantings, type_all, win_mill,
+import ./helpers/clicks {
+  bottle, clear_hill, click_plot, go_to, link_from, plant, replant, type_all, win_mill,
+}
+import ./helpers/readings {
+  can_share, heading, known_gold, no_known_gold, piece_on, planted_plots, sisters_pieces,
+}
+import ./helpers/samples { sisters_orchard }
+import ./helpers/stored {
+  line_for, named_line, open_with, saved_hills, store_hills, store_plantings,
 }
 import ./rules/drafts { Draft }
-import ./rules/helpers as rule_helpers { mill_draft, mills_orchard }
+import ./rules/helpers { mill_draft, mills_orchard }
 import ./rules/parcels { cheating_words }
 import ./rules/plans { shed_supplies }
 import ./rules/plots { all_plots }

@@ -1,9 +1,12 @@
 import test_tabs { BrowserTab, css, open_blank_tab, open_tab }
-import ./helpers {
-  bottle, can_share, click_plot, crowded_ground, finish_year, go_to, heading, known_gold, line_for,
-  no_known_gold, open_with, piece_on, plant, plant_sisters_orchard, saved_hills, saved_plantings,
-  sisters_pieces, store_hills, type_all,
+import ./helpers/clicks {
+  bottle, click_plot, finish_year, go_to, plant, plant_sisters_orchard, type_all,
 }
+import ./helpers/readings {
+  can_share, heading, known_gold, no_known_gold, piece_on, sisters_pieces,
+}
+import ./helpers/samples { crowded_ground }
+import ./helpers/stored { line_for, open_with, saved_hills, saved_plantings, store_hills }
 import ./rules/drafts { DraftOrder }
 import ./rules/hills { Original }
 

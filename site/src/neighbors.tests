@@ -2,11 +2,9 @@
 import json
 import random
 import test_tabs { BrowserTab, css }
-import ./helpers {
-  bottle, click_plot, line_for, link_from, open_with, plant, plant_mills_orchard, saved_hills,
-  saved_plantings,
-}
-import ./rules/helpers as rule_helpers { mill_draft, mills_orchard }
+import ./helpers/clicks { bottle, click_plot, link_from, plant, plant_mills_orchard }
+import ./helpers/stored { line_for, open_with, saved_hills, saved_plantings }
+import ./rules/helpers { mill_draft, mills_orchard }
 
 with test_tabs
 

@@ -1,12 +1,12 @@
 // A browser that has no room for a save.
 import random
 import test_tabs { BrowserTab, css, open_tab }
-import ./helpers {
-  click_plot, go_to, heading, named_line, open_with, piece_on, plant, planted_plots, saved_hills,
-  saved_plantings, saves, store_hills, store_plantings, type_all, win_mill,
+import ./helpers/clicks { click_plot, go_to, plant, type_all, win_mill }
+import ./helpers/readings { heading, piece_on, planted_plots }
+import ./helpers/stored {
+  named_line, open_with, saved_hills, saved_plantings, saves, store_hills, store_plantings,
 }
-
-import ./rules/helpers as rule_helpers { mills_orchard }
+import ./rules/helpers { mills_orchard }
 
 with test_tabs
 

@@ -1,6 +1,7 @@
 // What a browser saved before each hill had keys of its own. These texts came from that version.
 import test_tabs { BrowserTab, css, open_blank_tab }
-import ./helpers { clear_hill, go_to, heading, known_gold, piece_on, planted_plots }
+import ./helpers/clicks { clear_hill, go_to }
+import ./helpers/readings { heading, known_gold, piece_on, planted_plots }
 
 with test_tabs
 

@@ -1,5 +1,6 @@
 import test_tabs { css, open_tab }
-import ./helpers { clear_hill, click_plot, piece_on, plant }
+import ./helpers/clicks { clear_hill, click_plot, plant }
+import ./helpers/readings { piece_on }
 
 with test_tabs
 

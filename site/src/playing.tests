@@ -1,5 +1,6 @@
 import test_tabs { css, open_tab }
-import ./helpers { click_plot, finish_year, go_to, piece_on, plant }
+import ./helpers/clicks { click_plot, finish_year, go_to, plant }
+import ./helpers/readings { piece_on }
 import ./rules/hills { Original }
 import ./wording { describe_progress }
 

@@ -1,7 +1,7 @@
 import test_tabs { BrowserTab, css, open_blank_tab, open_tab, wait }
-import ./helpers {
-  Plantings, clear_hill, click_plot, finish_year, go_to, piece_on, saved_plantings, store_plantings,
-}
+import ./helpers/clicks { clear_hill, click_plot, finish_year, go_to }
+import ./helpers/readings { piece_on }
+import ./helpers/stored { Plantings, saved_plantings, store_plantings }
 
 with test_tabs
 

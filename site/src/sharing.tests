@@ -1,8 +1,8 @@
 import test_tabs { css, open_tab, wait }
-import ./helpers {
-  click_plot, full_farm, go_to, piece_on, plant_sisters_orchard, planted_plots, sisters_pieces,
-}
-import ./rules/helpers as rule_helpers { planted, solution_to }
+import ./helpers/clicks { click_plot, go_to, plant_sisters_orchard }
+import ./helpers/readings { piece_on, planted_plots, sisters_pieces }
+import ./helpers/samples { full_farm }
+import ./rules/helpers { planted, solution_to }
 
 with test_tabs
 

@@ -1,5 +1,6 @@
 import test_tabs { BrowserTab, css, open_tab }
-import ./helpers { crops, plant, plots_under }
+import ./helpers/clicks { plant }
+import ./helpers/readings { crops, plots_under }
 
 with test_tabs
 

@@ -1,13 +1,14 @@
 // Every number on the hill can be read, whatever is planted and however wide the window is.
 import random
 import test_tabs { BoundingBox, BrowserTab, css, open_tab }
-import ./helpers {
-  click_plot, crowded_ground, go_to, line_for, named_line, open_with, piece_on, store_hills,
-}
+import ./helpers/clicks { click_plot, go_to }
+import ./helpers/readings { piece_on }
+import ./helpers/samples { crowded_ground }
+import ./helpers/stored { line_for, named_line, open_with, store_hills }
 import ./rules/drafts { Draft }
 import ./rules/harvest { gather }
 import ./rules/heaps { heaps_of }
-import ./rules/helpers as rule_helpers { mill_draft, planted }
+import ./rules/helpers { mill_draft, planted }
 import ./rules/plots { Plot, all_plots }
 import ./scene/perspective { scale_at }
 

@@ -1,9 +1,8 @@
 import random
 import test_tabs { BrowserTab, open_tab }
-import ./helpers {
-  Plantings, clear_hill, click_plot, go_to, piece_on, plant, plant_sisters_orchard, saved_plantings,
-  sisters_pieces, store_plantings,
-}
+import ./helpers/clicks { clear_hill, click_plot, go_to, plant, plant_sisters_orchard }
+import ./helpers/readings { piece_on, sisters_pieces }
+import ./helpers/stored { Plantings, saved_plantings, store_plantings }
 import ./rules/hills { Original }
 
 with test_tabs

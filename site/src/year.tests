@@ -1,5 +1,6 @@
 import test_tabs { BrowserTab, becomes_true, css, open_tab, wait }
-import ./helpers { click_plot, crops }
+import ./helpers/clicks { click_plot }
+import ./helpers/readings { crops }
 import ./rules/plots { all_plots }
 import ./rules/varieties { Variety }
 
