@@ -2,9 +2,10 @@
 // one test browser never do that. So each acts in a browser of its own, and then their writes meet.
 import test_tabs { BrowserTab, css, open_tab }
 import ./helpers/clicks { bottle, click_plot, go_to, link_from, plant }
+import ./helpers/openings { open_mill, open_on, open_with }
 import ./helpers/readings { heading, known_gold, mills_pieces, piece_on, planted_plots }
 import ./helpers/stored {
-  Saves, line_for, named_line, open_with, saved_plantings, saves, store_plantings,
+  Saves, mill_named, saved_plantings, saves, store_old_list, store_plantings,
 }
 import ./rules/drafts { Draft }
 import ./rules/helpers { mill_draft, mills_orchard }
@@ -31,16 +32,15 @@ fn store_all(tab: BrowserTab, wanted: Saves, is_heard: Bool = true) {
   }
 }
 
-fn link_to(title: Str) -> Text {
-  tab = open_with([line_for("a", Draft { ..mill_draft(), title }, won_with: mills_orchard)])
+fn link_to_won_mill(title: Str) -> Text {
+  tab = open_on(Draft { ..mill_draft(), title }, won_with: mills_orchard)
   store_plantings(tab, [("made/a", mills_orchard)])
-  go_to(tab, title)
   link_from(tab, "Copy link")
 }
 
 test "two links that are opened at once both keep their hills, listed alike in each tab" {
   set_time_limit(120s)
-  (mill, weir) = (link_to("Mill Bank"), link_to("Weir Bank"))
+  (mill, weir) = (link_to_won_mill("Mill Bank"), link_to_won_mill("Weir Bank"))
   (first, second) = (open_tab(mill, browser: "first"), open_tab(weir, browser: "second"))
   both = merged(Saves(), saves(first), saves(second))
   for tab in [first, second] { store_all(tab, both) }
@@ -105,10 +105,10 @@ fn survey(tab: BrowserTab) -> Map<Text, Text> {
 test "whatever two tabs do at once to different hills, each hill is as its own tab left it" {
   set_time_limit(600s)
   sides = [
-    Side { made: "Mill Bank", original: "The Lonely Tree", link: link_to("Mill Race") },
-    Side { made: "Weir Bank", original: "Boulder Brow", link: link_to("Weir Race") },
+    Side { made: "Mill Bank", original: "The Lonely Tree", link: link_to_won_mill("Mill Race") },
+    Side { made: "Weir Bank", original: "Boulder Brow", link: link_to_won_mill("Weir Race") },
   ]
-  tab = open_with([named_line("a", "Mill Bank"), named_line("b", "Weir Bank")])
+  tab = open_with([mill_named("a", "Mill Bank"), mill_named("b", "Weir Bank")])
   store_plantings(tab, [("made/a", mills_orchard), ("made/b", mills_orchard)])
   (before, at_first) = (saves(tab), survey(tab))
 
@@ -150,7 +150,7 @@ test "a hill that's planted just as another tab changes, flips or wins it keeps 
   set_time_limit(180s)
   (deed, names) = each((Deed.change, "A1 D1 E3"), (:flip, "G3 H1 I3 K1"), (:win, "A1 C3 D1 E3"))
   is_planted_last = each(true, false)
-  tab = open_with([named_line("a", "Mill Bank")])
+  tab = open_mill()
   store_plantings(tab, [("made/a", mills_orchard)])
   (first, second) = if is_planted_last { (deed, Deed.plant) } else { (Deed.plant, deed) }
   at_once(tab, () => carry_out(tab, first, mill_side), () => carry_out(tab, second, mill_side))
@@ -164,7 +164,7 @@ test "two hills of the old list that are deleted at once both stay deleted" {
   set_time_limit(120s)
   tab = open_tab("/")
   titles = ["Mill Bank", "Weir Bank", "Far Bank"]
-  tab.store(:local, "made", titles.map(title => named_line(title[..1], title)).join("\n"))
+  store_old_list(tab, titles.map(title => mill_named(title[..1], title)))
   weir_side = Side { ..mill_side, made: "Weir Bank" }
   at_once(tab, () => carry_out(tab, :delete, mill_side), () => carry_out(tab, :delete, weir_side))
   expect survey(tab).keys() == ["Far Bank"]

@@ -1,28 +1,21 @@
 import test_tabs { BrowserTab, css, open_tab }
 import ./helpers/clicks {
-  bottle, click_plot, finish_year, go_to, link_from, plant, plant_mills_orchard, replant, win_mill,
+  bottle, click_plot, finish_year, go_to, link_from, plant, plant_mills_orchard, replant,
 }
+import ./helpers/openings { open_mill, open_won_mill }
 import ./helpers/readings { can_share, heading, known_gold, mills_pieces, no_known_gold, piece_on }
 import ./helpers/stored {
-  line_for, named_line, open_with, saved_hills, saved_plantings, saves, store_hills,
-  store_plantings,
+  saved_hills, saved_plantings, saves, store_hills, store_plantings, stored_hill,
 }
 import ./rules/drafts { Draft }
 import ./rules/helpers { mill_draft }
 
 with test_tabs
 
-fn open_mill() -> BrowserTab {
-  tab = open_with([named_line("a", "Mill Bank")])
-  go_to(tab, "Mill Bank")
-  tab
-}
-
 test "a new name disturbs nothing, and a new ground takes the ribbon, the known gold and Undo" {
   set_time_limit(120s)
   name = "Ann & Bo's #1, 100% <b>Äpfel</b> 🍎"
-  tab = open_mill()
-  win_mill(tab)
+  tab = open_won_mill()
   tab.click("Change this hill")
   tab.type("Name", name)
   tab.click("Save")
@@ -86,8 +79,7 @@ test "Save asks again if another tab plants more to lose while its question is o
 
 test "a bottle outlasts a change to its hill and its deletion, and brings it back once" {
   set_time_limit(180s)
-  tab = open_mill()
-  win_mill(tab)
+  tab = open_won_mill()
   label = label_in_cellar(tab)
   expect label.contains("Bitter cider") and label.ends_with("Mill Bank")
   expect label.contains("8 Dawn Blush from C1") and label.contains("8 Rusty Monk from E1")
@@ -150,10 +142,10 @@ test "two tabs that change different parts of one hill both have their way" {
   tab.click("Change this hill")
   tab.type("Name", "Weir Bank")
   theirs = Draft { ..mill_draft(), title: "Their Bank", ground: "K7:boulder" }
-  store_hills(tab, [line_for("a", theirs)], is_heard: is_heard)
+  store_hills(tab, [stored_hill("a", theirs)], is_heard: is_heard)
   if is_heard { expect piece_on(tab, "K7") == "Boulder" }
   tab.click("Save")
-  expect saved_hills(tab) == [line_for("a", Draft { ..theirs, title: "Weir Bank" })]
+  expect saved_hills(tab) == [stored_hill("a", Draft { ..theirs, title: "Weir Bank" })]
 }
 
 test "if another tab deletes the hill that's being changed, only unsaved work keeps the form open" {
@@ -182,8 +174,7 @@ test "clicking about at random in the maker breaks nothing" {
 
 test "a wish for 2 varieties is met by a blend of three" {
   set_time_limit(120s)
-  tab = open_mill()
-  win_mill(tab)
+  tab = open_won_mill()
   tab.click("Change this hill")
   plant(tab, "Green Vixen", "D2")
   tab.type("Wish of order 1", "2 varieties")
@@ -198,8 +189,7 @@ test "a wish for 2 varieties is met by a blend of three" {
 
 test "a story keeps its line break, but is shown on one line" {
   set_time_limit(120s)
-  tab = open_mill()
-  win_mill(tab)
+  tab = open_won_mill()
   tab.click("Change this hill")
   tab.type("Story", "Below\nthe weir.")
   tab.click("Save")

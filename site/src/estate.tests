@@ -1,8 +1,9 @@
 import test_tabs { css, open_tab }
 import ./helpers/clicks { bottle, click_plot, finish_year, go_to, plant_mills_orchard }
+import ./helpers/openings { open_mill, open_on, open_with }
 import ./helpers/readings { heading, known_gold, no_known_gold, piece_on }
 import ./helpers/stored {
-  line_for, named_line, open_with, saved_hills, saved_plantings, store_hills,
+  StoredHill, mill_named, saved_hills, saved_plantings, store_hills, stored_hill,
 }
 import ./rules/drafts { Draft }
 import ./rules/helpers { mill_draft }
@@ -11,7 +12,7 @@ with test_tabs
 
 test "made hills follow the originals, and each has its own planting, Undo and ribbon" {
   set_time_limit(120s)
-  tab = open_with([named_line("9.z", "Mill Bank"), named_line("10.a", "Its Twin")])
+  tab = open_with([mill_named("9.z", "Mill Bank"), mill_named("10.a", "Its Twin")])
   go_to(tab, "Its Twin")
   plant_mills_orchard(tab)
   go_to(tab, "Mill Bank")
@@ -31,14 +32,14 @@ test "made hills follow the originals, and each has its own planting, Undo and r
 
 test "a damaged hill hides no other, and isn't written over" {
   set_time_limit(120s)
-  whole = named_line("b", "Broken")
-  damaged: List<Text> = [
-    whole[..whole.size / 2],
-    whole.replace("b ", "c ").replace(`"8"`, `"501"`),
-    whole.replace("b ", "d ").replace("press,", "pear,"),
-    "e 42",
+  whole = mill_named("b", "Broken").text
+  damaged: List<StoredHill> = [
+    StoredHill { key: "b", text: whole[..whole.size / 2] },
+    StoredHill { key: "c", text: whole.replace(`"8"`, `"501"`) },
+    StoredHill { key: "d", text: whole.replace("press,", "pear,") },
+    StoredHill { key: "e", text: "42" },
   ]
-  tab = open_with([named_line("a", "First")] + damaged + [named_line("f", "Last")])
+  tab = open_with([mill_named("a", "First")] + damaged + [mill_named("f", "Last")])
   go_to(tab, "Last")
   plant_mills_orchard(tab)
   bottle(tab)
@@ -54,7 +55,7 @@ test "what's meant for a hill that another tab has deleted is never done to Home
   click_plot(tab, "A2")
   tab.click("Undo")
   for deed in ["plant", "undo", "redo", "clear"] {
-    store_hills(tab, [named_line(deed, "Mill Bank")])
+    store_hills(tab, [mill_named(deed, "Mill Bank")])
     go_to(tab, "Mill Bank")
     click_plot(tab, "B1")
     if deed == "clear" { tab.click("Clear the hill") }
@@ -73,20 +74,18 @@ test "what's meant for a hill that another tab has deleted is never done to Home
 
 test "a year wins nothing on a hill whose orders another tab has changed meanwhile" {
   is_heard = each(true, false)
-  tab = open_with([named_line("a", "Mill Bank")])
-  go_to(tab, "Mill Bank")
+  tab = open_mill()
   plant_mills_orchard(tab)
   tab.click("Run the year")
   var easier = mill_draft()
   easier.orders[0].apples = "7"
-  store_hills(tab, [line_for("a", easier)], is_heard: is_heard)
+  store_hills(tab, [stored_hill("a", easier)], is_heard: is_heard)
   if not is_heard { tab.click("Skip to the cider") }
   expect tab.is_visible("Run the year") and tab.is_visible("A bitter blend of 7+ apples")
   expect heading(tab) == "Mill Bank, Hill 9 of 9" and tab.is_disabled("Undo")
 }
 
 test "a hill with a bare shed starts with the spade in hand" {
-  tab = open_with([line_for("a", Draft { ..mill_draft(), shed: Draft.blank().shed })])
-  go_to(tab, "Mill Bank")
+  tab = open_on(Draft { ..mill_draft(), shed: Draft.blank().shed })
   expect tab.texts(css(".tool[aria-pressed=true]")) == ["Dig up"]
 }

@@ -8,7 +8,9 @@ import ./rules/varieties { Variety }
 
 with test_tabs
 
-fn link_to(hill: Original, plan: Str) -> Text { "/?hill={hill.name}&plan={plan.replace(" ", "")}" }
+fn link_with(hill: Original, plan: Str) -> Text {
+  "/?hill={hill.name}&plan={plan.replace(" ", "")}"
+}
 
 fn piles_on(hill: Original, plan: Str) -> List<Pile> {
   var orchard = planted(plan)
@@ -18,7 +20,7 @@ fn piles_on(hill: Original, plan: Str) -> List<Pile> {
 }
 
 // A variety from several trees has its total, and then each tree's count.
-fn line_for(variety: Variety, piles: [Pile]) -> Text? {
+fn label_line(variety: Variety, piles: [Pile]) -> Text? {
   match piles.filter(pile => pile.variety == variety) {
     [] => none
     [only] => "{only.count} {variety.title} from {only.tree.name()}"
@@ -39,7 +41,7 @@ fn expect_labels(tab: BrowserTab, shelf: Str, hill: Original, piles: [Pile]) {
   for press, lots in presses {
     label = "{shelf} .from-{press}"
     expect tab.texts(css("{label} li"))
-      == Variety.all.filter_map(variety => line_for(variety, lots))
+      == Variety.all.filter_map(variety => label_line(variety, lots))
     expect tab.texts(css("{label} .total"))
       == ["{lots.sum(lot => lot.count)} apples, pressed at {press}"]
   }
@@ -50,7 +52,7 @@ test "every hill's labels are true on pressing day, and still true in the cellar
   tab = open_tab("/")
   var pressed = Map<Original, List<Text>>()
   for hill in Original.all {
-    tab.visit(link_to(hill, solution_to(hill)))
+    tab.visit(link_with(hill, solution_to(hill)))
     finish_year(tab)
     pressed[hill] = tab.texts(css(".label"))
     expect_labels(tab, ".pressing-day", hill, piles_on(hill, solution_to(hill)))
@@ -81,7 +83,7 @@ test "without its hedges, each solution's apples are all in the tally, the tree 
     piles = piles_on(hill, plan)
     (grown, lost) =
       (piles.sum(it => it.count), piles.sum(it => if it.is_pressed { 0 } else { it.count }))
-    tab.visit(link_to(hill, plan))
+    tab.visit(link_with(hill, plan))
     expect_tree_book(tab, piles)
     expect_tags(tab, piles)
     finish_year(tab)

@@ -1,12 +1,11 @@
 import random
 import test_tabs { BrowserTab, css, open_tab }
-import ./helpers/clicks {
-  bottle, click_plot, finish_year, go_to, link_from, plant, replant, win_mill,
-}
+import ./helpers/clicks { bottle, click_plot, finish_year, go_to, link_from, plant, replant }
+import ./helpers/openings { open_mill, open_on, open_with, open_won_mill }
 import ./helpers/readings { can_share, heading, known_gold, piece_on, planted_plots }
 import ./helpers/samples { crowded_ground }
 import ./helpers/stored {
-  line_for, named_line, open_with, saved_hills, saves, store_hills, store_plantings,
+  StoredHill, mill_named, saved_hills, saves, store_hills, store_plantings, stored_hill,
 }
 import ./rules/drafts { Draft }
 import ./rules/helpers { lopsided_gold, mill_draft, mills_orchard, odd_draft }
@@ -26,12 +25,6 @@ const mill = "C1 Dawn Blush, C3 Right hedge, C6 Long grass, D1 Hive, D5 Press, E
 
 const flipped_mill = "G1 Rusty Monk, G3 Right hedge, H1 Hive, H5 Press, I1 Dawn Blush, "
   + "I3 Left hedge, I6 Long grass"
-
-fn open_won_mill() -> BrowserTab {
-  tab = open_with([named_line("a", "Mill Bank")])
-  win_mill(tab)
-  tab
-}
 
 test "a won hill is flipped with its planting and its gold, in every tab, and flipped back" {
   set_time_limit(180s)
@@ -56,8 +49,7 @@ test "a won hill is flipped with its planting and its gold, in every tab, and fl
 
 test "a blue ribbon stays blue, and its hill still can't be shared" {
   set_time_limit(120s)
-  tab = open_with([named_line("a", "Mill Bank")])
-  go_to(tab, "Mill Bank")
+  tab = open_mill()
   plant(tab, "Hive", "D1")
   plant(tab, "Left hedge", "E3")
   bottle(tab)
@@ -142,8 +134,7 @@ test "the guide mentions a flip" {
 
 test "a flip that would cost a win says why, and changes nothing" {
   set_time_limit(120s)
-  tab = open_with([line_for("a", odd_draft(), won_with: lopsided_gold)])
-  go_to(tab, "Odd Bank")
+  tab = open_on(odd_draft(), won_with: lopsided_gold)
   click_plot(tab, "A1")
   friend = open_tab(link_from(tab, "Share this hill"), browser: "friend")
   click_plot(friend, "A1")
@@ -164,7 +155,7 @@ test "a flip that would cost a win says why, and changes nothing" {
 test "a flip empties only its own hill's Undo and Redo, even if nothing moves" {
   set_time_limit(120s)
   (plot, is_by_other_tab) = (each("F2", "A2"), each(true, false))
-  tab = open_with([line_for("a", Draft { ..mill_draft(), ground: "F5:press" })])
+  tab = open_with([stored_hill("a", Draft { ..mill_draft(), ground: "F5:press" })])
   click_plot(tab, "A1")
   go_to(tab, "Mill Bank")
   click_plot(tab, plot)
@@ -211,7 +202,7 @@ test "a flip that the browser has no room to save never parts the planting from 
 test "a flip starts from what another tab has saved, though word of it hasn't come" {
   set_time_limit(120s)
   tab = open_won_mill()
-  store_hills(tab, [named_line("a", "Weir Bank")], is_heard: false)
+  store_hills(tab, [mill_named("a", "Weir Bank")], is_heard: false)
   store_plantings(tab, [("made/a", "A1:left")], is_heard: false)
   tab.click("Flip this hill")
   expect heading(tab) == "Weir Bank, Hill 9 of 9"
@@ -239,8 +230,7 @@ test "a flip calls off a year in one tab, and shows in the maker of another" {
 
 test "a hill with every plot taken is flipped, and flipped back" {
   set_time_limit(120s)
-  tab = open_with([line_for("a", Draft { ..mill_draft(), ground: crowded_ground() })])
-  go_to(tab, "Mill Bank")
+  tab = open_on(Draft { ..mill_draft(), ground: crowded_ground() })
   before = (pieces(tab), tab.texts(css(".press-tag")))
   tab.click("Flip this hill")
   expect ["A2", "B2", "J2", "K2"].map(it => piece_on(tab, it))
@@ -291,20 +281,19 @@ fn save_change(tab: BrowserTab) {
   if tab.count(css("dialog")) > 0 { tab.click("Dig up and save") }
 }
 
-fn start_from(tab: BrowserTab, line: Text) {
-  store_hills(tab, [line])
+fn start_from(tab: BrowserTab, hill: StoredHill) {
+  store_hills(tab, [hill])
   store_plantings(tab, [("made/a", mills_orchard)])
 }
 
 test "flips in the middle of a change, heard of or not, end as they would have after it" {
   set_time_limit(300s)
   (flips, is_heard) = (each(1, 2), each(true, false))
-  tab = open_with([named_line("a", "Mill Bank")])
-  go_to(tab, "Mill Bank")
+  tab = open_mill()
 
   // A flip leaves no mark on the second of these.
   for seed, ground in [mill_draft().ground, "F5:press"].flat_map(it => [it, it, it]) {
-    start = line_for("a", Draft { ..mill_draft(), ground })
+    start = stored_hill("a", Draft { ..mill_draft(), ground })
     start_from(tab, start)
     for _ in 0..flips { tab.click("Flip this hill") }
     flipped = saved_hills(tab)
@@ -391,8 +380,7 @@ test "a flip behind the question of what to dig up has it asked again, of the mi
 
 test "a win on a flipped hill can stop it from being flipped back" {
   set_time_limit(120s)
-  tab = open_with([line_for("a", odd_draft())])
-  go_to(tab, "Odd Bank")
+  tab = open_on(odd_draft())
   tab.click("Flip this hill")
   for (tool, name) in [("Hive", "E1"), ("Hive", "H3"), ("Press", "G4")] { plant(tab, tool, name) }
   bottle(tab)

@@ -1,7 +1,8 @@
 import test_tabs { BrowserTab, becomes_true, css, open_tab }
 import ./helpers/clicks { click_plot, finish_year, win_mill }
+import ./helpers/openings { open_with }
 import ./helpers/samples { full_farm }
-import ./helpers/stored { named_line, open_with, store_plantings }
+import ./helpers/stored { mill_named, store_plantings }
 
 with test_tabs
 
@@ -96,7 +97,7 @@ test "bottles that fit don't ask to be scrolled, until the window is too small f
 
 test "on a phone, pressing day has room for the next hill's name, however long" {
   set_time_limit(120s)
-  tab = open_with([named_line("a", "Mill Bank"), named_line("b", "W".repeat(40))])
+  tab = open_with([mill_named("a", "Mill Bank"), mill_named("b", "W".repeat(40))])
   win_mill(tab)
   tab.resize(390, 800)
   finish_year(tab)

@@ -2,8 +2,9 @@ import test_tabs { css }
 import ./helpers/clicks {
   bottle, click_plot, go_to, plant, plant_sisters_orchard, replant, win_mill,
 }
+import ./helpers/openings { open_mill, open_with, open_won_mill }
 import ./helpers/readings { heading, piece_on }
-import ./helpers/stored { line_for, named_line, open_with, saved_hills, store_hills }
+import ./helpers/stored { saved_hills, store_hills, stored_hill }
 import ./rules/drafts { Draft }
 import ./rules/helpers { mill_draft }
 import ./rules/hills { Original }
@@ -12,9 +13,8 @@ with test_tabs
 
 test "a bottle brings its hill back if the listed one differs in any part, even its story" {
   set_time_limit(120s)
-  tab = open_with([named_line("a", "Mill Bank")])
-  win_mill(tab)
-  retold = line_for("a", Draft { ..mill_draft(), story: "Below the weir." })
+  tab = open_won_mill()
+  retold = stored_hill("a", Draft { ..mill_draft(), story: "Below the weir." })
   store_hills(tab, [retold])
   replant(tab)
   expect heading(tab) == "Mill Bank, Hill 10 of 10" and piece_on(tab, "D1") == "Hive"
@@ -29,7 +29,7 @@ test "a bottle brings its hill back if the listed one differs in any part, even 
 test "a bottle goes back to its own hill, though an earlier one is the same in every part" {
   set_time_limit(120s)
   twin = Draft.of(Original.two_sisters.hill().design)
-  tab = open_with([line_for("a", twin), line_for("b", twin)])
+  tab = open_with([stored_hill("a", twin), stored_hill("b", twin)])
   tab.store(:local, "hill", `"made/b"`)
   tab.reload()
   for (tool, name) in [
@@ -46,12 +46,11 @@ test "a bottle goes back to its own hill, though an earlier one is the same in e
 
 test "a hill that another tab changes while the question is open isn't replanted" {
   set_time_limit(120s)
-  tab = open_with([named_line("a", "Mill Bank")])
-  win_mill(tab)
+  tab = open_won_mill()
   click_plot(tab, "K1")
   replant(tab)
   changed = Draft { ..mill_draft(), title: "Weir Bank", ground: "A1:boulder" }
-  store_hills(tab, [line_for("a", changed)], is_heard: false)
+  store_hills(tab, [stored_hill("a", changed)], is_heard: false)
   tab.click("Plant it")
   expect heading(tab) == "Mill Bank, Hill 10 of 10" and piece_on(tab, "K1") == "Open grass"
   go_to(tab, "Weir Bank")
@@ -60,7 +59,7 @@ test "a hill that another tab changes while the question is open isn't replanted
 
 test "a damaged hill in the cellar hides no other bottle, and no ribbon" {
   set_time_limit(120s)
-  tab = open_with([named_line("a", "Mill Bank")])
+  tab = open_mill()
   plant_sisters_orchard(tab)
   bottle(tab)
   win_mill(tab)

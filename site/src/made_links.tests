@@ -1,14 +1,13 @@
 import test_tabs { BrowserTab, css, open_tab }
 import ./helpers/clicks {
-  bottle, clear_hill, click_plot, go_to, link_from, plant, replant, type_all, win_mill,
+  bottle, clear_hill, click_plot, go_to, link_from, plant, replant, type_all,
 }
+import ./helpers/openings { open_on, open_won_mill }
 import ./helpers/readings {
   can_share, heading, known_gold, no_known_gold, piece_on, planted_plots, sisters_pieces,
 }
 import ./helpers/samples { sisters_orchard }
-import ./helpers/stored {
-  line_for, named_line, open_with, saved_hills, store_hills, store_plantings,
-}
+import ./helpers/stored { saved_hills, store_hills, store_plantings, stored_hill }
 import ./rules/drafts { Draft }
 import ./rules/helpers { mill_draft, mills_orchard }
 import ./rules/parcels { cheating_words }
@@ -18,16 +17,9 @@ import ./rules/varieties { Variety }
 
 with test_tabs
 
-fn open_won_mill(orchard: Str) -> BrowserTab {
-  tab = open_with([line_for("a", mill_draft(), won_with: orchard)])
-  go_to(tab, "Mill Bank")
-  tab
-}
-
 test "a friend gets the hill bare and can share it on, and then is asked about a planting" {
   set_time_limit(180s)
-  tab = open_with([named_line("a", "Mill Bank")])
-  win_mill(tab)
+  tab = open_won_mill()
   clear_hill(tab)
   bare = link_from(tab, "Share this hill")
   expect tab.is_visible("Copied a link to this hill.")
@@ -55,8 +47,7 @@ test "a friend gets the hill bare and can share it on, and then is asked about a
 
 test "neither link spells out the gold, even while it's planted, and only one plants it" {
   set_time_limit(120s)
-  tab = open_with([named_line("a", "Mill Bank")])
-  win_mill(tab)
+  tab = open_won_mill()
   for (button, expected) in [("Share this hill", "Open grass"), ("Copy link", "Hive")] {
     link = link_from(tab, button)
     expect ["hive", "left", "right", "D1:"].all(word => not link.contains(word))
@@ -66,7 +57,7 @@ test "neither link spells out the gold, even while it's planted, and only one pl
 
 test "a link that's cut off, or that cheats, is refused and changes nothing" {
   set_time_limit(120s)
-  whole = link_from(open_won_mill(mills_orchard), "Share this hill")
+  whole = link_from(open_on(mill_draft(), won_with: mills_orchard), "Share this hill")
   links: List<Text> = [whole[..whole.size / 2], "/?made=", "/?visit=moon"]
   friend = open_tab("/", browser: "friend")
   for link in links + cheating_words().map(word => "/?made={word}") {
@@ -78,9 +69,9 @@ test "a link that's cut off, or that cheats, is refused and changes nothing" {
 
 test "a link improves the known gold of a hill that's listed, and never its ribbon" {
   set_time_limit(120s)
-  tab = open_won_mill(mills_orchard)
+  tab = open_on(mill_draft(), won_with: mills_orchard)
   of_three = link_from(tab, "Share this hill")
-  store_hills(tab, [line_for("a", mill_draft(), won_with: "{mills_orchard},K1:left")])
+  store_hills(tab, [stored_hill("a", mill_draft(), won_with: "{mills_orchard},K1:left")])
   of_four = link_from(tab, "Share this hill")
   friend = open_tab("/", browser: "friend")
   for (link, pieces) in [(of_four, 4), (of_three, 3), (of_four, 3)] {
@@ -121,9 +112,8 @@ test "a link with the longest texts and a piece on almost every plot arrives who
   spare = all_plots.filter(plot => plot.column > 5 or plot.column == 0 or plot.row == 6)
   trees = List.filled_by(spare.size, i => "{spare[i].name()}:{Variety.all[i % 6].name}")
   orchard = "{mills_orchard},{trees.join(",")}"
-  tab = open_with([line_for("a", draft, won_with: orchard)])
+  tab = open_on(draft, won_with: orchard)
   store_plantings(tab, [("made/a", orchard)])
-  go_to(tab, draft.title)
   link = link_from(tab, "Copy link")
 
   // Many servers refuse an address that's longer.
@@ -173,7 +163,7 @@ fn ask_about_link(tab: BrowserTab) -> BrowserTab {
 test "a link's hill has its known gold, though another tab acts while its question is open" {
   set_time_limit(120s)
   (deed, place) = each((Meanwhile.flip, 10), (:rename, 10), (:delete, 9))
-  tab = open_won_mill(mills_orchard)
+  tab = open_on(mill_draft(), won_with: mills_orchard)
   asking = ask_about_link(tab)
   carry_out(tab, deed)
   asking.click("Plant it")
@@ -185,8 +175,7 @@ test "a link's hill has its known gold, though another tab acts while its questi
 test "whatever happens behind a link's question, the hill that it plants has the link's gold" {
   set_time_limit(300s)
   first = each(Meanwhile.flip, :rename, :delete, :enlarge)
-  tab = open_with([named_line("a", "Mill Bank")])
-  win_mill(tab)
+  tab = open_won_mill()
   start = saved_hills(tab)
   for second in Meanwhile.all {
     if first == :delete and second != :bring_back { continue }

@@ -2,11 +2,12 @@ import test_tabs { BrowserTab, css, open_blank_tab, open_tab }
 import ./helpers/clicks {
   bottle, click_plot, finish_year, go_to, plant, plant_sisters_orchard, type_all,
 }
+import ./helpers/openings { open_on }
 import ./helpers/readings {
   can_share, heading, known_gold, no_known_gold, piece_on, sisters_pieces,
 }
 import ./helpers/samples { crowded_ground }
-import ./helpers/stored { line_for, open_with, saved_hills, saved_plantings, store_hills }
+import ./helpers/stored { saved_hills, saved_plantings, store_hills, stored_hill }
 import ./rules/drafts { DraftOrder }
 import ./rules/hills { Original }
 
@@ -135,8 +136,8 @@ test "a copy has its hill's name, story, ground, shed and orders, and no plantin
     tab.click("Copy this hill")
     tab.click("Save")
     expect heading(tab) == "{original.title}, Hill 9 of 9" and tab.is_disabled("Clear the hill")
-    line = line_for("", Draft.of(original.hill().design))
-    expect saved_hills(tab) is [text] and text.ends_with(line)
+    expect saved_hills(tab) is [saved]
+      and saved == stored_hill(saved.key, Draft.of(original.hill().design))
   }
 }
 
@@ -232,8 +233,7 @@ test "a hill with every plot taken gives its 464 apples" {
   set_time_limit(120s)
   order = DraftOrder { customer: "The miller", taste: :bitter, apples: "1", wish: :any_blend }
   crowded = Draft { ..Draft.blank(), title: "Thicket", ground: crowded_ground(), orders: [order] }
-  tab = open_with([line_for("a", crowded)])
-  go_to(tab, "Thicket")
+  tab = open_on(crowded)
   tags = tab.bounding_boxes(css(".grass-tag"))
   expect tags.size == 10 and tags.all(tag => tags.count(other => other.overlaps(tag)) == 1)
   finish_year(tab)

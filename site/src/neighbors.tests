@@ -1,22 +1,24 @@
 // Rules 10 and 12, over random steps. A step may alter only the hill that it's about.
-import json
+import json { Json }
 import random
 import test_tabs { BrowserTab, css }
 import ./helpers/clicks { bottle, click_plot, link_from, plant, plant_mills_orchard }
-import ./helpers/stored { line_for, open_with, saved_hills, saved_plantings }
+import ./helpers/openings { open_with }
+import ./helpers/stored { saved_hills, saved_plantings, stored_hill }
+import ./rules/drafts { Draft }
 import ./rules/helpers { mill_draft, mills_orchard }
 
 with test_tabs
 
 type Deed = copy_it | rename | reshape | flip | delete | receive
 
-// All that's saved of each hill, under the name that the save gives it.
-fn holdings(tab: BrowserTab) -> Map<Text, Text> {
-  var found = Map<Text, Text>()
-  for line in saved_hills(tab) { found["made/{line.cut(' ').0}"] = line }
-  for (name, planted) in saved_plantings(tab) {
-    found.get_or_insert(name, "") += " planted {planted}"
-  }
+// All that's saved of one hill.
+data Holding { hill: Text? = none, planting: Text? = none }
+
+// Each is under the name that the save gives its hill.
+fn holdings(tab: BrowserTab) -> Map<Text, Holding> {
+  var found = Map.of(saved_hills(tab), it => ("made/{it.key}", Holding { hill: it.text }))
+  for (name, text) in saved_plantings(tab) { found.get_or_insert(name, Holding {}).planting = text }
 
   found
 }
@@ -54,7 +56,9 @@ test "making, changing, flipping, deleting or receiving a hill alters no other, 
   var dice = random.new(1), done = Set<Deed>()
 
   // These are twins, which is when one hill is likeliest to be taken for another.
-  tab = open_with(["a", "b", "c"].map(key => line_for(key, mill_draft(), won_with: mills_orchard)))
+  tab = open_with(
+    ["a", "b", "c"].map(key => stored_hill(key, mill_draft(), won_with: mills_orchard))
+  )
   bottle(tab)
   go_to_place(tab, 10)
   link = link_from(tab, "Share this hill")
@@ -87,10 +91,15 @@ test "making, changing, flipping, deleting or receiving a hill alters no other, 
   expect done.size == Deed.all.size
 }
 
+// A made hill's save. It's read here by itself, and not by the code that gives a hill its gold.
+data HillSave { draft: Draft, prize: Text? = none, gold: Text? = none, flips: Int }
+HillSave is Json
+
 // A link may open a copy that has no known gold yet, and gives it the sender's.
-fn with_known_gold(held: Str) -> Text {
-  if held.contains(`"gold"`) { return held }
-  held.replace(`"flips"`, `"gold":"` + mills_orchard + `","flips"`)
+fn with_known_gold(held: Holding) -> Holding {
+  save = json.try_decode<HillSave>(held.hill else return held) else panic("the hill can't be read")
+  if save.gold is not none { return held }
+  Holding { ..held, hill: json.encode(HillSave { ..save, gold: mills_orchard }) }
 }
 
 fn go_to_place(tab: BrowserTab, place: Int) {

@@ -2,9 +2,10 @@
 import random
 import test_tabs { BrowserTab, css, open_tab }
 import ./helpers/clicks { click_plot, go_to, plant, type_all, win_mill }
+import ./helpers/openings { open_won_mill }
 import ./helpers/readings { heading, piece_on, planted_plots }
 import ./helpers/stored {
-  named_line, open_with, saved_hills, saved_plantings, saves, store_hills, store_plantings,
+  mill_named, saved_hills, saved_plantings, saves, store_hills, store_old_list, store_plantings,
 }
 import ./rules/helpers { mills_orchard }
 
@@ -13,8 +14,7 @@ with test_tabs
 test "a change that couldn't be saved costs none of the pieces that were" {
   set_time_limit(120s)
   is_of_shed = each(true, false)
-  tab = open_with([named_line("a", "Mill Bank")])
-  win_mill(tab)
+  tab = open_won_mill()
   tab.set_storage_full(true)
   tab.click("Change this hill")
   if is_of_shed { tab.type("Hedges in the shed", "4") } else { tab.right_click(css("#plot-C6")) }
@@ -66,8 +66,7 @@ fn view_of(tab: BrowserTab) -> Text {
 test "however room comes and goes, what's saved is the hill as it was when last there was room" {
   set_time_limit(300s)
   var dice = random.new(each(1, 2)), is_full = false, recoveries = 0
-  tab = open_with([named_line("a", "Mill Bank")])
-  win_mill(tab)
+  tab = open_won_mill()
 
   // This tab only looks, so it shows what a reload would.
   onlooker = open_tab("/")
@@ -100,8 +99,7 @@ const quota = 5 * 1024 * 1024
 
 test "where there's room for the planting but not for the changed hill, neither is saved" {
   set_time_limit(120s)
-  tab = open_with([named_line("a", "Mill Bank")])
-  win_mill(tab)
+  tab = open_won_mill()
   used = saves(tab).map((key, text) => key.size + text.size).sum()
   tab.store(:local, "x", "x".repeat(quota - used - 300))
   tab.click("Change this hill")
@@ -122,14 +120,13 @@ test "where there's room for the planting but not for the changed hill, neither 
 test "another tab's save takes the place of a change that failed, and of all that rested on it" {
   set_time_limit(120s)
   (part, is_heard) = (each("hill", "planting"), each(true, false))
-  tab = open_with([named_line("a", "Mill Bank")])
-  win_mill(tab)
+  tab = open_won_mill()
   tab.set_storage_full(true)
   take_step(tab, :change_shed, "", 4)
   for name in ["A1", "A2"] { plant(tab, "Left hedge", name) }
   tab.set_storage_full(false)
   if part == "hill" {
-    store_hills(tab, [named_line("a", "Weir Bank")], is_heard: is_heard)
+    store_hills(tab, [mill_named("a", "Weir Bank")], is_heard: is_heard)
   } else {
     store_plantings(tab, [("made/a", "{mills_orchard},K1:left")], is_heard: is_heard)
   }
@@ -145,7 +142,7 @@ test "another tab's save takes the place of a change that failed, and of all tha
 test "a hill whose deletion couldn't be saved comes back with its planting" {
   set_time_limit(120s)
   tab = open_tab("/")
-  tab.store(:local, "made", named_line("a", "Mill Bank"))
+  store_old_list(tab, [mill_named("a", "Mill Bank")])
   win_mill(tab)
   tab.set_storage_full(true)
   tab.click("Delete this hill")
@@ -157,8 +154,7 @@ test "a hill whose deletion couldn't be saved comes back with its planting" {
 
 test "a hill can be deleted to make room, though a change to it is waiting for some" {
   set_time_limit(120s)
-  tab = open_with([named_line("a", "Mill Bank")])
-  win_mill(tab)
+  tab = open_won_mill()
   tab.set_storage_full(true)
   take_step(tab, :change_shed, "", 4)
   plant(tab, "Left hedge", "A1")
@@ -169,8 +165,7 @@ test "a hill can be deleted to make room, though a change to it is waiting for s
 
 test "a hill that's made, planted and flipped with no room is saved whole once there's some" {
   set_time_limit(120s)
-  tab = open_with([named_line("a", "Mill Bank")])
-  win_mill(tab)
+  tab = open_won_mill()
   tab.set_storage_full(true)
   tab.click("Copy this hill")
   tab.type("Name", "Weir Bank")

@@ -1,10 +1,11 @@
 // Every number on the hill can be read, whatever is planted and however wide the window is.
 import random
 import test_tabs { BoundingBox, BrowserTab, css, open_tab }
-import ./helpers/clicks { click_plot, go_to }
+import ./helpers/clicks { click_plot }
+import ./helpers/openings { open_mill }
 import ./helpers/readings { piece_on }
 import ./helpers/samples { crowded_ground }
-import ./helpers/stored { line_for, named_line, open_with, store_hills }
+import ./helpers/stored { store_hills, stored_hill }
 import ./rules/drafts { Draft }
 import ./rules/harvest { gather }
 import ./rules/heaps { heaps_of }
@@ -112,13 +113,12 @@ test "on any orchard and at any width, each number is whole, and nearest to its 
   lopsided = ["left", "right"].flat_map(
     side => ["press", "long_grass", "crowheart"].map(edge => lopsided_ground(side, edge))
   )
-  tab = open_with([named_line("a", "Mill Bank")])
-  go_to(tab, "Mill Bank")
+  tab = open_mill()
   var longest = 0
   for width in [1280, 641, 640, 390, 320] {
     tab.resize(width, 800)
     for ground in List.filled_by(18, seed => random_ground(seed)) + lopsided + [crowded_ground()] {
-      store_hills(tab, [line_for("a", Draft { ..mill_draft(), ground })])
+      store_hills(tab, [stored_hill("a", Draft { ..mill_draft(), ground })])
       expect (width, hidden_texts(tab), ground) == (width, [], ground)
 
       orchard = planted(ground)

@@ -1,5 +1,5 @@
 // What the browser has saved, which a test reads, or writes as another tab would.
-import test_tabs { BrowserTab, open_tab }
+import test_tabs { BrowserTab }
 import ../rules/drafts { Draft }
 import ../rules/helpers { mill_draft, planted }
 import ../rules/made { MadeHill }
@@ -17,14 +17,19 @@ pub fn saves(tab: BrowserTab) -> Saves {
 // Each hill's name in a save, and what's planted there, in the order of the names.
 pub type Plantings = List<(Text, Text)>
 
-// A key, and a made hill as the browser saves it, after a year with this orchard if there is one.
-pub fn line_for(key: Str, draft: Draft, won_with: Str? = none) -> Text {
+// A made hill's key, and the text that the browser has under it.
+pub data StoredHill { key: Text, text: Text }
+
+// The hill is as it would be after a year with that orchard, if there is one.
+pub fn stored_hill(key: Str, draft: Draft, won_with: Str? = none) -> StoredHill {
   var hill = MadeHill.of(draft) else panic("it's outside the limits")
   if won_with is some(orchard) { hill.record_year(planted(orchard)) }
-  "{key} {hill.write()}"
+  StoredHill { key, text: hill.write() }
 }
 
-pub fn named_line(key: Str, title: Str) -> Text { line_for(key, Draft { ..mill_draft(), title }) }
+pub fn mill_named(key: Str, title: Str) -> StoredHill {
+  stored_hill(key, Draft { ..mill_draft(), title })
+}
 
 // The saves whose keys begin with the prefix, which is left off.
 fn saved_under(tab: BrowserTab, prefix: Str) -> List<(Text, Text)> {
@@ -43,10 +48,10 @@ fn store_under(tab: BrowserTab, prefix: Str, wanted: [(Text, Text)], is_heard: B
 
 pub fn saved_plantings(tab: BrowserTab) -> Plantings { saved_under(tab, "planting/") }
 
-// Each is a key, a space and a hill, oldest first.
-pub fn saved_hills(tab: BrowserTab) -> List<Text> {
-  hills = saved_under(tab, "hill/made/").sorted_by(it => it.0.cut('.').0.to_int() else 0)
-  hills.map(((key, text)) => "{key} {text}")
+// They're oldest first.
+pub fn saved_hills(tab: BrowserTab) -> List<StoredHill> {
+  hills = saved_under(tab, "hill/made/").map(((key, text)) => StoredHill { key, text })
+  hills.sorted_by(hill => hill.key.cut('.').0.to_int() else 0)
 }
 
 // These two stand for another tab, which leaves just these plantings, or just these hills.
@@ -54,13 +59,11 @@ pub fn store_plantings(tab: BrowserTab, plantings: Plantings, is_heard: Bool = t
   store_under(tab, "planting/", plantings, is_heard)
 }
 
-pub fn store_hills(tab: BrowserTab, lines: [Text], is_heard: Bool = true) {
-  hills = lines.map(line => (Text(line.cut(' ').0), Text(line.cut(' ').1 else "")))
-  store_under(tab, "hill/made/", hills, is_heard)
+pub fn store_hills(tab: BrowserTab, hills: [StoredHill], is_heard: Bool = true) {
+  store_under(tab, "hill/made/", hills.map(hill => (hill.key, hill.text)), is_heard)
 }
 
-pub fn open_with(lines: [Text]) -> BrowserTab {
-  tab = open_tab("/")
-  store_hills(tab, lines)
-  tab
+// Only old saves have this list.
+pub fn store_old_list(tab: BrowserTab, hills: [StoredHill]) {
+  tab.store(:local, "made", hills.map(hill => "{hill.key} {hill.text}").join("\n"))
 }
