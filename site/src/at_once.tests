@@ -1,7 +1,9 @@
 // Two tabs that save at the same moment, so that neither has seen what the other wrote. The tabs of
 // one test browser never do that. So each acts in a browser of its own, and then their writes meet.
 import test_tabs { BrowserTab, css, open_tab }
-import ./helpers/clicks { bottle, click_plot, go_to, link_from, plant }
+import ./helpers/clicks {
+  bottle, change_hill, click_plot, copy_hill, delete_hill, flip_hill, go_to, link_from, plant,
+}
 import ./helpers/openings { open_mill, open_on, open_with }
 import ./helpers/readings { heading, known_gold, mills_pieces, piece_on, planted_plots }
 import ./helpers/stored {
@@ -61,25 +63,16 @@ type Deed = make | change | flip | delete | receive | plant | win | plant_an_ori
 // The hills that one tab works on. The other's are all different.
 data Side { made: Text, original: Text, link: Text }
 
-fn carry_out(tab: BrowserTab, deed: Deed, side: Side) {
+fn act_on_side(tab: BrowserTab, deed: Deed, side: Side) {
   go_to(tab, if deed == :plant_an_original { side.original } else { side.made })
   match deed {
-    :make => {
-      tab.click("Copy this hill")
-      tab.type("Name", "Upper {side.made}")
-      tab.click("Save")
-    }
+    :make => copy_hill(tab, name: "Upper {side.made}")
     :change => {
-      tab.click("Change this hill")
-      plant(tab, "Boulder", "C3")
-      tab.click("Save")
+      change_hill(tab, () => plant(tab, "Boulder", "C3"))
       tab.click("Dig up and save")
     }
-    :flip => tab.click("Flip this hill")
-    :delete => {
-      tab.click("Delete this hill")
-      tab.click("Delete it")
-    }
+    :flip => flip_hill(tab)
+    :delete => delete_hill(tab)
     :receive => tab.visit(side.link)
     :plant => plant(tab, "Left hedge", "A1")
     :win => bottle(tab)
@@ -117,7 +110,7 @@ test "whatever two tabs do at once to different hills, each hill is as its own t
   for number, side in sides {
     for deed in Deed.all {
       store_all(tab, before)
-      carry_out(tab, deed, side)
+      act_on_side(tab, deed, side)
       alone[(number, deed)] = (saves(tab), survey(tab))
       expect alone[(number, deed)].1 != at_first
     }
@@ -153,7 +146,7 @@ test "a hill that's planted just as another tab changes, flips or wins it keeps 
   tab = open_mill()
   store_plantings(tab, [("made/a", mills_orchard)])
   (first, second) = if is_planted_last { (deed, Deed.plant) } else { (Deed.plant, deed) }
-  at_once(tab, () => carry_out(tab, first, mill_side), () => carry_out(tab, second, mill_side))
+  at_once(tab, () => act_on_side(tab, first, mill_side), () => act_on_side(tab, second, mill_side))
 
   // A change that digs something up saves the planting too, and the later save wins.
   expected = if deed == :change and not is_planted_last { "D1 E3" } else { names }
@@ -166,6 +159,10 @@ test "two hills of the old list that are deleted at once both stay deleted" {
   titles = ["Mill Bank", "Weir Bank", "Far Bank"]
   store_old_list(tab, titles.map(title => mill_named(title[..1], title)))
   weir_side = Side { ..mill_side, made: "Weir Bank" }
-  at_once(tab, () => carry_out(tab, :delete, mill_side), () => carry_out(tab, :delete, weir_side))
+  at_once(
+    tab,
+    () => act_on_side(tab, :delete, mill_side),
+    () => act_on_side(tab, :delete, weir_side),
+  )
   expect survey(tab).keys() == ["Far Bank"]
 }

@@ -1,5 +1,5 @@
 import test_tabs { css, open_tab, wait }
-import ./helpers/clicks { bottle, clear_hill, click_plot, finish_year, go_to, plant }
+import ./helpers/clicks { bottle, clear_hill, click_plot, finish_year, go_to, plant, plant_all }
 import ./helpers/readings { piece_on }
 import ./helpers/stored { saved_plantings }
 
@@ -119,10 +119,7 @@ test "a ribbon is won by running the year, and leads on to the next hill" with t
   tab.click("Back to the hill")
 
   go_to(tab, "The Lonely Tree")
-  for (tool, name) in [("Hive", "G2"), ("Rusty Monk", "H2"), ("Press", "F4")] {
-    plant(tab, tool, name)
-  }
-
+  plant_all(tab, [("G2", "Hive"), ("H2", "Rusty Monk"), ("F4", "Press")])
   expect tab.count(css(".rosette")) == 0
   finish_year(tab)
   expect tab.has_text(css(".verdict"), "A blue ribbon!")

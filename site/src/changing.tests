@@ -1,6 +1,7 @@
 import test_tabs { BrowserTab, css, open_tab }
 import ./helpers/clicks {
-  bottle, click_plot, finish_year, go_to, link_from, plant, plant_mills_orchard, replant,
+  bottle, change_hill, click_plot, finish_year, go_to, labels_in_cellar, link_from, plant,
+  plant_mills_orchard, replant, retype,
 }
 import ./helpers/openings { open_mill, open_won_mill }
 import ./helpers/readings { can_share, heading, known_gold, mills_pieces, no_known_gold, piece_on }
@@ -16,18 +17,14 @@ test "a new name disturbs nothing, and a new ground takes the ribbon, the known 
   set_time_limit(120s)
   name = "Ann & Bo's #1, 100% <b>Äpfel</b> 🍎"
   tab = open_won_mill()
-  tab.click("Change this hill")
-  tab.type("Name", name)
-  tab.click("Save")
+  retype(tab, [("Name", name)])
   expect heading(tab) == "{name}, Hill 9 of 9, gold" and tab.is_enabled("Undo")
   expect known_gold(tab) == "Gold can be won with 3 pieces."
   expect mills_pieces(tab) == ["Right hedge", "Hive", "Left hedge"]
   friend = open_tab(link_from(tab, "Share this hill"), browser: "friend")
   expect heading(friend) == "{name}, Hill 9 of 9" and friend.count(css(".hill-title b")) == 0
 
-  tab.click("Change this hill")
-  plant(tab, "Boulder", "K7")
-  tab.click("Save")
+  change_hill(tab, () => plant(tab, "Boulder", "K7"))
   expect tab.count(css("dialog")) == 0
     and mills_pieces(tab) == ["Right hedge", "Hive", "Left hedge"]
   expect heading(tab) == "{name}, Hill 9 of 9" and known_gold(tab) == no_known_gold
@@ -66,9 +63,7 @@ test "Save asks again if another tab plants more to lose while its question is o
   set_time_limit(120s)
   tab = open_mill()
   plant(tab, "Left hedge", "K1")
-  tab.click("Change this hill")
-  tab.type("Hedges in the shed", "0")
-  tab.click("Save")
+  retype(tab, [("Hedges in the shed", "0")])
   expect tab.is_visible("Dig up K1?")
   store_plantings(tab, [("made/a", "A1:hive,B1:left,K1:left")], is_heard: false)
   tab.click("Dig up and save")
@@ -80,7 +75,7 @@ test "Save asks again if another tab plants more to lose while its question is o
 test "a bottle outlasts a change to its hill and its deletion, and brings it back once" {
   set_time_limit(180s)
   tab = open_won_mill()
-  label = label_in_cellar(tab)
+  [label] = labels_in_cellar(tab) else panic("there isn't just one bottle")
   expect label.contains("Bitter cider") and label.ends_with("Mill Bank")
   expect label.contains("8 Dawn Blush from C1") and label.contains("8 Rusty Monk from E1")
 
@@ -89,7 +84,7 @@ test "a bottle outlasts a change to its hill and its deletion, and brings it bac
   tab.right_click(css("#plot-E1"))
   plant(tab, "Green Vixen", "E1")
   tab.click("Save")
-  expect tab.texts(css(".press-tag")) == ["Sharp 8"] and label_in_cellar(tab) == label
+  expect tab.texts(css(".press-tag")) == ["Sharp 8"] and labels_in_cellar(tab) == [label]
 
   other = open_tab("/")
   for answer in ["Keep it", "Delete it"] {
@@ -102,21 +97,14 @@ test "a bottle outlasts a change to its hill and its deletion, and brings it bac
   expect heading(tab) == "Home Farm, Hill 1 of 8" and heading(other) == "Home Farm, Hill 1 of 8"
   expect tab.count(css("button", text: "Change this hill")) == 0
   expect tab.count(css("button", text: "Delete this hill")) == 0
-  expect label_in_cellar(tab) == label
+  expect labels_in_cellar(tab) == [label]
   tab.reload()
-  expect label_in_cellar(tab) == label
+  expect labels_in_cellar(tab) == [label]
   for _ in 0..2 {
     replant(tab)
     expect heading(tab) == "Mill Bank, Hill 9 of 9" and piece_on(tab, "E1") == "Rusty Monk"
     expect mills_pieces(tab) == ["Right hedge", "Hive", "Left hedge"]
   }
-}
-
-fn label_in_cellar(tab: BrowserTab) -> Text {
-  tab.click("Cellar")
-  labels = tab.texts(css(".label"))
-  tab.click("Close")
-  labels.join(" | ")
 }
 
 test "a change to the orders alone takes Undo away, even in a tab that's on another hill" {
@@ -126,9 +114,7 @@ test "a change to the orders alone takes Undo away, even in a tab that's on anot
   other = open_tab("/")
   go_to(tab, "Home Farm")
   click_plot(tab, "A1")
-  other.click("Change this hill")
-  other.type("Wish of order 1", "2 varieties")
-  other.click("Save")
+  retype(other, [("Wish of order 1", "2 varieties")])
   expect tab.is_enabled("Undo")
   go_to(tab, "Mill Bank")
   expect tab.is_visible("A bitter blend of 8+ apples, with 2 varieties in it")
@@ -190,9 +176,7 @@ test "a wish for 2 varieties is met by a blend of three" {
 test "a story keeps its line break, but is shown on one line" {
   set_time_limit(120s)
   tab = open_won_mill()
-  tab.click("Change this hill")
-  tab.type("Story", "Below\nthe weir.")
-  tab.click("Save")
+  retype(tab, [("Story", "Below\nthe weir.")])
   tab.reload()
   expect heading(tab) == "Mill Bank, Hill 9 of 9, gold"
   expect tab.texts(css(".story")) == ["Below the weir."]

@@ -1,9 +1,12 @@
 import random
 import test_tabs { BrowserTab, css, open_tab }
-import ./helpers/clicks { bottle, click_plot, finish_year, go_to, link_from, plant, replant }
+import ./helpers/clicks {
+  bottle, change_hill, click_plot, copy_hill, dig_up_if_asked, finish_year, flip_hill, go_to,
+  go_to_place, labels_in_cellar, link_from, plant, plant_all, replant,
+}
 import ./helpers/openings { open_mill, open_on, open_with, open_won_mill }
 import ./helpers/readings { can_share, heading, known_gold, piece_on, planted_plots }
-import ./helpers/samples { crowded_ground }
+import ./helpers/samples { crowded_ground, sisters_orchard }
 import ./helpers/stored {
   StoredHill, mill_named, saved_hills, saves, store_hills, store_plantings, stored_hill,
 }
@@ -30,7 +33,7 @@ test "a won hill is flipped with its planting and its gold, in every tab, and fl
   set_time_limit(180s)
   tab = open_won_mill()
   other = open_tab("/")
-  tab.click("Flip this hill")
+  flip_hill(tab)
   expect tab.count(css("dialog")) == 0
   for (each_tab, reloads) in [(tab, false), (other, false), (tab, true)] {
     if reloads { each_tab.reload() }
@@ -41,7 +44,7 @@ test "a won hill is flipped with its planting and its gold, in every tab, and fl
   }
 
   expect pieces(open_tab(link_from(tab, "Copy link"), browser: "friend")) == flipped_mill
-  tab.click("Flip this hill")
+  flip_hill(tab)
   for each_tab in [tab, other] {
     expect pieces(each_tab) == mill and heading(each_tab) == "Mill Bank, Hill 9 of 9, gold"
   }
@@ -53,19 +56,11 @@ test "a blue ribbon stays blue, and its hill still can't be shared" {
   plant(tab, "Hive", "D1")
   plant(tab, "Left hedge", "E3")
   bottle(tab)
-  tab.click("Flip this hill")
+  flip_hill(tab)
   expect piece_on(tab, "H1") == "Hive" and piece_on(tab, "G3") == "Right hedge"
   expect tab.texts(css(".press-tag")) == ["Bitter 8"]
   expect tab.texts(css(".grass-tag")) == ["8 lost"] and tab.count(css("#lost-I6")) == 1
   expect heading(tab) == "Mill Bank, Hill 9 of 9, blue" and not can_share(tab)
-}
-
-fn labels_in_cellar(tab: BrowserTab) -> List<Text> {
-  tab.click("Cellar")
-  expect tab.count(css(".from-D5")) == 1
-  labels = tab.texts(css(".label"))
-  tab.click("Close")
-  labels
 }
 
 test "an old bottle still means the hill as it was" {
@@ -73,12 +68,12 @@ test "an old bottle still means the hill as it was" {
   tab = open_won_mill()
   [label] = labels_in_cellar(tab) else panic("there isn't just one bottle")
   expect label.contains("8 Dawn Blush from C1") and label.contains("8 Rusty Monk from E1")
-  tab.click("Flip this hill")
+  expect label.contains("pressed at D5")
+  flip_hill(tab)
   expect labels_in_cellar(tab) == [label]
   replant(tab)
   expect heading(tab) == "Mill Bank, Hill 10 of 10" and pieces(tab) == mill
-  tab.click("Hill")
-  tab.click(css("[role=option]:nth-of-type(9)"))
+  go_to_place(tab, 9)
   expect heading(tab) == "Mill Bank, Hill 9 of 10, gold" and pieces(tab) == flipped_mill
 }
 
@@ -86,7 +81,7 @@ test "a friend's hill is flipped and shared on, and the old link still means it 
   set_time_limit(180s)
   first_link = link_from(open_won_mill(), "Share this hill")
   friend = open_tab(first_link, browser: "friend")
-  friend.click("Flip this hill")
+  flip_hill(friend)
   bare = "G1 Rusty Monk, H5 Press, I1 Dawn Blush, I6 Long grass"
   third = open_tab(link_from(friend, "Share this hill"), browser: "third")
   for tab in [friend, third] {
@@ -102,17 +97,12 @@ test "an original offers no flip, and its copy flips without it" {
   set_time_limit(180s)
   tab = open_tab("/?visit=two_sisters")
   expect tab.count(css("button", text: "Flip this hill")) == 0
-  tab.click("Copy this hill")
-  tab.click("Save")
-  for (tool, names) in [("Hive", "E3"), ("Left hedge", "D6 E6 F5"), ("Right hedge", "F2 G6 H6")] {
-    tab.click(tool)
-    for name in names.split(' ') { click_plot(tab, name) }
-  }
-
+  copy_hill(tab)
+  plant_all(tab, sisters_orchard)
   finish_year(tab)
   expect tab.texts(css(".from-I7 .customer")) == ["Sold to Rose"]
   tab.click("Back to the hill")
-  tab.click("Flip this hill")
+  flip_hill(tab)
   expect pieces(tab)
     == "B3 Boulder, C7 Press, D6 Left hedge, E6 Left hedge, E7 Long grass, F1 Dawn Blush, "
       + "F2 Left hedge, F3 Rusty Monk, F5 Right hedge, F6 Long grass, F7 Long grass, G3 Hive, "
@@ -143,7 +133,7 @@ test "a flip that would cost a win says why, and changes nothing" {
     (friend, "its known gold wouldn't win gold"),
   ] {
     before = (saves(each_tab), pieces(each_tab), heading(each_tab))
-    each_tab.click("Flip this hill")
+    flip_hill(each_tab)
     expect each_tab.is_visible(
       "This hill can't be flipped. An odd apple always bounces left, so in a mirror {why}."
     )
@@ -162,7 +152,7 @@ test "a flip empties only its own hill's Undo and Redo, even if nothing moves" {
   plant(tab, "Left hedge", "B1")
   tab.click("Undo")
   expect tab.is_enabled("Undo") and tab.is_enabled("Redo")
-  if is_by_other_tab { open_tab("/").click("Flip this hill") } else { tab.click("Flip this hill") }
+  if is_by_other_tab { flip_hill(open_tab("/")) } else { flip_hill(tab) }
   expect tab.is_disabled("Undo") and tab.is_disabled("Redo")
   expect piece_on(tab, plot.replace("A", "K")) == "Hive"
   go_to(tab, "Home Farm")
@@ -172,14 +162,12 @@ test "a flip empties only its own hill's Undo and Redo, even if nothing moves" {
 test "a flipped hill is planted, undone and changed as it's shown" {
   set_time_limit(120s)
   tab = open_won_mill()
-  tab.click("Flip this hill")
+  flip_hill(tab)
   plant(tab, "Left hedge", "A1")
   tab.click("Undo")
   expect pieces(tab) == flipped_mill
   tab.click("Redo")
-  tab.click("Change this hill")
-  plant(tab, "Boulder", "I3")
-  tab.click("Save")
+  change_hill(tab, () => plant(tab, "Boulder", "I3"))
   expect tab.is_visible("Dig up I3?")
   tab.click("Dig up and save")
   tab.reload()
@@ -191,7 +179,7 @@ test "a flip that the browser has no room to save never parts the planting from 
   has_room_again = each(true, false)
   tab = open_won_mill()
   tab.set_storage_full(true)
-  tab.click("Flip this hill")
+  flip_hill(tab)
   expect pieces(tab) == flipped_mill
   tab.set_storage_full(not has_room_again)
   plant(tab, "Left hedge", "A1")
@@ -204,13 +192,13 @@ test "a flip starts from what another tab has saved, though word of it hasn't co
   tab = open_won_mill()
   store_hills(tab, [mill_named("a", "Weir Bank")], is_heard: false)
   store_plantings(tab, [("made/a", "A1:left")], is_heard: false)
-  tab.click("Flip this hill")
+  flip_hill(tab)
   expect heading(tab) == "Weir Bank, Hill 9 of 9"
   expect pieces(tab) == "G1 Rusty Monk, H5 Press, I1 Dawn Blush, I6 Long grass, K1 Right hedge"
 
   store_hills(tab, [], is_heard: false)
   before = saves(tab)
-  tab.click("Flip this hill")
+  flip_hill(tab)
   expect tab.is_visible("Another tab has deleted that hill.") and saves(tab) == before
   expect heading(tab) == "Home Farm, Hill 1 of 8" and piece_on(tab, "C2") == "Dawn Blush"
 }
@@ -222,7 +210,7 @@ test "a flip calls off a year in one tab, and shows in the maker of another" {
   making.click("Change this hill")
   making.type("Name", "Weir Bank")
   playing.click("Run the year")
-  tab.click("Flip this hill")
+  flip_hill(tab)
   expect playing.is_visible("Run the year") and piece_on(making, "H5") == "Press"
   making.click("Save")
   expect heading(tab) == "Weir Bank, Hill 9 of 9, gold" and pieces(tab) == flipped_mill
@@ -232,10 +220,10 @@ test "a hill with every plot taken is flipped, and flipped back" {
   set_time_limit(120s)
   tab = open_on(Draft { ..mill_draft(), ground: crowded_ground() })
   before = (pieces(tab), tab.texts(css(".press-tag")))
-  tab.click("Flip this hill")
+  flip_hill(tab)
   expect ["A2", "B2", "J2", "K2"].map(it => piece_on(tab, it))
     == ["Hive", "Rusty Monk", "Hive", "Rusty Monk"]
-  tab.click("Flip this hill")
+  flip_hill(tab)
   expect (pieces(tab), tab.texts(css(".press-tag"))) == before
 }
 
@@ -246,7 +234,7 @@ test "a flip in another tab flips the ground that's being changed, with its chan
   making = open_tab("/")
   making.click("Change this hill")
   plant(making, "Boulder", boulder)
-  for _ in 0..flips { tab.click("Flip this hill") }
+  for _ in 0..flips { flip_hill(tab) }
   (ground, whole) = if flips == 1 {
     (
       "{image} Boulder, G1 Rusty Monk, H5 Press, I1 Dawn Blush, I6 Long grass",
@@ -278,7 +266,7 @@ fn change_at_random(tab: BrowserTab, seed: Int, is_mirrored: Bool) {
 
 fn save_change(tab: BrowserTab) {
   tab.click("Save")
-  if tab.count(css("dialog")) > 0 { tab.click("Dig up and save") }
+  dig_up_if_asked(tab)
 }
 
 fn start_from(tab: BrowserTab, hill: StoredHill) {
@@ -295,14 +283,14 @@ test "flips in the middle of a change, heard of or not, end as they would have a
   for seed, ground in [mill_draft().ground, "F5:press"].flat_map(it => [it, it, it]) {
     start = stored_hill("a", Draft { ..mill_draft(), ground })
     start_from(tab, start)
-    for _ in 0..flips { tab.click("Flip this hill") }
+    for _ in 0..flips { flip_hill(tab) }
     flipped = saved_hills(tab)
 
     start_from(tab, start)
     tab.click("Change this hill")
     for part in [seed, seed * 2] { change_at_random(tab, part, false) }
     save_change(tab)
-    for _ in 0..flips { tab.click("Flip this hill") }
+    for _ in 0..flips { flip_hill(tab) }
     expected = saves(tab)
 
     start_from(tab, start)
@@ -325,7 +313,7 @@ test "a new hill or a copy that isn't saved yet doesn't follow a flip" {
   making.click(each("Make a hill", "Copy this hill"))
   plant(making, "Boulder", "K7")
   before = pieces(making)
-  tab.click("Flip this hill")
+  flip_hill(tab)
   expect pieces(making) == before and making.is_enabled("Undo")
 }
 
@@ -334,7 +322,7 @@ test "a flip alone leaves nothing unsaved in the maker, and costs no ribbon" {
   tab = open_won_mill()
   making = open_tab("/")
   making.click("Change this hill")
-  tab.click("Flip this hill")
+  flip_hill(tab)
   making.click(each("Cancel", "Save"))
   expect making.count(css("dialog")) == 0 and heading(making) == "Mill Bank, Hill 9 of 9, gold"
 }
@@ -349,10 +337,8 @@ test "a flip and a change that the maker hasn't heard of both outlast its new na
   other = open_tab("/", browser: "other")
   store_hills(other, saved_hills(tab))
   go_to(other, "Mill Bank")
-  other.click("Flip this hill")
-  other.click("Change this hill")
-  plant(other, "Boulder", "A7")
-  other.click("Save")
+  flip_hill(other)
+  change_hill(other, () => plant(other, "Boulder", "A7"))
   store_hills(tab, saved_hills(other), is_heard: false)
 
   tab.click("Save")
@@ -364,11 +350,9 @@ test "a flip behind the question of what to dig up has it asked again, of the mi
   set_time_limit(120s)
   tab = open_won_mill()
   making = open_tab("/")
-  making.click("Change this hill")
-  plant(making, "Boulder", "C3")
-  making.click("Save")
+  change_hill(making, () => plant(making, "Boulder", "C3"))
   expect making.is_visible("Dig up C3?")
-  tab.click("Flip this hill")
+  flip_hill(tab)
   making.click("Dig up and save")
   expect making.is_visible("Dig up I3?")
   making.click("Dig up and save")
@@ -381,11 +365,11 @@ test "a flip behind the question of what to dig up has it asked again, of the mi
 test "a win on a flipped hill can stop it from being flipped back" {
   set_time_limit(120s)
   tab = open_on(odd_draft())
-  tab.click("Flip this hill")
-  for (tool, name) in [("Hive", "E1"), ("Hive", "H3"), ("Press", "G4")] { plant(tab, tool, name) }
+  flip_hill(tab)
+  plant_all(tab, [("E1", "Hive"), ("H3", "Hive"), ("G4", "Press")])
   bottle(tab)
   expect heading(tab) == "Odd Bank, Hill 9 of 9, gold"
-  tab.click("Flip this hill")
+  flip_hill(tab)
   expect tab.has_text(css(".toast"), "the orchard that won its ribbon wouldn't win the same one")
   expect planted_plots(tab) == "E1 G4 H3"
 }

@@ -1,6 +1,6 @@
 import test_tabs { css }
 import ./helpers/clicks {
-  bottle, click_plot, go_to, plant, plant_sisters_orchard, replant, win_mill,
+  bottle, click_plot, go_to, plant_all, plant_sisters_orchard, replant, win_mill,
 }
 import ./helpers/openings { open_mill, open_with, open_won_mill }
 import ./helpers/readings { heading, piece_on }
@@ -32,12 +32,9 @@ test "a bottle goes back to its own hill, though an earlier one is the same in e
   tab = open_with([stored_hill("a", twin), stored_hill("b", twin)])
   tab.store(:local, "hill", `"made/b"`)
   tab.reload()
-  for (tool, name) in [
-    ("Hive", "E3"), ("Right hedge", "F4"), ("Right hedge", "G5"), ("Right hedge", "H5"),
-  ] {
-    plant(tab, tool, name)
-  }
-
+  plant_all(tab, [
+    ("E3", "Hive"), ("F4", "Right hedge"), ("G5", "Right hedge"), ("H5", "Right hedge"),
+  ])
   bottle(tab)
   go_to(tab, "Home Farm")
   replant(tab)

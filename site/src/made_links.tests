@@ -1,6 +1,7 @@
 import test_tabs { BrowserTab, css, open_tab }
 import ./helpers/clicks {
-  bottle, clear_hill, click_plot, go_to, link_from, plant, replant, type_all,
+  bottle, clear_hill, click_plot, copy_hill, delete_hill, flip_hill, go_to, link_from, plant,
+  plant_all, replant, retype,
 }
 import ./helpers/openings { open_on, open_won_mill }
 import ./helpers/readings {
@@ -93,9 +94,8 @@ test "an original can be shared bare too, which leaves the planting alone" {
 test "a link to an unaltered copy of an original plants the original, and adds no hill" {
   set_time_limit(120s)
   tab = open_tab("/?visit=two_sisters")
-  tab.click("Copy this hill")
-  tab.click("Save")
-  for (name, tool) in sisters_orchard { plant(tab, tool, name) }
+  copy_hill(tab)
+  plant_all(tab, sisters_orchard)
   bottle(tab)
   expect heading(tab) == "The Two Sisters, Hill 9 of 9, gold"
   friend = open_tab(link_from(tab, "Copy link"), browser: "friend")
@@ -126,27 +126,14 @@ test "a link with the longest texts and a piece on almost every plot arrives who
 
 type Meanwhile = flip | rename | delete | enlarge | restore | bring_back
 
-fn change_hill(tab: BrowserTab, field: Str, text: Str) {
-  tab.click("Change this hill")
-  tab.type(field, text)
-  tab.click("Save")
-}
-
-fn carry_out(tab: BrowserTab, deed: Meanwhile) {
+fn interfere(tab: BrowserTab, deed: Meanwhile) {
   match deed {
-    :flip => tab.click("Flip this hill")
-    :rename => change_hill(tab, "Name", "Weir Bank")
-    :enlarge => change_hill(tab, "Hedges in the shed", "4")
-    :restore => {
-      tab.click("Change this hill")
-      type_all(tab, [("Name", "Mill Bank"), ("Hedges in the shed", "3")])
-      tab.click("Save")
-    }
+    :flip => flip_hill(tab)
+    :rename => retype(tab, [("Name", "Weir Bank")])
+    :enlarge => retype(tab, [("Hedges in the shed", "4")])
+    :restore => retype(tab, [("Name", "Mill Bank"), ("Hedges in the shed", "3")])
     :bring_back => replant(tab)
-    :delete => {
-      tab.click("Delete this hill")
-      tab.click("Delete it")
-    }
+    :delete => delete_hill(tab)
   }
 }
 
@@ -165,7 +152,7 @@ test "a link's hill has its known gold, though another tab acts while its questi
   (deed, place) = each((Meanwhile.flip, 10), (:rename, 10), (:delete, 9))
   tab = open_on(mill_draft(), won_with: mills_orchard)
   asking = ask_about_link(tab)
-  carry_out(tab, deed)
+  interfere(tab, deed)
   asking.click("Plant it")
   expect heading(asking) == "Mill Bank, Hill {place} of {place}"
   expect piece_on(asking, "D5") == "Press" and planted_plots(asking) == "D1"
@@ -183,7 +170,7 @@ test "whatever happens behind a link's question, the hill that it plants has the
     store_hills(tab, start)
     go_to(tab, "Mill Bank")
     asking = ask_about_link(tab)
-    for deed in [first, second] { carry_out(tab, deed) }
+    for deed in [first, second] { interfere(tab, deed) }
     if second == :bring_back { expect known_gold(tab) == no_known_gold }
 
     // A hill that a bottle has brought back has its own planting to ask about.

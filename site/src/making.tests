@@ -1,12 +1,13 @@
 import test_tabs { BrowserTab, css, open_blank_tab, open_tab }
 import ./helpers/clicks {
-  bottle, click_plot, finish_year, go_to, plant, plant_sisters_orchard, type_all,
+  bottle, click_plot, copy_hill, finish_year, go_to, plant, plant_all, plant_sisters_orchard,
+  type_all,
 }
 import ./helpers/openings { open_on }
 import ./helpers/readings {
   can_share, heading, known_gold, no_known_gold, piece_on, sisters_pieces,
 }
-import ./helpers/samples { crowded_ground }
+import ./helpers/samples { crowded_ground, sisters_orchard }
 import ./helpers/stored { saved_hills, saved_plantings, store_hills, stored_hill }
 import ./rules/drafts { DraftOrder }
 import ./rules/hills { Original }
@@ -15,12 +16,9 @@ with test_tabs
 
 fn make_mill_bank(tab: BrowserTab) {
   tab.click("Make a hill")
-  for (tool, name) in [
-    ("Dawn Blush", "C1"), ("Rusty Monk", "E1"), ("Press", "D5"), ("Long grass", "C6"),
-  ] {
-    plant(tab, tool, name)
-  }
-
+  plant_all(tab, [
+    ("C1", "Dawn Blush"), ("E1", "Rusty Monk"), ("D5", "Press"), ("C6", "Long grass"),
+  ])
   type_all(tab, [
     ("Name", " Mill Bank "),
     ("Hives in the shed", "1"),
@@ -112,11 +110,7 @@ test "a copy of The Two Sisters is held to the limits, and can sell two bottles 
   type_all(tab, [("Taste of order 2", "Bitter"), ("Name", "Rose's Hill")])
   tab.click("Save")
   expect heading(tab) == "Rose's Hill, Hill 9 of 9" and sisters_pieces(tab) == 0
-  for (tool, names) in [("Hive", "E3"), ("Left hedge", "D6 E6 F5"), ("Right hedge", "F2 G6 H6")] {
-    tab.click(tool)
-    for name in names.split(' ') { click_plot(tab, name) }
-  }
-
+  plant_all(tab, sisters_orchard)
   finish_year(tab)
   expect tab.texts(css(".from-C7 .customer, .from-I7 .customer"))
     == ["Sold to Rose", "Sold to Rose"]
@@ -133,8 +127,7 @@ test "a copy has its hill's name, story, ground, shed and orders, and no plantin
   for original in [Original.home_farm, :two_sisters, :wedding_field] {
     store_hills(tab, [])
     go_to(tab, original.title)
-    tab.click("Copy this hill")
-    tab.click("Save")
+    copy_hill(tab)
     expect heading(tab) == "{original.title}, Hill 9 of 9" and tab.is_disabled("Clear the hill")
     expect saved_hills(tab) is [saved]
       and saved == stored_hill(saved.key, Draft.of(original.hill().design))

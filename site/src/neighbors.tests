@@ -2,7 +2,10 @@
 import json { Json }
 import random
 import test_tabs { BrowserTab, css }
-import ./helpers/clicks { bottle, click_plot, link_from, plant, plant_mills_orchard }
+import ./helpers/clicks {
+  bottle, change_hill, click_plot, copy_hill, delete_hill, dig_up_if_asked, flip_hill, go_to_place,
+  link_from, plant, plant_mills_orchard, retype,
+}
 import ./helpers/openings { open_with }
 import ./helpers/stored { saved_hills, saved_plantings, stored_hill }
 import ./rules/drafts { Draft }
@@ -26,27 +29,20 @@ fn holdings(tab: BrowserTab) -> Map<Text, Holding> {
 fn carry_out(tab: BrowserTab, deed: Deed, step: Int, link: Str) {
   match deed {
     :copy_it => {
-      tab.click("Copy this hill")
-      tab.click("Save")
+      copy_hill(tab)
       click_plot(tab, "K1")
     }
-    :rename => {
-      tab.click("Change this hill")
-      tab.type("Name", "Bank {step}")
-      tab.click("Save")
-    }
+    :rename => retype(tab, [("Name", "Bank {step}")])
     :reshape => {
-      tab.click("Change this hill")
-      plant(tab, "Boulder", "K1")
-      tab.type("Hedges in the shed", "{step % 2}")
-      tab.click("Save")
-      if tab.count(css("dialog")) > 0 { tab.click("Dig up and save") }
+      change_hill(tab, () => {
+        plant(tab, "Boulder", "K1")
+        tab.type("Hedges in the shed", "{step % 2}")
+      })
+
+      dig_up_if_asked(tab)
     }
-    :flip => tab.click("Flip this hill")
-    :delete => {
-      tab.click("Delete this hill")
-      tab.click("Delete it")
-    }
+    :flip => flip_hill(tab)
+    :delete => delete_hill(tab)
     :receive => tab.visit(link)
   }
 }
@@ -100,9 +96,4 @@ fn with_known_gold(held: Holding) -> Holding {
   save = json.try_decode<HillSave>(held.hill else return held) else panic("the hill can't be read")
   if save.gold is not none { return held }
   Holding { ..held, hill: json.encode(HillSave { ..save, gold: mills_orchard }) }
-}
-
-fn go_to_place(tab: BrowserTab, place: Int) {
-  tab.click("Hill")
-  tab.click(css("[role=option]:nth-of-type({place})"))
 }

@@ -1,7 +1,10 @@
 // A browser that has no room for a save.
 import random
 import test_tabs { BrowserTab, css, open_tab }
-import ./helpers/clicks { click_plot, go_to, plant, type_all, win_mill }
+import ./helpers/clicks {
+  change_hill, click_plot, copy_hill, delete_hill, dig_up_if_asked, flip_hill, go_to, plant, retype,
+  win_mill,
+}
 import ./helpers/openings { open_won_mill }
 import ./helpers/readings { heading, piece_on, planted_plots }
 import ./helpers/stored {
@@ -40,21 +43,21 @@ fn take_step(tab: BrowserTab, step: Step, name: Str, hedges: Int) {
     :dig_up => if tab.count(css("#plot-{name}.movable")) == 1 {
       tab.right_click(css("#plot-{name}"))
     }
-    :flip => tab.click("Flip this hill")
+    :flip => flip_hill(tab)
     :undo => tab.press("ctrl+z")
-    :change_shed | :change_ground => {
-      tab.click("Change this hill")
-      if step == :change_shed {
-        tab.type("Hedges in the shed", "{hedges}")
-      } else if piece_on(tab, name) == "Open grass" {
-        plant(tab, "Boulder", name)
-      } else {
-        tab.right_click(css("#plot-{name}"))
-      }
+    :change_shed => retype(tab, [("Hedges in the shed", "{hedges}")])
+    :change_ground => change_hill(tab, () => alter_plot(tab, name))
+  }
 
-      tab.click("Save")
-      if tab.count(css("dialog")) > 0 { tab.click("Dig up and save") }
-    }
+  if step is :change_shed | :change_ground { dig_up_if_asked(tab) }
+}
+
+// It gets a boulder if it's open, and is dug up if it isn't.
+fn alter_plot(tab: BrowserTab, name: Str) {
+  if piece_on(tab, name) == "Open grass" {
+    plant(tab, "Boulder", name)
+  } else {
+    tab.right_click(css("#plot-{name}"))
   }
 }
 
@@ -102,9 +105,7 @@ test "where there's room for the planting but not for the changed hill, neither 
   tab = open_won_mill()
   used = saves(tab).map((key, text) => key.size + text.size).sum()
   tab.store(:local, "x", "x".repeat(quota - used - 300))
-  tab.click("Change this hill")
-  type_all(tab, [("Story", "🍏".repeat(200)), ("Hedges in the shed", "4")])
-  tab.click("Save")
+  retype(tab, [("Story", "🍏".repeat(200)), ("Hedges in the shed", "4")])
   for name in ["A1", "A2"] { plant(tab, "Left hedge", name) }
   expect tab.is_visible("Your changes couldn't be saved on this device.")
 
@@ -122,7 +123,7 @@ test "another tab's save takes the place of a change that failed, and of all tha
   (part, is_heard) = (each("hill", "planting"), each(true, false))
   tab = open_won_mill()
   tab.set_storage_full(true)
-  take_step(tab, :change_shed, "", 4)
+  retype(tab, [("Hedges in the shed", "4")])
   for name in ["A1", "A2"] { plant(tab, "Left hedge", name) }
   tab.set_storage_full(false)
   if part == "hill" {
@@ -145,8 +146,7 @@ test "a hill whose deletion couldn't be saved comes back with its planting" {
   store_old_list(tab, [mill_named("a", "Mill Bank")])
   win_mill(tab)
   tab.set_storage_full(true)
-  tab.click("Delete this hill")
-  tab.click("Delete it")
+  delete_hill(tab)
   expect tab.is_visible("Your changes couldn't be saved on this device.")
   tab.reload()
   expect heading(tab) == "Mill Bank, Hill 9 of 9, gold" and planted_plots(tab) == "C3 D1 E3"
@@ -156,10 +156,9 @@ test "a hill can be deleted to make room, though a change to it is waiting for s
   set_time_limit(120s)
   tab = open_won_mill()
   tab.set_storage_full(true)
-  take_step(tab, :change_shed, "", 4)
+  retype(tab, [("Hedges in the shed", "4")])
   plant(tab, "Left hedge", "A1")
-  tab.click("Delete this hill")
-  tab.click("Delete it")
+  delete_hill(tab)
   expect saved_hills(tab).is_empty() and saved_plantings(tab).is_empty()
 }
 
@@ -167,11 +166,9 @@ test "a hill that's made, planted and flipped with no room is saved whole once t
   set_time_limit(120s)
   tab = open_won_mill()
   tab.set_storage_full(true)
-  tab.click("Copy this hill")
-  tab.type("Name", "Weir Bank")
-  tab.click("Save")
+  copy_hill(tab, name: "Weir Bank")
   plant(tab, "Hive", "D1")
-  tab.click("Flip this hill")
+  flip_hill(tab)
 
   tab.set_storage_full(false)
   tab.click("Try again")

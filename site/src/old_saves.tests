@@ -1,6 +1,6 @@
 // What a browser saved before each hill had keys of its own. These texts came from that version.
 import test_tabs { BrowserTab, css, open_blank_tab }
-import ./helpers/clicks { clear_hill, go_to }
+import ./helpers/clicks { clear_hill, copy_hill, delete_hill, flip_hill, go_to }
 import ./helpers/readings { heading, known_gold, piece_on, planted_plots }
 
 with test_tabs
@@ -67,8 +67,7 @@ test "it opens as it did, and a hill that's deleted stays deleted" {
   go_to(tab, "Weir Bank")
   expect heading(tab) == "Weir Bank, Hill 10 of 10" and planted_plots(tab) == "D1"
 
-  tab.click("Delete this hill")
-  tab.click("Delete it")
+  delete_hill(tab)
   tab.reload()
   go_to(tab, "Mill Bank")
   expect heading(tab) == "Mill Bank, Hill 9 of 9, gold" and planted_plots(tab) == "G3 H1 I3"
@@ -78,11 +77,9 @@ test "it opens as it did, and a hill that's deleted stays deleted" {
 test "its hills keep their places as they're changed and cleared, and new ones follow them" {
   set_time_limit(120s)
   tab = open_old_browser()
-  tab.click("Flip this hill")
+  flip_hill(tab)
   clear_hill(tab)
-  tab.click("Copy this hill")
-  tab.type("Name", "New Bank")
-  tab.click("Save")
+  copy_hill(tab, name: "New Bank")
   tab.reload()
   expect heading(tab) == "New Bank, Hill 11 of 11"
   go_to(tab, "Mill Bank")
@@ -98,7 +95,6 @@ test "a damaged line or a planting that doesn't fit is still passed over, and hi
   tab.store(:local, "plans", plans.replace(`"D1:hive"`, `"D1:hive,D2:hive"`))
   go_to(tab, "Weir Bank")
   expect heading(tab) == "Weir Bank, Hill 9 of 9" and planted_plots(tab) == ""
-  tab.click("Delete this hill")
-  tab.click("Delete it")
+  delete_hill(tab)
   expect tab.stored(:local, "made") is some(text) and text.starts_with(damaged)
 }

@@ -1,8 +1,7 @@
 import test_tabs { BrowserTab, becomes_true, css, open_tab, wait }
 import ./helpers/clicks { click_plot }
 import ./helpers/readings { crops }
-import ./rules/plots { all_plots }
-import ./rules/varieties { Variety }
+import ./helpers/samples { with_thirty_trees }
 
 with test_tabs
 
@@ -98,7 +97,8 @@ test "someone who asks for less motion goes straight to the cider" {
 
 test "an orchard of all thirty trees accounts for every apple on its labels or in the grass" {
   set_time_limit(120s)
-  tab = open_tab("/?hill=home_farm&plan={crowded_orchard()}")
+  pieces = "B2:hive,D2:hive,F2:hive,H2:hive,J2:hive,G4:hive,C7:press,E7:press,G7:press,H7:press"
+  tab = open_tab("/?hill=home_farm&plan={with_thirty_trees(pieces)}")
   expect tab.count(css(".crop-tag")) == 30
   grown = tab.texts(css(".crop-tag")).sum(leading_number)
   start_year(tab)
@@ -112,13 +112,3 @@ test "an orchard of all thirty trees accounts for every apple on its labels or i
 }
 
 fn leading_number(text: Text) -> Int { text.cut(' ').0.to_int() else panic("there's no number") }
-
-fn crowded_orchard() -> Text {
-  var text = "B2:hive,D2:hive,F2:hive,H2:hive,J2:hive,G4:hive,C7:press,E7:press,G7:press,H7:press"
-  open_plots = all_plots.filter(plot => not "{text},D3".contains(plot.name()))
-  for i, plot in open_plots.sorted_by(it => it.row)[..30] {
-    text.add(",{plot.name()}:{Variety.all[i % 6].name}")
-  }
-
-  text
-}

@@ -18,6 +18,11 @@ pub fn full_farm() -> Text {
   var text = "B2:hive,D2:hive,F2:hive,H2:hive,J2:hive,F4:hive,F7:press,A7:press,J7:press,K7:press"
   for name in "B4 B5 C5 C6 C7 D5 D6 D7 E6 E7 A4 E5".split(' ') { text.add(",{name}:right") }
   for name in "J4 J5 I5 I7 H5 H6 H7 G6 G7 K4 G5 J6".split(' ') { text.add(",{name}:left") }
+  with_thirty_trees(text)
+}
+
+// Adds all of Home Farm's saplings, on the highest plots that these pieces and its boulder leave.
+pub fn with_thirty_trees(take text: Text) -> Text {
   open_plots = all_plots.filter(plot => not "{text},D3".contains(plot.name()))
   for i, plot in open_plots.sorted_by(it => it.row)[..30] {
     text.add(",{plot.name()}:{Variety.all[i % 6].name}")
