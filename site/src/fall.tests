@@ -80,15 +80,3 @@ test "in spring and in fall, each plot where apples stay in the grass is tagged 
   plant_sisters_orchard(tab)
   expect tab.count(css(".grass-tag")) == 0 and tab.count(css(".press-tag")) == 2
 }
-
-test "apples that stay under their own tree don't hide its tag" {
-  tab = open_tab("/?hill=home_farm&plan=E7:dawn_blush,F7:rusty_monk,F6:hive")
-  for width in [1280, 390] {
-    tab.resize(width, 800)
-    for name in ["E7", "F7"] {
-      expect tab.texts(css("#crop-{name}, #lost-{name}")) == ["8", "8 lost"]
-      expect not tab.bounding_box(css("#crop-{name}"))
-        .overlaps(tab.bounding_box(css("#lost-{name}")))
-    }
-  }
-}

@@ -5,8 +5,8 @@ import ./helpers/clicks {
   go_to_place, labels_in_cellar, link_from, plant, plant_all, replant,
 }
 import ./helpers/openings { open_mill, open_on, open_with, open_won_mill }
-import ./helpers/readings { can_share, heading, known_gold, piece_on, planted_plots }
-import ./helpers/samples { crowded_ground, sisters_orchard }
+import ./helpers/readings { all_pieces, can_share, heading, known_gold, piece_on, planted_plots }
+import ./helpers/samples { crowded_ground, flipped_mill, planted_mill, sisters_orchard }
 import ./helpers/stored {
   StoredHill, mill_named, saved_hills, saves, store_hills, store_plantings, stored_hill,
 }
@@ -14,20 +14,6 @@ import ./rules/drafts { Draft }
 import ./rules/helpers { lopsided_gold, mill_draft, mills_orchard, odd_draft }
 
 with test_tabs
-
-// Every piece on the hill, by letter and then by number.
-fn pieces(tab: BrowserTab) -> Text {
-  plots =
-    "ABCDEFGHIJK".bytes.flat_map(letter => List.filled_by(7, row => "{Char(letter)}{row + 1}"))
-  taken = plots.map(plot => (plot, piece_on(tab, plot))).filter(it => it.1 != "Open grass")
-  taken.map(((plot, piece)) => "{plot} {piece}").join(", ")
-}
-
-const mill = "C1 Dawn Blush, C3 Right hedge, C6 Long grass, D1 Hive, D5 Press, E1 Rusty Monk, "
-  + "E3 Left hedge"
-
-const flipped_mill = "G1 Rusty Monk, G3 Right hedge, H1 Hive, H5 Press, I1 Dawn Blush, "
-  + "I3 Left hedge, I6 Long grass"
 
 test "a won hill is flipped with its planting and its gold, in every tab, and flipped back" {
   set_time_limit(180s)
@@ -37,16 +23,18 @@ test "a won hill is flipped with its planting and its gold, in every tab, and fl
   expect tab.count(css("dialog")) == 0
   for (each_tab, reloads) in [(tab, false), (other, false), (tab, true)] {
     if reloads { each_tab.reload() }
-    expect pieces(each_tab) == flipped_mill and each_tab.texts(css(".press-tag")) == ["Bitter 16"]
+    expect all_pieces(each_tab) == flipped_mill
+      and each_tab.texts(css(".press-tag")) == ["Bitter 16"]
     expect heading(each_tab) == "Mill Bank, Hill 9 of 9, gold"
     expect known_gold(each_tab) == "Gold can be won with 3 pieces." and can_share(each_tab)
     expect each_tab.is_disabled("Undo")
   }
 
-  expect pieces(open_tab(link_from(tab, "Copy link"), browser: "friend")) == flipped_mill
+  expect all_pieces(open_tab(link_from(tab, "Copy link"), browser: "friend")) == flipped_mill
   flip_hill(tab)
   for each_tab in [tab, other] {
-    expect pieces(each_tab) == mill and heading(each_tab) == "Mill Bank, Hill 9 of 9, gold"
+    expect all_pieces(each_tab) == planted_mill
+      and heading(each_tab) == "Mill Bank, Hill 9 of 9, gold"
   }
 }
 
@@ -72,9 +60,9 @@ test "an old bottle still means the hill as it was" {
   flip_hill(tab)
   expect labels_in_cellar(tab) == [label]
   replant(tab)
-  expect heading(tab) == "Mill Bank, Hill 10 of 10" and pieces(tab) == mill
+  expect heading(tab) == "Mill Bank, Hill 10 of 10" and all_pieces(tab) == planted_mill
   go_to_place(tab, 9)
-  expect heading(tab) == "Mill Bank, Hill 9 of 10, gold" and pieces(tab) == flipped_mill
+  expect heading(tab) == "Mill Bank, Hill 9 of 10, gold" and all_pieces(tab) == flipped_mill
 }
 
 test "a friend's hill is flipped and shared on, and the old link still means it as it was" {
@@ -85,7 +73,7 @@ test "a friend's hill is flipped and shared on, and the old link still means it 
   bare = "G1 Rusty Monk, H5 Press, I1 Dawn Blush, I6 Long grass"
   third = open_tab(link_from(friend, "Share this hill"), browser: "third")
   for tab in [friend, third] {
-    expect pieces(tab) == bare and heading(tab) == "Mill Bank, Hill 9 of 9"
+    expect all_pieces(tab) == bare and heading(tab) == "Mill Bank, Hill 9 of 9"
     expect known_gold(tab) == "Gold can be won with 3 pieces."
   }
 
@@ -103,7 +91,7 @@ test "an original offers no flip, and its copy flips without it" {
   expect tab.texts(css(".from-I7 .customer")) == ["Sold to Rose"]
   tab.click("Back to the hill")
   flip_hill(tab)
-  expect pieces(tab)
+  expect all_pieces(tab)
     == "B3 Boulder, C7 Press, D6 Left hedge, E6 Left hedge, E7 Long grass, F1 Dawn Blush, "
       + "F2 Left hedge, F3 Rusty Monk, F5 Right hedge, F6 Long grass, F7 Long grass, G3 Hive, "
       + "G6 Right hedge, G7 Long grass, H6 Right hedge, I7 Press, J2 Boulder"
@@ -132,12 +120,12 @@ test "a flip that would cost a win says why, and changes nothing" {
     (tab, "the orchard that won its ribbon wouldn't win the same one"),
     (friend, "its known gold wouldn't win gold"),
   ] {
-    before = (saves(each_tab), pieces(each_tab), heading(each_tab))
+    before = (saves(each_tab), all_pieces(each_tab), heading(each_tab))
     flip_hill(each_tab)
     expect each_tab.is_visible(
       "This hill can't be flipped. An odd apple always bounces left, so in a mirror {why}."
     )
-    expect (saves(each_tab), pieces(each_tab), heading(each_tab)) == before
+    expect (saves(each_tab), all_pieces(each_tab), heading(each_tab)) == before
     expect each_tab.is_enabled("Undo") and can_share(each_tab)
   }
 }
@@ -165,26 +153,13 @@ test "a flipped hill is planted, undone and changed as it's shown" {
   flip_hill(tab)
   plant(tab, "Left hedge", "A1")
   tab.click("Undo")
-  expect pieces(tab) == flipped_mill
+  expect all_pieces(tab) == flipped_mill
   tab.click("Redo")
   change_hill(tab, () => plant(tab, "Boulder", "I3"))
   expect tab.is_visible("Dig up I3?")
   tab.click("Dig up and save")
   tab.reload()
-  expect pieces(tab) == "A1 Left hedge, {flipped_mill.replace("I3 Left hedge", "I3 Boulder")}"
-}
-
-test "a flip that the browser has no room to save never parts the planting from its ground" {
-  set_time_limit(120s)
-  has_room_again = each(true, false)
-  tab = open_won_mill()
-  tab.set_storage_full(true)
-  flip_hill(tab)
-  expect pieces(tab) == flipped_mill
-  tab.set_storage_full(not has_room_again)
-  plant(tab, "Left hedge", "A1")
-  tab.reload()
-  expect pieces(tab) == if has_room_again { "A1 Left hedge, {flipped_mill}" } else { mill }
+  expect all_pieces(tab) == "A1 Left hedge, {flipped_mill.replace("I3 Left hedge", "I3 Boulder")}"
 }
 
 test "a flip starts from what another tab has saved, though word of it hasn't come" {
@@ -194,7 +169,7 @@ test "a flip starts from what another tab has saved, though word of it hasn't co
   store_plantings(tab, [("made/a", "A1:left")], is_heard: false)
   flip_hill(tab)
   expect heading(tab) == "Weir Bank, Hill 9 of 9"
-  expect pieces(tab) == "G1 Rusty Monk, H5 Press, I1 Dawn Blush, I6 Long grass, K1 Right hedge"
+  expect all_pieces(tab) == "G1 Rusty Monk, H5 Press, I1 Dawn Blush, I6 Long grass, K1 Right hedge"
 
   store_hills(tab, [], is_heard: false)
   before = saves(tab)
@@ -213,18 +188,18 @@ test "a flip calls off a year in one tab, and shows in the maker of another" {
   flip_hill(tab)
   expect playing.is_visible("Run the year") and piece_on(making, "H5") == "Press"
   making.click("Save")
-  expect heading(tab) == "Weir Bank, Hill 9 of 9, gold" and pieces(tab) == flipped_mill
+  expect heading(tab) == "Weir Bank, Hill 9 of 9, gold" and all_pieces(tab) == flipped_mill
 }
 
 test "a hill with every plot taken is flipped, and flipped back" {
   set_time_limit(120s)
   tab = open_on(Draft { ..mill_draft(), ground: crowded_ground() })
-  before = (pieces(tab), tab.texts(css(".press-tag")))
+  before = (all_pieces(tab), tab.texts(css(".press-tag")))
   flip_hill(tab)
   expect ["A2", "B2", "J2", "K2"].map(it => piece_on(tab, it))
     == ["Hive", "Rusty Monk", "Hive", "Rusty Monk"]
   flip_hill(tab)
-  expect (pieces(tab), tab.texts(css(".press-tag"))) == before
+  expect (all_pieces(tab), tab.texts(css(".press-tag"))) == before
 }
 
 test "a flip in another tab flips the ground that's being changed, with its changes" {
@@ -241,14 +216,17 @@ test "a flip in another tab flips the ground that's being changed, with its chan
       "{image} Boulder, {flipped_mill}",
     )
   } else {
-    ("C1 Dawn Blush, C6 Long grass, D5 Press, E1 Rusty Monk, K7 Boulder", "{mill}, K7 Boulder")
+    (
+      "C1 Dawn Blush, C6 Long grass, D5 Press, E1 Rusty Monk, K7 Boulder",
+      "{planted_mill}, K7 Boulder",
+    )
   }
 
-  expect pieces(making) == ground and making.is_disabled("Undo")
+  expect all_pieces(making) == ground and making.is_disabled("Undo")
   making.click("Save")
   expect making.count(css("dialog")) == 0
   for each_tab in [tab, making] {
-    expect pieces(each_tab) == whole and each_tab.texts(css(".press-tag")) == ["Bitter 16"]
+    expect all_pieces(each_tab) == whole and each_tab.texts(css(".press-tag")) == ["Bitter 16"]
     expect heading(each_tab) == "Mill Bank, Hill 9 of 9"
   }
 }
@@ -312,9 +290,9 @@ test "a new hill or a copy that isn't saved yet doesn't follow a flip" {
   making = open_tab("/")
   making.click(each("Make a hill", "Copy this hill"))
   plant(making, "Boulder", "K7")
-  before = pieces(making)
+  before = all_pieces(making)
   flip_hill(tab)
-  expect pieces(making) == before and making.is_enabled("Undo")
+  expect all_pieces(making) == before and making.is_enabled("Undo")
 }
 
 test "a flip alone leaves nothing unsaved in the maker, and costs no ribbon" {
@@ -343,7 +321,7 @@ test "a flip and a change that the maker hasn't heard of both outlast its new na
 
   tab.click("Save")
   expect heading(tab) == "Weir Bank, Hill 9 of 9" and planted_plots(tab) == "G3 H1 I3"
-  expect pieces(tab) == "A7 Boulder, {flipped_mill}"
+  expect all_pieces(tab) == "A7 Boulder, {flipped_mill}"
 }
 
 test "a flip behind the question of what to dig up has it asked again, of the mirror's plot" {
@@ -357,7 +335,7 @@ test "a flip behind the question of what to dig up has it asked again, of the mi
   expect making.is_visible("Dig up I3?")
   making.click("Dig up and save")
   for each_tab in [tab, making] {
-    expect pieces(each_tab) == flipped_mill.replace("I3 Left hedge", "I3 Boulder")
+    expect all_pieces(each_tab) == flipped_mill.replace("I3 Left hedge", "I3 Boulder")
     expect planted_plots(each_tab) == "G3 H1"
   }
 }

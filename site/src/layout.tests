@@ -2,41 +2,9 @@ import test_tabs { BrowserTab, becomes_true, css, open_tab }
 import ./helpers/clicks { click_plot, finish_year, win_mill }
 import ./helpers/openings { open_with }
 import ./helpers/samples { full_farm }
-import ./helpers/stored { mill_named, store_plantings }
+import ./helpers/stored { mill_named }
 
 with test_tabs
-
-test "no tag in row 7 touches a letter or a number, at any width" {
-  set_time_limit(120s)
-  tab = open_tab("/")
-
-  // These drop apples all along row 7, in its high columns and its low ones.
-  trees = "A7:dawn_blush,B5:rusty_monk,C5:dawn_blush,D5:rusty_monk,E5:dawn_blush,F5:rusty_monk,"
-    + "G5:green_vixen,H5:honey_bell,I7:crowheart,J5:green_vixen,K6:honey_bell,"
-    + "B4:hive,C6:hive,E4:hive,H4:hive,J6:hive"
-  for presses in ["D7:press,E7:press,F7:press,K7:press", "D7:press,G7:press,H7:press,J7:press"] {
-    store_plantings(tab, [("home_farm", "{trees},{presses}")])
-    expect tab.count(css(".press-tag")) == 4 and tab.count(css(".grass-tag")) >= 4
-    for width in [1280, 700, 640, 390] {
-      tab.resize(width, 800)
-      markers = tab.bounding_boxes(css(".marker"))
-      for tag in tab.bounding_boxes(css(".press-tag, .grass-tag, .crop-tag")) {
-        expect not markers.any(marker => marker.overlaps(tag))
-      }
-    }
-  }
-}
-
-test "on a phone, the plots' letters and numbers are large enough to read, and aren't cut off" {
-  tab = open_tab("/")
-  tab.resize(390, 800)
-  (stage, note) = (tab.bounding_box(css(".stage")), tab.bounding_box(css(".field-note strong")))
-  markers = tab.bounding_boxes(css(".marker"))
-  expect markers.size == 18
-  for marker in markers {
-    expect marker.height >= 13.0 and marker.x >= stage.x and marker.y + marker.height <= note.y
-  }
-}
 
 test "on a phone, the hill's name and orders come first, and then the hill and its shed" {
   tab = open_tab("/?hill=lonely_tree&plan=H2:rusty_monk,F4:press")

@@ -70,15 +70,3 @@ test "a damaged hill in the cellar hides no other bottle, and no ribbon" {
     expect heading(tab) == "The Two Sisters, Hill 4 of 9, gold"
   }
 }
-
-test "a cellar that was saved before hills could be made still opens" {
-  tab = open_with([])
-  tab.store(
-    :local,
-    "cellar",
-    `{"vintages":[{"hill":"lonely_tree","planted":"F4:press,G2:hive,H2:rusty_monk"}],`
-      + `"ribbons":[["lonely_tree","blue"]]}`,
-  )
-  replant(tab)
-  expect heading(tab) == "The Lonely Tree, Hill 2 of 8, blue" and piece_on(tab, "F4") == "Press"
-}

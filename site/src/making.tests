@@ -227,8 +227,6 @@ test "a hill with every plot taken gives its 464 apples" {
   order = DraftOrder { customer: "The miller", taste: :bitter, apples: "1", wish: :any_blend }
   crowded = Draft { ..Draft.blank(), title: "Thicket", ground: crowded_ground(), orders: [order] }
   tab = open_on(crowded)
-  tags = tab.bounding_boxes(css(".grass-tag"))
-  expect tags.size == 10 and tags.all(tag => tags.count(other => other.overlaps(tag)) == 1)
   finish_year(tab)
   expect tab.texts(css(".tally")) == ["464 apples fell: 339 pressed, and 125 left in the grass."]
   expect tab.count(css(".flagon")) == 11

@@ -1,18 +1,50 @@
 // A browser that has no room for a save.
 import random
-import test_tabs { BrowserTab, css, open_tab }
+import test_tabs { BrowserTab, css, open_tab, wait }
 import ./helpers/clicks {
   change_hill, click_plot, copy_hill, delete_hill, dig_up_if_asked, flip_hill, go_to, plant, retype,
   win_mill,
 }
 import ./helpers/openings { open_won_mill }
-import ./helpers/readings { heading, piece_on, planted_plots }
+import ./helpers/readings { all_pieces, heading, piece_on, planted_plots }
+import ./helpers/samples { flipped_mill, planted_mill }
 import ./helpers/stored {
   mill_named, saved_hills, saved_plantings, saves, store_hills, store_old_list, store_plantings,
 }
 import ./rules/helpers { mills_orchard }
 
 with test_tabs
+
+test "the game goes on when the browser has no room to save it, and is saved once it has" {
+  tab = open_tab("/")
+  tab.set_storage_full(true)
+  click_plot(tab, "A1")
+  click_plot(tab, "A2")
+  expect piece_on(tab, "A1") == "Hive" and piece_on(tab, "A2") == "Hive"
+  go_to(tab, "Boulder Brow")
+  tab.set_storage_full(false)
+  click_plot(tab, "A1")
+  tab.reload()
+  go_to(tab, "Home Farm")
+  expect piece_on(tab, "A1") == "Hive" and piece_on(tab, "A2") == "Hive"
+}
+
+test "the page says that it couldn't save for as long as that's so, and can try again" {
+  failure = "Your changes couldn't be saved on this device."
+  tab = open_tab("/")
+  tab.set_storage_full(true)
+  click_plot(tab, "A1")
+  click_plot(tab, "A2")
+  tab.click("Try again")
+  wait(1m)
+  expect tab.count(css(".toast")) == 1 and tab.is_visible(failure)
+  tab.set_storage_full(false)
+  tab.click("Try again")
+  wait(1s)
+  expect not tab.is_visible(failure)
+  tab.reload()
+  expect piece_on(tab, "A1") == "Hive" and piece_on(tab, "A2") == "Hive"
+}
 
 test "a change that couldn't be saved costs none of the pieces that were" {
   set_time_limit(120s)
@@ -30,6 +62,20 @@ test "a change that couldn't be saved costs none of the pieces that were" {
   tab.reload()
   expect planted_plots(tab) == if is_of_shed { "A1 A2 C3 D1 E3" } else { "C3 C6 D1 E3" }
   expect tab.texts(css(".press-tag")) == ["Bitter 16"] and heading(tab) == "Mill Bank, Hill 9 of 9"
+}
+
+test "a flip that the browser has no room to save never parts the planting from its ground" {
+  set_time_limit(120s)
+  has_room_again = each(true, false)
+  tab = open_won_mill()
+  tab.set_storage_full(true)
+  flip_hill(tab)
+  expect all_pieces(tab) == flipped_mill
+  tab.set_storage_full(not has_room_again)
+  plant(tab, "Left hedge", "A1")
+  tab.reload()
+  expect all_pieces(tab)
+    == if has_room_again { "A1 Left hedge, {flipped_mill}" } else { planted_mill }
 }
 
 type Step = plant | dig_up | change_shed | change_ground | flip | undo

@@ -1,7 +1,11 @@
-// What a browser saved before each hill had keys of its own. These texts came from that version.
-import test_tabs { BrowserTab, css, open_blank_tab }
-import ./helpers/clicks { clear_hill, copy_hill, delete_hill, flip_hill, go_to }
+// What older versions of the page saved. The texts here came from those versions, so no code of
+// the page's may write them. Unless a test says otherwise, they're from before each hill had keys
+// of its own.
+import test_tabs { BrowserTab, css, open_blank_tab, open_tab }
+import ./helpers/clicks { clear_hill, copy_hill, delete_hill, flip_hill, go_to, replant }
 import ./helpers/readings { heading, known_gold, piece_on, planted_plots }
+import ./rules/helpers { mill_draft, mills_orchard, planted }
+import ./rules/made { MadeHill }
 
 with test_tabs
 
@@ -97,4 +101,34 @@ test "a damaged line or a planting that doesn't fit is still passed over, and hi
   expect heading(tab) == "Weir Bank, Hill 9 of 9" and planted_plots(tab) == ""
   delete_hill(tab)
   expect tab.stored(:local, "made") is some(text) and text.starts_with(damaged)
+}
+
+test "a damaged list of plantings gives the hill as it first was" {
+  tab = open_blank_tab()
+  text = each("[", `{"hills":{"home_farm":"A1:pear"}}`, `{"hills":{"home_farm":"D3:hive"}}`)
+  tab.store(:local, "plans", text)
+  tab.visit("/")
+  expect piece_on(tab, "C2") == "Dawn Blush" and piece_on(tab, "D3") == "Boulder"
+}
+
+test "a cellar that was saved before hills could be made still opens" {
+  tab = open_tab("/")
+  tab.store(
+    :local,
+    "cellar",
+    `{"vintages":[{"hill":"lonely_tree","planted":"F4:press,G2:hive,H2:rusty_monk"}],`
+      + `"ribbons":[["lonely_tree","blue"]]}`,
+  )
+  replant(tab)
+  expect heading(tab) == "The Lonely Tree, Hill 2 of 8, blue" and piece_on(tab, "F4") == "Press"
+}
+
+test "a hill that was saved before hills could be flipped can be read" {
+  saved = `{"draft":{"title":"Mill Bank","story":"",`
+    + ground
+    + shed_and_orders
+    + `},"prize":"C3:right,D1:hive,E3:left","gold":"C3:right,D1:hive,E3:left"}`
+  var won = MadeHill.of(mill_draft()) else panic("it's outside the limits")
+  won.record_year(planted(mills_orchard))
+  expect MadeHill.read(saved) == won
 }

@@ -1,6 +1,5 @@
 import test_tabs { css, open_tab }
 import ./helpers/clicks { click_plot, finish_year, go_to, plant }
-import ./helpers/readings { piece_on }
 import ./rules/hills { Original }
 import ./wording { describe_progress }
 
@@ -58,13 +57,6 @@ test "every hill starts with a tool in hand that its shed has" {
     go_to(tab, hill.title)
     expect not tab.is_disabled(css(".tool[aria-pressed=true]"))
   }
-}
-
-test "Undo doesn't reach back to another hill" {
-  tab = open_tab("/")
-  click_plot(tab, "A1")
-  go_to(tab, "Boulder Brow")
-  expect tab.is_disabled("Undo") and piece_on(tab, "A1") == "Open grass"
 }
 
 test "once a hill has its gold, its orders say so, whatever is planted there" {

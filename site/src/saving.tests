@@ -1,4 +1,4 @@
-import test_tabs { BrowserTab, css, open_blank_tab, open_tab, wait }
+import test_tabs { BrowserTab, css, open_blank_tab, open_tab }
 import ./helpers/clicks { clear_hill, click_plot, finish_year, go_to }
 import ./helpers/readings { piece_on }
 import ./helpers/stored { Plantings, saved_plantings, store_plantings }
@@ -113,45 +113,7 @@ test "every change comes out the same, whether or not word of another tab's save
 
 test "a damaged save gives the hill as it first was" {
   tab = open_blank_tab()
-  (key, text) = each(
-    ("planting/home_farm", "A1:pear"),
-    ("planting/home_farm", "D3:hive"),
-    ("plans", "["),
-    ("plans", `{"hills":{"home_farm":"A1:pear"}}`),
-    ("plans", `{"hills":{"home_farm":"D3:hive"}}`),
-  )
-  tab.store(:local, key, text)
+  tab.store(:local, "planting/home_farm", each("A1:pear", "D3:hive"))
   tab.visit("/")
   expect piece_on(tab, "C2") == "Dawn Blush" and piece_on(tab, "D3") == "Boulder"
-}
-
-test "the game goes on when the browser has no room to save it, and is saved once it has" {
-  tab = open_tab("/")
-  tab.set_storage_full(true)
-  click_plot(tab, "A1")
-  click_plot(tab, "A2")
-  expect piece_on(tab, "A1") == "Hive" and piece_on(tab, "A2") == "Hive"
-  go_to(tab, "Boulder Brow")
-  tab.set_storage_full(false)
-  click_plot(tab, "A1")
-  tab.reload()
-  go_to(tab, "Home Farm")
-  expect piece_on(tab, "A1") == "Hive" and piece_on(tab, "A2") == "Hive"
-}
-
-test "the page says that it couldn't save for as long as that's so, and can try again" {
-  failure = "Your changes couldn't be saved on this device."
-  tab = open_tab("/")
-  tab.set_storage_full(true)
-  click_plot(tab, "A1")
-  click_plot(tab, "A2")
-  tab.click("Try again")
-  wait(1m)
-  expect tab.count(css(".toast")) == 1 and tab.is_visible(failure)
-  tab.set_storage_full(false)
-  tab.click("Try again")
-  wait(1s)
-  expect not tab.is_visible(failure)
-  tab.reload()
-  expect piece_on(tab, "A1") == "Hive" and piece_on(tab, "A2") == "Hive"
 }

@@ -2,10 +2,10 @@
 import random
 import test_tabs { BoundingBox, BrowserTab, css, open_tab }
 import ./helpers/clicks { click_plot }
-import ./helpers/openings { open_mill }
+import ./helpers/openings { open_mill, open_on }
 import ./helpers/readings { piece_on }
 import ./helpers/samples { crowded_ground }
-import ./helpers/stored { store_hills, stored_hill }
+import ./helpers/stored { store_hills, store_plantings, stored_hill }
 import ./rules/drafts { Draft }
 import ./rules/harvest { gather }
 import ./rules/heaps { heaps_of }
@@ -61,6 +61,46 @@ test "tags that are side by side leave each other's numbers whole" {
     for (id, text) in entries { expect tab.texts(css("#{id}")) is [shown] and shown == text }
     expect (width, hidden_texts(tab)) == (width, [])
   }
+}
+
+test "apples that stay under their own tree don't hide its tag" {
+  tab = open_tab("/?hill=home_farm&plan=E7:dawn_blush,F7:rusty_monk,F6:hive")
+  for width in [1280, 390] {
+    tab.resize(width, 800)
+    for name in ["E7", "F7"] {
+      expect tab.texts(css("#crop-{name}, #lost-{name}")) == ["8", "8 lost"]
+      expect not tab.bounding_box(css("#crop-{name}"))
+        .overlaps(tab.bounding_box(css("#lost-{name}")))
+    }
+  }
+}
+
+test "no tag in row 7 touches a letter or a number, at any width" {
+  set_time_limit(120s)
+  tab = open_tab("/")
+
+  // These drop apples all along row 7, in its high columns and its low ones.
+  trees = "A7:dawn_blush,B5:rusty_monk,C5:dawn_blush,D5:rusty_monk,E5:dawn_blush,F5:rusty_monk,"
+    + "G5:green_vixen,H5:honey_bell,I7:crowheart,J5:green_vixen,K6:honey_bell,"
+    + "B4:hive,C6:hive,E4:hive,H4:hive,J6:hive"
+  for presses in ["D7:press,E7:press,F7:press,K7:press", "D7:press,G7:press,H7:press,J7:press"] {
+    store_plantings(tab, [("home_farm", "{trees},{presses}")])
+    expect tab.count(css(".press-tag")) == 4 and tab.count(css(".grass-tag")) >= 4
+    for width in [1280, 700, 640, 390] {
+      tab.resize(width, 800)
+      markers = tab.bounding_boxes(css(".marker"))
+      for tag in tab.bounding_boxes(css(".press-tag, .grass-tag, .crop-tag")) {
+        expect not markers.any(marker => marker.overlaps(tag))
+      }
+    }
+  }
+}
+
+test "on a hill with every plot taken, no tag on the grass touches another" {
+  set_time_limit(120s)
+  tab = open_on(Draft { ..mill_draft(), ground: crowded_ground() })
+  boxes = tab.bounding_boxes(css(".grass-tag"))
+  expect boxes.size == 10 and boxes.all(tag => boxes.count(other => other.overlaps(tag)) == 1)
 }
 
 // The plots that these tags are nearest to.
@@ -144,6 +184,17 @@ test "on a phone, a count is drawn at 1.7 times its size on the wide hill" {
     plot = Plot.from_name(id.cut('-').1 else "") else panic("there's no such plot")
     drawn = tab.bounding_box(css("#{id} .count")).height / unit
     expect drawn >= 1.7 * size * scale_at(plot)
+  }
+}
+
+test "on a phone, the plots' letters and numbers are large enough to read, and aren't cut off" {
+  tab = open_tab("/")
+  tab.resize(390, 800)
+  (stage, note) = (tab.bounding_box(css(".stage")), tab.bounding_box(css(".field-note strong")))
+  markers = tab.bounding_boxes(css(".marker"))
+  expect markers.size == 18
+  for marker in markers {
+    expect marker.height >= 13.0 and marker.x >= stage.x and marker.y + marker.height <= note.y
   }
 }
 

@@ -20,6 +20,13 @@ fn plant_two_hills(tab: BrowserTab) {
   click_plot(tab, "F1")
 }
 
+test "Undo doesn't reach back to another hill" {
+  tab = open_tab("/")
+  click_plot(tab, "A1")
+  go_to(tab, "Boulder Brow")
+  expect tab.is_disabled("Undo") and piece_on(tab, "A1") == "Open grass"
+}
+
 test "one Undo brings back a cleared orchard, after a look at another hill" {
   tab = open_tab("/")
   plant_sisters_orchard(tab)

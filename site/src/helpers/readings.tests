@@ -10,6 +10,14 @@ pub fn piece_on(tab: BrowserTab, name: Str) -> Text {
   label.strip_prefix("{name}: ") else panic("the plot's label has another form")
 }
 
+// Every piece on the hill, by letter and then by number.
+pub fn all_pieces(tab: BrowserTab) -> Text {
+  plots =
+    "ABCDEFGHIJK".bytes.flat_map(letter => List.filled_by(7, row => "{Char(letter)}{row + 1}"))
+  taken = plots.map(plot => (plot, piece_on(tab, plot))).filter(it => it.1 != "Open grass")
+  taken.map(((plot, piece)) => "{plot} {piece}").join(", ")
+}
+
 // The plots that have a piece of the player's, by letter and then by number.
 pub fn planted_plots(tab: BrowserTab) -> Text {
   names = all_plots.map(plot => plot.name())

@@ -13,6 +13,14 @@ pub const sisters_orchard: List<(Text, Text)> = [
   ("H6", "Right hedge"),
 ]
 
+// What `all_pieces` says of Mill Bank with its orchard, before and after a flip.
+pub const planted_mill =
+  "C1 Dawn Blush, C3 Right hedge, C6 Long grass, D1 Hive, D5 Press, E1 Rusty Monk, "
+    + "E3 Left hedge"
+
+pub const flipped_mill = "G1 Rusty Monk, G3 Right hedge, H1 Hive, H5 Press, I1 Dawn Blush, "
+  + "I3 Left hedge, I6 Long grass"
+
 // Home Farm with all of its shed planted. The hedges funnel all thirty trees' apples into F7.
 pub fn full_farm() -> Text {
   var text = "B2:hive,D2:hive,F2:hive,H2:hive,J2:hive,F4:hive,F7:press,A7:press,J7:press,K7:press"

@@ -75,18 +75,6 @@ test "a save whose hill was edited by hand doesn't keep a ribbon that it can't w
   expect MadeHill.read(edited).map(hill => standing(hill)) == some((none, none))
 }
 
-test "a hill that was saved in today's words can be read" {
-  saved = `{"draft":{"title":"Mill Bank","story":"",`
-    + `"ground":"C1:dawn_blush,C6:long_grass,D5:press,E1:rusty_monk","shed":[`
-    + `[{"sapling":"dawn_blush"},"0"],[{"sapling":"rusty_monk"},"0"],`
-    + `[{"sapling":"green_vixen"},"0"],[{"sapling":"honey_bell"},"0"],`
-    + `[{"sapling":"crowheart"},"0"],[{"sapling":"frost_nip"},"0"],`
-    + `["hive","1"],["hedge","3"],["press","0"]],`
-    + `"orders":[{"customer":"The miller","taste":"bitter","apples":"8","wish":"any_blend"}]},`
-    + `"prize":"C3:right,D1:hive,E3:left","gold":"C3:right,D1:hive,E3:left"}`
-  expect MadeHill.read(saved) == won_mill()
-}
-
 test "a flip takes the ribbon and the known gold along, and a second one brings them back" {
   var hill = won_mill()
   hill.flip()

@@ -63,7 +63,8 @@ test "a word that's cut short anywhere, or has any one letter wrong, is refused"
   }
 }
 
-test "a word that was packed today can be unpacked" {
+// Links that have been sent are in these words, so this one must never be packed afresh.
+test "the word in an old link can be unpacked" {
   word = "HxWnD3siZHJhZnQiOnsidGl0bGUiOiJNaWxsIEJhbmsiLCJzdG9yeSI6IiIsImdyb3VuZCI6IkMxOmRhd25fYm"
     + "x1c2gsQzY6bG9uZ19ncmFzcyxENTpwcmVzcyxFMTpydXN0eV9tb25rIiwic2hlZCI6W1t7InNhcGxpbmciOiJk"
     + "YXduX2JsdXNoIn0sIjAiXSxbeyJzYXBsaW5nIjoicnVzdHlfbW9uayJ9LCIwIl0sW3sic2FwbGluZyI6ImdyZW"
