@@ -100,7 +100,7 @@ pub type FlipRefusal = deleted | would_lose(LostInMirror)
 
 // Flips the hill on show, or fails with a FlipRefusal.
 pub fn flip() {
-  // Rule 12. It writes over no hill's planting.
+  // Rule 10. It writes over no hill's planting.
   claim never uses saves.write_plan
 
   meant_for = copy @hill.id

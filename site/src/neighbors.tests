@@ -1,4 +1,4 @@
-// Rules 10 and 12, over random steps. A step may alter only the hill that it's about.
+// Rule 10, over random steps. A step may alter only the hill that it's about.
 import json { Json }
 import random
 import test_tabs { BrowserTab, css }

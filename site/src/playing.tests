@@ -1,5 +1,6 @@
 import test_tabs { css, open_tab }
-import ./helpers/clicks { click_plot, finish_year, go_to, plant }
+import ./helpers/clicks { click_plot, finish_year, go_to, plant, plant_all }
+import ./helpers/readings { piece_on }
 import ./rules/hills { Original }
 import ./wording { describe_progress }
 
@@ -48,6 +49,32 @@ test "the first puzzle can be played to a blue ribbon, and then to a gold one" {
   expect tab.is_visible("Run the year for a blue ribbon. For gold, rescue the 8 in the grass.")
   click_plot(tab, "H4")
   expect tab.is_visible("Not an apple wasted. Run the year for a gold ribbon!")
+}
+
+test "the year in README.md plays as it says" {
+  set_time_limit(120s)
+  tab = open_tab("/")
+  tab.click(css(".hill-title", text: "Home Farm"))
+  tab.click(css("[role=option]", text: "The Lonely Tree"))
+  expect piece_on(tab, "F2") == "Dawn Blush" and tab.is_visible("A sweet blend of 8+ apples")
+  plant_all(tab, [("G2", "Hive"), ("H2", "Rusty Monk")])
+  expect tab.texts(css(".crop-tag")) == ["8", "8"]
+  plant(tab, "Press", "F4")
+  finish_year(tab)
+  expect tab.texts(css(".tally, .customer, .lots li, .verdict")) == [
+    "16 apples fell: 8 pressed, and 8 left in the grass.",
+    "Sold to Granny Tuck",
+    "8 Dawn Blush from F2",
+    "Every order filled. A blue ribbon!",
+  ]
+
+  tab.click("Back to the hill")
+  plant(tab, "Press", "H4")
+  finish_year(tab)
+  expect tab.texts(css(".tally, .verdict")) == [
+    "16 apples fell: 16 pressed, and 0 left in the grass.",
+    "Every order filled. A gold ribbon!",
+  ]
 }
 
 test "every hill starts with a tool in hand that its shed has" {
