@@ -1,7 +1,8 @@
 // Keeps this tab up with what the others save.
 //
 // An action that saves calls `catch_up` before it looks at a hill or a planting, and again after
-// each question that it asks. There's nothing else to call.
+// each question that it asks. If it has changed the list of hills, another call shows that at once.
+// There's nothing else to call.
 import ./estate
 import ./game
 import ./histories

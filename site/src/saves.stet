@@ -1,6 +1,6 @@
-// What the browser keeps, and in what words. These are all of its keys:
+// What the browser keeps. These are all the keys that the game uses:
 //
-//     hill/NAME       a made hill, with its ribbon, its known gold and how often it was flipped
+//     hill/NAME       a made hill, with its ribbon, known gold and flips (see MadeHill.write)
 //     planting/NAME   what the player has planted on a hill
 //     hill            the name of the hill that was last chosen
 //     cellar          the latest years' orchards, and the originals' ribbons (see cellar.stet)
